@@ -1,0 +1,66 @@
+// Who is calling, and which rows they may reach. A statement takes each table from one of these
+// functions, and each asks for the caller that it needs, so a handler can't forget the check.
+
+import json { Json }
+import keys
+import sql { Row }
+import server/auth
+import server/http { SignedIn, Staff }
+import server/row_ids
+import server/tables
+
+// ## Callers
+// A handler's first parameter is a SignedIn, for anyone with an account, or a Manager.
+
+// In order of rank, since the library knows a role by its number.
+pub type Role = clerk | manager
+pub Role is Json
+pub Role is Row
+
+pub type Manager = Staff<Text>
+
+// The first migration adds this account, which is a manager.
+const admin_id: Str = "1"
+
+data TokenOwner is Row { id: Int, role: Role }
+
+// The admin's token is a setting. Every other is stored, as its hash.
+pub fn sign_in(request: http.SignInRequest, admin_token: keys.Key) -> auth.SignIn<Text> {
+  proof = auth.verify_key("ADMIN_TOKEN", request.bearer(), admin_token) catch e {
+    return auth.key_unavailable(e)
+  }
+
+  if proof is not none {
+    return auth.by_proof_lookup(proof, _ => :found(copy admin_id, Int(Role.manager)))
+  }
+
+  auth.by_hash(request.bearer(), hash => {
+    owner = Accounts.whole().find_by_token<TokenOwner>("token_hash", hash) else return :unknown
+    :found("{owner.id}", Int(owner.role))
+  })
+}
+
+// ## Tables
+// All of the rows are the one shipping line's. A line for `row_ids.Table` allows an `Id` of that
+// table, which a change's reply needs beside any text that it shows.
+
+pub type Accounts {}
+
+Accounts is tables.OfMember {
+  name = "account"
+  member_column = "id"
+}
+
+pub fn accounts_for(manager: Manager) -> sql.Writable<Accounts, sql.Everyone> {
+  Accounts.whole().for_staff(manager)
+}
+
+pub type Ports {}
+Ports is tables.Shared { name = "port" }
+
+pub Ports is row_ids.Table {
+  fn column() -> row_ids.Column { Ports.whole().ids_in("code") }
+}
+
+pub fn ports() -> sql.Rows<Ports> { Ports.rows().read_only() }
+pub fn ports_for(_: Manager) -> sql.Writable<Ports, sql.Everyone> { Ports.rows() }

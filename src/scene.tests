@@ -1,0 +1,42 @@
+// Helpers for the tests that run the real server beside an empty database, on a simulated network
+// and clock. The clock starts on 2027-03-01.
+import json
+import keys { FakeKeys }
+import server/db { Schema }
+import server/scenarios { Reply, TestClient, as_user }
+import server/test_db
+import ./database
+import ./main as server
+
+const admin_token: Str = "the admin's token for tests"
+
+// The test database accepts any client, so its password is empty.
+pub fn keys_for_server() -> FakeKeys {
+  FakeKeys.with_keys([("DATABASE_URL", "".bytes), ("ADMIN_TOKEN", admin_token.bytes)])
+}
+
+pub fn with_server(scene: fn()) { test_db.run(server.main, database.Migrations.steps, scene) }
+
+fn with_token(name: Str, token: Str) -> TestClient {
+  as_user(name).with_header("authorization", "Bearer {token}")
+}
+
+pub fn manager() -> TestClient { with_token("manager", admin_token) }
+
+pub fn created(take reply: Reply) -> Reply {
+  expect reply.status() == 201
+  reply
+}
+
+// The status and the code of a refusal, as in "409 code_taken".
+pub fn refusal(reply: Reply) -> Text { "{reply.status()} {reply.text_at("code")}" }
+
+pub fn make_clerk(name: Str) -> TestClient {
+  body = json.object().put("name", name).put("role", "clerk").finish()
+  id = created(manager().post("/accounts", body)).int_at("id")
+  with_token(name, manager().post("/accounts/{id}/token", "").text_at("token"))
+}
+
+pub fn make_port(code: Str) {
+  _ = created(manager().post("/ports", json.object().put("code", code).put("name", code).finish()))
+}
