@@ -64,3 +64,13 @@ pub Ports is row_ids.Table {
 
 pub fn ports() -> sql.Rows<Ports> { Ports.rows().read_only() }
 pub fn ports_for(_: Manager) -> sql.Writable<Ports, sql.Everyone> { Ports.rows() }
+
+pub type Depots {}
+Depots is tables.Shared { name = "depot" }
+
+pub Depots is row_ids.Table {
+  fn column() -> row_ids.Column { Depots.whole().ids_in("code") }
+}
+
+pub fn depots() -> sql.Rows<Depots> { Depots.rows().read_only() }
+pub fn depots_for(_: Manager) -> sql.Writable<Depots, sql.Everyone> { Depots.rows() }

@@ -1,16 +1,34 @@
 import keys
 import server/scenarios { anonymous }
-import ./scene { make_clerk, manager, with_server }
+import ./scene { make_clerk, make_places, manager, with_server }
 
 with scenarios
 with Keys, keys.KeyChecks = scene.keys_for_server()
 
 test "only a manager hands out tokens, and a new token ends the last one" {
   with_server(() => {
-    ann = make_clerk("ann")
+    make_places()
+    ann = make_clerk("ann", "EAST")
     expect ann.get("/ports").status() == 200 and anonymous().get("/ports").status() == 401
     expect ann.post("/accounts/2/token", "").status() == 403
     expect manager().post("/accounts/2/token", "").status() == 201
     expect ann.get("/ports").status() == 401
+  })
+}
+
+test "a clerk works at one known depot, and a manager at none" {
+  with_server(() => {
+    make_places()
+    for body in [
+      `{"name":"ann","role":"clerk"}`,
+      `{"name":"ann","role":"clerk","depot":"NOWHERE"}`,
+      `{"name":"ann","role":"manager","depot":"EAST"}`,
+    ] {
+      expect manager().post("/accounts", body).status() == 400
+    }
+
+    _ = make_clerk("ann", "EAST")
+    expect manager().get("/accounts").json_at("items.1")
+      == `{"id":2,"name":"ann","role":"clerk","depot":"EAST"}`
   })
 }

@@ -25,5 +25,18 @@ pub Migrations is db.Schema {
         """,
     ),
     db.step("create_port", "create table port (code text primary key, name text not null)"),
+    db.step(
+      "create_depot",
+      """
+        create table depot (
+          code text primary key,
+          port text not null references port,
+          name text not null);
+        create index depot_by_port on depot (port);
+        alter table account
+          add depot text references depot,
+          add constraint only_clerks_have_a_depot check ((role = 'clerk') = (depot is not null))
+        """,
+    ),
   ]
 }

@@ -31,12 +31,24 @@ pub fn created(take reply: Reply) -> Reply {
 // The status and the code of a refusal, as in "409 code_taken".
 pub fn refusal(reply: Reply) -> Text { "{reply.status()} {reply.text_at("code")}" }
 
-pub fn make_clerk(name: Str) -> TestClient {
-  body = json.object().put("name", name).put("role", "clerk").finish()
+pub fn make_clerk(name: Str, depot: Str) -> TestClient {
+  body = json.object().put("name", name).put("role", "clerk").put("depot", depot).finish()
   id = created(manager().post("/accounts", body)).int_at("id")
   with_token(name, manager().post("/accounts/{id}/token", "").text_at("token"))
 }
 
 pub fn make_port(code: Str) {
   _ = created(manager().post("/ports", json.object().put("code", code).put("name", code).finish()))
+}
+
+pub fn make_depot(code: Str, port: Str) {
+  body = json.object().put("code", code).put("port", port).put("name", code).finish()
+  _ = created(manager().post("/depots", body))
+}
+
+// Rotterdam has the depots EAST and WEST, and Hamburg has ELBE.
+pub fn make_places() {
+  for port in ["NLRTM", "DEHAM"] { make_port(port) }
+  for depot in ["EAST", "WEST"] { make_depot(depot, "NLRTM") }
+  make_depot("ELBE", "DEHAM")
 }
