@@ -74,3 +74,23 @@ pub Depots is row_ids.Table {
 
 pub fn depots() -> sql.Rows<Depots> { Depots.rows().read_only() }
 pub fn depots_for(_: Manager) -> sql.Writable<Depots, sql.Everyone> { Depots.rows() }
+
+pub type Lessors {}
+Lessors is tables.Shared { name = "lessor" }
+
+pub Lessors is row_ids.Table {
+  fn column() -> row_ids.Column { Lessors.whole().ids_in("code") }
+}
+
+pub fn lessors() -> sql.Rows<Lessors> { Lessors.rows().read_only() }
+pub fn lessors_for(_: Manager) -> sql.Writable<Lessors, sql.Everyone> { Lessors.rows() }
+
+pub type Leases {}
+Leases is tables.Shared { name = "lease" }
+
+pub Leases is row_ids.Table {
+  fn column() -> row_ids.Column { Leases.whole().ids_in("code") }
+}
+
+// Only managers see what the line pays.
+pub fn leases_for(_: Manager) -> sql.Writable<Leases, sql.Everyone> { Leases.rows() }

@@ -38,5 +38,17 @@ pub Migrations is db.Schema {
           add constraint only_clerks_have_a_depot check ((role = 'clerk') = (depot is not null))
         """,
     ),
+    db.step(
+      "create_lease",
+      """
+        create table lessor (code text primary key, name text not null);
+        create table lease (
+          code text primary key,
+          lessor text not null references lessor,
+          box_type text not null,
+          daily_rent numeric(6, 2) not null check (daily_rent between 0 and 1000),
+          minimum_days integer not null check (minimum_days between 0 and 36500))
+        """,
+    ),
   ]
 }

@@ -7,6 +7,7 @@ import server/scenarios { Reply, TestClient, as_user }
 import server/test_db
 import ./database
 import ./main as server
+import ./terms { Usd }
 
 const admin_token: Str = "the admin's token for tests"
 
@@ -51,4 +52,21 @@ pub fn make_places() {
   for port in ["NLRTM", "DEHAM"] { make_port(port) }
   for depot in ["EAST", "WEST"] { make_depot(depot, "NLRTM") }
   make_depot("ELBE", "DEHAM")
+}
+
+pub fn make_lessor(code: Str) {
+  body = json.object().put("code", code).put("name", code).finish()
+  _ = created(manager().post("/lessors", body))
+}
+
+pub fn post_lease(
+  code: Str,
+  lessor: Str,
+  daily_rent: Usd,
+  minimum_days: Int = 0,
+  box_type: Str = "dry_20",
+) -> Reply {
+  lease = json.object().put("daily_rent", daily_rent).put("minimum_days", minimum_days)
+  body = lease.put("code", code).put("lessor", lessor).put("box_type", box_type).finish()
+  manager().post("/leases", body)
 }

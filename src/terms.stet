@@ -1,4 +1,6 @@
 // The kinds of value that several modules share, with the limits that input has to meet.
+import json { Json }
+import sql { Row }
 import server/owned
 
 // Names something in a path, as NLRTM does a port. It has one spelling, so it can't be added twice.
@@ -9,6 +11,27 @@ fn is_code(text: Str) -> Bool {
 }
 
 pub type Name = Text where 1 <= it.char_count() <= 100
+
+// A booking for one type can't be filled with another.
+pub type BoxType =
+  | dry_20
+  | dry_40
+  | high_cube_40
+  | high_cube_45
+  | reefer_20
+  | reefer_40
+  | open_top_20
+  | open_top_40
+  | flat_rack_20
+  | flat_rack_40
+  | tank_20
+
+pub BoxType is Json
+pub BoxType is Row
+
+pub type Usd = Decimal(2)
+pub type DailyRent = Usd where 0 <= it <= 1_000
+pub type MinimumDays = Int where 0 <= it <= 36_500
 
 // Reads a list's `after` and `limit` from the query string.
 pub type Paging = owned.Wanted<200>
