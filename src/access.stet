@@ -94,3 +94,20 @@ pub Leases is row_ids.Table {
 
 // Only managers see what the line pays.
 pub fn leases_for(_: Manager) -> sql.Writable<Leases, sql.Everyone> { Leases.rows() }
+
+pub data LeaseLabel is Row { code: Text, lessor: Text, box_type: Text }
+
+pub fn lease_labels() -> sql.Rows<LeaseLabel> {
+  "select code, lessor, box_type from {Leases.rows()}"
+}
+
+pub type Containers {}
+Containers is tables.Shared { name = "container" }
+
+pub Containers is row_ids.Table {
+  Key = Int
+  fn column() -> row_ids.Column { Containers.whole().ids_in("id") }
+}
+
+pub fn containers() -> sql.Rows<Containers> { Containers.rows().read_only() }
+pub fn containers_for(_: Manager) -> sql.Writable<Containers, sql.Everyone> { Containers.rows() }

@@ -1,5 +1,6 @@
 // The tables. `stet test` checks every statement in the program against them.
 import server/db
+import server/db_rules
 import server/idempotency_sql
 
 pub type Migrations {}
@@ -49,6 +50,32 @@ pub Migrations is db.Schema {
           daily_rent numeric(6, 2) not null check (daily_rent between 0 and 1000),
           minimum_days integer not null check (minimum_days between 0 and 36500))
         """,
+    ),
+
+    // A row is one hire of a box. A box that's returned and hired again has a row for each time.
+    db.step(
+      "create_container",
+      """
+        create table container (
+          id bigserial primary key,
+          number text not null,
+          lease text not null references lease,
+          hired_on date not null,
+          returned_on date check (returned_on >= hired_on));
+        create unique index container_on_hire_once on container (number) where returned_on is null;
+        create index container_by_number on container (number, id)
+        """,
+    ),
+    db_rules.always(
+      "hires_never_overlap",
+      "container",
+      """
+        not exists (
+          select 1 from container earlier
+          where earlier.number = container.number and earlier.id < container.id
+            and (earlier.returned_on is null or earlier.returned_on > container.hired_on))
+        """,
+      message: "that container was still on an earlier hire then",
     ),
   ]
 }

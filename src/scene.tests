@@ -3,7 +3,7 @@
 import json
 import keys { FakeKeys }
 import server/db { Schema }
-import server/scenarios { Reply, TestClient, as_user }
+import server/scenarios { Reply, TestClient, as_user, day, kill, start, wait }
 import server/test_db
 import ./database
 import ./main as server
@@ -69,4 +69,26 @@ pub fn post_lease(
   lease = json.object().put("daily_rent", daily_rent).put("minimum_days", minimum_days)
   body = lease.put("code", code).put("lessor", lessor).put("box_type", box_type).finish()
   manager().post("/leases", body)
+}
+
+// Time passes quickest while the server is off.
+pub fn pass_days(days: Int) {
+  kill()
+  wait(day * days)
+  start([])
+}
+
+pub fn box_number(serial: Int) -> Text { "BOXU{serial.zero_pad(7)}" }
+
+pub fn post_hire(serial: Int, lease: Str, hired_on: Str = "2027-01-01") -> Reply {
+  body = json.object().put("number", box_number(serial)).put("lease", lease)
+  manager().post("/containers", body.put("hired_on", hired_on).finish())
+}
+
+// Adds the places, and two lessors with a lease each: ACME's CHEAP, and BOLT's DEAR.
+pub fn make_line() {
+  make_places()
+  for lessor in ["ACME", "BOLT"] { make_lessor(lessor) }
+  _ = created(post_lease("CHEAP", "ACME", 1.00, 30))
+  _ = created(post_lease("DEAR", "BOLT", 2.50, 30))
 }

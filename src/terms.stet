@@ -1,6 +1,7 @@
 // The kinds of value that several modules share, with the limits that input has to meet.
 import json { Json }
 import sql { Row }
+import time { Date }
 import server/owned
 
 // Names something in a path, as NLRTM does a port. It has one spelling, so it can't be added twice.
@@ -8,6 +9,15 @@ pub type Code = Text where is_code(it), "must be 1 to 32 capital letters, digits
 
 fn is_code(text: Str) -> Bool {
   1 <= text.size <= 32 and text.bytes.all(byte => byte is 'A'..='Z' | '0'..='9' | '-')
+}
+
+// As it's painted on the box, such as ACMU1234567. The check digit isn't tested.
+pub type BoxNumber = Text where is_box_number(it), "must be 4 capital letters and then 7 digits"
+
+fn is_box_number(text: Str) -> Bool {
+  text.size == 11
+    and text.bytes[..4].all(byte => byte is 'A'..='Z')
+    and text.bytes[4..].all(byte => byte.is_digit())
 }
 
 pub type Name = Text where 1 <= it.char_count() <= 100
@@ -35,3 +45,6 @@ pub type MinimumDays = Int where 0 <= it <= 36_500
 
 // Reads a list's `after` and `limit` from the query string.
 pub type Paging = owned.Wanted<200>
+
+// Every port goes by UTC's calendar.
+pub fn today() -> Date { time.date(Clock.now()) }

@@ -1,0 +1,108 @@
+// The register of hired boxes. A path's :number means that box's latest hire.
+import error
+import json { Json }
+import sql { Row }
+import time { Date }
+import server/db { Page, Tx }
+import server/http { Created, SignedIn }
+import server/row
+import server/row_ids { Id }
+import server/verbs { Verbs }
+import ./access { Containers, Manager }
+import ./hire { Hire }
+import ./terms { BoxNumber, BoxType, Code, Paging, Usd }
+
+pub fn add_routes(edit router: http.Router<Text>) {
+  router.change("POST /containers", add_container)
+  router.read("GET /containers", list_containers)
+  router.query("GET /containers/:number", show_container)
+  router.query("GET /containers/:number/rent", show_rent)
+}
+
+pub data Container {
+  id: Id<Containers>,
+  number: Text,
+  lease: Text,
+  lessor: Text,
+  box_type: BoxType,
+  hired_on: Date,
+  returned_on: Date?,
+}
+
+pub Container is Json
+pub Container is Row
+
+fn all_hires() -> sql.Rows<Container> {
+  """
+    select container.*, label.lessor, label.box_type
+    from {access.containers()} join {access.lease_labels()} label on label.code = container.lease
+    """
+}
+
+pub fn find(edit tx: Tx, number: Str) -> Container? {
+  tx.one<Container>(
+    "select * from {all_hires()} box where number = {number} order by id desc limit 1"
+  )
+}
+
+data NewHire is Json { number: BoxNumber, lease: Code, hired_on: Date }
+
+fn add_container(manager: Manager, edit tx: Tx, new: NewHire) -> Created<Container> {
+  check_terms(edit tx, manager, new.lease, new.hired_on)
+  _ = tx.execute_one<Int>("""
+    insert into {access.containers_for(manager)} (number, lease, hired_on)
+    values ({new.number}, {new.lease}, {new.hired_on})
+    on conflict (number) where returned_on is null do nothing returning id
+    """)
+    else fail error.conflict("that container is on hire already", code: "on_hire")
+  Created(row.required(find(edit tx, new.number)))
+}
+
+fn check_terms(edit tx: Tx, manager: Manager, lease: Str, hired_on: Date) {
+  found = tx.one<Text>("select code from {access.leases_for(manager)} where code = {lease}")
+  _ = error.check_field("lease", found, "isn't a known lease")
+  if hired_on > terms.today() {
+    fail error.with_field(error.bad_request("can't be in the future"), "hired_on")
+  }
+}
+
+data Filter is http.Query { number: BoxNumber? = none, lessor: Code? = none }
+
+fn list_containers(_: SignedIn<Text>, filter: Filter, paging: Paging) -> Page<Container> {
+  var rows = all_hires()
+  if filter.number is some(number) { rows = rows.where("number = {number}") }
+  if filter.lessor is some(lessor) { rows = rows.where("lessor = {lessor}") }
+  db.page<Container>(rows, "id", paging.page())
+}
+
+fn show_container(_: SignedIn<Text>, edit tx: Tx, number: BoxNumber) -> Container {
+  error.found(find(edit tx, number))
+}
+
+data Rent is Json {
+  as_of: Date,
+  daily_rent: Usd,
+  days: Int,
+  rent: Usd,
+  minimum_days_left: Int,
+  stopped_on: Date?,
+}
+
+fn show_rent(manager: Manager, edit tx: Tx, number: BoxNumber) -> Rent {
+  box = error.found(find(edit tx, number))
+  hired = row.required(tx.one<Hire>("""
+    select hired_on, returned_on, daily_rent, minimum_days
+    from {access.containers()} join {access.leases_for(manager)} on lease.code = container.lease
+    where container.id = {box.id}
+    """))
+
+  today = terms.today()
+  Rent {
+    as_of: today,
+    daily_rent: hired.daily_rent,
+    days: hired.days_charged(today),
+    rent: hired.rent(today),
+    minimum_days_left: hired.minimum_days_left(today),
+    stopped_on: hired.returned_on,
+  }
+}
