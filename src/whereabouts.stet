@@ -1,0 +1,66 @@
+// Where a box is and what state it's in, and how each event at a depot changes that.
+import ./terms { Charge }
+
+pub data Stay { depot: Text, is_laden: Bool }
+pub type Place = depot(Stay) | away | returned
+
+// A box is damaged if it has a repair cost. That goes with it from one depot to the next.
+pub data State { place: Place, repair_cost: Charge? = none }
+
+pub type Event = arrived(is_laden: Bool) | left | emptied | damaged(Charge) | repaired | accepted
+
+pub table Refusal  | reason: Literal {
+  returned         | "that container is back with its lessor"
+  at_another_depot | "that container hasn't left another depot"
+  already_here     | "that container is at this depot already"
+  not_here         | "that container hasn't arrived at this depot"
+  not_laden        | "that container is empty already"
+  not_empty        | "that container is laden"
+  not_damaged      | "that container isn't damaged"
+}
+
+pub fn State.is_at(self, depot: Str) -> Bool { @place is :depot(stay) and stay.depot == depot }
+
+// Returns the box's state once `event` has happened to it at `depot`.
+pub fn State.after(self, depot: Str, event: Event) -> State {
+  // A box can arrive if and only if it's away, so it's never at two depots.
+  claim if event is :arrived(_) { succeeds == (@place is :away) }
+
+  // Only the depot that has a box can record anything else about it, and it can always let it go.
+  claim if succeeds and event is not :arrived(_) { @place is :depot(stay) and stay.depot == depot }
+  claim if event is :left and @is_at(depot) { succeeds }
+
+  // No event moves a box but these three, and a returned box stays returned.
+  claim if succeeds {
+    match event {
+      :left => result.place is :away
+      :accepted => result.place is :returned
+      else => result.place is :depot(stay) and stay.depot == depot
+    }
+  }
+
+  claim if @place is :returned { fails }
+
+  stay = match @place {
+    :returned => fail Refusal.returned
+    :away => {
+      :arrived(is_laden) = event else fail Refusal.not_here
+      return State { ..self, place: :depot(Stay { depot, is_laden }) }
+    }
+    :depot(current) => current
+  }
+
+  if stay.depot != depot { fail Refusal.at_another_depot }
+
+  match event {
+    :arrived(_) => fail Refusal.already_here
+    :left => State { ..self, place: :away }
+    :emptied if not stay.is_laden => fail Refusal.not_laden
+    :emptied => State { ..self, place: :depot(Stay { depot, is_laden: false }) }
+    :damaged(cost) => State { ..self, repair_cost: cost }
+    :repaired if @repair_cost is none => fail Refusal.not_damaged
+    :repaired => State { ..self, repair_cost: none }
+    :accepted if stay.is_laden => fail Refusal.not_empty
+    :accepted => State { ..self, place: :returned }
+  }
+}

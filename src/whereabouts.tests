@@ -1,0 +1,21 @@
+fn at_east(is_laden: Bool, repair_cost: Charge? = none) -> State {
+  State { place: :depot(Stay { depot: "EAST", is_laden }), repair_cost }
+}
+
+test "damage goes with a box until it's repaired, and the latest estimate counts" {
+  damaged = at_east(false).after("EAST", :damaged(100.00)).after("EAST", :damaged(80.00))
+  moved = damaged.after("EAST", :left).after("WEST", :arrived(true)).after("WEST", :emptied)
+  expect moved
+    == State { place: :depot(Stay { depot: "WEST", is_laden: false }), repair_cost: 80.00 }
+  expect moved.after("WEST", :repaired).repair_cost is none
+}
+
+test "an event that can't have happened is refused, with the reason" {
+  expect at_east(false).after("EAST", :arrived(false)) fails :already_here
+  expect at_east(false).after("WEST", :arrived(false)) fails :at_another_depot
+  expect at_east(false).after("EAST", :emptied) fails :not_laden
+  expect at_east(false).after("EAST", :repaired) fails :not_damaged
+  expect at_east(true).after("EAST", :accepted) fails :not_empty
+  expect State { place: :away }.after("EAST", :left) fails :not_here
+  expect at_east(false).after("EAST", :accepted).after("EAST", :arrived(false)) fails :returned
+}
