@@ -1,16 +1,20 @@
 // Who is calling, and which rows they may reach. A statement takes each table from one of these
 // functions, and each asks for the caller that it needs, so a handler can't forget the check.
 
+import error
 import json { Json }
 import keys
 import sql { Row }
 import server/auth
+import server/db { Tx }
 import server/http { SignedIn, Staff }
 import server/row_ids
 import server/tables
+import server/verbs
+import ./terms { Code }
 
 // ## Callers
-// A handler's first parameter is a SignedIn, for anyone with an account, or a Manager.
+// A handler's first parameter is a SignedIn, for anyone with an account, a Manager or an AtDepot.
 
 // In order of rank, since the library knows a role by its number.
 pub type Role = clerk | manager
@@ -38,6 +42,27 @@ pub fn sign_in(request: http.SignInRequest, admin_token: keys.Key) -> auth.SignI
     owner = Accounts.whole().find_by_token<TokenOwner>("token_hash", hash) else return :unknown
     :found("{owner.id}", Int(owner.role))
   })
+}
+
+// Someone who may record what happens at the path's :depot, which is its clerk or any manager.
+pub check AtDepot { pub readonly depot: Text, pub readonly account_id: Int }
+
+data InDepot { depot: Code }
+data Posting is Row { id: Int, role: Role, depot: Text? }
+
+pub AtDepot is verbs.Caller<Text> {
+  checks = ["manager, or this depot's clerk"]
+
+  fn admit(take by: SignedIn<Text>, given: InDepot, edit tx: Tx) -> AtDepot {
+    depot = error.found(tx.one<Text>("select code from {depots()} where code = {given.depot}"))
+    account =
+      tx.one<Posting>("select * from {Accounts.readable(by.owner())}") else fail error.forbidden()
+    if account.role is not :manager and account.depot != some(depot) {
+      fail error.forbidden("that isn't your depot")
+    }
+
+    AtDepot { depot, account_id: account.id }
+  }
 }
 
 // ## Tables
@@ -111,3 +136,17 @@ pub Containers is row_ids.Table {
 
 pub fn containers() -> sql.Rows<Containers> { Containers.rows().read_only() }
 pub fn containers_for(_: Manager) -> sql.Writable<Containers, sql.Everyone> { Containers.rows() }
+
+// A depot can't change a box that's in another, or put one there.
+pub fn containers_at(caller: AtDepot) -> sql.Writable<Containers, sql.Everyone> {
+  Containers.rows().restrict_to("depot is null or depot = {caller.depot}")
+}
+
+pub type Movements {}
+Movements is tables.Shared { name = "movement" }
+
+pub fn movements() -> sql.Rows<Movements> { Movements.rows().read_only() }
+
+pub fn movements_at(caller: AtDepot) -> sql.Writable<Movements, sql.Everyone> {
+  Movements.rows().restrict_to("depot = {caller.depot}")
+}

@@ -10,7 +10,8 @@ import server/row_ids { Id }
 import server/verbs { Verbs }
 import ./access { Containers, Manager }
 import ./hire { Hire }
-import ./terms { BoxNumber, BoxType, Code, Paging, Usd }
+import ./terms { BoxNumber, BoxType, Charge, Code, Paging, Usd }
+import ./whereabouts { State, Stay }
 
 pub fn add_routes(edit router: http.Router<Text>) {
   router.change("POST /containers", add_container)
@@ -19,6 +20,10 @@ pub fn add_routes(edit router: http.Router<Text>) {
   router.query("GET /containers/:number/rent", show_rent)
 }
 
+pub type PlaceKind = depot | away | returned
+pub PlaceKind is Json
+pub PlaceKind is Row
+
 pub data Container {
   id: Id<Containers>,
   number: Text,
@@ -26,11 +31,28 @@ pub data Container {
   lessor: Text,
   box_type: BoxType,
   hired_on: Date,
+  place: PlaceKind,
+  depot: Text?,
+  is_laden: Bool?,  // It's only known while the box is in a depot.
+  repair_cost: Charge?,
   returned_on: Date?,
 }
 
 pub Container is Json
 pub Container is Row
+
+pub fn Container.state(self) -> State {
+  place: whereabouts.Place = match @place {
+    :away => :away
+    :returned => :returned
+    :depot => :depot(Stay {
+      depot: @depot else panic("the table works out the place from the depot"),
+      is_laden: @is_laden else panic("the table requires a load in a depot"),
+    })
+  }
+
+  State { place, repair_cost: @repair_cost }
+}
 
 fn all_hires() -> sql.Rows<Container> {
   """
@@ -47,6 +69,7 @@ pub fn find(edit tx: Tx, number: Str) -> Container? {
 
 data NewHire is Json { number: BoxNumber, lease: Code, hired_on: Date }
 
+// A new hire is away until a clerk records its arrival.
 fn add_container(manager: Manager, edit tx: Tx, new: NewHire) -> Created<Container> {
   check_terms(edit tx, manager, new.lease, new.hired_on)
   _ = tx.execute_one<Int>("""
@@ -66,12 +89,19 @@ fn check_terms(edit tx: Tx, manager: Manager, lease: Str, hired_on: Date) {
   }
 }
 
-data Filter is http.Query { number: BoxNumber? = none, lessor: Code? = none }
+data Filter is http.Query {
+  number: BoxNumber? = none,
+  lessor: Code? = none,
+  place: PlaceKind? = none,
+  depot: Code? = none,
+}
 
 fn list_containers(_: SignedIn<Text>, filter: Filter, paging: Paging) -> Page<Container> {
   var rows = all_hires()
   if filter.number is some(number) { rows = rows.where("number = {number}") }
   if filter.lessor is some(lessor) { rows = rows.where("lessor = {lessor}") }
+  if filter.place is some(place) { rows = rows.where("place = {place}") }
+  if filter.depot is some(depot) { rows = rows.where("depot = {depot}") }
   db.page<Container>(rows, "id", paging.page())
 }
 

@@ -77,5 +77,30 @@ pub Migrations is db.Schema {
         """,
       message: "that container was still on an earlier hire then",
     ),
+    db.step(
+      "create_movement",
+      """
+        alter table container
+          add depot text references depot,
+          add is_laden boolean,
+          add repair_cost numeric(9, 2) check (repair_cost between 0 and 1000000),
+          add constraint in_one_place check (depot is null or returned_on is null),
+          add constraint load_is_known_in_a_depot check ((depot is null) = (is_laden is null)),
+          add place text not null generated always as (
+            case when depot is not null then 'depot'
+              when returned_on is not null then 'returned' else 'away' end) stored;
+        create index container_by_depot on container (depot);
+        create table movement (
+          id bigserial primary key,
+          container_id bigint not null references container,
+          depot text not null references depot,
+          event text not null,
+          is_laden boolean,
+          repair_cost numeric(9, 2),
+          recorded_by bigint not null references account,
+          recorded_at timestamptz not null default now());
+        create index movement_by_container on movement (container_id, id)
+        """,
+    ),
   ]
 }

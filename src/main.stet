@@ -14,6 +14,7 @@ import ./accounts
 import ./containers
 import ./database
 import ./leases
+import ./movements
 import ./places
 
 fn add_routes(edit router: http.Router<Text>) {
@@ -21,6 +22,7 @@ fn add_routes(edit router: http.Router<Text>) {
   places.add_routes(edit router)
   leases.add_routes(edit router)
   containers.add_routes(edit router)
+  movements.add_routes(edit router)
   router.health("/healthz", () => true)
 }
 

@@ -92,3 +92,26 @@ pub fn make_line() {
   _ = created(post_lease("CHEAP", "ACME", 1.00, 30))
   _ = created(post_lease("DEAR", "BOLT", 2.50, 30))
 }
+
+pub fn post_event(
+  client: TestClient,
+  depot: Str,
+  serial: Int,
+  event: Str,
+  body: Str = "",
+) -> Reply {
+  client.post("/depots/{depot}/containers/{box_number(serial)}/{event}", body)
+}
+
+pub fn happen(depot: Str, serial: Int, event: Str, body: Str = "") {
+  expect post_event(manager(), depot, serial, event, body).status() == 200
+}
+
+pub const empty: Str = `{"is_laden":false}`
+pub const laden: Str = `{"is_laden":true}`
+
+// Hires a box, and has it arrive empty.
+pub fn make_empty(serial: Int, lease: Str, depot: Str, hired_on: Str = "2027-01-01") {
+  _ = created(post_hire(serial, lease, hired_on))
+  happen(depot, serial, "arrived", empty)
+}
