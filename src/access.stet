@@ -150,3 +150,17 @@ pub fn movements() -> sql.Rows<Movements> { Movements.rows().read_only() }
 pub fn movements_at(caller: AtDepot) -> sql.Writable<Movements, sql.Everyone> {
   Movements.rows().restrict_to("depot = {caller.depot}")
 }
+
+pub type Bookings {}
+Bookings is tables.Shared { name = "booking" }
+
+pub Bookings is row_ids.Table {
+  fn column() -> row_ids.Column { Bookings.whole().ids_in("code") }
+}
+
+pub fn bookings() -> sql.Rows<Bookings> { Bookings.rows().read_only() }
+pub fn bookings_for(_: Manager) -> sql.Writable<Bookings, sql.Everyone> { Bookings.rows() }
+
+pub fn bookings_at(caller: AtDepot) -> sql.Writable<Bookings, sql.Everyone> {
+  Bookings.rows().restrict_to("depot = {caller.depot}")
+}

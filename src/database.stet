@@ -102,5 +102,21 @@ pub Migrations is db.Schema {
         create index movement_by_container on movement (container_id, id)
         """,
     ),
+    db.step(
+      "create_booking",
+      """
+        create table booking (
+          code text primary key,
+          depot text not null references depot,
+          box_type text not null,
+          boxes integer not null check (boxes between 1 and 1000000),
+          collected integer not null default 0 check (collected between 0 and boxes),
+          due_on date not null,
+          status text not null);
+        create index booking_by_depot on booking (depot, code);
+        create index booking_to_fill on booking (depot) where status = 'confirmed' and collected < boxes;
+        alter table movement add booking text references booking
+        """,
+    ),
   ]
 }

@@ -11,6 +11,7 @@ import server/db { Db, Tx }
 import server/http
 import ./access { Role }
 import ./accounts
+import ./bookings
 import ./containers
 import ./database
 import ./leases
@@ -23,6 +24,7 @@ fn add_routes(edit router: http.Router<Text>) {
   leases.add_routes(edit router)
   containers.add_routes(edit router)
   movements.add_routes(edit router)
+  bookings.add_routes(edit router)
   router.health("/healthz", () => true)
 }
 

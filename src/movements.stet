@@ -7,13 +7,15 @@ import server/http { SignedIn }
 import server/row
 import server/verbs { Verbs }
 import ./access { AtDepot }
+import ./bookings
 import ./containers { Container }
-import ./terms { BoxNumber, Charge, Paging, Usd }
+import ./terms { BoxNumber, Charge, Code, Paging, Usd }
 import ./whereabouts { Event }
 
 pub fn add_routes(edit router: http.Router<Text>) {
   router.change("POST /depots/:depot/containers/:number/arrived", arrived)
   router.change("POST /depots/:depot/containers/:number/left", left)
+  router.change("POST /depots/:depot/containers/:number/collected", collected)
   router.change("POST /depots/:depot/containers/:number/emptied", emptied)
   router.change("POST /depots/:depot/containers/:number/damaged", damaged)
   router.change("POST /depots/:depot/containers/:number/repaired", repaired)
@@ -21,6 +23,7 @@ pub fn add_routes(edit router: http.Router<Text>) {
 }
 
 data Arrival is Json { is_laden: Bool }
+data Collection is Json { booking: Code }
 data Damage is Json { repair_cost: Charge }
 
 fn arrived(caller: AtDepot, edit tx: Tx, number: BoxNumber, arrival: Arrival) -> Container {
@@ -29,6 +32,13 @@ fn arrived(caller: AtDepot, edit tx: Tx, number: BoxNumber, arrival: Arrival) ->
 
 fn left(caller: AtDepot, edit tx: Tx, number: BoxNumber) -> Container {
   record(edit tx, caller, number, :left)
+}
+
+// The box leaves for a booking, which then needs one fewer.
+fn collected(caller: AtDepot, edit tx: Tx, number: BoxNumber, collection: Collection) -> Container {
+  box = error.found(containers.find(edit tx, number))
+  bookings.collect(edit tx, caller, collection.booking, box)
+  record(edit tx, caller, number, :left, collection.booking)
 }
 
 fn emptied(caller: AtDepot, edit tx: Tx, number: BoxNumber) -> Container {
@@ -44,7 +54,13 @@ fn repaired(caller: AtDepot, edit tx: Tx, number: BoxNumber) -> Container {
 }
 
 // Every change to a box's place, load or damage is made here, along with its line of history.
-fn record(edit tx: Tx, caller: AtDepot, number: Str, event: Event) -> Container {
+fn record(
+  edit tx: Tx,
+  caller: AtDepot,
+  number: Str,
+  event: Event,
+  booking: Str? = none,
+) -> Container {
   box = error.found(containers.find(edit tx, number))
   state = box.state().after(caller.depot, event) catch refusal {
     fail error.conflict("{refusal.reason}", code: "{refusal}")
@@ -58,9 +74,9 @@ fn record(edit tx: Tx, caller: AtDepot, number: Str, event: Event) -> Container 
     """)
   tx.execute("""
     insert into {access.movements_at(caller)}
-      (container_id, depot, event, is_laden, repair_cost, recorded_by)
+      (container_id, depot, event, is_laden, repair_cost, booking, recorded_by)
     values ({box.id}, {caller.depot}, {name_of(event)}, {stay?.is_laden}, {state.repair_cost},
-      {caller.account_id})
+      {booking}, {caller.account_id})
     """)
   row.required(containers.find(edit tx, number))
 }
@@ -81,6 +97,7 @@ data Movement is Json, Row {
   event: Text,
   is_laden: Bool?,
   repair_cost: Usd?,
+  booking: Text?,
   recorded_by: Int,
   recorded_at: Moment,
 }

@@ -115,3 +115,19 @@ pub fn make_empty(serial: Int, lease: Str, depot: Str, hired_on: Str = "2027-01-
   _ = created(post_hire(serial, lease, hired_on))
   happen(depot, serial, "arrived", empty)
 }
+
+pub fn post_booking(
+  code: Str,
+  depot: Str,
+  boxes: Int,
+  status: Str = "confirmed",
+  box_type: Str = "dry_20",
+) -> Reply {
+  wanted = json.object().put("box_type", box_type).put("boxes", boxes).put("due_on", "2027-03-15")
+  manager()
+    .post("/bookings", wanted.put("code", code).put("depot", depot).put("status", status).finish())
+}
+
+pub fn make_booking(code: Str, depot: Str, boxes: Int) {
+  _ = created(post_booking(code, depot, boxes))
+}

@@ -42,6 +42,7 @@ pub BoxType is Row
 pub type Usd = Decimal(2)
 pub type DailyRent = Usd where 0 <= it <= 1_000
 pub type Charge = Usd where 0 <= it <= 1_000_000
+pub type BoxCount = Int where 0 <= it <= 1_000_000
 pub type MinimumDays = Int where 0 <= it <= 36_500
 
 // Reads a list's `after` and `limit` from the query string.
