@@ -14,6 +14,7 @@ import ./accounts
 import ./bookings
 import ./containers
 import ./database
+import ./inventory
 import ./leases
 import ./movements
 import ./places
@@ -25,6 +26,7 @@ fn add_routes(edit router: http.Router<Text>) {
   containers.add_routes(edit router)
   movements.add_routes(edit router)
   bookings.add_routes(edit router)
+  inventory.add_routes(edit router)
   router.health("/healthz", () => true)
 }
 
