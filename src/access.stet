@@ -164,3 +164,13 @@ pub fn bookings_for(_: Manager) -> sql.Writable<Bookings, sql.Everyone> { Bookin
 pub fn bookings_at(caller: AtDepot) -> sql.Writable<Bookings, sql.Everyone> {
   Bookings.rows().restrict_to("depot = {caller.depot}")
 }
+
+pub type Quotas {}
+Quotas is tables.Shared { name = "quota" }
+
+pub Quotas is row_ids.Table {
+  Key = Int
+  fn column() -> row_ids.Column { Quotas.whole().ids_in("id") }
+}
+
+pub fn quotas_for(_: Manager) -> sql.Writable<Quotas, sql.Everyone> { Quotas.rows() }

@@ -118,5 +118,18 @@ pub Migrations is db.Schema {
         alter table movement add booking text references booking
         """,
     ),
+    db.step(
+      "create_quota",
+      """
+        create table quota (
+          id bigserial primary key,
+          month text not null,
+          port text not null references port,
+          lessor text not null references lessor,
+          boxes integer not null check (boxes between 0 and 1000000),
+          return_fee numeric(9, 2) not null check (return_fee between 0 and 1000000),
+          unique (month, port, lessor))
+        """,
+    ),
   ]
 }

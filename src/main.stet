@@ -18,6 +18,7 @@ import ./inventory
 import ./leases
 import ./movements
 import ./places
+import ./quotas
 
 fn add_routes(edit router: http.Router<Text>) {
   accounts.add_routes(edit router)
@@ -27,6 +28,7 @@ fn add_routes(edit router: http.Router<Text>) {
   movements.add_routes(edit router)
   bookings.add_routes(edit router)
   inventory.add_routes(edit router)
+  quotas.add_routes(edit router)
   router.health("/healthz", () => true)
 }
 

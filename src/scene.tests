@@ -131,3 +131,14 @@ pub fn post_booking(
 pub fn make_booking(code: Str, depot: Str, boxes: Int) {
   _ = created(post_booking(code, depot, boxes))
 }
+
+pub fn put_quota(
+  lessor: Str,
+  boxes: Int,
+  return_fee: Usd = 0,
+  port: Str = "NLRTM",
+  month: Str = "2027-03",
+) -> Reply {
+  body = json.object().put("boxes", boxes).put("return_fee", return_fee).finish()
+  manager().put("/quotas/{month}/{port}/{lessor}", body)
+}
