@@ -1,0 +1,33 @@
+// Helpers that build a port on 2027-03-01, for the tests that need no server.
+import time { Date }
+import ./hire { Hire }
+import ./stock { Demand, Empty }
+import ./terms { BoxCount, BoxType, Charge, DailyRent, MinimumDays }
+import ./yard { Quota, Yard }
+
+// It was hired 59 days ago.
+pub fn an_empty(
+  number: Str,
+  depot: Str = "EAST",
+  lessor: Str = "ACME",
+  daily_rent: DailyRent = 1.00,
+  minimum_days: MinimumDays = 0,
+  repair_cost: Charge? = none,
+  box_type: BoxType = :dry_20,
+) -> Empty {
+  hired = Hire { hired_on: Date { year: 2027, month: 1, day: 1 }, daily_rent, minimum_days }
+  Empty { number, depot, box_type, lessor, repair_cost, hire: hired }
+}
+
+pub fn a_demand(depot: Str, boxes: BoxCount, box_type: BoxType = :dry_20) -> Demand {
+  Demand { depot, box_type, boxes }
+}
+
+pub fn a_quota(lessor: Str, boxes: BoxCount, return_fee: Charge = 0) -> Quota {
+  Quota { lessor, boxes, accepted: 0, ordered: 0, return_fee }
+}
+
+pub fn a_yard(take empties: List<Empty>, take demands: List<Demand>, quotas: [Quota]) -> Yard {
+  by_lessor = Map.of(quotas, quota => (quota.lessor, quota))
+  Yard { today: Date { year: 2027, month: 3, day: 1 }, empties, demands, quotas: by_lessor }
+}
