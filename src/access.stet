@@ -174,3 +174,14 @@ pub Quotas is row_ids.Table {
 }
 
 pub fn quotas_for(_: Manager) -> sql.Writable<Quotas, sql.Everyone> { Quotas.rows() }
+
+pub type Returns {}
+Returns is tables.Shared { name = "hand_back" }
+
+pub Returns is row_ids.Table {
+  Key = Int
+  fn column() -> row_ids.Column { Returns.whole().ids_in("id") }
+}
+
+pub fn returns() -> sql.Rows<Returns> { Returns.rows().read_only() }
+pub fn returns_for(_: Manager) -> sql.Writable<Returns, sql.Everyone> { Returns.rows() }

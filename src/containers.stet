@@ -35,6 +35,7 @@ pub data Container {
   depot: Text?,
   is_laden: Bool?,  // It's only known while the box is in a depot.
   repair_cost: Charge?,
+  is_set_aside: Bool,  // It has been ordered back, and is waiting for its lessor.
   returned_on: Date?,
 }
 
@@ -56,7 +57,10 @@ pub fn Container.state(self) -> State {
 
 fn all_hires() -> sql.Rows<Container> {
   """
-    select container.*, label.lessor, label.box_type
+    select container.*, label.lessor, label.box_type,
+      exists (
+        select 1 from {access.returns()}
+        where hand_back.container_id = container.id and hand_back.status = 'ordered') as is_set_aside
     from {access.containers()} join {access.lease_labels()} label on label.code = container.lease
     """
 }

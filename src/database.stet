@@ -131,5 +131,47 @@ pub Migrations is db.Schema {
           unique (month, port, lessor))
         """,
     ),
+    db.step(
+      "create_hand_back",
+      """
+        create table hand_back (
+          id bigserial primary key,
+          container_id bigint not null references container,
+          depot text not null references depot,
+          quota_id bigint not null references quota,
+          ordered_on date not null,
+          status text not null check (status in ('ordered', 'accepted', 'canceled')));
+        create unique index handed_back_once on hand_back (container_id) where status <> 'canceled';
+        create index hand_back_by_container on hand_back (container_id);
+        create index hand_back_by_quota on hand_back (quota_id, status);
+        create index hand_back_open on hand_back (quota_id) where status = 'ordered'
+        """,
+    ),
+    db_rules.always(
+      "returns_fit_quota",
+      "quota",
+      "boxes >= (select count(*) from hand_back where quota_id = quota.id and status <> 'canceled')",
+      message: "that would leave more returns than the quota allows",
+    ),
+    db_rules.always(
+      "return_follows_minimum",
+      "hand_back",
+      """
+        status = 'canceled' or exists (
+          select 1 from container join lease on lease.code = container.lease
+          where container.id = hand_back.container_id
+            and hand_back.ordered_on - container.hired_on >= lease.minimum_days)
+        """,
+    ),
+    db_rules.always(
+      "ordered_box_waits_empty",
+      "hand_back",
+      """
+        status <> 'ordered' or exists (
+          select 1 from container
+          where container.id = hand_back.container_id
+            and container.depot = hand_back.depot and not container.is_laden)
+        """,
+    ),
   ]
 }

@@ -19,6 +19,7 @@ import ./leases
 import ./movements
 import ./places
 import ./quotas
+import ./returns
 
 fn add_routes(edit router: http.Router<Text>) {
   accounts.add_routes(edit router)
@@ -29,6 +30,7 @@ fn add_routes(edit router: http.Router<Text>) {
   bookings.add_routes(edit router)
   inventory.add_routes(edit router)
   quotas.add_routes(edit router)
+  returns.add_routes(edit router)
   router.health("/healthz", () => true)
 }
 

@@ -66,6 +66,10 @@ fn record(
     fail error.conflict("{refusal.reason}", code: "{refusal}")
   }
 
+  if event is :left and box.is_set_aside {
+    fail error.conflict("that container is set aside for its lessor", code: "set_aside")
+  }
+
   stay = if state.place is :depot(current) { some(current) } else { none }
   tx.must_change("""
     update {access.containers_at(caller)}

@@ -142,3 +142,20 @@ pub fn put_quota(
   body = json.object().put("boxes", boxes).put("return_fee", return_fee).finish()
   manager().put("/quotas/{month}/{port}/{lessor}", body)
 }
+
+pub fn post_order(serials: [Int]) -> Reply {
+  manager().post("/returns", json.object().put("containers", serials.map(box_number)).finish())
+}
+
+// Returns the id of the box's return.
+pub fn make_order(serial: Int) -> Int { created(post_order([serial])).int_at("returns.0.id") }
+
+pub fn make_quota(
+  lessor: Str,
+  boxes: Int,
+  return_fee: Usd = 0,
+  port: Str = "NLRTM",
+  month: Str = "2027-03",
+) {
+  expect put_quota(lessor, boxes, return_fee, port, month).status() == 200
+}

@@ -1,0 +1,85 @@
+import keys
+import tasks
+import server/scenarios
+import ./scene {
+  created, happen, laden, make_booking, make_empty, make_line, make_order, make_quota, manager,
+  pass_days, post_event, post_hire, post_order, put_quota, refusal, with_server,
+}
+
+with scenarios
+with Keys, keys.KeyChecks = scene.keys_for_server()
+
+// ACME has a quota at Rotterdam, and its boxes 0, 1 and 2 are empty at EAST.
+fn make_three_empties(quota: Int) {
+  make_line()
+  make_quota("ACME", quota)
+  for serial in 0..3 { make_empty(serial, "CHEAP", "EAST") }
+}
+
+test "an order sets its box aside and holds quota, until it's canceled" {
+  with_server(() => {
+    make_three_empties(1)
+    id = make_order(0)
+    expect manager().get("/returns?depot=EAST&status=ordered").json_at("items")
+      == `[{"id":1,"number":"BOXU0000000","lessor":"ACME","depot":"EAST","status":"ordered","ordered_on":"2027-03-01"}]`
+    expect manager().get("/ports/NLRTM/stock").int_at("totals.0.spare") == 2
+    expect refusal(post_event(manager(), "EAST", 0, "left")) == "409 set_aside"
+    expect refusal(post_order([0])) == "409 not_available"
+    expect refusal(post_order([1])) == "409 over_quota"
+    expect put_quota("ACME", 0).status() == 409
+
+    expect manager().post("/returns/{id}/cancel", "").text_at("status") == "canceled"
+    expect refusal(manager().post("/returns/{id}/cancel", "")) == "409 not_open"
+    happen("EAST", 0, "left")
+    _ = make_order(1)
+  })
+}
+
+test "an order with one bad box is refused whole, and says which" {
+  with_server(() => {
+    make_three_empties(9)
+    make_booking("B1", "WEST", 3)
+    make_empty(3, "CHEAP", "EAST", "2027-01-31")
+    make_empty(4, "CHEAP", "ELBE")
+    _ = created(post_hire(5, "CHEAP"))
+    happen("EAST", 5, "arrived", laden)
+
+    for (serial, code) in [(4, "no_quota"), (5, "not_available"), (6, "not_available")] {
+      reply = post_order([0, serial])
+      expect refusal(reply) == "409 {code}" and reply.text_at("field") == "containers[1]"
+    }
+
+    expect refusal(post_order([3])) == "409 in_minimum_period"
+    expect refusal(post_order([0, 1])) == "409 needed_for_bookings"
+    expect post_order([0, 0]).status() == 400 and post_order([]).status() == 400
+    expect manager().get("/returns").int_at("items.size") == 0
+
+    pass_days(1)
+    make_quota("ACME", 1, port: "DEHAM")
+    expect created(post_order([3, 4])).int_at("returns.size") == 2
+  })
+}
+
+test "orders made at once share neither the last of a quota nor the last spare box" {
+  is_quota_scarce = each(true, false)
+  with_server(() => {
+    make_three_empties(if is_quota_scarce { 1 } else { 9 })
+    make_quota("BOLT", 9)
+    make_empty(3, if is_quota_scarce { "CHEAP" } else { "DEAR" }, "EAST")
+    if not is_quota_scarce { make_booking("B1", "EAST", 3) }
+    expect tasks.map_index(4, at => post_order([at]).status()).sorted() == [201, 409, 409, 409]
+    expect manager().get("/returns").int_at("items.size") == 1
+  })
+}
+
+// This runs many times, and loses a different reply inside `simulate` each time.
+test "a retry gets the first order, even if a reply is lost" {
+  with_server(() => {
+    make_three_empties(1)
+    client = manager().with_header("idempotency-key", "k")
+    body = `{"containers":["BOXU0000000"]}`
+    _ = simulate(only: [:lost_reply], () => client.post("/returns", body))
+    expect client.post("/returns", body).status() == 201
+    expect manager().get("/returns").int_at("items.size") == 1
+  })
+}
