@@ -175,6 +175,16 @@ pub Quotas is row_ids.Table {
 
 pub fn quotas_for(_: Manager) -> sql.Writable<Quotas, sql.Everyone> { Quotas.rows() }
 
+pub data QuotaLimit is Row { id: Int, month: Text, lessor: Text, boxes: Int }
+
+// The quotas of the depot's port, without their fees.
+pub fn quota_limits_at(caller: AtDepot) -> sql.Rows<QuotaLimit> {
+  """
+    select quota.id, month, lessor, boxes
+    from {Quotas.rows()} join {depots()} on depot.port = quota.port where depot.code = {caller.depot}
+    """
+}
+
 pub type Returns {}
 Returns is tables.Shared { name = "hand_back" }
 
@@ -185,3 +195,7 @@ pub Returns is row_ids.Table {
 
 pub fn returns() -> sql.Rows<Returns> { Returns.rows().read_only() }
 pub fn returns_for(_: Manager) -> sql.Writable<Returns, sql.Everyone> { Returns.rows() }
+
+pub fn returns_at(caller: AtDepot) -> sql.Writable<Returns, sql.Everyone> {
+  Returns.rows().restrict_to("depot = {caller.depot}")
+}

@@ -45,7 +45,7 @@ pub Container is Row
 pub fn Container.state(self) -> State {
   place: whereabouts.Place = match @place {
     :away => :away
-    :returned => :returned
+    :returned => :returned(@returned_on else panic("the table works out the place from that day"))
     :depot => :depot(Stay {
       depot: @depot else panic("the table works out the place from the depot"),
       is_laden: @is_laden else panic("the table requires a load in a depot"),

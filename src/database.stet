@@ -173,5 +173,14 @@ pub Migrations is db.Schema {
             and container.depot = hand_back.depot and not container.is_laden)
         """,
     ),
+    db_rules.always(
+      "acceptance_stops_rent",
+      "container",
+      """
+        (returned_on is not null) = exists (
+          select 1 from hand_back where container_id = container.id and status = 'accepted')
+        """,
+    ),
+    db_rules.on_update("returned_hire_is_final", "container", "old.returned_on is null"),
   ]
 }

@@ -54,7 +54,7 @@ fn repaired(caller: AtDepot, edit tx: Tx, number: BoxNumber) -> Container {
 }
 
 // Every change to a box's place, load or damage is made here, along with its line of history.
-fn record(
+pub fn record(
   edit tx: Tx,
   caller: AtDepot,
   number: Str,
@@ -71,9 +71,11 @@ fn record(
   }
 
   stay = if state.place is :depot(current) { some(current) } else { none }
+  returned_on = if state.place is :returned(day) { some(day) } else { none }
   tx.must_change("""
     update {access.containers_at(caller)}
-    set depot = {stay?.depot}, is_laden = {stay?.is_laden}, repair_cost = {state.repair_cost}
+    set depot = {stay?.depot}, is_laden = {stay?.is_laden}, repair_cost = {state.repair_cost},
+      returned_on = {returned_on}
     where id = {box.id}
     """)
   tx.execute("""
@@ -86,12 +88,12 @@ fn record(
 }
 
 table name_of(event: Event) -> Str {
-  :arrived(_) => "arrived"
-  :left       => "left"
-  :emptied    => "emptied"
-  :damaged(_) => "damaged"
-  :repaired   => "repaired"
-  :accepted   => "accepted"
+  :arrived(_)  => "arrived"
+  :left        => "left"
+  :emptied     => "emptied"
+  :damaged(_)  => "damaged"
+  :repaired    => "repaired"
+  :accepted(_) => "accepted"
 }
 
 // The load and the repair cost are as the event left them.

@@ -5,16 +5,19 @@ import sql { Row }
 import time { Date }
 import server/db { Page, Tx }
 import server/http { Created, SignedIn }
+import server/row
 import server/row_ids { Id }
 import server/verbs { Verbs }
-import ./access { Manager, Returns }
+import ./access { AtDepot, Manager, QuotaLimit, Returns }
 import ./inventory
+import ./movements
 import ./terms { BoxNumber, Code, Paging }
 
 pub fn add_routes(edit router: http.Router<Text>) {
   // An order reads all of its ports' empties.
   router.with(http.Options { cpu: 5s }, group => group.change("POST /returns", order_returns))
   router.change("POST /returns/:id/cancel", cancel_return)
+  router.change("POST /depots/:depot/returns/:id/accepted", accept_return)
   router.read("GET /returns", list_returns)
 }
 
@@ -29,11 +32,13 @@ data Return is Json, Row {
   depot: Text,
   status: Status,
   ordered_on: Date,
+  accepted_on: Date?,
 }
 
 fn all_returns() -> sql.Rows<Return> {
   """
-    select hand_back.id, number, label.lessor, hand_back.depot, status, ordered_on
+    select hand_back.id, number, label.lessor, hand_back.depot, status, ordered_on,
+      case when status = 'accepted' then returned_on end as accepted_on
     from {access.returns()}
       join {access.containers()} on container.id = hand_back.container_id
       join {access.lease_labels()} label on label.code = container.lease
@@ -100,15 +105,61 @@ fn Order.blame(self, number: Str, take reason: error.Error) -> error.Error {
   error.with_field(reason, "containers[{at}]")
 }
 
-// The box is free again, and so is its place in the quota.
-fn cancel_return(manager: Manager, edit tx: Tx, id: Int) -> Return {
-  found = error.found(tx.find<Return>(all_returns(), id))
+fn find_open(edit tx: Tx, rows: sql.Rows<Return>, id: Int) -> Return {
+  found = error.found(tx.find<Return>(rows, id))
   if found.status is not :ordered {
     fail error.conflict("that return is {found.status} already", code: "not_open")
   }
 
+  found
+}
+
+// The box is free again, and so is its place in the quota.
+fn cancel_return(manager: Manager, edit tx: Tx, id: Int) -> Return {
+  open = find_open(edit tx, all_returns(), id)
   tx.must_change("update {access.returns_for(manager)} set status = 'canceled' where id = {id}")
-  Return { ..found, status: :canceled }
+  Return { ..open, status: :canceled }
+}
+
+data Acceptance is Json { accepted_on: Date }
+
+// The lessor has taken the box. That may be recorded late, and rent stops on the day that's given.
+fn accept_return(caller: AtDepot, edit tx: Tx, id: Int, acceptance: Acceptance) -> Return {
+  open = find_open(edit tx, all_returns().where("depot = {caller.depot}"), id)
+  day = acceptance.accepted_on
+  if day < open.ordered_on or day > terms.today() {
+    fail error.with_field(
+      error.bad_request("must be from the day of the order to today"),
+      "accepted_on",
+    )
+  }
+
+  quota_id = quota_with_room(edit tx, caller, open, day)
+  _ = movements.record(edit tx, caller, open.number, :accepted(day))
+  tx.must_change(
+    "update {access.returns_at(caller)} set status = 'accepted', quota_id = {quota_id} where id = {id}"
+  )
+  Return { ..open, status: :accepted, accepted_on: day }
+}
+
+// A return counts in the month that it's accepted, which may be later than the one it was ordered
+// in.
+fn quota_with_room(edit tx: Tx, caller: AtDepot, open: Return, day: Date) -> Int {
+  quota = tx.one<QuotaLimit>("""
+    select * from {access.quota_limits_at(caller)} limits
+    where lessor = {open.lessor} and month = {day.year_month()}
+    """)
+    else fail error.conflict("the lessor has no quota here that month", code: "no_quota")
+
+  others = row.required(tx.one<Int>("""
+    select count(*) from {access.returns()}
+    where quota_id = {quota.id} and status <> 'canceled' and id <> {open.id}
+    """))
+  if others >= quota.boxes {
+    fail error.conflict("the lessor's quota here is used up that month", code: "over_quota")
+  }
+
+  quota.id
 }
 
 data Filter is http.Query { depot: Code? = none, status: Status? = none }

@@ -2,8 +2,9 @@ import keys
 import tasks
 import server/scenarios
 import ./scene {
-  created, happen, laden, make_booking, make_empty, make_line, make_order, make_quota, manager,
-  pass_days, post_event, post_hire, post_order, put_quota, refusal, with_server,
+  created, happen, laden, empty, make_clerk, post_acceptance, make_booking, make_empty, make_line,
+  make_order, make_quota, manager, pass_days, post_event, post_hire, post_order, put_quota, refusal,
+  with_server,
 }
 
 with scenarios
@@ -81,5 +82,75 @@ test "a retry gets the first order, even if a reply is lost" {
     _ = simulate(only: [:lost_reply], () => client.post("/returns", body))
     expect client.post("/returns", body).status() == 201
     expect manager().get("/returns").int_at("items.size") == 1
+  })
+}
+
+test "rent stops on the day of acceptance, and not on the day of the order" {
+  with_server(() => {
+    make_three_empties(1)
+    (ann, bo) = (make_clerk("ann", "EAST"), make_clerk("bo", "WEST"))
+    id = make_order(0)
+    pass_days(5)
+    expect manager().get("/containers/BOXU0000000/rent").json_at("rent") == "64.00"
+    expect post_acceptance(bo, "WEST", id, "2027-03-04").status() == 404
+    expect post_acceptance(ann, "EAST", id, "2027-02-28").text_at("field") == "accepted_on"
+    expect post_acceptance(ann, "EAST", id, "2027-03-07").text_at("field") == "accepted_on"
+    expect post_acceptance(ann, "EAST", id, "2027-03-04").text_at("status") == "accepted"
+
+    pass_days(10)
+    expect manager().get("/containers/BOXU0000000/rent").json_at("rent") == "62.00"
+    expect ann.get("/containers/BOXU0000000").text_at("place") == "returned"
+    expect ann.get("/returns").text_at("items.0.accepted_on") == "2027-03-04"
+    expect refusal(post_event(ann, "EAST", 0, "arrived", empty)) == "409 returned"
+    expect refusal(post_acceptance(ann, "EAST", id, "2027-03-02")) == "409 not_open"
+    expect refusal(manager().post("/returns/{id}/cancel", "")) == "409 not_open"
+    expect refusal(post_order([1])) == "409 over_quota"
+  })
+}
+
+test "a returned box can be hired again, but no day is paid for twice" {
+  with_server(() => {
+    make_three_empties(1)
+    expect post_acceptance(manager(), "EAST", make_order(0), "2027-03-01").status() == 200
+    expect post_hire(0, "DEAR", "2027-02-28").status() == 409
+    expect post_hire(0, "DEAR", "2027-03-01").text_at("place") == "away"
+    expect manager().get("/containers/BOXU0000000/rent").int_at("days") == 0
+    expect manager().get("/containers?number=BOXU0000000").int_at("items.size") == 2
+  })
+}
+
+test "an order that's accepted in a later month uses that month's quota" {
+  with_server(() => {
+    make_three_empties(2)
+    (first, second) = (make_order(0), make_order(1))
+    pass_days(31)
+    expect refusal(post_acceptance(manager(), "EAST", first, "2027-04-01")) == "409 no_quota"
+    make_quota("ACME", 1, month: "2027-04")
+    expect refusal(post_order([2])) == "409 over_quota"
+
+    expect post_acceptance(manager(), "EAST", first, "2027-04-01").status() == 200
+    expect refusal(post_acceptance(manager(), "EAST", second, "2027-04-01")) == "409 over_quota"
+    expect post_acceptance(manager(), "EAST", second, "2027-03-31").status() == 200
+    expect refusal(post_order([2])) == "409 over_quota"
+    make_quota("ACME", 2, month: "2027-04")
+    _ = make_order(2)
+  })
+}
+
+test "a return that's accepted and canceled at once ends as one or the other" {
+  with_server(() => {
+    make_three_empties(1)
+    id = make_order(0)
+    statuses = tasks.map_index(2, at => {
+      if at == 0 {
+        return post_acceptance(manager(), "EAST", id, "2027-03-01").status()
+      }
+
+      manager().post("/returns/{id}/cancel", "").status()
+    })
+
+    expect statuses.sorted() == [200, 409]
+    place = manager().get("/containers/BOXU0000000").text_at("place")
+    expect place == if statuses[0] == 200 { "returned" } else { "depot" }
   })
 }

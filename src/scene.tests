@@ -159,3 +159,8 @@ pub fn make_quota(
 ) {
   expect put_quota(lessor, boxes, return_fee, port, month).status() == 200
 }
+
+pub fn post_acceptance(client: TestClient, depot: Str, id: Int, accepted_on: Str) -> Reply {
+  body = json.object().put("accepted_on", accepted_on).finish()
+  client.post("/depots/{depot}/returns/{id}/accepted", body)
+}

@@ -1,13 +1,20 @@
 // Where a box is and what state it's in, and how each event at a depot changes that.
+import time { Date }
 import ./terms { Charge }
 
 pub data Stay { depot: Text, is_laden: Bool }
-pub type Place = depot(Stay) | away | returned
+pub type Place = depot(Stay) | away | returned(Date)
 
 // A box is damaged if it has a repair cost. That goes with it from one depot to the next.
 pub data State { place: Place, repair_cost: Charge? = none }
 
-pub type Event = arrived(is_laden: Bool) | left | emptied | damaged(Charge) | repaired | accepted
+pub type Event =
+  | arrived(is_laden: Bool)
+  | left
+  | emptied
+  | damaged(Charge)
+  | repaired
+  | accepted(Date)
 
 pub table Refusal  | reason: Literal {
   returned         | "that container is back with its lessor"
@@ -34,15 +41,15 @@ pub fn State.after(self, depot: Str, event: Event) -> State {
   claim if succeeds {
     match event {
       :left => result.place is :away
-      :accepted => result.place is :returned
+      :accepted(day) => result.place == :returned(day)
       else => result.place is :depot(stay) and stay.depot == depot
     }
   }
 
-  claim if @place is :returned { fails }
+  claim if @place is :returned(_) { fails }
 
   stay = match @place {
-    :returned => fail Refusal.returned
+    :returned(_) => fail Refusal.returned
     :away => {
       :arrived(is_laden) = event else fail Refusal.not_here
       return State { ..self, place: :depot(Stay { depot, is_laden }) }
@@ -60,7 +67,7 @@ pub fn State.after(self, depot: Str, event: Event) -> State {
     :damaged(cost) => State { ..self, repair_cost: cost }
     :repaired if @repair_cost is none => fail Refusal.not_damaged
     :repaired => State { ..self, repair_cost: none }
-    :accepted if stay.is_laden => fail Refusal.not_empty
-    :accepted => State { ..self, place: :returned }
+    :accepted(_) if stay.is_laden => fail Refusal.not_empty
+    :accepted(day) => State { ..self, place: :returned(day) }
   }
 }

@@ -11,11 +11,12 @@ test "damage goes with a box until it's repaired, and the latest estimate counts
 }
 
 test "an event that can't have happened is refused, with the reason" {
+  day = Date { year: 2027, month: 3, day: 1 }
   expect at_east(false).after("EAST", :arrived(false)) fails :already_here
   expect at_east(false).after("WEST", :arrived(false)) fails :at_another_depot
   expect at_east(false).after("EAST", :emptied) fails :not_laden
   expect at_east(false).after("EAST", :repaired) fails :not_damaged
-  expect at_east(true).after("EAST", :accepted) fails :not_empty
+  expect at_east(true).after("EAST", :accepted(day)) fails :not_empty
   expect State { place: :away }.after("EAST", :left) fails :not_here
-  expect at_east(false).after("EAST", :accepted).after("EAST", :arrived(false)) fails :returned
+  expect at_east(false).after("EAST", :accepted(day)).after("EAST", :arrived(false)) fails :returned
 }
