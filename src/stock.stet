@@ -22,6 +22,9 @@ pub Demand is Row
 // The boxes of one type in one depot, or in the whole port if `depot` is none.
 pub data Pool { depot: Text?, box_type: BoxType }
 
+pub fn Empty.pool(self) -> Pool { Pool { depot: @depot, box_type: @box_type } }
+pub fn Pool.in_whole_port(self) -> Pool { Pool { depot: none, box_type: @box_type } }
+
 // A damaged box can't fill a booking.
 pub data Level { sound: Int = 0, damaged: Int = 0, booked: Int = 0 }
 
@@ -49,6 +52,11 @@ pub spec fn booked_in(pool: Pool, demands: [Demand]) -> Int {
 pub data Stock { levels: Map<Pool, Level> }
 
 pub fn Stock.level(self, pool: Pool) -> Level { @levels.get(pool) else Level {} }
+
+// Whether a depot lacks boxes of the pool's type for its bookings, or its whole port does.
+pub fn Stock.is_short_of(self, pool: Pool) -> Bool {
+  @level(pool).short() > 0 or @level(pool.in_whole_port()).short() > 0
+}
 
 pub fn Stock.of(empties: [Empty], demands: [Demand]) -> Stock {
   claim every pool: Pool { result.level(pool).sound == sound_in(pool, empties) }

@@ -99,10 +99,7 @@ fn Yard.count_by_lessor(self, chosen: Set<Text>) -> Map<Text, Int> {
 // stays too while bookings are short, since it could be repaired for them.
 fn Yard.breach(self, box: Empty, staying: Stock, going: Int) -> Breach? {
   if box.hire.minimum_days_left(@today) > 0 { return :in_minimum_period }
-
-  in_depot = staying.level(Pool { depot: box.depot, box_type: box.box_type })
-  in_port = staying.level(Pool { depot: none, box_type: box.box_type })
-  if in_depot.short() > 0 or in_port.short() > 0 { return :needed_for_bookings }
+  if staying.is_short_of(box.pool()) { return :needed_for_bookings }
 
   quota = @quotas.get(box.lessor) else return :no_quota
   if going > quota.room() { :over_quota } else { none }
