@@ -18,6 +18,7 @@ import ./inventory
 import ./leases
 import ./movements
 import ./places
+import ./plan
 import ./quotas
 import ./returns
 
@@ -31,6 +32,7 @@ fn add_routes(edit router: http.Router<Text>) {
   inventory.add_routes(edit router)
   quotas.add_routes(edit router)
   returns.add_routes(edit router)
+  plan.add_routes(edit router)
   router.health("/healthz", () => true)
 }
 

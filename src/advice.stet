@@ -1,0 +1,117 @@
+// What the equipment manager is told about one port: which boxes to hand back, and which quota will
+// lapse.
+import json { Json }
+import time { Date }
+import ./choice { Horizon }
+import ./stock { Empty }
+import ./terms { BoxType, Usd }
+import ./yard { Quota, Yard, is_allowed }
+
+pub data Proposal {
+  number: Text,
+  depot: Text,
+  lessor: Text,
+  box_type: BoxType,
+  rent_saved: Usd,
+  repair_cost: Usd,
+  return_fee: Usd,
+  saving: Usd,
+}
+
+pub Proposal is Json
+
+pub fn numbers_of(proposals: [Proposal]) -> Set<Text> {
+  Set.of(proposals.map(proposal => proposal.number))
+}
+
+// Returns the boxes to hand back, with those that save the most first.
+pub fn proposals_for(yard: Yard, horizon: Horizon) -> List<Proposal> {
+  claim is_allowed(yard, numbers_of(result))
+  claim every proposal in result { proposal.saving > 0 }
+
+  chosen = choice.best_returns(yard, horizon)
+  var proposals =
+    yard.empties.filter(box => chosen.has(box.number)).map(box => propose(yard, box, horizon))
+  proposals.sort_by(proposal => -proposal.saving.units)
+
+  // The choice is only tested, so the proved check has the last word.
+  if yard.objection(numbers_of(proposals)) is not none { panic("the choice breaks a rule") }
+  if proposals.any(proposal => proposal.saving <= 0) { panic("a chosen box saves nothing") }
+  proposals
+}
+
+fn propose(yard: Yard, box: Empty, horizon: Horizon) -> Proposal {
+  claim result.saving == result.rent_saved - result.repair_cost - result.return_fee
+
+  quota = yard.quotas.get(box.lessor) else panic("a box is only chosen under a quota")
+  Proposal {
+    number: box.number,
+    depot: box.depot,
+    lessor: box.lessor,
+    box_type: box.box_type,
+    rent_saved: choice.rent_saved(box, horizon),
+    repair_cost: box.repair_cost else 0,
+    return_fee: quota.return_fee,
+    saving: choice.saving(box, quota, horizon),
+  }
+}
+
+// Why a lessor's other empties at the port don't fill its quota. Each is counted once, under the
+// first of these that fits.
+pub data Kept {
+  not_worth_returning: Int = 0,
+  minimum_ends_this_month: Int = 0,  // A later plan may still use the quota for these.
+  minimum_ends_later: Int = 0,
+  not_spare: Int = 0,
+}
+
+// A quota that has places left even if every proposal is followed.
+pub data Lapse {
+  lessor: Text,
+  quota: Int,
+  accepted: Int,
+  ordered: Int,
+  proposed: Int,
+  unused: Int,
+  kept: Kept,
+}
+
+pub Lapse is Json
+
+pub fn lapses(yard: Yard, proposals: [Proposal], horizon: Horizon) -> List<Lapse> {
+  chosen = numbers_of(proposals)
+  yard.quotas.filter_map((lessor, quota) => {
+    proposed = proposals.count(proposal => proposal.lessor == lessor)
+    unused = quota.room() - proposed
+    if unused <= 0 { return none }
+
+    others = yard.empties.filter(box => box.lessor == lessor and not chosen.has(box.number))
+    Lapse {
+      lessor,
+      quota: quota.boxes,
+      accepted: quota.accepted,
+      ordered: quota.ordered,
+      proposed,
+      unused,
+      kept: why_kept(others, quota, yard.today, horizon),
+    }
+  })
+}
+
+fn why_kept(boxes: [Empty], quota: Quota, today: Date, horizon: Horizon) -> Kept {
+  month_end = today.year_month().last_day()
+  var kept = Kept {}
+  for box in boxes {
+    if choice.saving(box, quota, horizon) <= 0 {
+      kept.not_worth_returning += 1
+    } else if box.hire.minimum_days_left(month_end) > 0 {
+      kept.minimum_ends_later += 1
+    } else if box.hire.minimum_days_left(today) > 0 {
+      kept.minimum_ends_this_month += 1
+    } else {
+      kept.not_spare += 1
+    }
+  }
+
+  kept
+}

@@ -1,0 +1,79 @@
+import keys
+import server/scenarios
+import ./scene {
+  created, happen, make_booking, make_clerk, make_empty, make_line, make_order, make_quota, manager,
+  pass_days, post_acceptance, post_order, with_server,
+}
+
+with scenarios
+with Keys, keys.KeyChecks = scene.keys_for_server()
+
+// Returns the last digit of each box that's proposed, in order.
+fn proposed(query: Str = "") -> Text {
+  plan = json.parse(manager().get("/plan{query}").body)
+  var digits = ""
+  for port in plan.at("ports").items() {
+    for proposal in port.at("returns").items() {
+      digits.add(proposal.at("number").text().last_bytes(1))
+    }
+  }
+
+  digits
+}
+
+test "the manager gets the boxes to hand back, and the quota that will lapse" {
+  with_server(() => {
+    make_line()
+    for serial in 1..=2 { make_empty(serial, "CHEAP", "EAST") }
+    make_empty(3, "DEAR", "EAST")
+    make_empty(4, "DEAR", "ELBE")
+    happen("ELBE", 4, "damaged", `{"repair_cost":100}`)
+    make_booking("B1", "EAST", 1)
+    make_quota("ACME", 3, 20.00)
+    make_quota("BOLT", 1, 25.00)
+    make_quota("BOLT", 1, 30.00, "DEHAM")
+    expect proposed() == "431" and proposed("?port=NLRTM") == "31"
+    expect proposed("?horizon_days=20") == "3"
+
+    plan = manager().get("/plan")
+    expect plan.text_at("quotas_end_on") == "2027-03-31" and plan.json_at("saving") == "365.00"
+    expect plan.json_at("ports.0")
+      == `{"port":"DEHAM","saving":95.00,"returns":[{"number":"BOXU0000004","depot":"ELBE",`
+        + `"lessor":"BOLT","box_type":"dry_20","rent_saved":225.00,"repair_cost":100.00,`
+        + `"return_fee":30.00,"saving":95.00}],"lapsing":[]}`
+    expect plan.int_at("ports.1.lapsing.size") == 1
+    expect plan.int_at("ports.1.lapsing.0.unused") == 2
+    expect plan.int_at("ports.1.lapsing.0.kept.not_spare") == 1
+
+    // Once the list is ordered, nothing is proposed twice, and the same quota lapses.
+    id = created(post_order([4, 3, 1])).int_at("returns.0.id")
+    expect post_acceptance(manager(), "EAST", id, "2027-03-01").status() == 200
+    expect proposed() == ""
+    lapse = manager().get("/plan?port=NLRTM")
+    expect lapse.int_at("ports.0.lapsing.0.accepted") == 1
+    expect lapse.int_at("ports.0.lapsing.0.unused") == 2
+  })
+}
+
+test "a box is proposed once its minimum is over, and only while that month's quota lasts" {
+  with_server(() => {
+    make_line()
+    make_quota("ACME", 5)
+    make_empty(1, "CHEAP", "EAST", "2027-03-01")
+    pass_days(29)
+    expect proposed() == ""
+    pass_days(1)
+    expect proposed() == "1"
+    pass_days(1)
+    expect manager().get("/plan").json_at("ports") == "[]" and proposed("?port=NLRTM") == ""
+  })
+}
+
+test "a plan is for managers, a known port and a real horizon" {
+  with_server(() => {
+    make_line()
+    expect make_clerk("ann", "EAST").get("/plan").status() == 403
+    expect manager().get("/plan?port=BEANR").status() == 404
+    expect manager().get("/plan?horizon_days=0").status() == 400
+  })
+}
