@@ -1,9 +1,10 @@
-// What the equipment manager is told about one port: which boxes to hand back, and which quota will
-// lapse.
+// What the equipment manager is told about one port: which boxes to hand back, which quota will
+// lapse, and which open orders need another look.
 import json { Json }
+import sql { Row }
 import time { Date }
 import ./choice { Horizon }
-import ./stock { Empty }
+import ./stock { Empty, Pool, Stock }
 import ./terms { BoxType, Usd }
 import ./yard { Quota, Yard, is_allowed }
 
@@ -114,4 +115,28 @@ fn why_kept(boxes: [Empty], quota: Quota, today: Date, horizon: Horizon) -> Kept
   }
 
   kept
+}
+
+pub data OpenOrder { id: Int, number: Text, depot: Text, box_type: BoxType, ordered_on: Date }
+pub OpenOrder is Row
+
+pub type Concern = needed_for_bookings | from_an_earlier_month
+pub data Warning { return_id: Int, number: Text, depot: Text, concern: Concern }
+pub Warning is Json
+
+// An order was allowed when it was made, but bookings and the month can change while it's open.
+pub fn warnings(yard: Yard, orders: [OpenOrder]) -> List<Warning> {
+  counted = Stock.of(yard.empties, yard.demands)
+  orders.filter_map(order => {
+    concern = try order.concern(counted, yard.today)
+    Warning { return_id: order.id, number: order.number, depot: order.depot, concern }
+  })
+}
+
+fn OpenOrder.concern(self, counted: Stock, today: Date) -> Concern? {
+  if counted.is_short_of(Pool { depot: @depot, box_type: @box_type }) {
+    return :needed_for_bookings
+  }
+
+  if @ordered_on.year_month() < today.year_month() { :from_an_earlier_month } else { none }
 }

@@ -1,8 +1,8 @@
 import keys
 import server/scenarios
 import ./scene {
-  created, happen, make_booking, make_clerk, make_empty, make_line, make_order, make_quota, manager,
-  pass_days, post_acceptance, post_order, with_server,
+  created, happen, make_booking, make_clerk, make_empty, make_line, make_order, make_order,
+  make_quota, manager, pass_days, post_acceptance, post_order, with_server,
 }
 
 with scenarios
@@ -40,7 +40,7 @@ test "the manager gets the boxes to hand back, and the quota that will lapse" {
     expect plan.json_at("ports.0")
       == `{"port":"DEHAM","saving":95.00,"returns":[{"number":"BOXU0000004","depot":"ELBE",`
         + `"lessor":"BOLT","box_type":"dry_20","rent_saved":225.00,"repair_cost":100.00,`
-        + `"return_fee":30.00,"saving":95.00}],"lapsing":[]}`
+        + `"return_fee":30.00,"saving":95.00}],"lapsing":[],"warnings":[]}`
     expect plan.int_at("ports.1.lapsing.size") == 1
     expect plan.int_at("ports.1.lapsing.0.unused") == 2
     expect plan.int_at("ports.1.lapsing.0.kept.not_spare") == 1
@@ -75,5 +75,23 @@ test "a plan is for managers, a known port and a real horizon" {
     expect make_clerk("ann", "EAST").get("/plan").status() == 403
     expect manager().get("/plan?port=BEANR").status() == 404
     expect manager().get("/plan?horizon_days=0").status() == 400
+  })
+}
+
+test "the plan warns of an open order that a later booking needs, or whose month is over" {
+  with_server(() => {
+    make_line()
+    make_quota("ACME", 1)
+    make_empty(1, "CHEAP", "EAST")
+    _ = make_order(1)
+    expect manager().get("/plan").json_at("ports.0.warnings") == "[]"
+
+    make_booking("B1", "EAST", 1)
+    expect manager().get("/plan").json_at("ports.0.warnings")
+      == `[{"return_id":1,"number":"BOXU0000001","depot":"EAST","concern":"needed_for_bookings"}]`
+
+    expect manager().patch("/bookings/B1", `{"status":"canceled"}`).status() == 200
+    pass_days(31)
+    expect manager().get("/plan").text_at("ports.0.warnings.0.concern") == "from_an_earlier_month"
   })
 }
