@@ -15,6 +15,7 @@ import ./whereabouts { State, Stay }
 
 pub fn add_routes(edit router: http.Router<Text>) {
   router.change("POST /containers", add_container)
+  router.change("PATCH /containers/:number", correct_hire)
   router.read("GET /containers", list_containers)
   router.query("GET /containers/:number", show_container)
   router.query("GET /containers/:number/rent", show_rent)
@@ -27,7 +28,7 @@ pub PlaceKind is Row
 pub data Container {
   id: Id<Containers>,
   number: Text,
-  lease: Text,
+  lease: Code,
   lessor: Text,
   box_type: BoxType,
   hired_on: Date,
@@ -83,6 +84,29 @@ fn add_container(manager: Manager, edit tx: Tx, new: NewHire) -> Created<Contain
     """)
     else fail error.conflict("that container is on hire already", code: "on_hire")
   Created(row.required(find(edit tx, new.number)))
+}
+
+data Correction is Json { lease: Code, hired_on: Date }
+
+// Mends a slip in how a hire was entered. A return rests on those terms, so it ends the chance.
+fn correct_hire(
+  manager: Manager,
+  edit tx: Tx,
+  number: BoxNumber,
+  patch: http.Patch<Correction>,
+) -> Container {
+  box = error.found(find(edit tx, number))
+  if box.is_set_aside or box.place is :returned {
+    fail error.conflict("that container has been ordered back", code: "ordered_back")
+  }
+
+  new = patch.applied_to(Correction { lease: box.lease, hired_on: box.hired_on })
+  check_terms(edit tx, manager, new.lease, new.hired_on)
+  tx.must_change("""
+    update {access.containers_for(manager)} set lease = {new.lease}, hired_on = {new.hired_on}
+    where id = {box.id}
+    """)
+  row.required(find(edit tx, number))
 }
 
 fn check_terms(edit tx: Tx, manager: Manager, lease: Str, hired_on: Date) {

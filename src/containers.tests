@@ -1,7 +1,8 @@
 import keys
 import server/scenarios
 import ./scene {
-  created, make_clerk, make_line, manager, pass_days, post_hire, refusal, with_server,
+  created, make_clerk, make_empty, make_line, make_order, make_quota, manager, pass_days, post_hire,
+  refusal, with_server,
 }
 
 with scenarios
@@ -32,5 +33,21 @@ test "rent grows each day, and only managers see it" {
     pass_days(2)
     expect manager().get("/containers/BOXU0000001/rent").json_at("rent") == "30.00"
     expect make_clerk("ann", "EAST").get("/containers/BOXU0000001/rent").status() == 403
+  })
+}
+
+test "a hire can be corrected, until the box is ordered back" {
+  with_server(() => {
+    make_line()
+    make_empty(1, "CHEAP", "EAST")
+    path = "/containers/BOXU0000001"
+    expect manager().patch(path, `{"lease":"DEAR"}`).text_at("lessor") == "BOLT"
+    expect manager().patch(path, `{"hired_on":"2027-01-30"}`).text_at("depot") == "EAST"
+    expect manager().get("{path}/rent").json_at("rent") == "75.00"
+    expect manager().patch(path, `{"hired_on":"2027-03-02"}`).text_at("field") == "hired_on"
+
+    make_quota("BOLT", 1)
+    _ = make_order(1)
+    expect refusal(manager().patch(path, `{"lease":"CHEAP"}`)) == "409 ordered_back"
   })
 }
