@@ -19,3 +19,28 @@ The spec is silent on these. Each has the answer that the program gives today.
 5. A box's rent stops on the day that its lessor accepts it, and not before.
 6. The plan never proposes a return that costs more than it saves, and no allowed list saves more.
 7. A clerk records what happens at their own depot, and at no other.
+
+## Other rules
+- A port keeps enough sound empties for all of its depots' bookings, so one depot's shortage holds
+  back another's spare boxes of that type.
+- A damaged box covers no booking, and may go back unrepaired at its latest repair cost. But it stays
+  while its depot or port is short of its type, since it could be repaired.
+- A quota is for all types of box together. With no quota, a lessor takes none, and a quota can't be
+  lowered below the returns that it has.
+- A plan is for today, and holds nothing. Between boxes that are alike, it takes the longest hired.
+- An order is checked as a plan is, but needn't save money. If one box is refused, none is ordered.
+- A box that's ordered back can't leave its depot or cover a booking until the order is canceled.
+- A booking is taken even if it makes a depot short, and the plan then warns of open orders there.
+  Their acceptance isn't refused for that, since it records what the lessor has done.
+- An order stays open past its month, and holds a place in the next month's quota too. A return
+  counts in the month that it's accepted, and is refused if that month's quota has no room.
+- An acceptance may be dated from the day of its order to today, and is final. Other events are
+  dated when they're recorded.
+- A newly hired box is away until a depot records its arrival. An arrival is refused until the last
+  depot has recorded that the box left.
+- A returned box can be hired again, from the day of its acceptance. Its number then means the new hire.
+- A lease's terms never change. A box's lease and day of hire can be corrected until it's ordered back.
+- Money is in dollars and cents. Rent is at most $1,000 a day, a fee or a repair $1,000,000, a quota or
+  a booking 1,000,000 boxes, a minimum period 36,500 days, and a plan's horizon 3,650 days.
+- A code is up to 32 capital letters, digits or hyphens. A box's number is 4 capital letters and 7
+  digits, and its check digit isn't tested.

@@ -1,3 +1,82 @@
 # Which Empties to Hand Back
 
 An HTTP service on Postgres that follows a shipping line's leased containers between depots, and chooses which empty ones to return under each lessor's monthly port quotas.
+
+Clerks record what happens to boxes at their depot. The equipment manager asks for the plan, which lists the boxes whose return saves the most (rent, less repair and return fee) and the quota that will lapse even so. They order some or all of that list, and each box's rent stops when its lessor accepts it. NOTES.md has the rules, and what was decided where the spec is silent.
+
+## Running it
+It needs Postgres 14 or later. `stet run` builds it, and serves it at http://127.0.0.1:8080 on a development database:
+
+    export ADMIN_TOKEN=choose-a-long-secret
+    stet run
+
+`stet release` builds it for production, where DATABASE_URL names the database, and HOST, PORT and HOSTS say where it listens and which names it answers to. ADMIN_TOKEN is the first manager's token. In another shell that has the same token:
+
+    api() { curl -s -w '\n' -X "$1" "127.0.0.1:8080$2" -H "Authorization: Bearer $ADMIN_TOKEN" -H 'Content-Type: application/json' -d "$3"; }
+    api POST /ports '{"code":"NLRTM","name":"Rotterdam"}'
+    api POST /depots '{"code":"EAST","port":"NLRTM","name":"East yard"}'
+    api POST /lessors '{"code":"ACME","name":"Acme Leasing"}'
+    api POST /leases '{"code":"L1","lessor":"ACME","box_type":"dry_20","daily_rent":1.25,"minimum_days":180}'
+    api PUT "/quotas/$(date -u +%Y-%m)/NLRTM/ACME" '{"boxes":3,"return_fee":40}'
+    api POST /containers '{"number":"ACMU1234567","lease":"L1","hired_on":"2025-01-15"}'
+    api POST /depots/EAST/containers/ACMU1234567/arrived '{"is_laden":false}'
+    api GET /plan    # proposes the box, which saves 72.50, and shows 2 places lapsing
+    api POST /returns '{"containers":["ACMU1234567"]}'
+    api POST /depots/EAST/returns/1/accepted "{\"accepted_on\":\"$(date -u +%F)\"}"
+    api GET /containers/ACMU1234567/rent
+
+## Routes
+Each takes a bearer token. Bodies are JSON, and a field with `?` is optional. A list has `items`, and a `next` to pass as `?after=`. A write that's repeated with the same `Idempotency-Key` header is done once. A refusal has an `error`, and usually a `code` or a `field`.
+
+| A manager's | Takes |
+|-|-|
+| `POST /accounts` | `name`, `role` (`clerk` or `manager`), and a clerk's `depot` |
+| `POST /accounts/:id/token` | Nothing. It returns a new token, and ends the last one |
+| `POST /ports`, `POST /lessors` | `code`, `name` |
+| `POST /depots` | `code`, `port`, `name` |
+| `POST /leases` | `code`, `lessor`, `box_type`, `daily_rent`, `minimum_days` |
+| `POST /containers` | `number`, `lease`, `hired_on` |
+| `PATCH /containers/:number` | `lease?`, `hired_on?` |
+| `POST /bookings` | `code`, `depot`, `box_type`, `boxes`, `due_on`, `status?` (`confirmed`, `tentative` or `canceled`) |
+| `PATCH /bookings/:code` | `boxes?`, `due_on?`, `status?` |
+| `PUT /quotas/:month/:port/:lessor` | `boxes`, `return_fee` |
+| `GET /plan` | `?port=`, `?horizon_days=` |
+| `POST /returns` | `containers`, a list of up to about 4,000 numbers |
+| `POST /returns/:id/cancel` | Nothing |
+| `GET /ports/:port/stock`, `/containers/:number/rent`, `/quotas/:month`, `/leases`, `/accounts` | |
+
+| That depot's clerk's, or a manager's | Takes |
+|-|-|
+| `POST /depots/:depot/containers/:number/arrived` | `is_laden` |
+| `…/left`, `…/emptied`, `…/repaired` | Nothing |
+| `…/collected`, when a box leaves for a booking | `booking` |
+| `…/damaged` | `repair_cost` |
+| `POST /depots/:depot/returns/:id/accepted` | `accepted_on` |
+
+| Anyone's with an account | Filters |
+|-|-|
+| `GET /containers` | `number`, `lessor`, `depot`, `place` (`depot`, `away` or `returned`) |
+| `GET /bookings`, `/returns` | `depot`, `status` |
+| `GET /containers/:number`, `/containers/:number/movements`, `/ports`, `/depots`, `/lessors` | |
+
+The box types are `dry_20`, `dry_40`, `high_cube_40`, `high_cube_45`, `reefer_20`, `reefer_40`, `open_top_20`, `open_top_40`, `flat_rack_20`, `flat_rack_40` and `tank_20`.
+
+For each port, the plan has:
+- `returns`: the boxes to hand back, each with the rent that it saves, its repair cost and its fee.
+- `lapsing`: each quota that would still have `unused` places. `kept` counts the lessor's other empties there by why they stay, including those whose minimum period ends in time to use it.
+- `warnings`: open orders whose type of box is now short for bookings, or that are from an earlier month.
+
+## How sure it is
+**Proved**
+- The check on a list of returns passes it if and only if every box has served its minimum, the sound empties that stay cover the bookings for each box's type at its depot and its port, and no lessor goes over its quota. So a list that passes costs no booking a box. Reading those empties, bookings and quotas from the database is only tested, and so is refusing a number that isn't one of the empties.
+- A box can arrive only while it's away, only the depot that has it can record anything else, and nothing moves it once it's returned. Saving that state is only tested.
+- Rent is the daily rate for each day from hire up to acceptance, and doesn't grow afterward. Saving the day of acceptance is only tested.
+
+**Checked on every call**
+- Each plan and each order goes through that check, and each proposed box has to save more than it costs. A plan that failed would get a 500, and wouldn't be shown.
+- The database refuses a commit that exceeds a quota, orders a box within its minimum, puts a box in two places or on two hires at once, or accepts a box without stopping its rent.
+
+**Only tested**
+- That no allowed list saves more than the plan's, by trying every list in 3,000 small ports.
+- The lapsing quota, the warnings, who may call what, and clerks and managers acting at once.
+- Size: test/fleet.py plans and orders for 100,000 boxes in 200 ports. The plan takes about a second.
