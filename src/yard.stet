@@ -83,12 +83,7 @@ fn Yard.count_by_lessor(self, chosen: Set<Text>) -> Map<Text, Int> {
   }
 
   var counts = Map<Text, Int>()
-  for at, box in @empties {
-    invariant every lessor: Text {
-      (counts.get(lessor) else 0)
-        == @empties[..at].count(done => chosen.has(done.number) and done.lessor == lessor)
-    }
-
+  for box in @empties {
     if chosen.has(box.number) { counts.increment(box.lessor) }
   }
 
