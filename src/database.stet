@@ -182,5 +182,44 @@ pub Migrations is db.Schema {
         """,
     ),
     db_rules.on_update("returned_hire_is_final", "container", "old.returned_on is null"),
+
+    // An older build's routes keep the rules below too, so it can still run on this database.
+    db.step(
+      "index_hand_back_by_depot",
+      "create index concurrently if not exists hand_back_by_depot on hand_back (depot)",
+    ),
+
+    // returns_fit_quota counts the returns that point at a quota, and this says which those are. A
+    // return is under the month of its order until it's accepted, and then under the month of that.
+    db_rules.always(
+      "return_is_under_its_quota",
+      "hand_back",
+      """
+        status = 'canceled' or exists (
+          select 1 from container
+            join lease on lease.code = container.lease
+            join depot on depot.code = hand_back.depot
+            join quota on quota.id = hand_back.quota_id
+          where container.id = hand_back.container_id
+            and quota.lessor = lease.lessor and quota.port = depot.port
+            and quota.month = to_char(coalesce(container.returned_on, hand_back.ordered_on), 'YYYY-MM'))
+        """,
+    ).ignorable(),
+
+    // With return_follows_minimum, this means that no box is accepted within its minimum.
+    db_rules.always(
+      "acceptance_follows_order",
+      "hand_back",
+      """
+        status <> 'accepted' or exists (
+          select 1 from container
+          where container.id = hand_back.container_id
+            and container.returned_on >= hand_back.ordered_on)
+        """,
+    ).ignorable(),
+    db_rules.on_update("closed_return_is_final", "hand_back", "old.status = 'ordered'").ignorable(),
+
+    // A returned box's rent is worked out from its lease, so it would change along with that.
+    db_rules.on_update("lease_is_final", "lease", "false").ignorable(),
   ]
 }

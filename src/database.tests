@@ -4,7 +4,7 @@ import sql
 import server/scenarios
 import server/test_db
 import ./scene {
-  make_empty, make_line, make_order, make_quota, manager, post_acceptance, with_server,
+  make_empty, make_line, make_order, make_quota, manager, pass_days, post_acceptance, with_server,
 }
 
 with scenarios
@@ -54,5 +54,68 @@ test "the database refuses a write that breaks a rule" {
       "container_on_hire_once",
       "update container set number = 'BOXU0000003' where id = 4",
     )
+  })
+}
+
+fn filing_of(id: Int, month: Str, port: Str, lessor: Str) -> Sql {
+  """
+    update hand_back set quota_id = (
+      select id from quota where month = {month} and port = {port} and lessor = {lessor})
+    where id = {id}
+    """
+}
+
+// Accepts a return on that day, and leaves it under the quota that it was ordered in.
+fn acceptance_of(id: Int, day: Str) -> Sql {
+  """
+    with taken as (
+      update container set depot = null, is_laden = null, returned_on = {day}::text::date
+      where id = (select container_id from hand_back where id = {id}))
+    update hand_back set status = 'accepted' where id = {id}
+    """
+}
+
+test "the database refuses a return that's under another lessor's, port's or month's quota" {
+  with_server(() => {
+    make_returns()
+    make_quota("ACME", 9, port: "DEHAM")
+    make_quota("ACME", 9, month: "2027-04")
+
+    // Each of these quotas has room, so counting the returns under it would find nothing wrong.
+    rule = "return_is_under_its_quota"
+    expect_refused(rule, order_of(3, 2))
+    expect_refused(rule, filing_of(2, "2027-03", "NLRTM", "BOLT"))
+    expect_refused(rule, filing_of(2, "2027-03", "DEHAM", "ACME"))
+    expect_refused(rule, filing_of(2, "2027-04", "NLRTM", "ACME"))
+    expect_refused(rule, acceptance_of(2, "2027-04-01"))
+
+    // Nor can what a return was filed by change under it.
+    expect_refused(rule, "update container set lease = 'DEAR' where id = 2")
+    expect_refused(rule, "update depot set port = 'DEHAM' where code = 'EAST'")
+    expect_refused(rule, "update quota set month = '2027-05' where id = 1")
+  })
+}
+
+test "a canceled order doesn't tie its box to a lessor" {
+  with_server(() => {
+    make_returns()
+    expect manager().post("/returns/2/cancel", "").status() == 200
+    expect manager().patch("/containers/BOXU0000002", `{"lease":"DEAR"}`).status() == 200
+    expect post_acceptance(manager(), "EAST", make_order(2), "2027-03-01").status() == 200
+  })
+}
+
+test "the database refuses to backdate an acceptance, or to rewrite a closed return or a lease" {
+  with_server(() => {
+    make_returns()
+    pass_days(1)
+    expect manager().post("/returns/2/cancel", "").status() == 200
+    id = make_order(2)
+
+    // The minimum period is checked on the day of the order, so no box may go before that.
+    expect_refused("acceptance_follows_order", acceptance_of(id, "2027-03-01"))
+    expect_refused("closed_return_is_final", "update hand_back set depot = 'WEST' where id = 1")
+    expect_refused("closed_return_is_final", "update hand_back set depot = 'WEST' where id = 2")
+    expect_refused("lease_is_final", "update lease set daily_rent = 9 where code = 'CHEAP'")
   })
 }
