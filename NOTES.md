@@ -26,7 +26,8 @@ The spec is silent on these. Each has the answer that the program gives today.
 - A damaged box covers no booking, and may go back unrepaired at its latest repair cost. But it stays
   while its depot or port is short of its type, since it could be repaired.
 - A quota is for all types of box together. With no quota, a lessor takes none, and a quota can't be
-  lowered below the returns that it has.
+  lowered below the returns that it has. This month's has the open orders from earlier months too, so
+  cancel some first. It can still be entered or raised to fewer than those, and then takes no new order.
 - A plan is for today, and holds nothing. Between boxes that are alike, it takes the longest hired.
 - An order is checked as a plan is, but needn't save money. If one box is refused, none is ordered.
 - A box that's ordered back can't leave its depot or cover a booking until the order is canceled.

@@ -49,7 +49,7 @@ fn demands_in(edit tx: Tx, port: Str) -> List<Demand> {
 }
 
 // An order that's still open from an earlier month counts too, since it'll be accepted in this one.
-fn quotas_in(edit tx: Tx, manager: Manager, port: Str, today: Date) -> List<Quota> {
+pub fn quotas_in(edit tx: Tx, manager: Manager, port: Str, today: Date) -> List<Quota> {
   quotas = access.quotas_for(manager)
   tx.all<Quota>("""
     select lessor, boxes, return_fee,

@@ -10,6 +10,7 @@ import server/row
 import server/row_ids { Id }
 import server/verbs { Verbs }
 import ./access { Manager, Quotas }
+import ./inventory
 import ./leases
 import ./places
 import ./terms { BoxCount, Charge, Code, Paging }
@@ -42,6 +43,7 @@ fn set_quota(
     fail error.not_found()
   }
 
+  check_held_places(edit tx, manager, month, port, lessor, offer.boxes)
   row.required(tx.execute_one<Listed>("""
     insert into {access.quotas_for(manager)} (month, port, lessor, boxes, return_fee)
     values ({month}, {port}, {lessor}, {offer.boxes}, {offer.return_fee})
@@ -49,6 +51,27 @@ fn set_quota(
       do update set boxes = excluded.boxes, return_fee = excluded.return_fee
     returning *
     """))
+}
+
+// The database won't let a quota fall below the returns that are under it. But this month's also
+// has places that are held by open orders from earlier months, which are under those months'
+// quotas.
+fn check_held_places(
+  edit tx: Tx,
+  manager: Manager,
+  month: YearMonth,
+  port: Str,
+  lessor: Str,
+  boxes: Int,
+) {
+  today = terms.today()
+  if month != today.year_month() { return }
+
+  quotas = inventory.quotas_in(edit tx, manager, port, today)
+  current = quotas.first_where(quota => quota.lessor == lessor) else return
+  if boxes < current.boxes and boxes < current.accepted + current.ordered {
+    fail error.conflict("that would leave more returns than the quota allows")
+  }
 }
 
 fn list_quotas(manager: Manager, month: YearMonth, paging: Paging) -> Page<Listed> {
