@@ -48,6 +48,40 @@ pub fn State.after(self, depot: Str, event: Event) -> State {
 
   claim if @place is :returned(_) { fails }
 
+  // A box's load is what it arrived with, until it's emptied.
+  claim if succeeds and result.place is :depot(stay) {
+    match event {
+      :arrived(is_laden) => stay.is_laden == is_laden
+      :emptied => not stay.is_laden
+      else => @place is :depot(before) and stay.is_laden == before.is_laden
+    }
+  }
+
+  // Its damage is the latest estimate, wherever it goes, until it's repaired.
+  claim if succeeds {
+    match event {
+      :damaged(cost) => result.repair_cost == some(cost)
+      :repaired => result.repair_cost is none
+      else => result.repair_cost == @repair_cost
+    }
+  }
+
+  // The depot that has a box is refused only what can't have happened.
+  claim if @place is :depot(stay) and stay.depot == depot {
+    match event {
+      :arrived(_) => fails
+      :left | :damaged(_) => succeeds
+      :emptied => succeeds == stay.is_laden
+      :repaired => succeeds == (@repair_cost is not none)
+      :accepted(_) => succeeds == not stay.is_laden
+    }
+  }
+
+  // A customer's cargo never goes to a lessor.
+  claim if succeeds and result.place is :returned(_) {
+    @place is :depot(stay) and not stay.is_laden
+  }
+
   stay = match @place {
     :returned(_) => fail Refusal.returned
     :away => {
