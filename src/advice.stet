@@ -25,10 +25,35 @@ pub fn numbers_of(proposals: [Proposal]) -> Set<Text> {
   Set.of(proposals.map(proposal => proposal.number))
 }
 
+// The proposal shows this box, with its own rent and repair cost and its own lessor's fee.
+pub spec fn describes(proposal: Proposal, yard: Yard, box: Empty, horizon: Horizon) -> Bool {
+  proposal.number == box.number
+    and proposal.depot == box.depot
+    and proposal.lessor == box.lessor
+    and proposal.box_type == box.box_type
+    and proposal.rent_saved.units == box.hire.daily_rent.units * horizon
+    and proposal.repair_cost == (box.repair_cost else 0)
+    and yard.quotas.get(box.lessor) is some(quota)
+    and proposal.return_fee == quota.return_fee
+    and proposal.saving.units
+      == proposal.rent_saved.units - proposal.repair_cost.units - proposal.return_fee.units
+}
+
 // Returns the boxes to hand back, with those that save the most first.
 pub fn proposals_for(yard: Yard, horizon: Horizon) -> List<Proposal> {
   claim is_allowed(yard, numbers_of(result))
   claim every proposal in result { proposal.saving > 0 }
+  claim every proposal in result {
+    any box in yard.empties { describes(proposal, yard, box, horizon) }
+  }
+
+  // No box is listed twice, or the list's saving and its use of a quota would be overstated.
+  claim every number: Text {
+    result.count(proposal => proposal.number == number)
+      <= yard.empties.count(box => box.number == number)
+  }
+
+  claim every at in 1..result.size { result[at - 1].saving >= result[at].saving }
 
   chosen = choice.best_returns(yard, horizon)
   var proposals =
@@ -43,6 +68,7 @@ pub fn proposals_for(yard: Yard, horizon: Horizon) -> List<Proposal> {
 
 fn propose(yard: Yard, box: Empty, horizon: Horizon) -> Proposal {
   claim result.saving == result.rent_saved - result.repair_cost - result.return_fee
+  claim describes(result, yard, box, horizon)
 
   quota = yard.quotas.get(box.lessor) else panic("a box is only chosen under a quota")
   Proposal {
