@@ -4,7 +4,7 @@ import json { Json }
 import sql { Row }
 import time { Date }
 import ./choice { Horizon }
-import ./stock { Empty, Pool, Stock }
+import ./stock { Empty, Pool, Stock, booked_in, sound_in }
 import ./terms { BoxType, Usd }
 import ./yard { Quota, Yard, is_allowed }
 
@@ -92,6 +92,10 @@ pub data Kept {
   not_spare: Int = 0,
 }
 
+pub spec fn Kept.total(self) -> Int {
+  @not_worth_returning + @minimum_ends_this_month + @minimum_ends_later + @not_spare
+}
+
 // A quota that has places left even if every proposal is followed.
 pub data Lapse {
   lessor: Text,
@@ -105,7 +109,35 @@ pub data Lapse {
 
 pub Lapse is Json
 
+pub spec fn places_left(quota: Quota, lessor: Text, proposals: [Proposal]) -> Int {
+  proposed = proposals.count(proposal => proposal.lessor == lessor)
+  quota.boxes - quota.accepted - quota.ordered - proposed
+}
+
 pub fn lapses(yard: Yard, proposals: [Proposal], horizon: Horizon) -> List<Lapse> {
+  // A quota is listed if and only if it has places left, and then with just that many.
+  claim every lessor, quota in yard.quotas {
+    result.any(lapse => lapse.lessor == lessor) == (places_left(quota, lessor, proposals) > 0)
+  }
+
+  claim every lapse in result {
+    yard.quotas.get(lapse.lessor) is some(quota)
+      and lapse.unused == places_left(quota, lapse.lessor, proposals)
+      and lapse.quota == quota.boxes
+      and lapse.accepted == quota.accepted
+      and lapse.ordered == quota.ordered
+      and lapse.accepted + lapse.ordered + lapse.proposed + lapse.unused == lapse.quota
+  }
+
+  claim every lessor: Text { result.count(lapse => lapse.lessor == lessor) <= 1 }
+
+  // Each of the lessor's empties that stays is counted under one reason.
+  claim every lapse in result {
+    lapse.kept.total() == yard.empties.count(
+      box => box.lessor == lapse.lessor and not numbers_of(proposals).has(box.number)
+    )
+  }
+
   chosen = numbers_of(proposals)
   yard.quotas.filter_map((lessor, quota) => {
     proposed = proposals.count(proposal => proposal.lessor == lessor)
@@ -126,6 +158,8 @@ pub fn lapses(yard: Yard, proposals: [Proposal], horizon: Horizon) -> List<Lapse
 }
 
 fn why_kept(boxes: [Empty], quota: Quota, today: Date, horizon: Horizon) -> Kept {
+  claim result.total() == boxes.size
+
   month_end = today.year_month().last_day()
   var kept = Kept {}
   for box in boxes {
@@ -150,8 +184,22 @@ pub type Concern = needed_for_bookings | from_an_earlier_month
 pub data Warning { return_id: Int, number: Text, depot: Text, concern: Concern }
 pub Warning is Json
 
+// The order's depot or its port has too few sound empties of its type for their bookings.
+pub spec fn is_needed(yard: Yard, order: OpenOrder) -> Bool {
+  here = Pool { depot: order.depot, box_type: order.box_type }
+  in_port = Pool { depot: none, box_type: order.box_type }
+  sound_in(here, yard.empties) < booked_in(here, yard.demands)
+    or sound_in(in_port, yard.empties) < booked_in(in_port, yard.demands)
+}
+
 // An order was allowed when it was made, but bookings and the month can change while it's open.
 pub fn warnings(yard: Yard, orders: [OpenOrder]) -> List<Warning> {
+  // The manager is told of each open order that a booking needs, and only of those.
+  claim every id: Int {
+    result.any(warning => warning.return_id == id and warning.concern is :needed_for_bookings)
+      == orders.any(order => order.id == id and is_needed(yard, order))
+  }
+
   counted = Stock.of(yard.empties, yard.demands)
   orders.filter_map(order => {
     concern = try order.concern(counted, yard.today)
