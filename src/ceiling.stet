@@ -1,0 +1,204 @@
+// Works out an amount that no allowed list of returns can save more than. A list that saves that
+// much is then known to be the best, however it was found.
+//
+// Put any price on each place in a quota and on each spare box, and have a box that goes back pay
+// for those that it uses. An allowed list can't use more of them than there are. So it saves at
+// most the price of them all, plus what every box that's free to go would have left after paying.
+// Any prices give a true ceiling, and well chosen ones give the lowest.
+import ./choice { Horizon }
+import ./stock { Empty, Pool, Stock, booked_in, is_in, sound_in }
+import ./yard {
+  Yard, has_served_minimum, is_allowed, no_booking_loses_a_box, no_lessor_gets_too_many,
+}
+
+// Something that returns use up: a lessor's quota, or a pool's spare boxes.
+pub type Limit = quota(Text) | spare(Pool)
+
+// In cents for each unit. A limit that isn't listed costs nothing.
+pub type Prices = Map<Limit, Size>
+
+// ## What a list saves, in cents and in the spec's words
+
+pub spec fn cents_saved(yard: Yard, box: Empty, horizon: Horizon) -> Int {
+  fee = if yard.quotas.get(box.lessor) is some(quota) { quota.return_fee.units } else { 0 }
+  repair = if box.repair_cost is some(cost) { cost.units } else { 0 }
+  box.hire.daily_rent.units * horizon - repair - fee
+}
+
+pub spec fn saved_by(yard: Yard, chosen: Set<Text>, horizon: Horizon) -> Int {
+  yard.empties.sum(box => if chosen.has(box.number) { cents_saved(yard, box, horizon) } else { 0 })
+}
+
+// ## The ceiling
+
+// Returns it in cents.
+pub fn most_saved(yard: Yard, horizon: Horizon, prices: Prices) -> Int {
+  claim every chosen: Set<Text> {
+    if is_allowed(yard, chosen) { saved_by(yard, chosen, horizon) <= result }
+  }
+
+  counted = Stock.of(yard.empties, yard.demands)
+  worth = prices.entry_list().sum(price => price.value * units_left(yard, counted, price.key))
+  left_over = yard.empties.sum(box => left_after_paying(yard, counted, box, horizon, prices))
+  prove worth == worth_of_limits(yard, prices)
+  prove left_over == yard.empties.sum(box => surplus(yard, box, horizon, prices))
+  prove every chosen: Set<Text> {
+    if is_allowed(yard, chosen) { saved_by(yard, chosen, horizon) <= worth + left_over }
+  } by {
+    no_list_saves_more(yard, chosen, horizon, prices)
+  }
+
+  worth + left_over
+}
+
+fn units_left(yard: Yard, counted: Stock, limit: Limit) -> Int {
+  claim if is_stock_of(counted, yard) { result == capacity(yard, limit) }
+
+  match limit {
+    :quota(lessor) => max((yard.quotas.get(lessor) else return 0).room(), 0)
+    :spare(pool) => counted.level(pool).spare()
+  }
+}
+
+fn left_after_paying(
+  yard: Yard,
+  counted: Stock,
+  box: Empty,
+  horizon: Horizon,
+  prices: Prices,
+) -> Int {
+  claim if is_stock_of(counted, yard) { result == surplus(yard, box, horizon, prices) }
+
+  quota = yard.quotas.get(box.lessor) else return 0
+  pool = box.pool()
+  if box.hire.minimum_days_left(yard.today) > 0 or counted.is_short_of(pool) { return 0 }
+
+  var paid: Int = prices.get(:quota(box.lessor)) else 0
+  if box.repair_cost is none {
+    paid += (prices.get(:spare(pool)) else 0) + (prices.get(:spare(pool.in_whole_port())) else 0)
+  }
+
+  proof toll_is_three_prices(box, prices)
+  max(choice.saving(box, quota, horizon).units - paid, 0)
+}
+
+// ## Why it's a ceiling
+
+spec fn is_stock_of(counted: Stock, yard: Yard) -> Bool {
+  every pool: Pool {
+    counted.level(pool).sound == sound_in(pool, yard.empties)
+      and counted.level(pool).booked == booked_in(pool, yard.demands)
+  }
+}
+
+spec fn draws_on(box: Empty, limit: Limit) -> Bool {
+  match limit {
+    :quota(lessor) => box.lessor == lessor
+    :spare(pool) => is_in(pool, box.depot, box.box_type) and box.repair_cost is none
+  }
+}
+
+spec fn excess(yard: Yard, pool: Pool) -> Int {
+  sound_in(pool, yard.empties) - booked_in(pool, yard.demands)
+}
+
+spec fn capacity(yard: Yard, limit: Limit) -> Int {
+  match limit {
+    :quota(lessor) => {
+      quota = yard.quotas.get(lessor) else return 0
+      max(quota.boxes - quota.accepted - quota.ordered, 0)
+    }
+    :spare(pool) => max(excess(yard, pool), 0)
+  }
+}
+
+spec fn worth_of_limits(yard: Yard, prices: Prices) -> Int {
+  prices.entry_list().sum(price => price.value * capacity(yard, price.key))
+}
+
+spec fn toll(box: Empty, prices: Prices) -> Int {
+  prices.entry_list().sum(price => if draws_on(box, price.key) { price.value } else { 0 })
+}
+
+spec fn is_free(yard: Yard, box: Empty) -> Bool {
+  has_served_minimum(yard, box)
+    and yard.quotas.has(box.lessor)
+    and excess(yard, Pool { depot: box.depot, box_type: box.box_type }) >= 0
+    and excess(yard, Pool { depot: none, box_type: box.box_type }) >= 0
+}
+
+spec fn surplus(yard: Yard, box: Empty, horizon: Horizon, prices: Prices) -> Int {
+  if is_free(yard, box) { max(cents_saved(yard, box, horizon) - toll(box, prices), 0) } else { 0 }
+}
+
+spec fn used_by(yard: Yard, chosen: Set<Text>, limit: Limit) -> Int {
+  yard.empties.count(box => chosen.has(box.number) and draws_on(box, limit))
+}
+
+spec fn tolls_of(yard: Yard, chosen: Set<Text>, prices: Prices) -> Int {
+  yard.empties.sum(box => if chosen.has(box.number) { toll(box, prices) } else { 0 })
+}
+
+proof fn price_is_listed_once(prices: Prices, limit: Limit) {
+  claim prices.entry_list().sum(price => if price.key == limit { price.value } else { 0 })
+    == (prices.get(limit) else 0)
+}
+
+proof fn toll_is_three_prices(box: Empty, prices: Prices) {
+  spec here = Limit.spare(Pool { depot: box.depot, box_type: box.box_type })
+  spec in_port = Limit.spare(Pool { depot: none, box_type: box.box_type })
+  spec for_spare = (prices.get(here) else 0) + (prices.get(in_port) else 0)
+  spec for_quota = prices.get(:quota(box.lessor)) else 0
+  claim toll(box, prices) == if box.repair_cost is none { for_quota + for_spare } else { for_quota }
+
+  price_is_listed_once(prices, :quota(box.lessor))
+  price_is_listed_once(prices, here)
+  price_is_listed_once(prices, in_port)
+}
+
+proof fn no_limit_is_overdrawn(yard: Yard, chosen: Set<Text>, limit: Limit) {
+  require is_allowed(yard, chosen)
+  claim used_by(yard, chosen, limit) <= capacity(yard, limit)
+
+  match limit {
+    :quota(lessor) => no_lessor_gets_too_many(yard, chosen, lessor)
+    :spare(pool) => no_booking_loses_a_box(yard, chosen, pool)
+  }
+}
+
+proof fn tolls_fit_worth(yard: Yard, chosen: Set<Text>, prices: Prices) {
+  require is_allowed(yard, chosen)
+  claim tolls_of(yard, chosen, prices) <= worth_of_limits(yard, prices)
+
+  spec entries = prices.entry_list()
+  sum_by_rows_or_columns(
+    yard.empties,
+    entries,
+    (box, price) => if chosen.has(box.number) and draws_on(box, price.key) {
+      price.value
+    } else {
+      0
+    },
+    box => if chosen.has(box.number) { toll(box, prices) } else { 0 },
+    price => price.value * used_by(yard, chosen, price.key),
+  )
+  prove every price in entries {
+    price.value * used_by(yard, chosen, price.key) <= price.value * capacity(yard, price.key)
+  } by {
+    no_limit_is_overdrawn(yard, chosen, price.key)
+  }
+}
+
+proof fn no_list_saves_more(yard: Yard, chosen: Set<Text>, horizon: Horizon, prices: Prices) {
+  require is_allowed(yard, chosen)
+  claim saved_by(yard, chosen, horizon)
+    <= worth_of_limits(yard, prices) + yard.empties.sum(box => surplus(yard, box, horizon, prices))
+
+  tolls_fit_worth(yard, chosen, prices)
+  prove every box in yard.empties {
+    if chosen.has(box.number) { is_free(yard, box) }
+  }
+
+  prove saved_by(yard, chosen, horizon)
+    <= tolls_of(yard, chosen, prices) + yard.empties.sum(box => surplus(yard, box, horizon, prices))
+}
