@@ -3,6 +3,7 @@
 import json { Json }
 import sql { Row }
 import time { Date }
+import ./ceiling { saved_by }
 import ./choice { Horizon }
 import ./stock { Empty, Pool, Stock, booked_in, sound_in }
 import ./terms { BoxType, Usd }
@@ -55,14 +56,27 @@ pub fn proposals_for(yard: Yard, horizon: Horizon) -> List<Proposal> {
 
   claim every at in 1..result.size { result[at - 1].saving >= result[at].saving }
 
-  chosen = choice.best_returns(yard, horizon)
+  // No allowed list saves more, so this is only empty if there's nothing to be saved.
+  claim every other: Set<Text> {
+    if is_allowed(yard, other) {
+      saved_by(yard, other, horizon) <= result.sum(proposal => proposal.saving.units)
+    }
+  }
+
+  best = choice.best_returns(yard, horizon)
   var proposals =
-    yard.empties.filter(box => chosen.has(box.number)).map(box => propose(yard, box, horizon))
+    yard.empties.filter(box => best.numbers.has(box.number)).map(box => propose(yard, box, horizon))
   proposals.sort_by(proposal => -proposal.saving.units)
 
-  // The choice is only tested, so the proved check has the last word.
+  // The choice is only tested, so the proved checks have the last word.
   if yard.objection(numbers_of(proposals)) is not none { panic("the choice breaks a rule") }
   if proposals.any(proposal => proposal.saving <= 0) { panic("a chosen box saves nothing") }
+
+  saved = proposals.sum(proposal => proposal.saving.units)
+  if saved < ceiling.most_saved(yard, horizon, best.prices) {
+    panic("the choice may not be the best")
+  }
+
   proposals
 }
 

@@ -1,10 +1,11 @@
 import random
+import ./ceiling
 import ./samples { a_demand, a_quota, a_yard, an_empty }
 import ./stock { Demand }
 import ./terms { BoxType, Charge }
 
 fn best_of(yard: Yard, horizon: Horizon = 90) -> Text {
-  best_returns(yard, horizon).keys().sorted().join(" ")
+  best_returns(yard, horizon).numbers.keys().sorted().join(" ")
 }
 
 test "a box goes only if the rent that it saves is more than its repair and the fee" {
@@ -118,11 +119,70 @@ test "no allowed list saves more than the one that's chosen" {
       most = max(most, model_saving(yard, going) else 0)
     }
 
-    chosen = best_returns(yard, 10)
+    Choice { numbers: chosen, prices } = best_returns(yard, 10)
+    expect ceiling.most_saved(yard, 10, prices) == most.units
     expect model_saving(yard, yard.empties.filter(box => chosen.has(box.number))) == most
     expect yard.objection(chosen) is none
     if chosen.size >= 2 { with_several += 1 }
   }
 
   expect with_several >= 300  // The yards aren't so tight that there's nothing to choose.
+}
+
+// ## Ports that are too large to try every list in
+
+type Spread = Int where 1 <= it <= 8
+
+// It has up to 400 boxes. Rents go up to the highest that's allowed, or are so few that many tie.
+fn large_yard(edit rng: random.Rng, depots: Spread, lessors: Spread, is_dear: Bool) -> Yard {
+  types: [BoxType; 3] = [:dry_20, :dry_40, :reefer_20]
+  (size, steps) = (rng.below(401), if is_dear { 100_001 } else { 6 })
+  empties = List.filled_by(
+    size,
+    at => an_empty(
+      "{at}",
+      "D{rng.below(depots)}",
+      "L{rng.below(lessors)}",
+      Usd.units(rng.below(steps)),
+      [0, 0, 0, 59, 60][rng.below(5)],
+      if rng.below(8) == 0 { some(Charge(Usd.units(rng.below(steps) * 100))) } else { none },
+      types[rng.below(3)],
+    ),
+  )
+
+  // Bookings and quotas are about as large as the stock, so that either can be what holds a box
+  // back.
+  demands = List.filled_by(rng.below(depots * 4), _ => {
+    a_demand("D{rng.below(depots)}", 1 + rng.below(1 + size / (depots * 3)), types[rng.below(3)])
+  })
+
+  quotas = List.filled_by(lessors - rng.below(2), at => Quota {
+    ..a_quota("L{at}", rng.below(2 + size / lessors), Usd.units(rng.below(steps) * 10)),
+    accepted: rng.below(3),
+    ordered: rng.below(3),
+  })
+
+  a_yard(empties, demands, quotas)
+}
+
+// The ceiling is proved, so a list that reaches it is the best. One that didn't would fail the
+// plan.
+test "in a large port, the chosen list is allowed and reaches the ceiling" (
+  seed: u32,
+  depots: Spread,
+  lessors: Spread,
+  is_dear: Bool,
+  horizon: Horizon,
+) {
+  var rng = random.new(seed)
+  for _ in 0..5 {
+    yard = large_yard(edit rng, depots, lessors, is_dear)
+    Choice { numbers, prices } = best_returns(yard, horizon)
+    expect yard.objection(numbers) is none
+
+    going = yard.empties.filter(box => numbers.has(box.number))
+    savings = going.map(box => saving(box, yard.quotas[box.lessor], horizon))
+    expect savings.all(saved => saved > 0)
+    expect savings.sum(saved => saved.units) == ceiling.most_saved(yard, horizon, prices)
+  }
 }
