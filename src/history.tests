@@ -5,10 +5,13 @@ import keys
 import random { Rng }
 import time { Date }
 import server/scenarios { Reply, day, move_clock }
-import ./model { Booking, Cents, Container, Depot, Kind, Lease, Line, Port, Standing, depots_of }
+import ./model {
+  Booking, Cents, Container, Depot, Kind, Lease, Line, Port, Quota, Return, Slot, Standing,
+  depots_of, lessors,
+}
 import ./scene {
   box_number, created, make_lessor, make_places, manager, post_booking, post_event, post_hire,
-  post_lease, with_server,
+  post_lease, post_acceptance, post_order, put_quota, with_server,
 }
 import ./terms { Usd }
 
@@ -41,7 +44,7 @@ fn History.agrees(edit self, request: Str, reply: Reply, is_valid: Bool) -> Bool
 
 fn History.begin(seed: u32) -> History {
   make_places()
-  for lessor in ["ACME", "BOLT"] { make_lessor(lessor) }
+  for lessor in lessors { make_lessor(lessor) }
   for lease in Lease.all {
     rent = Usd.units(lease.daily_rent)
     _ = created(post_lease(lease.code, lease.lessor, rent, lease.minimum_days, lease.kind.name))
@@ -56,6 +59,7 @@ fn History.begin(seed: u32) -> History {
     history.arrive(serial)
   }
 
+  history.open_month()
   history
 }
 
@@ -82,7 +86,7 @@ fn History.handle(edit self, serial: Int, event: Event) {
   depot = if @one_in(8) { elsewhere } else { box.depot else elsewhere }
   cost: Cents = @pick([0, 4_000, 30_000])
   (is_possible, changed) = match event {
-    :left => (true, Container { ..box, depot: none })
+    :left => (not @line.is_set_aside(box), Container { ..box, depot: none })
     :emptied => (box.is_laden, Container { ..box, is_laden: false })
     :damaged => (true, Container { ..box, repair_cost: cost })
     :repaired => (box.repair_cost is not none, Container { ..box, repair_cost: none })
@@ -147,29 +151,143 @@ fn History.collect(edit self, at: Int) {
   is_wanted = booking.standing is :confirmed and booking.collected < booking.boxes
   body = json.object().put("booking", "B{at}").finish()
   reply = post_event(manager(), booking.depot.code, box.serial, "collected", body)
-  if @agrees("collected", reply, fits and is_wanted) {
+  if @agrees("collected", reply, fits and is_wanted and not @line.is_set_aside(box)) {
     @line.boxes[box.serial].depot = none
     @line.bookings[at].collected += 1
   }
 }
 
-fn History.pass_time(edit self) {
-  days = 1 + @rng.below(20)
-  move_clock(day * days)
-  @line.today = days_after(@line.today, days)
+fn History.set_quota(edit self, slot: Slot) {
+  quota = Quota { boxes: @pick([0, 1, 1, 2, 2, 4]), fee: @pick([0, 2_500, 9_000]) }
+  reply = put_quota(slot.lessor, quota.boxes, Usd.units(quota.fee), slot.port.code, "{slot.month}")
+  if @agrees("quota", reply, @line.may_set(slot, quota.boxes)) { @line.quotas[slot] = quota }
 }
 
-table Step  | weight: Int {
-  arrive    | 1
-  handle    | 4
-  book      | 2
-  rebook    | 2
-  collect   | 2
-  pass_time | 2
+fn History.some_slot(edit self) -> Slot {
+  month = days_after(@line.today, @pick([-31, 0, 0, 0, 0, 31])).year_month()
+  Slot { month, port: @some_depot().port, lessor: @pick(lessors) }
+}
+
+// Most lessors give a quota as the month begins.
+fn History.open_month(edit self) {
+  for port in Port.all {
+    for lessor in lessors {
+      if not @one_in(5) { @set_quota(@line.slot_today(port, lessor)) }
+    }
+  }
+}
+
+// One to three boxes, which are nearly always empties.
+fn History.some_boxes(edit self) -> List<Container> {
+  var boxes = if @one_in(8) { copy @line.boxes } else { @line.empties(Depot.all) }
+  @rng.shuffle(edit boxes)
+  boxes.truncate(@pick([1, 1, 1, 2, 3]))
+  boxes
+}
+
+fn History.order(edit self, going: [Container]) {
+  if going.is_empty() { return }
+
+  before = copy @line
+  reply = post_order(going.map(box => box.serial))
+  if not @agrees("order", reply, @line.may_order(going)) { return }
+
+  for at, box in going.sorted_by(box => box.serial) {
+    expect reply.text_at("returns.{at}.number") == box_number(box.serial)
+    depot = box.depot else panic("an ordered box is in a depot")
+    id = reply.int_at("returns.{at}.id")
+    @line.returns.push(Return { id, box, depot, ordered_on: @line.today })
+  }
+
+  // Whatever the rules say, each depot can still fill as many booked boxes as it could.
+  for depot in Depot.all {
+    for kind in Kind.all {
+      booked = @line.booked([depot], kind)
+      expect min(@line.sound([depot], kind), booked) == min(before.sound([depot], kind), booked)
+    }
+  }
+}
+
+// Now and then it's one that's closed.
+fn History.some_return(edit self) -> Int? {
+  all = List.filled_by(@line.returns.size, at => at)
+  choices = if @one_in(8) { all } else { all.filter(at => @line.returns[at].fate is :ordered) }
+  if choices.is_empty() { none } else { @pick(choices) }
+}
+
+fn History.cancel(edit self, at: Int) {
+  order = @line.returns[at]
+  if @agrees("cancel", manager().post("/returns/{order.id}/cancel", ""), order.fate is :ordered) {
+    @line.returns[at].fate = :canceled
+  }
+}
+
+fn History.accept(edit self, at: Int) {
+  (order, today) = (@line.returns[at], @line.today)
+  date = if @one_in(2) { today } else { @pick(order.ordered_on.through(today)) }
+  reply = post_acceptance(manager(), order.depot.code, order.id, "{date}")
+  request = if date.year_month() > order.ordered_on.year_month() {
+    "accept in a later month"
+  } else if date.year_month() < today.year_month() {
+    "accept as of an earlier month"
+  } else {
+    "accept"
+  }
+
+  if @agrees(request, reply, @line.may_accept(order, date)) {
+    @line.returns[at].fate = :accepted(date)
+    @line.boxes[order.box.serial].depot = none
+    @line.boxes[order.box.serial].returned_on = date
+  }
+}
+
+fn History.hire_again(edit self, serial: Int, returned_on: Date) {
+  hired_on = days_after(returned_on, if @one_in(5) { -1 } else { 0 })
+  box = Container { ..@some_hire(serial), hired_on, earlier_hire_ended_on: returned_on }
+  if @agrees("hire", post_hire(serial, box.lease.code, "{hired_on}"), hired_on >= returned_on) {
+    @line.boxes[serial] = box
+    @arrive(serial)
+  }
+}
+
+fn History.correct_hire(edit self, serial: Int) {
+  (box, new) = (@line.boxes[serial], @some_hire(serial))
+  body = json.object().put("lease", new.lease.code).put("hired_on", "{new.hired_on}").finish()
+  is_free = box.returned_on is none and not @line.is_set_aside(box)
+  overlaps = box.earlier_hire_ended_on is some(ended_on) and new.hired_on < ended_on
+  reply = manager().patch("/containers/{box_number(serial)}", body)
+  if @agrees("correct", reply, is_free and not overlaps) {
+    @line.boxes[serial] = Container { ..box, lease: new.lease, hired_on: new.hired_on }
+  }
+}
+
+fn History.pass_time(edit self) {
+  (days, month) = (1 + @rng.below(20), @line.today.year_month())
+  move_clock(day * days)
+  @line.today = days_after(@line.today, days)
+  if @line.today.year_month() != month { @open_month() }
+}
+
+table Step     | weight: Int {
+  arrive       | 1
+  handle       | 6
+  book         | 2
+  rebook       | 2
+  collect      | 2
+  set_quota    | 3
+  order        | 6
+  cancel       | 1
+  accept       | 3
+  correct_hire | 1
+  pass_time    | 3
 }
 
 fn History.take_step(edit self) {
   serial = @rng.below(fleet_size)
+  if @line.boxes[serial].returned_on is some(date) and @one_in(2) {
+    return @hire_again(serial, date)
+  }
+
   match @pick(Step.all.flat_map(step => List.filled(step.weight, step))) {
     :arrive => @arrive(serial)
     :handle if @line.boxes[serial].depot is none and not @one_in(4) => @arrive(serial)
@@ -178,6 +296,11 @@ fn History.take_step(edit self) {
     :book if @live_bookings().size < most_bookings => @book()
     :book | :rebook => if @some_booking() is some(at) { @rebook(at) }
     :collect => if @some_booking() is some(at) { @collect(at) }
+    :set_quota => @set_quota(@some_slot())
+    :order => @order(@some_boxes())
+    :cancel => if @some_return() is some(at) { @cancel(at) }
+    :accept => if @some_return() is some(at) { @accept(at) }
+    :correct_hire => @correct_hire(serial)
     :pass_time => @pass_time()
   }
 }
@@ -195,6 +318,7 @@ fn expect_boxes(line: Line) {
       listed.at("items").items().filter(item => item.at("number").text() == box_number(box.serial))
     shown = hires.last() else panic("a hired box is listed")
     expect (shown.at("depot").opt_text() else "") == (box.depot?.code else "")
+    expect shown.at("is_set_aside").bool() == line.is_set_aside(box)
     expect shown.at("is_laden").opt_bool() == box.depot.map(_ => box.is_laden)
     expect shown.at("returned_on").opt_text().map(text => Date.parse(text))
       == box.returned_on.map(date => some(date))
@@ -227,20 +351,38 @@ fn expect_stock(line: Line, port: Port) {
   expect shown == stock_lines(line, "", depots_of(port)) + by_depot
 }
 
-fn play(seed: u32, steps: Int) -> Set<Text> {
-  var history = History.begin(seed)
-  for _ in 0..steps {
-    history.take_step()
-    expect_boxes(history.line)
-    for port in Port.all { expect_stock(history.line, port) }
+fn expect_rents(line: Line) {
+  for box in line.boxes {
+    expect cents_at(get("/containers/{box_number(box.serial)}/rent").root(), "rent")
+      == line.rent(box)
   }
+}
 
-  history.seen
+// Whatever the rules say, no lessor has taken more in a month than its quota.
+fn expect_no_quota_exceeded(line: Line) {
+  for order in line.returns {
+    :accepted(date) = order.fate else continue
+    slot = Slot { month: date.year_month(), port: order.depot.port, lessor: order.box.lease.lessor }
+    expect line.quotas.get(slot) is some(quota) and line.accepted(slot) <= quota.boxes
+  }
+}
+
+fn History.play(edit self, steps: Int) {
+  for step in 1..=steps {
+    @take_step()
+    if step % 20 == 0 { expect_rents(@line) }
+    expect_no_quota_exceeded(@line)
+    expect_boxes(@line)
+    for port in Port.all { expect_stock(@line, port) }
+  }
 }
 
 test "the server agrees with the model through a drawn history" (seed: u32) {
   set_time_limit(10m)
-  with_server(() => { _ = play(seed, 80) })
+  with_server(() => {
+    var history = History.begin(seed)
+    history.play(100)
+  })
 }
 
 // A history that never met these would agree with the model and show little.
@@ -256,12 +398,34 @@ const outcomes: List<Text> = [
   "collected damaged",
   "collected not_empty",
   "collected wrong_type",
+  "left set_aside",
+  "quota refused",
+  "order ok",
+  "order in_minimum_period",
+  "order needed_for_bookings",
+  "order no_quota",
+  "order over_quota",
+  "order not_available",
+  "cancel ok",
+  "accept ok",
+  "accept in a later month ok",
+  "accept in a later month no_quota",
+  "accept in a later month over_quota",
+  "accept as of an earlier month ok",
+  "hire ok",
+  "correct ok",
+  "correct ordered_back",
 ]
 
 test "a long history meets the successes and refusals that matter" {
   set_time_limit(10m)
   with_server(() => {
-    seen = play(2027, 400)
-    expect outcomes.filter(outcome => not seen.has(outcome)) == []
+    var history = History.begin(2027)
+    for _ in 0..20 {
+      history.play(100)
+      if outcomes.all(outcome => history.seen.has(outcome)) { break }
+    }
+
+    expect outcomes.filter(outcome => not history.seen.has(outcome)) == []
   })
 }

@@ -1,6 +1,6 @@
 // The shipping line as plain lists, with the rules as SPEC.md and NOTES.md give them. history.tests
 // compares the server with it, so it shares no code with the server.
-import time { Date }
+import time { Date, YearMonth }
 
 pub type Cents = Int
 
@@ -32,18 +32,44 @@ pub data Container {
   is_laden: Bool = false,
   repair_cost: Cents? = none,
   returned_on: Date? = none,
+  earlier_hire_ended_on: Date? = none,
 }
 
 pub type Standing = confirmed | tentative | canceled
 
 pub data Booking { depot: Depot, kind: Kind, boxes: Int, collected: Int = 0, standing: Standing }
 
-pub data Line { today: Date, boxes: List<Container> = [], bookings: List<Booking> = [] }
+pub const lessors: List<Text> = ["ACME", "BOLT"]
+
+pub data Slot { month: YearMonth, port: Port, lessor: Text }
+pub data Quota { boxes: Int, fee: Cents }
+
+pub type Fate = ordered | accepted(Date) | canceled
+
+// `box` is as it was when it was ordered back.
+pub data Return { id: Int, box: Container, depot: Depot, ordered_on: Date, fate: Fate = :ordered }
+
+pub data Line {
+  today: Date,
+  boxes: List<Container> = [],
+  bookings: List<Booking> = [],
+  quotas: Map<Slot, Quota> = Map(),
+  returns: List<Return> = [],
+}
 
 pub fn depots_of(port: Port) -> List<Depot> { Depot.all.filter(depot => depot.port == port) }
 
+pub fn Line.is_set_aside(self, box: Container) -> Bool {
+  @returns.any(order => order.box.serial == box.serial and order.fate is :ordered)
+}
+
 pub fn Line.empties(self, depots: [Depot]) -> List<Container> {
-  @boxes.filter(box => box.depot is some(depot) and depots.has(depot) and not box.is_laden)
+  @boxes.filter(
+    box => box.depot is some(depot)
+      and depots.has(depot)
+      and not box.is_laden
+      and not @is_set_aside(box)
+  )
 }
 
 pub fn Line.sound(self, depots: [Depot], kind: Kind) -> Int {
@@ -58,4 +84,67 @@ pub fn Line.booked(self, depots: [Depot], kind: Kind) -> Int {
         and depots.has(booking.depot)
     )
     .sum(booking => booking.boxes - booking.collected)
+}
+
+pub fn Line.is_short(self, depot: Depot, kind: Kind) -> Bool {
+  in_port = depots_of(depot.port)
+  @sound([depot], kind) < @booked([depot], kind) or @sound(in_port, kind) < @booked(in_port, kind)
+}
+
+pub fn Line.slot_today(self, port: Port, lessor: Str) -> Slot {
+  Slot { month: @today.year_month(), port, lessor }
+}
+
+// The returns to the slot's lessor at its port, in any month.
+fn Line.returns_to(self, slot: Slot) -> List<Return> {
+  @returns.filter(order => order.depot.port == slot.port and order.box.lease.lessor == slot.lessor)
+}
+
+pub fn Line.accepted(self, slot: Slot) -> Int {
+  @returns_to(slot).count(order => order.fate is :accepted(day) and day.year_month() == slot.month)
+}
+
+// An open order holds a place in this month's quota, whenever it was made.
+pub fn Line.open(self, slot: Slot) -> Int {
+  @returns_to(slot).count(order => order.fate is :ordered)
+}
+
+fn Line.open_since(self, slot: Slot) -> List<Return> {
+  @returns_to(slot)
+    .filter(order => order.fate is :ordered and order.ordered_on.year_month() == slot.month)
+}
+
+pub fn Line.may_set(self, slot: Slot, boxes: Int) -> Bool {
+  is_lowered = @quotas.get(slot) is some(quota) and boxes < quota.boxes
+  held = if slot.month == @today.year_month() { @open(slot) } else { @open_since(slot).size }
+  not is_lowered or boxes >= @accepted(slot) + held
+}
+
+// It orders them in a copy, and looks at what's left.
+pub fn Line.may_order(self, going: [Container]) -> Bool {
+  var after = copy self
+  for box in going {
+    depot = box.depot else return false
+    if not after.empties([depot]).has(box) { return false }
+    if time.days_between(box.hired_on, @today) < box.lease.minimum_days { return false }
+    after.returns.push(Return { id: 0, box, depot, ordered_on: @today })
+  }
+
+  after.returns[@returns.size..].all(order => {
+    slot = @slot_today(order.depot.port, order.box.lease.lessor)
+    quota = @quotas.get(slot) else return false
+    after.accepted(slot) + after.open(slot) <= quota.boxes
+      and not after.is_short(order.depot, order.box.lease.kind)
+  })
+}
+
+pub fn Line.may_accept(self, order: Return, day: Date) -> Bool {
+  slot = Slot { month: day.year_month(), port: order.depot.port, lessor: order.box.lease.lessor }
+  quota = @quotas.get(slot) else return false
+  others = @open_since(slot).count(other => other.id != order.id)
+  order.fate is :ordered and @accepted(slot) + others < quota.boxes
+}
+
+pub fn Line.rent(self, box: Container) -> Cents {
+  box.lease.daily_rent * time.days_between(box.hired_on, box.returned_on else @today)
 }
