@@ -208,6 +208,17 @@ fn History.order(edit self, going: [Container]) {
   }
 }
 
+// The whole plan can always be ordered as it stands, which leaves nothing more to propose.
+fn History.follow_plan(edit self) {
+  plans = get("/plan")
+  var going = List<Container>()
+  for plan in plans.at("ports").items() { going += proposed_in(@line, plan) }
+  expect @line.may_order(going)
+  @order(going)
+  expect cents_at(get("/plan").root(), "saving") == 0
+  if going.size >= 3 { @seen.add("a plan of three boxes") }
+}
+
 // Now and then it's one that's closed.
 fn History.some_return(edit self) -> Int? {
   all = List.filled_by(@line.returns.size, at => at)
@@ -276,6 +287,7 @@ table Step     | weight: Int {
   collect      | 2
   set_quota    | 3
   order        | 6
+  follow_plan  | 1
   cancel       | 1
   accept       | 3
   correct_hire | 1
@@ -298,6 +310,7 @@ fn History.take_step(edit self) {
     :collect => if @some_booking() is some(at) { @collect(at) }
     :set_quota => @set_quota(@some_slot())
     :order => @order(@some_boxes())
+    :follow_plan => @follow_plan()
     :cancel => if @some_return() is some(at) { @cancel(at) }
     :accept => if @some_return() is some(at) { @accept(at) }
     :correct_hire => @correct_hire(serial)
@@ -351,6 +364,69 @@ fn expect_stock(line: Line, port: Port) {
   expect shown == stock_lines(line, "", depots_of(port)) + by_depot
 }
 
+fn proposed_in(line: Line, plan: json.Node) -> List<Container> {
+  plan.at("returns").items().map(proposal => {
+    number = proposal.at("number").text()
+    line.boxes.first_where(box => box_number(box.serial) == number) else panic("it's a hired box")
+  })
+}
+
+fn expect_plans(line: Line) {
+  plans = get("/plan")
+  var total = 0
+  for port in Port.all {
+    most = line.most_saved(port, [], line.empties(depots_of(port)))
+    total += most
+    if plans.at("ports").items().first_where(plan => plan.at("port").text() == port.code)
+        is some(plan) {
+      expect cents_at(plan, "saving") == most
+      expect_plan(line, port, plan)
+    } else {
+      expect warnings_at(line, port).is_empty() and lapses_at(line, port, []).is_empty()
+    }
+  }
+
+  expect cents_at(plans.root(), "saving") == total
+}
+
+fn expect_plan(line: Line, port: Port, plan: json.Node) {
+  going = proposed_in(line, plan)
+  expect line.may_order(going) and going.all(box => line.saving(port, box) > 0)
+  expect plan.at("returns").items().map(proposal => cents_at(proposal, "saving"))
+    == going.map(box => line.saving(port, box))
+
+  lapses = plan.at("lapsing").items().map(lapse => {
+    counts = ["accepted", "ordered", "proposed", "unused"].map(name => lapse.at(name).int())
+    "{lapse.at("lessor").text()} {counts}"
+  })
+
+  expect lapses == lapses_at(line, port, going)
+
+  warnings = plan.at("warnings").items().map(warning => {
+    "{warning.at("return_id").int()} {warning.at("concern").text()}"
+  })
+
+  expect warnings == warnings_at(line, port)
+}
+
+fn lapses_at(line: Line, port: Port, going: [Container]) -> List<Text> {
+  lessors.filter_map(lessor => {
+    slot = line.slot_today(port, lessor)
+    used = [line.accepted(slot), line.open(slot), going.count(box => box.lease.lessor == lessor)]
+    unused = (try line.quotas.get(slot)).boxes - used.sum()
+    if unused > 0 { "{lessor} {[used[0], used[1], used[2], unused]}" } else { none }
+  })
+}
+
+fn warnings_at(line: Line, port: Port) -> List<Text> {
+  line.returns.filter_map(order => {
+    if order.fate is not :ordered or order.depot.port != port { return none }
+    if line.is_short(order.depot, order.box.lease.kind) { return "{order.id} needed_for_bookings" }
+    if order.ordered_on.year_month() == line.today.year_month() { return none }
+    "{order.id} from_an_earlier_month"
+  })
+}
+
 fn expect_rents(line: Line) {
   for box in line.boxes {
     expect cents_at(get("/containers/{box_number(box.serial)}/rent").root(), "rent")
@@ -373,6 +449,7 @@ fn History.play(edit self, steps: Int) {
     if step % 20 == 0 { expect_rents(@line) }
     expect_no_quota_exceeded(@line)
     expect_boxes(@line)
+    expect_plans(@line)
     for port in Port.all { expect_stock(@line, port) }
   }
 }
@@ -415,6 +492,7 @@ const outcomes: List<Text> = [
   "hire ok",
   "correct ok",
   "correct ordered_back",
+  "a plan of three boxes",
 ]
 
 test "a long history meets the successes and refusals that matter" {

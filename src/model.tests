@@ -148,3 +148,23 @@ pub fn Line.may_accept(self, order: Return, day: Date) -> Bool {
 pub fn Line.rent(self, box: Container) -> Cents {
   box.lease.daily_rent * time.days_between(box.hired_on, box.returned_on else @today)
 }
+
+// Over the plan's usual 90 days.
+pub fn Line.saving(self, port: Port, box: Container) -> Cents {
+  fee = @quotas.get(@slot_today(port, box.lease.lessor))?.fee else 0
+  box.lease.daily_rent * 90 - (box.repair_cost else 0) - fee
+}
+
+// Tries every allowed list that adds some of `others` to `going`. A list that isn't allowed doesn't
+// become so by growing.
+pub fn Line.most_saved(self, port: Port, going: List<Container>, others: [Container]) -> Cents {
+  var most = going.sum(box => @saving(port, box))
+  for at, box in others {
+    longer = going + [box]
+    if @may_order(longer) {
+      most = max(most, @most_saved(port, longer, others[at + 1..]))
+    }
+  }
+
+  most
+}
