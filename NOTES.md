@@ -28,7 +28,9 @@ The spec is silent on these. Each has the answer that the program gives today.
 - A quota is for all types of box together. With no quota, a lessor takes none, and a quota can't be
   lowered below the returns that it has. This month's has the open orders from earlier months too, so
   cancel some first. It can still be entered or raised to fewer than those, and then takes no new order.
-- A plan is for today, and holds nothing. Between boxes that are alike, it takes the longest hired.
+- A plan is for today, and holds nothing. Between boxes that are alike, it takes the longest hired that
+  its depot can spare. Boxes at a port are alike if they have the same lessor, type and saving, and
+  both or neither are damaged.
 - An order is checked as a plan is, but needn't save money. If one box is refused, none is ordered.
 - A box that's ordered back can't leave its depot or cover a booking until the order is canceled.
 - A booking is taken even if it makes a depot short, and the plan then warns of open orders there.

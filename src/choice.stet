@@ -38,9 +38,9 @@ pub fn best_returns(yard: Yard, horizon: Horizon) -> Choice {
   most = candidates.map((kind, _) => kind.cents_saved).max() else return Choice {}
 
   var network = Network {}
-  for kind, numbers in candidates {
+  for kind, boxes in candidates {
     target: Node = if kind.pool is some(pool) { :pool(pool) } else { :sink }
-    network.link(:lessor(kind.lessor), target, numbers.size, most - kind.cents_saved)
+    network.link(:lessor(kind.lessor), target, boxes.size, most - kind.cents_saved)
   }
 
   for lessor, quota in yard.quotas {
@@ -53,9 +53,54 @@ pub fn best_returns(yard: Yard, horizon: Horizon) -> Choice {
 
   // The candidates' edges were added first.
   flows = network.cheapest_flows()
-  var chosen = Set<Text>()
-  for edge, numbers in candidates.values() { chosen.extend(numbers[..Int(flows[edge])]) }
-  Choice { numbers: chosen, prices: prices_of(network.distances(flows), most) }
+  var ties = Map<Kind, Tie>(), spare = Map<Pool, Int>()
+  for edge, entry in candidates.entry_list() {
+    (kind, boxes, flow) = (entry.key, entry.value, Int(flows[edge]))
+    edit tie = ties.get_or_insert(Kind { ..kind, pool: kind.pool?.in_whole_port() }, Tie {})
+    tie.boxes.extend(boxes)
+    tie.going.extend(boxes[..flow])
+    if kind.pool is some(pool) {
+      spare.get_or_insert(pool, counted.level(pool).spare()) -= flow
+    }
+  }
+
+  Choice {
+    numbers: settle(ties, yard.empties, spare),
+    prices: prices_of(network.distances(flows), most),
+  }
+}
+
+// Boxes that are alike but for their depots, by their positions among the yard's empties. The flow
+// says how many of them go, but it has no reason to prefer one depot.
+type Tie { boxes: List<Size> = [], going: List<Size> = [] }
+
+// Returns the numbers of the boxes that go. `spare` is what each depot has left once those have.
+fn settle(take ties: Map<Kind, Tie>, empties: [Empty], take spare: Map<Pool, Int>) -> Set<Text> {
+  // A move can free a spare box for another tie. Each is toward the front, so they come to an end.
+  var has_moved = true
+  while has_moved {
+    has_moved = false
+    for kind, edit tie in ties {
+      if kind.pool is not none and tie.move_to_first(empties, edit spare) { has_moved = true }
+    }
+  }
+
+  Set.of(ties.values().flat_map(tie => tie.going.map(at => empties[at].number)))
+}
+
+// Sends as many as before, but the first that their depots can spare. Returns whether any is new.
+fn Tie.move_to_first(edit self, empties: [Empty], edit spare: Map<Pool, Int>) -> Bool {
+  before = replace(edit @going, []).sorted()
+  for at in before { spare[empties[at].pool()] += 1 }
+  for at in @boxes.sorted() {
+    if @going.size == before.size { break }
+    edit left = spare[empties[at].pool()]
+    if left == 0 { continue }
+    left -= 1
+    @going.push(at)
+  }
+
+  @going != before
 }
 
 fn after(pool: Pool) -> Node {
@@ -77,10 +122,10 @@ fn prices_of(distances: Map<Node, Int>, most: Int) -> Prices {
   prices
 }
 
-// The boxes that could go back, and that are worth it.
-fn candidates_by_kind(yard: Yard, counted: Stock, horizon: Horizon) -> Map<Kind, List<Text>> {
-  var candidates = Map<Kind, List<Text>>()
-  for box in yard.empties {
+// The positions of the boxes that could go back, and that are worth it.
+fn candidates_by_kind(yard: Yard, counted: Stock, horizon: Horizon) -> Map<Kind, List<Size>> {
+  var candidates = Map<Kind, List<Size>>()
+  for at, box in yard.empties {
     quota = yard.quotas.get(box.lessor) else continue
     saved = saving(box, quota, horizon)
     if saved <= 0 or box.hire.minimum_days_left(yard.today) > 0 { continue }
@@ -88,7 +133,7 @@ fn candidates_by_kind(yard: Yard, counted: Stock, horizon: Horizon) -> Map<Kind,
 
     pool = if box.repair_cost is none { some(box.pool()) } else { none }
     kind = Kind { lessor: box.lessor, pool, cents_saved: saved.units }
-    candidates.get_or_insert(kind, []).push(box.number)
+    candidates.get_or_insert(kind, []).push(at)
   }
 
   candidates

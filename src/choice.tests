@@ -46,6 +46,24 @@ test "a tie goes to the box that's listed first, even at the highest rent and ho
   expect best_of(a_yard(empties, [], [a_quota("ACME", 1_000_000)]), 3_650) == "a b c"
 }
 
+test "settling one lessor's tie can free the spare box that another's was waiting for" {
+  empties: List<Empty> = [
+    an_empty("acme first", "EAST"),
+    an_empty("bolt first", "NORTH", "BOLT"),
+    an_empty("acme last", "WEST"),
+    an_empty("bolt last", "EAST", "BOLT"),
+  ]
+  ties = Map.of(
+    [0, 1],
+    at => (
+      Kind { lessor: empties[at].lessor, pool: empties[at].pool().in_whole_port(), cents_saved: 1 },
+      Tie { boxes: [at, at + 2], going: [at + 2] },
+    ),
+  )
+  spare = Map.of(empties, box => (box.pool(), if box.depot == "NORTH" { 1 } else { 0 }))
+  expect settle(ties, empties, spare).keys() == ["acme first", "bolt first"]
+}
+
 test "nothing goes from an empty port, or without room in a quota" {
   overdrawn = Quota { ..a_quota("ACME", 1), ordered: 2 }
   expect best_of(a_yard([], [], [a_quota("ACME", 1)])) == ""
@@ -165,9 +183,27 @@ fn large_yard(edit rng: random.Rng, depots: Spread, lessors: Spread, is_dear: Bo
   a_yard(empties, demands, quotas)
 }
 
+// No sound box goes if a like one that's listed earlier could go in its place.
+fn expect_ties_go_to_the_first(yard: Yard, chosen: Set<Text>) {
+  sound = yard.empties.filter(box => box.repair_cost is none and box.hire.minimum_days <= 59)
+  staying = Stock.of(yard.empties.filter(box => not chosen.has(box.number)), yard.demands)
+  for at, kept in sound {
+    if chosen.has(kept.number) { continue }
+    level = staying.level(kept.pool())
+    for box in sound[at + 1..] {
+      is_alike = box.lessor == kept.lessor
+        and box.box_type == kept.box_type
+        and box.hire.daily_rent == kept.hire.daily_rent
+      if is_alike and chosen.has(box.number) {
+        expect box.depot != kept.depot and level.sound <= level.booked
+      }
+    }
+  }
+}
+
 // The ceiling is proved, so a list that reaches it is the best. One that didn't would fail the
 // plan.
-test "in a large port, the chosen list is allowed and reaches the ceiling" (
+test "in a large port, the chosen list is allowed, reaches the ceiling and keeps to the order in a tie" (
   seed: u32,
   depots: Spread,
   lessors: Spread,
@@ -184,5 +220,6 @@ test "in a large port, the chosen list is allowed and reaches the ceiling" (
     savings = going.map(box => saving(box, yard.quotas[box.lessor], horizon))
     expect savings.all(saved => saved > 0)
     expect savings.sum(saved => saved.units) == ceiling.most_saved(yard, horizon, prices)
+    expect_ties_go_to_the_first(yard, numbers)
   }
 }

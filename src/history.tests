@@ -395,6 +395,15 @@ fn expect_plan(line: Line, port: Port, plan: json.Node) {
   expect plan.at("returns").items().map(proposal => cents_at(proposal, "saving"))
     == going.map(box => line.saving(port, box))
 
+  // No box goes if a like one that was hired earlier could go in its place.
+  for box in going {
+    for older in line.empties(depots_of(port)) {
+      if older.hired_on >= box.hired_on or going.has(older) { continue }
+      if older.lease != box.lease or older.repair_cost != box.repair_cost { continue }
+      expect not line.may_order(going.filter(other => other != box) + [older])
+    }
+  }
+
   lapses = plan.at("lapsing").items().map(lapse => {
     counts = ["accepted", "ordered", "proposed", "unused"].map(name => lapse.at(name).int())
     "{lapse.at("lessor").text()} {counts}"

@@ -2,7 +2,7 @@ import keys
 import server/scenarios
 import ./scene {
   created, happen, make_booking, make_clerk, make_empty, make_line, make_order, make_order,
-  make_quota, manager, pass_days, post_acceptance, post_order, with_server,
+  make_quota, manager, pass_days, post_acceptance, post_lease, post_order, with_server,
 }
 
 with scenarios
@@ -93,5 +93,47 @@ test "the plan warns of an open order that a later booking needs, or whose month
     expect manager().patch("/bookings/B1", `{"status":"canceled"}`).status() == 200
     pass_days(31)
     expect manager().get("/plan").text_at("ports.0.warnings.0.concern") == "from_an_earlier_month"
+  })
+}
+
+test "of like boxes, the longest hired goes first" {
+  with_server(() => {
+    make_line()
+    _ = created(post_lease("TWIN", "ACME", 1.00, 30))
+
+    // The order of hire isn't that of their numbers, their entry or their leases, nor its reverse.
+    make_empty(1, "CHEAP", "EAST", "2027-01-10")
+    make_empty(2, "TWIN", "EAST", "2026-12-01")
+    make_empty(3, "CHEAP", "EAST", "2027-01-20")
+    make_empty(4, "CHEAP", "EAST", "2026-12-31")
+    for (boxes, expected) in [(1, "2"), (2, "24"), (3, "241"), (4, "2413")] {
+      make_quota("ACME", boxes)
+      expect proposed() == expected
+    }
+
+    // It's the same when a booking is what holds some back, and a corrected day of hire counts.
+    make_booking("B1", "EAST", 2)
+    expect proposed() == "24"
+    expect manager().patch("/containers/BOXU0000003", `{"hired_on":"2026-11-30"}`).status() == 200
+    expect proposed() == "32"
+
+    // But it's only a tie-break, so a box that saves a cent a day more goes ahead of them.
+    _ = created(post_lease("DEARER", "ACME", 1.01, 30))
+    make_empty(5, "DEARER", "EAST", "2027-01-30")
+    make_quota("ACME", 1)
+    expect proposed() == "5"
+  })
+}
+
+test "the longest hired goes first from any of a port's depots that can spare it" {
+  with_server(() => {
+    make_line()
+    make_empty(1, "CHEAP", "EAST", "2026-01-10")
+    make_empty(2, "CHEAP", "WEST", "2026-02-10")
+    make_empty(3, "CHEAP", "EAST", "2026-03-10")
+    make_quota("ACME", 2)
+    expect proposed() == "12"
+    make_booking("B1", "WEST", 1)
+    expect proposed() == "13"
   })
 }
