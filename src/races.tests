@@ -1,0 +1,84 @@
+// Pairs of requests that can't both be right. Each pair is sent at once, in many orders.
+import keys
+import tasks
+import server/scenarios { Reply }
+import ./scene {
+  make_empty, make_line, make_order, make_quota, manager, pass_days, post_acceptance, post_event,
+  post_order, put_quota, with_server,
+}
+
+with scenarios
+with Keys, keys.KeyChecks = scene.keys_for_server()
+
+// ACME's boxes 1 and 2 are empty at EAST.
+fn make_two_empties(quota: Int) {
+  make_line()
+  make_quota("ACME", quota)
+  for serial in 1..=2 { make_empty(serial, "CHEAP", "EAST") }
+}
+
+// Returns whether it was `first` that succeeded. Just one has to.
+fn first_wins(first: concurrent fn() -> Reply, second: concurrent fn() -> Reply) -> Bool {
+  statuses = simulate(only: [], () => {
+    tasks.map_index(2, at => if at == 0 { first().status() } else { second().status() })
+  })
+
+  expect statuses.count(status => status is 200 | 201) == 1 and statuses.has(409)
+  statuses[0] != 409
+}
+
+fn returns_that_are(status: Str) -> Int {
+  manager().get("/returns?status={status}").int_at("items.size")
+}
+
+test "a box that's ordered back as it leaves is either set aside or away" {
+  with_server(() => {
+    make_two_empties(1)
+    is_ordered = first_wins(() => post_order([1]), () => post_event(manager(), "EAST", 1, "left"))
+    expect returns_that_are("ordered") == Int(is_ordered)
+    place = manager().get("/containers/BOXU0000001").text_at("place")
+    expect place == if is_ordered { "depot" } else { "away" }
+  })
+}
+
+test "a box that's ordered back as its day of hire is corrected doesn't go within its minimum" {
+  with_server(() => {
+    make_two_empties(1)
+    path = "/containers/BOXU0000001"
+    is_ordered =
+      first_wins(() => post_order([1]), () => manager().patch(path, `{"hired_on":"2027-02-28"}`))
+    expect returns_that_are("ordered") == Int(is_ordered)
+    expect manager().get(path).text_at("hired_on")
+      == if is_ordered { "2027-01-01" } else { "2027-02-28" }
+  })
+}
+
+test "an order and a lower quota don't both take the place beside an earlier month's order" {
+  with_server(() => {
+    make_two_empties(1)
+    _ = make_order(1)
+    pass_days(31)
+    make_quota("ACME", 2, month: "2027-04")
+    is_ordered = first_wins(() => post_order([2]), () => put_quota("ACME", 1, month: "2027-04"))
+    places = 1 + Int(is_ordered)
+    expect returns_that_are("ordered") == places
+    expect manager().get("/quotas/2027-04").int_at("items.0.boxes") == places
+  })
+}
+
+test "two old orders that are accepted at once don't share a new month's last place" {
+  with_server(() => {
+    make_two_empties(2)
+    (first, second) = (make_order(1), make_order(2))
+    pass_days(31)
+    make_quota("ACME", 1, month: "2027-04")
+    is_first = first_wins(
+      () => post_acceptance(manager(), "EAST", first, "2027-04-01"),
+      () => post_acceptance(manager(), "EAST", second, "2027-04-01"),
+    )
+    returned = manager().get("/containers?place=returned")
+    expect returned.int_at("items.size") == 1 and returns_that_are("accepted") == 1
+    expect returned.text_at("items.0.number")
+      == if is_first { "BOXU0000001" } else { "BOXU0000002" }
+  })
+}
