@@ -19,6 +19,7 @@ The spec is silent on these. Each has the answer that the program gives today.
 5. A box's rent stops on the day that its lessor accepts it, and not before.
 6. The plan never proposes a return that costs more than it saves, and no allowed list saves more.
 7. A clerk records what happens at their own depot, and at no other.
+8. Only managers see what the line pays in rent and in return fees.
 
 ## Other rules
 - A port keeps enough sound empties for all of its depots' bookings, so one depot's shortage holds

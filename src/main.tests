@@ -5,9 +5,12 @@ import server/access_test { Customer }
 import server/request_search
 import server/scenarios
 import server/test_db
+import server/two_worlds
+import ./terms { Usd }
 import ./scene {
   created, empty, happen, laden, make_booking, make_clerk, make_depot, make_empty, make_lessor,
-  make_order, make_port, make_quota, manager, post_acceptance, post_lease, post_order, with_server,
+  make_order, make_port, make_quota, manager, post_acceptance, post_event, post_lease, post_order,
+  put_quota, with_server,
 }
 
 with scenarios
@@ -69,4 +72,54 @@ test "no run of requests panics, or breaks one of the database's rules" (
 ) {
   set_time_limit(10m)
   request_search.run(with_server, seed, set_up_depot, requests: 400)
+}
+
+// A clerk is refused by these before their handlers run, as the access test shows.
+const managers_writes: [Str] = [
+  "POST /accounts",
+  "POST /accounts/:id/token",
+  "POST /ports",
+  "POST /depots",
+  "POST /lessors",
+  "POST /leases",
+  "POST /containers",
+  "PATCH /containers/:number",
+  "POST /bookings",
+  "PATCH /bookings/:code",
+  "PUT /quotas/:month/:port/:lessor",
+  "POST /returns",
+  "POST /returns/:id/cancel",
+]
+
+fn agree_on(daily_rent: Usd, return_fee: Usd) -> scenarios.Reply {
+  _ = created(post_lease("L1", "ACME", daily_rent))
+  put_quota("ACME", 3, return_fee)
+}
+
+test "a clerk can't tell what the line pays in rent or in return fees" {
+  set_time_limit(10m)
+  two_worlds.run(with_server, worlds => {
+    make_port("NLRTM")
+    make_depot("EAST", "NLRTM")
+    make_lessor("ACME")
+    clerk = make_clerk("ann", "EAST")
+
+    // A return saves money in one world, and loses it in the other.
+    _ = worlds.secretly_either(
+      owner: manager(),
+      outsiders: [clerk],
+      () => agree_on(2.50, 10.00),
+      () => agree_on(0.75, 400.00),
+    )
+
+    for serial in 1..=3 { make_empty(serial, "L1", "EAST") }
+    make_booking("B1", "EAST", 1)
+    (first, second) = (make_order(1), make_order(2))
+    expect post_acceptance(clerk, "EAST", first, "2027-03-01").status() == 200
+    expect post_acceptance(clerk, "EAST", second, "2027-03-02").status() == 400
+    expect post_event(clerk, "EAST", 2, "left").status() == 409
+    expect post_event(clerk, "EAST", 3, "collected", `{"booking":"B1"}`).status() == 200
+    happen("EAST", 3, "arrived", laden)
+    expect post_event(clerk, "EAST", 3, "emptied").status() == 200
+  }, except: managers_writes)
 }
