@@ -9,6 +9,8 @@ The spec is silent on these. Each has the answer that the program gives today.
   those on their way. That may keep a box too many, but never one too few.
 - **Is the day of acceptance charged?** No. The day of hire is, so a box with a 30-day minimum that
   was hired on 1 March may go back on 31 March, having paid for 30 days.
+- **May a lessor cut this month's quota under orders that are still open from last month?** Not until
+  the manager cancels enough of them, as with this month's own orders.
 - **Whose calendar?** Days and months are UTC's at every port.
 
 ## What must always hold
@@ -27,8 +29,8 @@ The spec is silent on these. Each has the answer that the program gives today.
 - A damaged box covers no booking, and may go back unrepaired at its latest repair cost. But it stays
   while its depot or port is short of its type, since it could be repaired.
 - A quota is for all types of box together. With no quota, a lessor takes none, and a quota can't be
-  lowered below the returns that it has. This month's has the open orders from earlier months too, so
-  cancel some first. It can still be entered or raised to fewer than those, and then takes no new order.
+  lowered below the returns that it has. This month's has the open orders from earlier months too.
+  It can still be entered or raised to fewer than those, and then takes no new order.
 - A plan is for today, and holds nothing. Between boxes that are alike, it takes the longest hired that
   its depot can spare. Boxes at a port are alike if they have the same lessor, type and saving, and
   both or neither are damaged.

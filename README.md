@@ -67,16 +67,24 @@ For each port, the plan has:
 - `warnings`: open orders whose type of box is now short for bookings, or that are from an earlier month.
 
 ## How sure it is
-**Proved**
-- The check on a list of returns passes it if and only if every box has served its minimum, the sound empties that stay cover the bookings for each box's type at its depot and its port, and no lessor goes over its quota. So a list that passes costs no booking a box. Reading those empties, bookings and quotas from the database is only tested, and so is refusing a number that isn't one of the empties.
-- A box can arrive only while it's away, only the depot that has it can record anything else, and nothing moves it once it's returned. Saving that state is only tested.
-- Rent is the daily rate for each day from hire up to acceptance, and doesn't grow afterward. Saving the day of acceptance is only tested.
+**Proved.** Each proof starts from the empties, bookings, quotas or box that it's given. Reading those from the database, saving the outcome and writing the reply are only tested.
+- The check on a list of returns passes it if and only if every box has served its minimum, the sound empties that stay cover the bookings for each box's type at its depot and its port, and no lessor goes over its quota. So a list that passes costs no booking a box. Refusing a number that isn't one of the empties is only tested.
+- No list that passes that check saves more than a ceiling that's worked out for the port (src/ceiling.stet).
+- Each proposal is one of the port's empties, and none is listed twice. It shows that box's own rent and repair cost, its own lessor's fee, and the rent less those two as its saving. Those that save the most come first. The totals for a port and for the plan are only tested.
+- A quota is listed as lapsing if and only if it has places left after the accepted, ordered and proposed boxes, and with just that many. The counts under `kept` add up to the lessor's empties that stay. Which reason each is counted under is only tested.
+- An open order gets the warning about bookings if and only if its depot or port is short of its type. The warning about an earlier month is only tested.
+- A box can arrive only while it's away, only the depot that has it can record anything else, and nothing moves it once it's returned. Its load changes only when it arrives or is emptied, and its repair cost only when it's damaged or repaired. It can be accepted from its depot if and only if it's empty. The further rules for a box that's ordered back or collected for a booking are only tested.
+- Rent is the daily rate for each day from hire up to acceptance, and doesn't grow afterward.
 
 **Checked on every call**
-- Each plan and each order goes through that check, and each proposed box has to save more than it costs. A plan that failed would get a 500, and wouldn't be shown.
-- The database refuses a commit that exceeds a quota, orders a box within its minimum, puts a box in two places or on two hires at once, or accepts a box without stopping its rent.
+- Each plan and each order goes through the check on a list of returns. In a plan, each box also has to save more than it costs, and each port's list has to reach the ceiling, so no allowed list saves more. A plan that failed would get a 500, and wouldn't be shown.
+- The database refuses a commit that exceeds a quota, or files a return under any quota but that of its own lessor, its depot's port and the month of its acceptance (of its order, while it's open).
+- It also refuses one that orders or accepts a box within its minimum, puts a box in two places or on two hires at once, accepts a box without stopping its rent, or changes a lease, a returned hire or a closed return.
 
 **Only tested**
-- That no allowed list saves more than the plan's, by trying every list in 3,000 small ports.
-- The lapsing quota, the warnings, who may call what, and clerks and managers acting at once.
+- That the search always finds a list that passes the plan's checks: in 3,000 small ports, against trying every list, and in drawn ports of up to 400 boxes in 8 depots.
+- The routes and their SQL, against a plain model (src/history.tests). Drawn histories of ten boxes in three depots run through several months of movements, bookings, quotas, orders and acceptances. Each request has to succeed exactly when the model allows it, and the boxes, the stock and the plan are compared after each step.
+- That an open order from an earlier month holds a place in this month's quota, against both new orders and a lowering of it. The database's own rule doesn't count those.
+- That the longest hired of like boxes goes first.
+- Who may call what, that no reply to a clerk depends on a rent or a return fee, and clerks and managers acting at once.
 - Size: test/fleet.py plans and orders for 100,000 boxes in 200 ports. The plan takes about a second.

@@ -199,6 +199,7 @@ proof fn no_list_saves_more(yard: Yard, chosen: Set<Text>, horizon: Horizon, pri
     if chosen.has(box.number) { is_free(yard, box) }
   }
 
+  // Each box's saving is at most what it pays, plus what it has left.
   prove saved_by(yard, chosen, horizon)
     <= tolls_of(yard, chosen, prices) + yard.empties.sum(box => surplus(yard, box, horizon, prices))
 }
