@@ -1,15 +1,24 @@
 #!/usr/bin/env python3
 """Runs the built program on the large fleet once it has three years behind it. Neither that history
-nor this month's open orders may make it much slower than it was on its first day."""
+nor this month's open orders may make any route slow.
+
+The yardstick is how long the whole fleet's plan took on the first day, on this machine. A request
+about the whole fleet may take a few times that, and any other has to take less."""
+import collections
+import pathlib
+import re
+import statistics
 import time
 
 from harness import FLEET, MONTH, call, server, sql
 
-# Each old quota has three accepted returns. These rows keep the database's rules, whose checks are
-# off only because they'd take a minute.
+PLANS_ALLOWED = {"GET /plan": 6, "POST /returns": 6}
+
+# Each old quota has three accepted returns, and a booking that was filled that month. These
+# rows keep the database's rules, whose checks are off only because they'd take a minute.
 #
 # Postgres last looked at the returns when none was open, and won't look again until a tenth of them
-# have changed. So it plans each statement for no open orders, and the script keeps it that way.
+# have changed. So it plans each statement for no open orders, until the script has it look again.
 HISTORY = f"""
 insert into quota (month, port, lessor, boxes, return_fee)
   select to_char(date '{MONTH}-01' - n * interval '1 month', 'YYYY-MM'), port.code, lessor.code, 10, 50
@@ -24,25 +33,117 @@ insert into container (id, number, lease, hired_on, returned_on)
   select id, 'OLDU' || lpad(id::text, 7, '0'), lease, day - 1000, day from past;
 insert into hand_back (container_id, depot, quota_id, ordered_on, status)
   select id, depot, quota_id, day, 'accepted' from past;
+insert into booking (code, depot, box_type, boxes, collected, due_on, status)
+  select 'OLD-' || min(id), depot, 'dry_20', count(*), count(*), day, 'confirmed'
+  from past group by quota_id, depot, day;
+insert into movement (container_id, depot, event, recorded_by) select id, depot, 'accepted', 1 from past;
 alter table container enable trigger user;
 alter table hand_back enable trigger user;
-analyze container, hand_back, quota;
+analyze container, hand_back, quota, booking, movement;
 """
 
 
-def seconds_for(method, path, body=None):
+# The seconds that each route took, with its query if it had one.
+timings = collections.defaultdict(list)
+
+
+def send(route, body=None, **values):
+    method, pattern = route.split()
+    path = re.sub(r":(\w+)", lambda name: str(values[name[1]]), pattern)
     began = time.monotonic()
-    call(method, path, body)
-    return time.monotonic() - began
+    reply = call(method, path, body)
+    timings[route].append(time.monotonic() - began)
+    return reply
+
+
+def all_routes():
+    source = "".join(file.read_text() for file in pathlib.Path(__file__).parents[1].glob("src/*.stet"))
+    return set(re.findall(r'"((?:GET|POST|PUT|PATCH|DELETE) /[^"]*)"', source))
+
+
+def order_the_plan():
+    numbers = [box["number"] for port in call("GET", "/plan")["ports"] for box in port["returns"]]
+    assert len(numbers) > 10_000
+    for at in range(0, len(numbers), 4_000):
+        send("POST /returns", {"containers": numbers[at : at + 4_000]})
+
+
+def use_the_other_routes(serial):
+    """Does a day's work at the hub, which has the most boxes and the most open orders."""
+    code, day = f"NEW{serial}", f"{MONTH}-01"
+    at = {"port": "P0", "depot": "P0-0", "number": f"NEWU{serial:07}", "code": code, "month": MONTH}
+    account = send("POST /accounts", {"name": code, "role": "manager"})
+    send("POST /accounts/:id/token", id=account["id"])
+    send("POST /ports", {"code": code, "name": code})
+    send("POST /depots", {"code": code, "port": "P0", "name": code})
+    send("POST /lessors", {"code": code, "name": code})
+    terms = {"box_type": "dry_20", "daily_rent": 1, "minimum_days": 0}
+    send("POST /leases", {"code": code, "lessor": "L0", **terms})
+    offer = {"boxes": 501 + serial, "return_fee": 50}
+    send("PUT /quotas/:month/:port/:lessor", offer, lessor="L0", **at)
+    send("POST /containers", {"number": at["number"], "lease": "C0", "hired_on": day})
+    send("PATCH /containers/:number", {"lease": code}, **at)
+    send("POST /bookings", {"code": code, "depot": "P0-0", "box_type": "dry_20", "boxes": 2, "due_on": day})
+    send("PATCH /bookings/:code", {"boxes": 1}, **at)
+    for event, body in [
+        ("arrived", {"is_laden": True}),
+        ("emptied", None),
+        ("damaged", {"repair_cost": 5}),
+        ("repaired", None),
+        ("collected", {"booking": code}),
+        ("arrived", {"is_laden": True}),
+        ("left", None),
+    ]:
+        send(f"POST /depots/:depot/containers/:number/{event}", body, **at)
+
+    first, second = send("GET /returns?depot=P0-0&status=ordered")["items"][:2]
+    acceptance = {"accepted_on": first["ordered_on"]}
+    send("POST /depots/:depot/returns/:id/accepted", acceptance, id=first["id"], **at)
+    send("POST /returns/:id/cancel", id=second["id"])
+
+    for route in all_routes():
+        if route.startswith("GET"):
+            send(route, **at)
+    for query in [
+        "/plan?port=P0",
+        "/containers?depot=P0-0&limit=200",
+        "/containers?lessor=L3&place=away",
+        "/containers?place=returned&limit=200",
+        "/bookings?depot=P0-0&status=tentative",
+        "/returns?status=ordered&limit=200",
+        "/returns?status=canceled",
+    ]:
+        send(f"GET {query}")
+
+
+def check_timings(when, first_day):
+    """Goes by the median, since any one request may be held up by the machine's other work."""
+    slow = []
+    for route, seconds in sorted(timings.items()):
+        took, limit = statistics.median(seconds), PLANS_ALLOWED.get(route, 1) * first_day
+        if took > limit / 10:
+            print(f"{when}: {route} took {took:.2f} s, of {limit:.2f} s", flush=True)
+        if took > limit:
+            slow.append(route)
+
+    assert not slow, f"too slow {when}: {slow}"
+    timings.clear()
 
 
 with server():
     sql(FLEET)
-    first_day = min(seconds_for("GET", "/plan") for _ in range(3))
+    for _ in range(3):
+        send("GET /plan")
+    first_day = statistics.median(timings.pop("GET /plan"))
+
     sql(HISTORY)
+    order_the_plan()
+    for serial in range(3):
+        use_the_other_routes(serial)
+    assert all_routes() == {route.split("?")[0] for route in timings}, "a route isn't timed"
+    check_timings("with stale statistics", first_day)
 
-    numbers = [box["number"] for port in call("GET", "/plan")["ports"] for box in port["returns"]]
-    for at in range(0, len(numbers), 4_000):
-        call("POST", "/returns", {"containers": numbers[at : at + 4_000]})
-
-    assert min(seconds_for("GET", "/plan") for _ in range(3)) < 6 * first_day
+    sql("analyze hand_back")
+    for serial in range(3, 6):
+        use_the_other_routes(serial)
+    check_timings("with fresh statistics", first_day)
