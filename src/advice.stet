@@ -191,7 +191,15 @@ fn why_kept(boxes: [Empty], quota: Quota, today: Date, horizon: Horizon) -> Kept
   kept
 }
 
-pub data OpenOrder { id: Int, number: Text, depot: Text, box_type: BoxType, ordered_on: Date }
+pub data OpenOrder {
+  id: Int,
+  number: Text,
+  depot: Text,
+  lessor: Text,
+  box_type: BoxType,
+  ordered_on: Date,
+}
+
 pub OpenOrder is Row
 
 pub type Concern = needed_for_bookings | from_an_earlier_month

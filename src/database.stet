@@ -221,5 +221,21 @@ pub Migrations is db.Schema {
 
     // A returned box's rent is worked out from its lease, so it would change along with that.
     db_rules.on_update("lease_is_final", "lease", "false").ignorable(),
+
+    // Postgres takes an index of just the open orders to be empty whenever it expects none, and
+    // then reads all of it in place of a lookup. So this one has the closed returns too.
+    db.step(
+      "index_hand_back_by_depot_and_status",
+      "create index concurrently if not exists hand_back_by_depot_and_status on hand_back (depot, status)",
+    ),
+    db.step("drop_hand_back_open", "drop index concurrently if exists hand_back_open").ignorable(),
+    db.step("drop_hand_back_by_depot", "drop index concurrently if exists hand_back_by_depot")
+      .ignorable(),
+
+    // The rules above look for a new lease's boxes.
+    db.step(
+      "index_container_by_lease",
+      "create index concurrently if not exists container_by_lease on container (lease)",
+    ),
   ]
 }

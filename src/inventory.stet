@@ -1,42 +1,74 @@
-// Reads a port's empties, bookings and quotas from the database, and shows what it can spare.
+// Reads a port's empties, bookings, quotas and open orders from the database, and shows what it can
+// spare.
+//
+// The open orders are read once, and matched with the rest here. They come by the thousand after
+// weeks of none, so Postgres often expects none, and would then go through them all for each row
+// that a statement joined them to.
 import error
 import json { Json }
+import sql { Row }
 import time { Date }
 import server/db { Tx }
 import server/http
 import server/verbs { Verbs }
 import ./access { Manager }
+import ./advice { OpenOrder }
 import ./places
 import ./stock { Demand, Empty, Stock }
-import ./terms { BoxType, Code }
+import ./terms { BoxCount, BoxType, Charge, Code }
 import ./yard { Quota, Yard }
 
 pub fn add_routes(edit router: http.Router<Text>) {
   router.query("GET /ports/:port/stock", show_stock)
 }
 
-pub fn yard_at(edit tx: Tx, manager: Manager, port: Str, today: Date) -> Yard {
-  Yard {
+pub data PortFacts { port: Text, yard: Yard, orders: List<OpenOrder> }
+
+pub fn facts_at(edit tx: Tx, manager: Manager, port: Str, today: Date) -> PortFacts {
+  orders = open_orders_at(edit tx, port)
+  yard = Yard {
     today,
-    empties: empties_in(edit tx, manager, port),
+    empties: empties_in(edit tx, manager, port, orders),
     demands: demands_in(edit tx, port),
-    quotas: Map.of(quotas_in(edit tx, manager, port, today), quota => (quota.lessor, quota)),
+    quotas: quotas_in(edit tx, manager, port, today, orders),
   }
+
+  PortFacts { port, yard, orders }
+}
+
+pub fn quota_at(edit tx: Tx, manager: Manager, port: Str, lessor: Str, today: Date) -> Quota? {
+  orders = open_orders_at(edit tx, port)
+  quotas_in(edit tx, manager, port, today, orders).get(lessor)
+}
+
+// The depots are an array and not a join, so that other ports' orders are never read.
+fn open_orders_at(edit tx: Tx, port: Str) -> List<OpenOrder> {
+  tx.all<OpenOrder>("""
+    select hand_back.id, number, hand_back.depot, lessor, box_type, ordered_on
+    from {access.returns()}
+      join {access.containers()} on container.id = hand_back.container_id
+      join {access.lease_labels()} label on label.code = container.lease
+    where status = 'ordered'
+      and hand_back.depot = any(array(select code from {access.depots()} where port = {port}))
+    order by hand_back.id
+    """)
 }
 
 // The longest hired come first. A box that's set aside is left out.
-fn empties_in(edit tx: Tx, manager: Manager, port: Str) -> List<Empty> {
-  tx.all<Empty>("""
+fn empties_in(edit tx: Tx, manager: Manager, port: Str, orders: [OpenOrder]) -> List<Empty> {
+  var empties = tx.all<Empty>("""
     select number, depot.code as depot, box_type, lessor, repair_cost,
       hired_on, daily_rent, minimum_days, returned_on
     from {access.depots()}
       join {access.containers()} on container.depot = depot.code
       join {access.leases_for(manager)} on lease.code = container.lease
-    where depot.port = {port} and not is_laden and not exists (
-      select 1 from {access.returns()}
-      where hand_back.container_id = container.id and hand_back.status = 'ordered')
+    where depot.port = {port} and not is_laden
     order by hired_on, container.id
     """)
+
+  set_aside = Set.of(orders.map(order => order.number))
+  empties.retain(box => not set_aside.has(box.number))
+  empties
 }
 
 // A booking counts whenever it's due. One that's overdue may still be collected.
@@ -48,20 +80,38 @@ fn demands_in(edit tx: Tx, port: Str) -> List<Demand> {
     """)
 }
 
+data MonthsQuota is Row { lessor: Text, boxes: BoxCount, accepted: Size, return_fee: Charge }
+
 // An order that's still open from an earlier month counts too, since it'll be accepted in this one.
-pub fn quotas_in(edit tx: Tx, manager: Manager, port: Str, today: Date) -> List<Quota> {
-  quotas = access.quotas_for(manager)
-  tx.all<Quota>("""
+fn quotas_in(
+  edit tx: Tx,
+  manager: Manager,
+  port: Str,
+  today: Date,
+  orders: [OpenOrder],
+) -> Map<Text, Quota> {
+  quotas = tx.all<MonthsQuota>("""
     select lessor, boxes, return_fee,
       (select count(*) from {access.returns()}
-        where quota_id = this_month.id and status = 'accepted') as accepted,
-      (select count(*) from {access.returns()} join {quotas} on quota.id = hand_back.quota_id
-        where quota.port = this_month.port and quota.lessor = this_month.lessor
-          and status = 'ordered') as ordered
-    from {quotas} this_month
+        where quota_id = quota.id and status = 'accepted') as accepted
+    from {access.quotas_for(manager)}
     where month = {today.year_month()} and port = {port}
     order by lessor
     """)
+
+  Map.of(
+    quotas,
+    quota => (
+      quota.lessor,
+      Quota {
+        lessor: quota.lessor,
+        boxes: quota.boxes,
+        accepted: quota.accepted,
+        ordered: orders.count(order => order.lessor == quota.lessor),
+        return_fee: quota.return_fee,
+      },
+    ),
+  )
 }
 
 data Line is Json {
@@ -78,7 +128,8 @@ data PortStock is Json { totals: List<Line>, depots: List<Line> }
 
 fn show_stock(manager: Manager, edit tx: Tx, port: Code) -> PortStock {
   if not places.has_port(edit tx, port) { fail error.not_found() }
-  counted = Stock.of(empties_in(edit tx, manager, port), demands_in(edit tx, port))
+  yard = facts_at(edit tx, manager, port, terms.today()).yard
+  counted = Stock.of(yard.empties, yard.demands)
   var lines = counted.levels.map((pool, level) => Line {
     depot: pool.depot,
     box_type: pool.box_type,

@@ -6,12 +6,11 @@ import server/db { Tx }
 import server/http
 import server/verbs { Verbs }
 import ./access { Manager }
-import ./advice { Lapse, OpenOrder, Proposal, Warning }
+import ./advice { Lapse, Proposal, Warning }
 import ./choice { Horizon }
-import ./inventory
+import ./inventory { PortFacts }
 import ./places
 import ./terms { Code, Usd }
-import ./yard { Yard }
 
 pub fn add_routes(edit router: http.Router<Text>) {
   // A plan reads every empty in the fleet.
@@ -36,19 +35,14 @@ data Plan is Json {
   ports: List<PortPlan>,
 }
 
-data PortFacts { port: Text, yard: Yard, orders: List<OpenOrder> }
-
 fn show_plan(manager: Manager, request: http.Request, question: Question) -> Plan {
   (today, horizon) = (terms.today(), question.horizon_days)
   facts = db.snapshot(tx => {
-    ports_to_plan(edit tx, manager, question.port, today).map(port => PortFacts {
-      port,
-      yard: inventory.yard_at(edit tx, manager, port, today),
-      orders: open_orders_at(edit tx, port),
-    })
+    ports_to_plan(edit tx, manager, question.port, today)
+      .map(port => inventory.facts_at(edit tx, manager, port, today))
   })
 
-  ports = request.compute(() => facts.map(each_port => each_port.plan(horizon)))
+  ports = request.compute(() => facts.map(each_port => plan_for(each_port, horizon)))
   Plan {
     date: today,
     quotas_end_on: today.year_month().last_day(),
@@ -66,32 +60,21 @@ fn ports_to_plan(edit tx: Tx, manager: Manager, wanted: Str?, today: Date) -> Li
   }
 
   tx.all<Text>("""
-    select distinct port from {access.quotas_for(manager)}
-    where month = {today.year_month()}
-      or id in (select quota_id from {access.returns()} where status = 'ordered')
+    select port from {access.quotas_for(manager)} where month = {today.year_month()}
+    union
+    select port from {access.depots()}
+    where code = any(array(select distinct depot from {access.returns()} where status = 'ordered'))
     order by port
     """)
 }
 
-fn open_orders_at(edit tx: Tx, port: Str) -> List<OpenOrder> {
-  tx.all<OpenOrder>("""
-    select hand_back.id, number, hand_back.depot, box_type, ordered_on
-    from {access.returns()}
-      join {access.depots()} on depot.code = hand_back.depot
-      join {access.containers()} on container.id = hand_back.container_id
-      join {access.lease_labels()} label on label.code = container.lease
-    where status = 'ordered' and depot.port = {port}
-    order by hand_back.id
-    """)
-}
-
-fn PortFacts.plan(self, horizon: Horizon) -> PortPlan {
-  returns = advice.proposals_for(@yard, horizon)
+fn plan_for(facts: PortFacts, horizon: Horizon) -> PortPlan {
+  returns = advice.proposals_for(facts.yard, horizon)
   PortPlan {
-    port: @port,
+    port: facts.port,
     saving: returns.sum(proposal => proposal.saving),
-    lapsing: advice.lapses(@yard, returns, horizon),
-    warnings: advice.warnings(@yard, @orders),
+    lapsing: advice.lapses(facts.yard, returns, horizon),
+    warnings: advice.warnings(facts.yard, facts.orders),
     returns,
   }
 }

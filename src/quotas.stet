@@ -67,8 +67,7 @@ fn check_held_places(
   today = terms.today()
   if month != today.year_month() { return }
 
-  quotas = inventory.quotas_in(edit tx, manager, port, today)
-  current = quotas.first_where(quota => quota.lessor == lessor) else return
+  current = inventory.quota_at(edit tx, manager, port, lessor, today) else return
   if boxes < current.boxes and boxes < current.accepted + current.ordered {
     fail error.conflict("that would leave more returns than the quota allows")
   }

@@ -35,13 +35,13 @@ data Return is Json, Row {
   accepted_on: Date?,
 }
 
+// The lessor is a subquery, so that it's only looked up for the rows of a page.
 fn all_returns() -> sql.Rows<Return> {
   """
-    select hand_back.id, number, label.lessor, hand_back.depot, status, ordered_on,
+    select hand_back.id, number, hand_back.depot, status, ordered_on,
+      (select lessor from {access.lease_labels()} label where label.code = container.lease) as lessor,
       case when status = 'accepted' then returned_on end as accepted_on
-    from {access.returns()}
-      join {access.containers()} on container.id = hand_back.container_id
-      join {access.lease_labels()} label on label.code = container.lease
+    from {access.returns()} join {access.containers()} on container.id = hand_back.container_id
     """
 }
 
@@ -64,7 +64,7 @@ fn order_returns(manager: Manager, edit tx: Tx, order: Order) -> Created<Placed>
 
   var free = Set<Text>()
   for port in ports {
-    yard = inventory.yard_at(edit tx, manager, port, today)
+    yard = inventory.facts_at(edit tx, manager, port, today).yard
     if yard.objection(chosen) is some(objection) {
       breach = objection.breach
       fail order.blame(objection.number, error.conflict("{breach.reason}", code: "{breach}"))

@@ -1,12 +1,10 @@
 // The one check of whether some boxes may go back together. Every plan and every order passes it.
-import sql { Row }
 import time { Date }
 import ./stock { Demand, Empty, Pool, Stock, booked_in, sound_in }
 import ./terms { BoxCount, Charge }
 
 // A lessor's quota at the port for this month. An order holds its place until it's canceled.
 pub data Quota { lessor: Text, boxes: BoxCount, accepted: Size, ordered: Size, return_fee: Charge }
-pub Quota is Row
 
 // It's below zero if last month's open orders outnumber what this month's quota has left.
 pub fn Quota.room(self) -> Int { @boxes - @accepted - @ordered }
