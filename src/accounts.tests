@@ -1,6 +1,6 @@
 import keys
 import server/scenarios { anonymous }
-import ./scene { make_clerk, make_places, manager, with_server }
+import ./scene { make_clerk, make_places, manager, with_server, with_token }
 
 with scenarios
 with Keys, keys.KeyChecks = scene.keys_for_server()
@@ -13,6 +13,15 @@ test "only a manager hands out tokens, and a new token ends the last one" {
     expect ann.post("/accounts/2/token", "").status() == 403
     expect manager().post("/accounts/2/token", "").status() == 201
     expect ann.get("/ports").status() == 401
+  })
+}
+
+test "nobody gets a second token for the account that ADMIN_TOKEN opens" {
+  with_server(() => {
+    expect manager().post("/accounts", `{"name":"deputy","role":"manager"}`).int_at("id") == 2
+    deputy = with_token("deputy", manager().post("/accounts/2/token", "").text_at("token"))
+    expect deputy.post("/accounts/1/token", "").status() == 409
+    expect manager().get("/leases").status() == 200
   })
 }
 
