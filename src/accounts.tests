@@ -1,6 +1,6 @@
 import keys
-import server/scenarios { anonymous }
-import ./scene { make_clerk, make_places, manager, with_server, with_token }
+import server/scenarios { anonymous, start }
+import ./scene { admin_token, make_clerk, make_places, manager, with_server, with_token }
 
 with scenarios
 with Keys, keys.KeyChecks = scene.keys_for_server()
@@ -22,6 +22,48 @@ test "nobody gets a second token for the account that ADMIN_TOKEN opens" {
     deputy = with_token("deputy", manager().post("/accounts/2/token", "").text_at("token"))
     expect deputy.post("/accounts/1/token", "").status() == 409
     expect manager().get("/leases").status() == 200
+  })
+}
+
+// Account 1 is the first manager, 2 is a deputy and 3 is a clerk.
+type AccountId = Int where 1 <= it <= 3
+type TokenStep = replace(caller: AccountId, account: AccountId) | change_setting
+
+test "of all the tokens that an account has had, only the latest works" (steps: [TokenStep; 8]) {
+  with_server(() => {
+    make_places()
+    _ = manager().post("/accounts", `{"name":"deputy","role":"manager"}`)
+    _ = manager().post("/accounts", `{"name":"ann","role":"clerk","depot":"EAST"}`)
+    var latest = Map<Int, Text>(), ended = List<Text>()
+    latest[1] = admin_token
+    for id in 2..=3 {
+      latest[id] = manager().post("/accounts/{id}/token", "").text_at("token")
+    }
+
+    for at, step in steps {
+      match step {
+        :change_setting => {
+          ended.push(replace(edit latest[1], "the admin's token after step {at}"))
+          Keys.put("ADMIN_TOKEN", latest[1].bytes)
+          start([])
+        }
+        :replace(caller, account) => {
+          reply = with_token("caller", latest[caller]).post("/accounts/{account}/token", "")
+          if caller != 3 and account != 1 { expect reply.status() == 201 }
+          if reply.status() == 201 {
+            ended.push(replace(edit latest[account], reply.text_at("token")))
+          }
+        }
+      }
+
+      for _, token in latest {
+        expect with_token("holder", token).get("/ports").status() == 200
+      }
+
+      for token in ended {
+        expect with_token("holder", token).get("/ports").status() == 401
+      }
+    }
   })
 }
 

@@ -9,7 +9,7 @@ import ./database
 import ./main as server
 import ./terms { Usd }
 
-const admin_token: Str = "the admin's token for tests"
+pub const admin_token: Str = "the admin's token for tests"
 
 // The test database accepts any client, so its password is empty.
 pub fn keys_for_server() -> FakeKeys {
