@@ -41,6 +41,10 @@ fn list_accounts(manager: Manager, paging: Paging) -> Page<Account> {
 
 // The account's last token stops working. `must_change` fails with 404 if no row matches.
 fn replace_token(manager: Manager, edit tx: Tx, id: Int) -> http.Response {
+  if id == access.admin_id {
+    fail error.conflict("that account's token is the ADMIN_TOKEN setting", code: "admin_token")
+  }
+
   token = auth.new_token()
   tx.must_change(
     "update {access.accounts_for(manager)} set token_hash = {token.hash} where id = {id}"

@@ -237,5 +237,15 @@ pub Migrations is db.Schema {
       "index_container_by_lease",
       "create index concurrently if not exists container_by_lease on container (lease)",
     ),
+
+    // The first account's token is a setting, and a stored one would outlast a change of that.
+    db.step(
+      "admin_has_no_stored_token",
+      """
+        update account set token_hash = null where id = 1;
+        alter table account
+          add constraint admin_has_no_stored_token check (id <> 1 or token_hash is null)
+        """,
+    ).ignorable(),
   ]
 }

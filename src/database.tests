@@ -3,6 +3,8 @@ import keys
 import sql
 import server/scenarios
 import server/test_db
+import ./database
+import ./main as server
 import ./scene {
   make_empty, make_line, make_order, make_quota, manager, pass_days, post_acceptance, with_server,
 }
@@ -42,6 +44,7 @@ test "the database refuses a write that breaks a rule" {
     make_returns()
     expect_refused("quota allows", order_of(3, 1))
     expect_refused("return_follows_minimum", order_of(4, 2))
+    expect_refused("admin_has_no_stored_token", "update account set token_hash = 'x' where id = 1")
     expect_refused("handed_back_once", order_of(2, 2))
     expect_refused("ordered_box_waits_empty", "update container set depot = 'WEST' where id = 2")
     expect_refused("in_one_place", "update container set returned_on = '2027-03-01' where id = 3")
@@ -117,5 +120,18 @@ test "the database refuses to backdate an acceptance, or to rewrite a closed ret
     expect_refused("closed_return_is_final", "update hand_back set depot = 'WEST' where id = 1")
     expect_refused("closed_return_is_final", "update hand_back set depot = 'WEST' where id = 2")
     expect_refused("lease_is_final", "update lease set daily_rent = 9 where code = 'CHEAP'")
+  })
+}
+
+test "an upgrade ends a token that was stored for the first account, and no other" {
+  inserts: List<Sql> = [
+    "update account set token_hash = 'first' where id = 1",
+    "insert into account (name, role, token_hash) values ('deputy', 'manager', 'second')",
+  ]
+
+  // The server runs the rest of the migrations, from admin_has_no_stored_token on.
+  test_db.run(server.main, database.Migrations.steps[..26], inserts: inserts, () => {
+    expect test_db.rows("select name from account where token_hash is not null")
+      == [[some("deputy")]]
   })
 }
