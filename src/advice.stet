@@ -23,6 +23,11 @@ pub data Proposal {
 pub Proposal is Json
 
 pub fn numbers_of(proposals: [Proposal]) -> Set<Text> {
+  // The plan is checked by these numbers, so a box that was left out would go back unchecked.
+  claim every number: Text {
+    result.has(number) == proposals.any(proposal => proposal.number == number)
+  }
+
   Set.of(proposals.map(proposal => proposal.number))
 }
 
