@@ -12,6 +12,18 @@ The spec is silent on these. Each has the answer that the program gives today.
 - **May a lessor cut this month's quota under orders that are still open from last month?** Not until
   the manager cancels enough of them, as with this month's own orders.
 - **Whose calendar?** Days and months are UTC's at every port.
+- **Should a plan save a place for a dearer box that's free later this month?** It doesn't. It gives
+  the last place to a $1 box today, though a $5 box ends its minimum tomorrow, and doesn't say so.
+- **Should the plan warn of an open order that no longer pays?** It doesn't, even if the box gets a
+  $5,000 repair cost after it was ordered back.
+- **May a box be accepted once a later booking needs it?** Yes, and the clerk isn't told. Only the
+  manager's plan warns of it, while the order is open.
+- **May an acceptance be dated before the box's last event at its depot?** Yes, back to the day of
+  its order, and rent stops then. It can't be corrected afterward.
+- **How does a hire end if the box is lost or sold, or its number was mistyped?** It doesn't, since
+  only a lessor's acceptance ends one.
+- **Should a box's earlier hires show their rent and movements?** They don't once it's hired again,
+  though they're still stored.
 
 ## What must always hold
 1. No return is proposed or ordered that leaves a depot short for its confirmed bookings.
@@ -22,6 +34,7 @@ The spec is silent on these. Each has the answer that the program gives today.
 6. The plan never proposes a return that costs more than it saves, and no allowed list saves more.
 7. A clerk records what happens at their own depot, and at no other.
 8. Only managers see what the line pays in rent and in return fees.
+9. Only an account's latest token works. The first manager's is always ADMIN_TOKEN.
 
 ## Other rules
 - A port keeps enough sound empties for all of its depots' bookings, so one depot's shortage holds

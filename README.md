@@ -31,7 +31,7 @@ Each takes a bearer token. Bodies are JSON, and a field with `?` is optional. A 
 | A manager's | Takes |
 |-|-|
 | `POST /accounts` | `name`, `role` (`clerk` or `manager`), and a clerk's `depot` |
-| `POST /accounts/:id/token` | Nothing. It returns a new token, and ends the last one |
+| `POST /accounts/:id/token` | Nothing. It returns a new token, and ends the last one. Account 1 gets 409, since its token is replaced by changing ADMIN_TOKEN |
 | `POST /ports`, `POST /lessors` | `code`, `name` |
 | `POST /depots` | `code`, `port`, `name` |
 | `POST /leases` | `code`, `lessor`, `box_type`, `daily_rent`, `minimum_days` |
@@ -67,7 +67,7 @@ For each port, the plan has:
 - `warnings`: open orders whose type of box is now short for bookings, or that are from an earlier month.
 
 ## How sure it is
-**Proved.** Each proof starts from the empties, bookings, quotas or box that it's given. Reading those from the database, saving the outcome and writing the reply are only tested.
+**Proved.** Each proof starts from the empties, bookings, quotas, open orders or box that it's given. Reading and counting those, saving the outcome and writing the reply are only tested.
 - The check on a list of returns passes it if and only if every box has served its minimum, the sound empties that stay cover the bookings for each box's type at its depot and its port, and no lessor goes over its quota. So a list that passes costs no booking a box. Refusing a number that isn't one of the empties is only tested.
 - No list that passes that check saves more than a ceiling that's worked out for the port (src/ceiling.stet).
 - Each proposal is one of the port's empties, and none is listed twice. It shows that box's own rent and repair cost, its own lessor's fee, and the rent less those two as its saving. Those that save the most come first. The totals for a port and for the plan are only tested.
@@ -79,12 +79,12 @@ For each port, the plan has:
 **Checked on every call**
 - Each plan and each order goes through the check on a list of returns. In a plan, each box also has to save more than it costs, and each port's list has to reach the ceiling, so no allowed list saves more. A plan that failed would get a 500, and wouldn't be shown.
 - The database refuses a commit that exceeds a quota, or files a return under any quota but that of its own lessor, its depot's port and the month of its acceptance (of its order, while it's open).
-- It also refuses one that orders or accepts a box within its minimum, puts a box in two places or on two hires at once, accepts a box without stopping its rent, or changes a lease, a returned hire or a closed return.
+- It also refuses one that orders or accepts a box within its minimum, puts a box in two places or on two hires at once, accepts a box without stopping its rent, changes a lease, a returned hire or a closed return, or stores a token for account 1.
 
 **Only tested**
 - That the search always finds a list that passes the plan's checks: in 3,000 small ports, against trying every list, and in drawn ports of up to 400 boxes in 8 depots.
 - The routes and their SQL, against a plain model (src/history.tests). Drawn histories of ten boxes in three depots run through several months of movements, bookings, quotas, orders and acceptances. Each request has to succeed exactly when the model allows it, and the boxes, the stock and the plan are compared after each step.
 - That an open order from an earlier month holds a place in this month's quota, against both new orders and a lowering of it. The database's own rule doesn't count those.
 - That the longest hired of like boxes goes first.
-- Who may call what, that no reply to a clerk depends on a rent or a return fee, and clerks and managers acting at once.
-- Size: test/fleet.py plans and orders for 100,000 boxes in 200 ports. The plan takes about a second.
+- Who may call what, that only an account's latest token works, that no reply to a clerk depends on a rent or a return fee, and clerks and managers acting at once.
+- Size: test/fleet.py plans and orders for 100,000 boxes in 200 ports. The plan takes about a second. test/old_fleet.py times every route on that fleet with three years of history and 22,000 orders open.
