@@ -1,29 +1,7 @@
 # Notes
 
 ## Open questions
-The spec is silent on these. Each has the answer that the program gives today.
-- **How far ahead does rent count?** The spec doesn't say how long a kept box would stay on hire. A
-  plan counts 90 days, and the manager can ask for another number.
-- **Which bookings are upcoming?** Every confirmed one that still has boxes to collect, however far
-  off or overdue. Only sound empties that are in the depot now can cover it, and not laden boxes or
-  those on their way. That may keep a box too many, but never one too few.
-- **Is the day of acceptance charged?** No. The day of hire is, so a box with a 30-day minimum that
-  was hired on 1 March may go back on 31 March, having paid for 30 days.
-- **May a lessor cut this month's quota under orders that are still open from last month?** Not until
-  the manager cancels enough of them, as with this month's own orders.
-- **Whose calendar?** Days and months are UTC's at every port.
-- **Should a plan save a place for a dearer box that's free later this month?** It doesn't. It gives
-  the last place to a $1 box today, though a $5 box ends its minimum tomorrow, and doesn't say so.
-- **Should the plan warn of an open order that no longer pays?** It doesn't, even if the box gets a
-  $5,000 repair cost after it was ordered back.
-- **May a box be accepted once a later booking needs it?** Yes, and the clerk isn't told. Only the
-  manager's plan warns of it, while the order is open.
-- **May an acceptance be dated before the box's last event at its depot?** Yes, back to the day of
-  its order, and rent stops then. It can't be corrected afterward.
-- **How does a hire end if the box is lost or sold, or its number was mistyped?** It doesn't, since
-  only a lessor's acceptance ends one.
-- **Should a box's earlier hires show their rent and movements?** They don't once it's hired again,
-  though they're still stored.
+None.
 
 ## What must always hold
 1. No return is proposed or ordered that leaves a depot short for its confirmed bookings.
@@ -35,29 +13,53 @@ The spec is silent on these. Each has the answer that the program gives today.
 7. A clerk records what happens at their own depot, and at no other.
 8. Only managers see what the line pays in rent and in return fees.
 9. Only an account's latest token works. The first manager's is always ADMIN_TOKEN.
+10. While its lessor has a quota there this month, an open order that costs more than it saves always
+    has a warning.
+11. Neither a warning nor `free_later` changes what's proposed, or what may be ordered or accepted.
+12. Hiring a box again never changes or hides an earlier hire's rent or movements.
 
 ## Other rules
+- Days and months are UTC's at every port.
+- The day of hire is charged, and the day of acceptance isn't. So a box with a 30-day minimum that was
+  hired on 1 March may go back on 31 March, having paid for 30 days.
+- A plan counts 90 days of rent, unless the manager asks for another horizon.
+- Every confirmed booking that still has boxes to collect is upcoming, however far off or overdue.
+  Only sound empties that are in the depot now can cover it, and not laden boxes or those on their way.
 - A port keeps enough sound empties for all of its depots' bookings, so one depot's shortage holds
   back another's spare boxes of that type.
 - A damaged box covers no booking, and may go back unrepaired at its latest repair cost. But it stays
   while its depot or port is short of its type, since it could be repaired.
 - A quota is for all types of box together. With no quota, a lessor takes none, and a quota can't be
-  lowered below the returns that it has. This month's has the open orders from earlier months too.
-  It can still be entered or raised to fewer than those, and then takes no new order.
+  lowered below the returns that it has. This month's has the open orders from earlier months too, so
+  the manager has to cancel enough of those first. It can still be entered or raised to fewer than
+  those, and then takes no new order.
 - A plan is for today, and holds nothing. Between boxes that are alike, it takes the longest hired that
   its depot can spare. Boxes at a port are alike if they have the same lessor, type and saving, and
   both or neither are damaged.
+- A plan saves no place for a dearer box that's free later. It lists under `free_later` each empty whose
+  minimum ends after today and by the month's last day, if it would save more than one of its lessor's
+  proposals at that port. Its rent counts only for the horizon's days that are left once it's free.
+  The highest saving comes first, then the earlier `free_on`, then the lower number.
 - An order is checked as a plan is, but needn't save money. If one box is refused, none is ordered.
 - A box that's ordered back can't leave its depot or cover a booking until the order is canceled.
 - A booking is taken even if it makes a depot short, and the plan then warns of open orders there.
-  Their acceptance isn't refused for that, since it records what the lessor has done.
+  Their acceptance isn't refused for that, and the clerk isn't told, since it records what the lessor
+  has done.
+- An open order loses money if its rent over the plan's horizon is less than the box's repair cost now
+  and this month's fee, even if it never paid. With no quota this month, there's no such warning.
+- An order gets one warning at most, the first that fits of `needed_for_bookings`, `loses_money` and
+  `from_an_earlier_month`. Only `loses_money` has a `saving`.
 - An order stays open past its month, and holds a place in the next month's quota too. A return
   counts in the month that it's accepted, and is refused if that month's quota has no room.
-- An acceptance may be dated from the day of its order to today, and is final. Other events are
+- An acceptance may be dated from the day of its order to today, even before the box's last event,
+  since clerks record those late. Rent stops on that day, and it can't be corrected. Other events are
   dated when they're recorded.
+- Only a lessor's acceptance ends a hire, even if the box is lost or sold, or its number was mistyped.
 - A newly hired box is away until a depot records its arrival. An arrival is refused until the last
   depot has recorded that the box left.
-- A returned box can be hired again, from the day of its acceptance. Its number then means the new hire.
+- A returned box can be hired again, from the day of its acceptance. Its number then means the new hire,
+  unless `?hire=` asks for an earlier one's rent or movements. A whole number that isn't one of that
+  box's hires gets 404, however large it is. Any other value gets 400, even an empty one.
 - A lease's terms never change. A box's lease and day of hire can be corrected until it's ordered back.
 - Money is in dollars and cents. Rent is at most $1,000 a day, a fee or a repair $1,000,000, a quota or
   a booking 1,000,000 boxes, a minimum period 36,500 days, and a plan's horizon 3,650 days.
