@@ -64,7 +64,7 @@ The box types are `dry_20`, `dry_40`, `high_cube_40`, `high_cube_45`, `reefer_20
 For each port, the plan has:
 - `returns`: the boxes to hand back, each with the rent that it saves, its repair cost and its fee.
 - `lapsing`: each quota that would still have `unused` places. `kept` counts the lessor's other empties there by why they stay, including those whose minimum period ends in time to use it.
-- `warnings`: open orders whose type of box is now short for bookings, or that are from an earlier month.
+- `warnings`: open orders that need another look, each with the first `concern` that fits. It's `needed_for_bookings` if that type of box is now short, `loses_money` if the order's `saving` is below zero at today's repair cost and this month's fee, or else `from_an_earlier_month`.
 
 ## How sure it is
 **Proved.** Each proof starts from the empties, bookings, quotas, open orders or box that it's given. Reading and counting those, saving the outcome and writing the reply are only tested.

@@ -196,31 +196,33 @@ fn why_kept(boxes: [Empty], quota: Quota, today: Date, horizon: Horizon) -> Kept
   kept
 }
 
-pub data OpenOrder {
-  id: Int,
-  number: Text,
-  depot: Text,
-  lessor: Text,
-  box_type: BoxType,
-  ordered_on: Date,
-}
-
+// The box is as it is now, and not as it was when it was ordered back.
+pub data OpenOrder { id: Int, ordered_on: Date, box: Empty }
 pub OpenOrder is Row
 
-pub type Concern = needed_for_bookings | from_an_earlier_month
-pub data Warning { return_id: Int, number: Text, depot: Text, concern: Concern }
+pub type Concern = needed_for_bookings | loses_money | from_an_earlier_month
+
+pub data Warning {
+  return_id: Int,
+  number: Text,
+  depot: Text,
+  concern: Concern,
+  saving: Usd?,  // Only :loses_money has one.
+}
+
 pub Warning is Json
 
 // The order's depot or its port has too few sound empties of its type for their bookings.
 pub spec fn is_needed(yard: Yard, order: OpenOrder) -> Bool {
-  here = Pool { depot: order.depot, box_type: order.box_type }
-  in_port = Pool { depot: none, box_type: order.box_type }
+  here = Pool { depot: order.box.depot, box_type: order.box.box_type }
+  in_port = Pool { depot: none, box_type: order.box.box_type }
   sound_in(here, yard.empties) < booked_in(here, yard.demands)
     or sound_in(in_port, yard.empties) < booked_in(in_port, yard.demands)
 }
 
-// An order was allowed when it was made, but bookings and the month can change while it's open.
-pub fn warnings(yard: Yard, orders: [OpenOrder]) -> List<Warning> {
+// An order was allowed when it was made, but bookings, damage, the fee and the month can change
+// while it's open.
+pub fn warnings(yard: Yard, orders: [OpenOrder], horizon: Horizon) -> List<Warning> {
   // The manager is told of each open order that a booking needs, and only of those.
   claim every id: Int {
     result.any(warning => warning.return_id == id and warning.concern is :needed_for_bookings)
@@ -228,16 +230,22 @@ pub fn warnings(yard: Yard, orders: [OpenOrder]) -> List<Warning> {
   }
 
   counted = Stock.of(yard.empties, yard.demands)
-  orders.filter_map(order => {
-    concern = try order.concern(counted, yard.today)
-    Warning { return_id: order.id, number: order.number, depot: order.depot, concern }
-  })
+  orders.filter_map(order => order.warning(yard, counted, horizon))
 }
 
-fn OpenOrder.concern(self, counted: Stock, today: Date) -> Concern? {
-  if counted.is_short_of(Pool { depot: @depot, box_type: @box_type }) {
-    return :needed_for_bookings
+// Returns the first warning that fits.
+fn OpenOrder.warning(self, yard: Yard, counted: Stock, horizon: Horizon) -> Warning? {
+  if counted.is_short_of(@box.pool()) { return @warn(:needed_for_bookings) }
+
+  if yard.quotas.get(@box.lessor) is some(quota) {
+    saving = choice.saving(@box, quota, horizon)
+    if saving < 0 { return @warn(:loses_money, saving) }
   }
 
-  if @ordered_on.year_month() < today.year_month() { :from_an_earlier_month } else { none }
+  if @ordered_on.year_month() < yard.today.year_month() { return @warn(:from_an_earlier_month) }
+  none
+}
+
+fn OpenOrder.warn(self, concern: Concern, saving: Usd? = none) -> Warning {
+  Warning { return_id: @id, number: @box.number, depot: @box.depot, concern, saving }
 }

@@ -412,7 +412,8 @@ fn expect_plan(line: Line, port: Port, plan: json.Node) {
   expect lapses == lapses_at(line, port, going)
 
   warnings = plan.at("warnings").items().map(warning => {
-    "{warning.at("return_id").int()} {warning.at("concern").text()}"
+    saving = warning.at("saving").opt_float().map(_ => cents_at(warning, "saving"))
+    (warning.at("return_id").int(), warning.at("concern").text(), saving)
   })
 
   expect warnings == warnings_at(line, port)
@@ -427,12 +428,10 @@ fn lapses_at(line: Line, port: Port, going: [Container]) -> List<Text> {
   })
 }
 
-fn warnings_at(line: Line, port: Port) -> List<Text> {
-  line.returns.filter_map(order => {
-    if order.fate is not :ordered or order.depot.port != port { return none }
-    if line.is_short(order.depot, order.box.lease.kind) { return "{order.id} needed_for_bookings" }
-    if order.ordered_on.year_month() == line.today.year_month() { return none }
-    "{order.id} from_an_earlier_month"
+fn warnings_at(line: Line, port: Port) -> List<(Int, Text, Cents?)> {
+  line.returns.filter(order => order.depot.port == port).filter_map(order => {
+    (concern, saving) = try line.warning(order)
+    (order.id, concern, saving)
   })
 }
 
@@ -459,7 +458,10 @@ fn History.play(edit self, steps: Int) {
     expect_no_quota_exceeded(@line)
     expect_boxes(@line)
     expect_plans(@line)
-    for port in Port.all { expect_stock(@line, port) }
+    for port in Port.all {
+      expect_stock(@line, port)
+      for (_, concern, _) in warnings_at(@line, port) { @seen.add("warning {concern}") }
+    }
   }
 }
 
@@ -502,6 +504,9 @@ const outcomes: List<Text> = [
   "correct ok",
   "correct ordered_back",
   "a plan of three boxes",
+  "warning needed_for_bookings",
+  "warning loses_money",
+  "warning from_an_earlier_month",
 ]
 
 test "a long history meets the successes and refusals that matter" {

@@ -25,7 +25,7 @@ pub fn add_routes(edit router: http.Router<Text>) {
 pub data PortFacts { port: Text, yard: Yard, orders: List<OpenOrder> }
 
 pub fn facts_at(edit tx: Tx, manager: Manager, port: Str, today: Date) -> PortFacts {
-  orders = open_orders_at(edit tx, port)
+  orders = open_orders_at(edit tx, manager, port)
   yard = Yard {
     today,
     empties: empties_in(edit tx, manager, port, orders),
@@ -37,17 +37,18 @@ pub fn facts_at(edit tx: Tx, manager: Manager, port: Str, today: Date) -> PortFa
 }
 
 pub fn quota_at(edit tx: Tx, manager: Manager, port: Str, lessor: Str, today: Date) -> Quota? {
-  orders = open_orders_at(edit tx, port)
+  orders = open_orders_at(edit tx, manager, port)
   quotas_in(edit tx, manager, port, today, orders).get(lessor)
 }
 
 // The depots are an array and not a join, so that other ports' orders are never read.
-fn open_orders_at(edit tx: Tx, port: Str) -> List<OpenOrder> {
+fn open_orders_at(edit tx: Tx, manager: Manager, port: Str) -> List<OpenOrder> {
   tx.all<OpenOrder>("""
-    select hand_back.id, number, hand_back.depot, lessor, box_type, ordered_on
+    select hand_back.id, ordered_on, number, hand_back.depot, box_type, lessor, repair_cost,
+      hired_on, daily_rent, minimum_days, returned_on
     from {access.returns()}
       join {access.containers()} on container.id = hand_back.container_id
-      join {access.lease_labels()} label on label.code = container.lease
+      join {access.leases_for(manager)} on lease.code = container.lease
     where status = 'ordered'
       and hand_back.depot = any(array(select code from {access.depots()} where port = {port}))
     order by hand_back.id
@@ -66,7 +67,7 @@ fn empties_in(edit tx: Tx, manager: Manager, port: Str, orders: [OpenOrder]) -> 
     order by hired_on, container.id
     """)
 
-  set_aside = Set.of(orders.map(order => order.number))
+  set_aside = Set.of(orders.map(order => order.box.number))
   empties.retain(box => not set_aside.has(box.number))
   empties
 }
@@ -107,7 +108,7 @@ fn quotas_in(
         lessor: quota.lessor,
         boxes: quota.boxes,
         accepted: quota.accepted,
-        ordered: orders.count(order => order.lessor == quota.lessor),
+        ordered: orders.count(order => order.box.lessor == quota.lessor),
         return_fee: quota.return_fee,
       },
     ),

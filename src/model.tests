@@ -155,6 +155,19 @@ pub fn Line.saving(self, port: Port, box: Container) -> Cents {
   box.lease.daily_rent * 90 - (box.repair_cost else 0) - fee
 }
 
+// Returns an open order's concern, followed by its saving if that's shown.
+pub fn Line.warning(self, order: Return) -> (Text, Cents?)? {
+  (box, port) = (@boxes[order.box.serial], order.depot.port)
+  if order.fate is not :ordered { return none }
+  if @is_short(order.depot, box.lease.kind) { return ("needed_for_bookings", none) }
+  if @quotas.has(@slot_today(port, box.lease.lessor)) and @saving(port, box) < 0 {
+    return ("loses_money", @saving(port, box))
+  }
+
+  if order.ordered_on.year_month() == @today.year_month() { return none }
+  ("from_an_earlier_month", none)
+}
+
 // Tries every allowed list that adds some of `others` to `going`. A list that isn't allowed doesn't
 // become so by growing.
 pub fn Line.most_saved(self, port: Port, going: List<Container>, others: [Container]) -> Cents {

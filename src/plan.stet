@@ -74,7 +74,7 @@ fn plan_for(facts: PortFacts, horizon: Horizon) -> PortPlan {
     port: facts.port,
     saving: returns.sum(proposal => proposal.saving),
     lapsing: advice.lapses(facts.yard, returns, horizon),
-    warnings: advice.warnings(facts.yard, facts.orders),
+    warnings: advice.warnings(facts.yard, facts.orders, horizon),
     returns,
   }
 }

@@ -1,8 +1,9 @@
 import keys
 import server/scenarios
 import ./scene {
-  created, happen, make_booking, make_clerk, make_empty, make_line, make_order, make_order,
-  make_quota, manager, pass_days, post_acceptance, post_lease, post_order, with_server,
+  created, damage, go_to, make_january, post_event, happen, make_booking, make_clerk, make_empty,
+  make_line, make_order, make_quota, manager, pass_days, post_acceptance, post_lease, post_order,
+  with_server,
 }
 
 with scenarios
@@ -135,5 +136,79 @@ test "the longest hired goes first from any of a port's depots that can spare it
     expect proposed() == "12"
     make_booking("B1", "WEST", 1)
     expect proposed() == "13"
+  })
+}
+
+// ## Orders that lose money
+
+fn warnings(query: Str = "") -> Text { manager().get("/plan{query}").json_at("ports.0.warnings") }
+
+// The warnings when there's just one, about box 1. `saving` is as it's written in JSON.
+fn only(concern: Str, saving: Str? = none) -> Text {
+  last = if saving is some(amount) { `,"saving":` + amount } else { "" }
+  `[{"return_id":1,"number":"BOXU0000001","depot":"EAST","concern":"` + concern + `"` + last + "}]"
+}
+
+test "the plan warns of an open order for as long as it costs more than it saves" {
+  with_server(() => {
+    make_january()
+    _ = make_order(1)
+    expect warnings() == "[]"
+
+    ann = make_clerk("ann", "EAST")
+    expect post_event(ann, "EAST", 1, "damaged", `{"repair_cost":5000}`).status() == 200
+    expect warnings() == only("loses_money", "-4950.00")
+    damage(1, 50.00)
+    expect warnings() == "[]"
+    damage(1, 50.01)
+    expect warnings() == only("loses_money", "-0.01")
+    happen("EAST", 1, "repaired")
+    expect warnings() == "[]" and warnings("?horizon_days=30") == only("loses_money", "-10.00")
+  })
+}
+
+test "a booking's need is the warning ahead of a loss, and neither stops an acceptance" {
+  with_server(() => {
+    make_january()
+    id = make_order(1)
+    damage(1, 5_000)
+    make_booking("B1", "EAST", 1)
+    expect warnings() == only("needed_for_bookings")
+    expect manager().patch("/bookings/B1", `{"status":"canceled"}`).status() == 200
+    expect warnings() == only("loses_money", "-4950.00")
+
+    expect post_acceptance(make_clerk("ann", "EAST"), "EAST", id, "2027-01-08").status() == 200
+    expect warnings() == "[]"
+  })
+}
+
+test "last month's order is weighed by this month's fee at its port, if there is one" {
+  with_server(() => {
+    go_to("2026-12-15")
+    make_line()
+    make_quota("ACME", 1, 10.00, month: "2026-12")
+    make_empty(1, "CHEAP", "EAST", "2026-06-01")
+    _ = make_order(1)
+    damage(1, 60.00)
+    expect warnings() == "[]"
+
+    go_to("2027-01-08")
+    make_quota("BOLT", 1, 500.00, month: "2027-01")
+    make_quota("ACME", 1, 500.00, "DEHAM", "2027-01")
+    expect warnings("?port=NLRTM") == only("from_an_earlier_month")
+    expect warnings("?port=NLRTM&horizon_days=1") == only("from_an_earlier_month")
+
+    // A quota of no boxes has a fee too.
+    make_quota("ACME", each(1, 0), 40.00, month: "2027-01")
+    expect warnings("?port=NLRTM") == only("loses_money", "-10.00")
+  })
+}
+
+test "an order that never paid is taken, and then warned of" {
+  with_server(() => {
+    make_january()
+    damage(1, 5_000)
+    _ = make_order(1)
+    expect warnings() == only("loses_money", "-4950.00")
   })
 }

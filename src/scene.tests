@@ -2,8 +2,9 @@
 // and clock. The clock starts on 2027-03-01.
 import json
 import keys { FakeKeys }
+import time { Date }
 import server/db { Schema }
-import server/scenarios { Reply, TestClient, as_user, day, kill, start, wait }
+import server/scenarios { Reply, TestClient, as_user, day, kill, move_clock, start, wait }
 import server/test_db
 import ./database
 import ./main as server
@@ -76,6 +77,12 @@ pub fn pass_days(days: Int) {
   kill()
   wait(day * days)
   start([])
+}
+
+// Sets the date, which may be an earlier one.
+pub fn go_to(date: Str) {
+  wanted = Date.parse(date) else panic("that's a date")
+  move_clock(day * time.days_between(terms.today(), wanted))
 }
 
 pub fn box_number(serial: Int) -> Text { "BOXU{serial.zero_pad(7)}" }
@@ -163,4 +170,17 @@ pub fn make_quota(
 pub fn post_acceptance(client: TestClient, depot: Str, id: Int, accepted_on: Str) -> Reply {
   body = json.object().put("accepted_on", accepted_on).finish()
   client.post("/depots/{depot}/returns/{id}/accepted", body)
+}
+
+// It's 8 January 2027, and ACME takes one box back this month, for $40. Box 1 is an empty of ACME's
+// at EAST, which costs $1 a day and has served its minimum.
+pub fn make_january() {
+  go_to("2027-01-08")
+  make_line()
+  make_quota("ACME", 1, 40.00, month: "2027-01")
+  make_empty(1, "CHEAP", "EAST", "2026-06-01")
+}
+
+pub fn damage(serial: Int, repair_cost: Usd) {
+  happen("EAST", serial, "damaged", json.object().put("repair_cost", repair_cost).finish())
 }
