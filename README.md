@@ -63,6 +63,7 @@ The box types are `dry_20`, `dry_40`, `high_cube_40`, `high_cube_45`, `reefer_20
 
 For each port, the plan has:
 - `returns`: the boxes to hand back, each with the rent that it saves, its repair cost and its fee.
+- `free_later`: empties whose minimum ends later this month, and that would save more than one of the same lessor's proposals there. Each has its `free_on`, and a `saving` that counts rent from that day to the end of the horizon. It's only a hint: it holds no place, adds to no total and doesn't check bookings.
 - `lapsing`: each quota that would still have `unused` places. `kept` counts the lessor's other empties there by why they stay, including those whose minimum period ends in time to use it.
 - `warnings`: open orders that need another look, each with the first `concern` that fits. It's `needed_for_bookings` if that type of box is now short, `loses_money` if the order's `saving` is below zero at today's repair cost and this month's fee, or else `from_an_earlier_month`.
 

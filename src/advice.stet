@@ -1,5 +1,5 @@
-// What the equipment manager is told about one port: which boxes to hand back, which quota will
-// lapse, and which open orders need another look.
+// What the equipment manager is told about one port: which boxes to hand back, which dearer ones
+// are free later this month, which quota will lapse, and which open orders need another look.
 import json { Json }
 import sql { Row }
 import time { Date }
@@ -99,6 +99,60 @@ fn propose(yard: Yard, box: Empty, horizon: Horizon) -> Proposal {
     repair_cost: box.repair_cost else 0,
     return_fee: quota.return_fee,
     saving: choice.saving(box, quota, horizon),
+  }
+}
+
+// A box that's still within its minimum, and that would make better use of a proposal's place.
+pub data FreeLater {
+  number: Text,
+  depot: Text,
+  lessor: Text,
+  box_type: BoxType,
+  free_on: Date,
+  saving: Usd,
+}
+
+pub FreeLater is Json
+
+// This is only a hint, so it doesn't look at bookings.
+pub fn free_later(yard: Yard, proposals: [Proposal], horizon: Horizon) -> List<FreeLater> {
+  least = least_savings(proposals)
+  var listed = yard.empties.filter_map(box => {
+    to_beat = try least.get(box.lessor)
+    later = try once_free(yard, box, horizon)
+    if later.saving > to_beat { later } else { none }
+  })
+
+  listed.sort_by(later => (-later.saving.units, later.free_on.day_number(), later.number[..]))
+  listed
+}
+
+// Returns the least that any of each lessor's proposals saves.
+fn least_savings(proposals: [Proposal]) -> Map<Text, Usd> {
+  var least = Map<Text, Usd>()
+  for proposal in proposals {
+    edit lowest = least.get_or_insert(proposal.lessor, proposal.saving)
+    if proposal.saving < lowest { lowest = proposal.saving }
+  }
+
+  least
+}
+
+// Returns none unless the box's minimum ends later this month, and there's a quota to return it to.
+fn once_free(yard: Yard, box: Empty, horizon: Horizon) -> FreeLater? {
+  quota = try yard.quotas.get(box.lessor)
+  wait = box.hire.minimum_days_left(yard.today)
+  if wait == 0 or wait > time.days_between(yard.today, yard.today.year_month().last_day()) {
+    return none
+  }
+
+  FreeLater {
+    number: box.number,
+    depot: box.depot,
+    lessor: box.lessor,
+    box_type: box.box_type,
+    free_on: Date.from_day_number(yard.today.day_number() + wait),
+    saving: choice.saving(box, quota, max(horizon - wait, 0)),
   }
 }
 

@@ -21,7 +21,8 @@ with Keys, keys.KeyChecks = scene.keys_for_server()
 const fleet_size = 10
 const most_bookings = 3  // With many more, no box would ever be spare.
 
-// `seen` has each kind of request that was sent, with the code of its refusal if it had one.
+// `seen` has each kind of request that was sent, with the code of its refusal if it had one, and
+// each kind of advice that a plan gave.
 type History { line: Line, rng: Rng, seen: Set<Text> = Set() }
 
 fn History.pick<T: Copy>(edit self, choices: [T]) -> T { choices[@rng.below(choices.size)] }
@@ -371,8 +372,7 @@ fn proposed_in(line: Line, plan: json.Node) -> List<Container> {
   })
 }
 
-fn expect_plans(line: Line) {
-  plans = get("/plan")
+fn expect_plans(line: Line, plans: json.Doc) {
   var total = 0
   for port in Port.all {
     most = line.most_saved(port, [], line.empties(depots_of(port)))
@@ -403,6 +403,13 @@ fn expect_plan(line: Line, port: Port, plan: json.Node) {
       expect not line.may_order(going.filter(other => other != box) + [older])
     }
   }
+
+  later = plan.at("free_later").items().map(item => {
+    (item.at("number").text(), item.at("free_on").decode<Date>(), cents_at(item, "saving"))
+  })
+
+  expect later == line.free_later(port, going)
+    .map(((serial, date, cents)) => (box_number(serial), date, cents))
 
   lapses = plan.at("lapsing").items().map(lapse => {
     counts = ["accepted", "ordered", "proposed", "unused"].map(name => lapse.at(name).int())
@@ -451,17 +458,26 @@ fn expect_no_quota_exceeded(line: Line) {
   }
 }
 
+fn History.note_advice(edit self, plans: json.Doc) {
+  for plan in plans.at("ports").items() {
+    for warning in plan.at("warnings").items() {
+      @seen.add("warning {warning.at("concern").text()}")
+    }
+
+    if plan.at("free_later").items().count() > 0 { @seen.add("a box that's free later") }
+  }
+}
+
 fn History.play(edit self, steps: Int) {
   for step in 1..=steps {
     @take_step()
     if step % 20 == 0 { expect_rents(@line) }
     expect_no_quota_exceeded(@line)
     expect_boxes(@line)
-    expect_plans(@line)
-    for port in Port.all {
-      expect_stock(@line, port)
-      for (_, concern, _) in warnings_at(@line, port) { @seen.add("warning {concern}") }
-    }
+    plans = get("/plan")
+    expect_plans(@line, plans)
+    @note_advice(plans)
+    for port in Port.all { expect_stock(@line, port) }
   }
 }
 
@@ -504,6 +520,7 @@ const outcomes: List<Text> = [
   "correct ok",
   "correct ordered_back",
   "a plan of three boxes",
+  "a box that's free later",
   "warning needed_for_bookings",
   "warning loses_money",
   "warning from_an_earlier_month",

@@ -155,6 +155,25 @@ pub fn Line.saving(self, port: Port, box: Container) -> Cents {
   box.lease.daily_rent * 90 - (box.repair_cost else 0) - fee
 }
 
+// Goes through the rest of the month a day at a time, and returns each box that comes free and
+// would save more than one of its lessor's in `going`, with that day and its saving.
+pub fn Line.free_later(self, port: Port, going: [Container]) -> List<(Int, Date, Cents)> {
+  var listed = List<(Int, Date, Cents)>()
+  for waited, day in @today.through(@today.year_month().last_day()) {
+    for box in @empties(depots_of(port)) {
+      if waited == 0 or time.days_between(box.hired_on, day) != box.lease.minimum_days { continue }
+      saving = @saving(port, box) - box.lease.daily_rent * waited
+      rivals = going.filter(other => other.lease.lessor == box.lease.lessor)
+      if rivals.any(other => saving > @saving(port, other)) {
+        listed.push((box.serial, day, saving))
+      }
+    }
+  }
+
+  // They're in order of day and then of number, which the sort keeps among equal savings.
+  listed.sorted_by(((_, _, saving)) => -saving)
+}
+
 // Returns an open order's concern, followed by its saving if that's shown.
 pub fn Line.warning(self, order: Return) -> (Text, Cents?)? {
   (box, port) = (@boxes[order.box.serial], order.depot.port)

@@ -6,7 +6,7 @@ import server/db { Tx }
 import server/http
 import server/verbs { Verbs }
 import ./access { Manager }
-import ./advice { Lapse, Proposal, Warning }
+import ./advice { FreeLater, Lapse, Proposal, Warning }
 import ./choice { Horizon }
 import ./inventory { PortFacts }
 import ./places
@@ -23,6 +23,7 @@ data PortPlan is Json {
   port: Text,
   saving: Usd,
   returns: List<Proposal>,
+  free_later: List<FreeLater>,
   lapsing: List<Lapse>,
   warnings: List<Warning>,
 }
@@ -73,6 +74,7 @@ fn plan_for(facts: PortFacts, horizon: Horizon) -> PortPlan {
   PortPlan {
     port: facts.port,
     saving: returns.sum(proposal => proposal.saving),
+    free_later: advice.free_later(facts.yard, returns, horizon),
     lapsing: advice.lapses(facts.yard, returns, horizon),
     warnings: advice.warnings(facts.yard, facts.orders, horizon),
     returns,

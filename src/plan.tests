@@ -1,10 +1,11 @@
 import keys
 import server/scenarios
 import ./scene {
-  created, damage, go_to, make_january, post_event, happen, make_booking, make_clerk, make_empty,
-  make_line, make_order, make_quota, manager, pass_days, post_acceptance, post_lease, post_order,
-  with_server,
+  laden, post_hire, refusal, created, damage, go_to, make_january, post_event, happen, make_booking,
+  make_clerk, make_empty, make_line, make_order, make_quota, manager, pass_days, post_acceptance,
+  post_lease, post_order, with_server,
 }
+import ./terms { Usd }
 
 with scenarios
 with Keys, keys.KeyChecks = scene.keys_for_server()
@@ -41,7 +42,7 @@ test "the manager gets the boxes to hand back, and the quota that will lapse" {
     expect plan.json_at("ports.0")
       == `{"port":"DEHAM","saving":95.00,"returns":[{"number":"BOXU0000004","depot":"ELBE",`
         + `"lessor":"BOLT","box_type":"dry_20","rent_saved":225.00,"repair_cost":100.00,`
-        + `"return_fee":30.00,"saving":95.00}],"lapsing":[],"warnings":[]}`
+        + `"return_fee":30.00,"saving":95.00}],"free_later":[],"lapsing":[],"warnings":[]}`
     expect plan.int_at("ports.1.lapsing.size") == 1
     expect plan.int_at("ports.1.lapsing.0.unused") == 2
     expect plan.int_at("ports.1.lapsing.0.kept.not_spare") == 1
@@ -210,5 +211,60 @@ test "an order that never paid is taken, and then warned of" {
     damage(1, 5_000)
     _ = make_order(1)
     expect warnings() == only("loses_money", "-4950.00")
+  })
+}
+
+// ## Boxes that are free later this month
+
+// Returns the last digit of each box that's listed, with its day and its saving.
+fn free_later() -> List<Text> {
+  json.parse(manager().get("/plan").json_at("ports.0.free_later")).root().items().map(later => {
+    digit = later.at("number").text().last_bytes(1)
+    "{digit} {later.at("free_on").text()} {later.at("saving").decode<Usd>()}"
+  })
+}
+
+test "the plan shows a dearer box that's free tomorrow, and still proposes today's" {
+  with_server(() => {
+    make_january()
+    expect free_later() == []
+    _ = created(post_lease("FIVE", "ACME", 5.00, 31))
+    make_empty(2, "FIVE", "EAST", "2026-12-09")
+
+    plan = manager().get("/plan")
+    expect proposed() == "1"
+    expect plan.json_at("saving") == "50.00" and plan.json_at("ports.0.saving") == "50.00"
+    expect plan.json_at("ports.0.free_later")
+      == `[{"number":"BOXU0000002","depot":"EAST","lessor":"ACME","box_type":"dry_20",`
+        + `"free_on":"2027-01-09","saving":405.00}]`
+
+    expect refusal(post_order([2])) == "409 in_minimum_period"
+    _ = make_order(1)
+    expect proposed() == "" and free_later() == []
+  })
+}
+
+test "an empty is listed if it's free by the month's end, and beats its own lessor's proposal" {
+  with_server(() => {
+    make_january()
+
+    // With a minimum of 31 days, a box is free on the day of January that it was hired in December.
+    _ = created(post_lease("FIVE", "ACME", 5.00, 31))
+    _ = created(post_lease("FAIR", "ACME", 1.25, 31))
+    _ = created(post_lease("OTHER", "BOLT", 5.00, 31))
+    make_empty(2, "FIVE", "EAST", "2026-12-31")
+    make_empty(3, "FIVE", "EAST", "2027-01-01")
+    make_empty(4, "FAIR", "EAST", "2026-12-26")
+    make_empty(5, "FIVE", "EAST", "2026-12-09")
+    damage(5, 110.00)
+    listed: List<Text> = ["5 2027-01-09 295.00", "2 2027-01-31 295.00"]
+    expect free_later() == listed
+
+    _ = created(post_hire(6, "FIVE", "2026-12-09"))
+    happen("EAST", 6, "arrived", laden)
+    make_quota("BOLT", 1, 40.00, month: "2027-01")
+    make_empty(7, "OTHER", "EAST", "2026-12-09")
+    make_empty(8, "FIVE", "ELBE", "2026-12-09")
+    expect proposed() == "1" and free_later() == listed
   })
 }
