@@ -43,7 +43,8 @@ Each takes a bearer token. Bodies are JSON, and a field with `?` is optional. A 
 | `GET /plan` | `?port=`, `?horizon_days=` |
 | `POST /returns` | `containers`, a list of up to about 4,000 numbers |
 | `POST /returns/:id/cancel` | Nothing |
-| `GET /ports/:port/stock`, `/containers/:number/rent`, `/quotas/:month`, `/leases`, `/accounts` | |
+| `GET /containers/:number/rent` | `?hire=` |
+| `GET /ports/:port/stock`, `/quotas/:month`, `/leases`, `/accounts` | |
 
 | That depot's clerk's, or a manager's | Takes |
 |-|-|
@@ -57,7 +58,12 @@ Each takes a bearer token. Bodies are JSON, and a field with `?` is optional. A 
 |-|-|
 | `GET /containers` | `number`, `lessor`, `depot`, `place` (`depot`, `away` or `returned`) |
 | `GET /bookings`, `/returns` | `depot`, `status` |
-| `GET /containers/:number`, `/containers/:number/movements`, `/ports`, `/depots`, `/lessors` | |
+| `GET /containers/:number/movements` | `hire` |
+| `GET /containers/:number`, `/ports`, `/depots`, `/lessors` | |
+
+A box's number means its latest hire. For an earlier one's rent or movements, pass its `id` from `GET /containers?number=` as `?hire=`.
+
+Only a lessor's acceptance ends a hire. So there's no way to end one whose box is lost or sold, or whose number was mistyped.
 
 The box types are `dry_20`, `dry_40`, `high_cube_40`, `high_cube_45`, `reefer_20`, `reefer_40`, `open_top_20`, `open_top_40`, `flat_rack_20`, `flat_rack_40` and `tank_20`.
 

@@ -1,4 +1,5 @@
-// The register of hired boxes. A path's :number means that box's latest hire.
+// The register of hired boxes. A path's :number means that box's latest hire, unless a
+// route's ?hire= names another.
 import error
 import json { Json }
 import sql { Row }
@@ -70,6 +71,24 @@ pub fn find(edit tx: Tx, number: Str) -> Container? {
   tx.one<Container>(
     "select * from {all_hires()} box where number = {number} order by id desc limit 1"
   )
+}
+
+// It's kept as text, so that a number too large to be any hire's id is unknown, and not malformed.
+pub type WholeNumber = Text where is_whole_number(it), "must be a whole number"
+
+fn is_whole_number(text: Str) -> Bool {
+  digits = text.trim_prefix("-")
+  not digits.is_empty() and digits.bytes.all(byte => byte.is_digit())
+}
+
+// An empty ?hire= is refused, or the latest hire's rent could be taken for an earlier one's.
+pub data WhichHire { hire: WholeNumber? = none }
+pub WhichHire is http.Query { null_is_none = false }
+
+pub fn find_hire(edit tx: Tx, number: Str, which: WhichHire) -> Container? {
+  wanted = which.hire else return find(edit tx, number)
+  id = try wanted.to_int()
+  tx.one<Container>("select * from {all_hires()} box where number = {number} and id = {id}")
 }
 
 data NewHire is Json { number: BoxNumber, lease: Code, hired_on: Date }
@@ -146,8 +165,8 @@ data Rent is Json {
   stopped_on: Date?,
 }
 
-fn show_rent(manager: Manager, edit tx: Tx, number: BoxNumber) -> Rent {
-  box = error.found(find(edit tx, number))
+fn show_rent(manager: Manager, edit tx: Tx, number: BoxNumber, which: WhichHire) -> Rent {
+  box = error.found(find_hire(edit tx, number, which))
   hired = row.required(tx.one<Hire>("""
     select hired_on, returned_on, daily_rent, minimum_days
     from {access.containers()} join {access.leases_for(manager)} on lease.code = container.lease

@@ -1,8 +1,8 @@
 import keys
-import server/scenarios
+import server/scenarios { Reply }
 import ./scene {
-  created, make_clerk, make_empty, make_line, make_order, make_quota, manager, pass_days, post_hire,
-  refusal, with_server,
+  created, empty, happen, make_january, post_acceptance, post_lease, make_clerk, make_empty,
+  make_line, make_order, make_quota, manager, pass_days, post_hire, refusal, with_server,
 }
 
 with scenarios
@@ -49,5 +49,70 @@ test "a hire can be corrected, until the box is ordered back" {
     make_quota("BOLT", 1)
     _ = make_order(1)
     expect refusal(manager().patch(path, `{"lease":"CHEAP"}`)) == "409 ordered_back"
+  })
+}
+
+// ## Earlier hires
+
+const rent_path: Str = "/containers/BOXU0000002/rent"
+const movements_path: Str = "/containers/BOXU0000002/movements"
+
+// Box 2 goes back after 100 days at $1, and is hired again that day at $5. Returns its hires' ids.
+fn hire_twice() -> (Int, Int) {
+  make_january()
+  make_empty(2, "CHEAP", "EAST", "2026-09-30")
+  expect post_acceptance(manager(), "EAST", make_order(2), "2027-01-08").status() == 200
+  _ = created(post_lease("FIVE", "ACME", 5.00))
+  _ = created(post_hire(2, "FIVE", "2027-01-08"))
+  hires = manager().get("/containers?number=BOXU0000002")
+  (hires.int_at("items.0.id"), hires.int_at("items.1.id"))
+}
+
+fn events(page: Reply) -> Text {
+  List.filled_by(page.int_at("items.size"), at => page.text_at("items.{at}.event")).join(" ")
+}
+
+test "each of a box's hires has its own rent and movements, and the latest is the default" {
+  with_server(() => {
+    (first, second) = hire_twice()
+    expect manager().get("{rent_path}?hire={first}").body
+      == `{"as_of":"2027-01-08","daily_rent":1.00,"days":100,"rent":100.00,"minimum_days_left":0,`
+        + `"stopped_on":"2027-01-08"}`
+    expect events(manager().get("{movements_path}?hire={first}")) == "arrived accepted"
+    for query in ["?hire={second}", "?"] {
+      expect manager().get("{rent_path}{query}").body
+        == `{"as_of":"2027-01-08","daily_rent":5.00,"days":0,"rent":0.00,"minimum_days_left":0}`
+      expect events(manager().get("{movements_path}{query}")) == ""
+    }
+
+    // The new hire goes on, and the first one's pages end where they did.
+    happen("WEST", 2, "arrived", empty)
+    pass_days(2)
+    expect manager().get(rent_path).json_at("rent") == "10.00"
+    expect manager().get("{rent_path}?hire={first}").json_at("rent") == "100.00"
+    page = manager().get("{movements_path}?hire={first}&limit=1")
+    rest = manager().get("{movements_path}?hire={first}&after={page.text_at("next")}")
+    expect events(page) == "arrived" and events(rest) == "accepted"
+  })
+}
+
+test "?hire= takes only that box's own hires, and shows a clerk no rent" {
+  with_server(() => {
+    (first, _) = hire_twice()
+    anothers = manager().get("/containers/BOXU0000001").int_at("id")
+    for path in [rent_path, movements_path] {
+      for unknown in ["{anothers}", "999", "0", "-1", "99999999999999999999"] {
+        expect manager().get("{path}?hire={unknown}").status() == 404
+      }
+
+      for malformed in ["first", "", "-", "2.5", "2x", "%202"] {
+        reply = manager().get("{path}?hire={malformed}")
+        expect reply.status() == 400 and reply.text_at("field") == "hire"
+      }
+    }
+
+    ann = make_clerk("ann", "EAST")
+    expect events(ann.get("{movements_path}?hire={first}")) == "arrived accepted"
+    expect ann.get("{rent_path}?hire={first}").status() == 403
   })
 }

@@ -21,9 +21,17 @@ with Keys, keys.KeyChecks = scene.keys_for_server()
 const fleet_size = 10
 const most_bookings = 3  // With many more, no box would ever be spare.
 
+// A hire that's been followed by another, with its movements as they were shown just before that.
+type EarlierHire { id: Int, box: Container, movements: Text }
+
 // `seen` has each kind of request that was sent, with the code of its refusal if it had one, and
 // each kind of advice that a plan gave.
-type History { line: Line, rng: Rng, seen: Set<Text> = Set() }
+type History {
+  line: Line,
+  rng: Rng,
+  seen: Set<Text> = Set(),
+  earlier_hires: List<EarlierHire> = [],
+}
 
 fn History.pick<T: Copy>(edit self, choices: [T]) -> T { choices[@rng.below(choices.size)] }
 fn History.one_in(edit self, times: Int) -> Bool { @rng.below(times) == 0 }
@@ -256,7 +264,15 @@ fn History.accept(edit self, at: Int) {
 fn History.hire_again(edit self, serial: Int, returned_on: Date) {
   hired_on = days_after(returned_on, if @one_in(5) { -1 } else { 0 })
   box = Container { ..@some_hire(serial), hired_on, earlier_hire_ended_on: returned_on }
+  path = "/containers/{box_number(serial)}"
+  earlier = EarlierHire {
+    id: manager().get(path).int_at("id"),
+    box: @line.boxes[serial],
+    movements: manager().get("{path}/movements").body,
+  }
+
   if @agrees("hire", post_hire(serial, box.lease.code, "{hired_on}"), hired_on >= returned_on) {
+    @earlier_hires.push(earlier)
     @line.boxes[serial] = box
     @arrive(serial)
   }
@@ -449,6 +465,14 @@ fn expect_rents(line: Line) {
   }
 }
 
+fn expect_earlier_hires(line: Line, hires: [EarlierHire]) {
+  for earlier in hires {
+    path = "/containers/{box_number(earlier.box.serial)}"
+    expect cents_at(get("{path}/rent?hire={earlier.id}").root(), "rent") == line.rent(earlier.box)
+    expect manager().get("{path}/movements?hire={earlier.id}").body == earlier.movements
+  }
+}
+
 // Whatever the rules say, no lessor has taken more in a month than its quota.
 fn expect_no_quota_exceeded(line: Line) {
   for order in line.returns {
@@ -471,7 +495,11 @@ fn History.note_advice(edit self, plans: json.Doc) {
 fn History.play(edit self, steps: Int) {
   for step in 1..=steps {
     @take_step()
-    if step % 20 == 0 { expect_rents(@line) }
+    if step % 20 == 0 {
+      expect_rents(@line)
+      expect_earlier_hires(@line, @earlier_hires)
+    }
+
     expect_no_quota_exceeded(@line)
     expect_boxes(@line)
     plans = get("/plan")

@@ -8,9 +8,9 @@ import server/test_db
 import server/two_worlds
 import ./terms { Usd }
 import ./scene {
-  created, empty, happen, laden, make_booking, make_clerk, make_depot, make_empty, make_lessor,
-  make_order, make_port, make_quota, manager, post_acceptance, post_event, post_lease, post_order,
-  put_quota, with_server,
+  box_number, post_hire, created, empty, happen, laden, make_booking, make_clerk, make_depot,
+  make_empty, make_lessor, make_order, make_port, make_quota, manager, post_acceptance, post_event,
+  post_lease, post_order, put_quota, with_server,
 }
 
 with scenarios
@@ -36,6 +36,10 @@ fn set_up_depot(name: Str) -> Customer {
   happen(code, first, "emptied")
   happen(code, first, "left")
   expect post_acceptance(manager(), code, make_order(first + 2), "2027-03-01").status() == 200
+  returned = "/containers/{box_number(first + 2)}"
+  ended = manager().get(returned).int_at("id")
+  _ = created(post_hire(first + 2, code, "2027-03-01"))
+  for part in ["rent", "movements"] { _ = manager().get("{returned}/{part}?hire={ended}") }
   expect manager().post("/returns/{make_order(first + 3)}/cancel", "").status() == 200
 
   neighbor = "{code}-2"
@@ -121,5 +125,9 @@ test "a clerk can't tell what the line pays in rent or in return fees" {
     expect post_event(clerk, "EAST", 3, "collected", `{"booking":"B1"}`).status() == 200
     happen("EAST", 3, "arrived", laden)
     expect post_event(clerk, "EAST", 3, "emptied").status() == 200
+
+    ended = clerk.get("/containers/BOXU0000001").int_at("id")
+    _ = created(post_hire(1, "L1", "2027-03-01"))
+    expect clerk.get("/containers/BOXU0000001/movements?hire={ended}").status() == 200
   }, except: managers_writes)
 }

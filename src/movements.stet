@@ -8,7 +8,7 @@ import server/row
 import server/verbs { Verbs }
 import ./access { AtDepot }
 import ./bookings
-import ./containers { Container }
+import ./containers { Container, WhichHire }
 import ./terms { BoxNumber, Charge, Code, Paging, Usd }
 import ./whereabouts { Event }
 
@@ -112,8 +112,9 @@ fn list_movements(
   _: SignedIn<Text>,
   edit tx: Tx,
   number: BoxNumber,
+  which: WhichHire,
   paging: Paging,
 ) -> Page<Movement> {
-  box = error.found(containers.find(edit tx, number))
+  box = error.found(containers.find_hire(edit tx, number, which))
   tx.page<Movement>(access.movements().where("container_id = {box.id}"), "id", paging.page())
 }
