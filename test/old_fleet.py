@@ -42,6 +42,19 @@ alter table hand_back enable trigger user;
 analyze container, hand_back, quota, booking, movement;
 """
 
+# Every box that's ordered back is wrecked, and the quotas have room again. Half of the other boxes
+# that have a minimum end it tomorrow, so the plan has as much to warn of and hint at as it could.
+SECOND_THOUGHTS = f"""
+update quota set boxes = 2 * boxes where month = '{MONTH}';
+alter table container disable trigger user;
+update container set repair_cost = 5000
+  where id in (select container_id from hand_back where status = 'ordered');
+update container set hired_on = (now() at time zone 'UTC')::date + 1 - minimum_days
+  from lease
+  where lease.code = lease and minimum_days > 0 and id % 2 = 0 and place = 'depot'
+    and repair_cost is null;
+alter table container enable trigger user;
+"""
 
 # The seconds that each route took, with its query if it had one.
 timings = collections.defaultdict(list)
@@ -101,6 +114,12 @@ def use_the_other_routes(serial):
     send("POST /depots/:depot/returns/:id/accepted", acceptance, id=first["id"], **at)
     send("POST /returns/:id/cancel", id=second["id"])
 
+    old = sql(f"select number from container where returned_on < '{day}' order by id offset {serial} limit 1")
+    ended = send("GET /containers/:number", number=old)["id"]
+    send("POST /containers", {"number": old, "lease": "C0", "hired_on": day})
+    assert send("GET /containers/:number/rent?hire=:id", number=old, id=ended)["days"] == 1000
+    assert len(send("GET /containers/:number/movements?hire=:id", number=old, id=ended)["items"]) == 1
+
     for route in all_routes():
         if route.startswith("GET"):
             send(route, **at)
@@ -114,6 +133,19 @@ def use_the_other_routes(serial):
         "/returns?status=canceled",
     ]:
         send(f"GET {query}")
+
+
+def plan_with_second_thoughts():
+    sql(SECOND_THOUGHTS)
+    for _ in range(3):
+        plan = send("GET /plan")
+
+    concerns = [warning["concern"] for port in plan["ports"] for warning in port["warnings"]]
+    later = sum(len(port["free_later"]) for port in plan["ports"])
+    print(f"{concerns.count('loses_money')} orders lose money, and {later} boxes are free later")
+    assert len(concerns) == int(sql("select count(*) from hand_back where status = 'ordered'"))
+    assert concerns.count("loses_money") > 10_000
+    assert later == 0 if plan["date"] == plan["quotas_end_on"] else later > 1_000
 
 
 def check_timings(when, first_day):
@@ -147,3 +179,6 @@ with server():
     for serial in range(3, 6):
         use_the_other_routes(serial)
     check_timings("with fresh statistics", first_day)
+
+    plan_with_second_thoughts()
+    check_timings("with losing orders and boxes that are free later", first_day)
