@@ -79,7 +79,8 @@ For each port, the plan has:
 - No list that passes that check saves more than a ceiling that's worked out for the port (src/ceiling.stet).
 - Each proposal is one of the port's empties, and none is listed twice. It shows that box's own rent and repair cost, its own lessor's fee, and the rent less those two as its saving. Those that save the most come first. The totals for a port and for the plan are only tested.
 - A quota is listed as lapsing if and only if it has places left after the accepted, ordered and proposed boxes, and with just that many. The counts under `kept` add up to the lessor's empties that stay. Which reason each is counted under is only tested.
-- An open order gets the warning about bookings if and only if its depot or port is short of its type. The warning about an earlier month is only tested.
+- An open order gets the warning about bookings if and only if its depot or port is short of its type. Any other gets `loses_money`, with that saving, if and only if its lessor has a quota there this month and its saving is below zero. So under a quota, an order that loses money always has a warning. No order has two, and no other warning has a saving. The warning about an earlier month is only tested.
+- `free_later` has an empty, once, if and only if its minimum ends after today and by the month's last day, and it would then save more than one of its lessor's proposals. It shows that box's own day and saving, and the highest saving comes first. The order of ties is only tested.
 - A box can arrive only while it's away, only the depot that has it can record anything else, and nothing moves it once it's returned. Its load changes only when it arrives or is emptied, and its repair cost only when it's damaged or repaired. It can be accepted from its depot if and only if it's empty. The further rules for a box that's ordered back or collected for a booking are only tested.
 - Rent is the daily rate for each day from hire up to acceptance, and doesn't grow afterward.
 
@@ -93,5 +94,7 @@ For each port, the plan has:
 - The routes and their SQL, against a plain model (src/history.tests). Drawn histories of ten boxes in three depots run through several months of movements, bookings, quotas, orders and acceptances. Each request has to succeed exactly when the model allows it, and the boxes, the stock and the plan are compared after each step.
 - That an open order from an earlier month holds a place in this month's quota, against both new orders and a lowering of it. The database's own rule doesn't count those.
 - That the longest hired of like boxes goes first.
+- That neither a warning nor `free_later` changes what's proposed, or what may be ordered or accepted. They're worked out after the proposals, and only the plan's reply uses them.
+- That an earlier hire still shows its own rent and movements once its box is hired again.
 - Who may call what, that only an account's latest token works, that no reply to a clerk depends on a rent or a return fee, and clerks and managers acting at once.
-- Size: test/fleet.py plans and orders for 100,000 boxes in 200 ports. The plan takes about a second. test/old_fleet.py times every route on that fleet with three years of history and 22,000 orders open.
+- Size: test/fleet.py plans and orders for 100,000 boxes in 200 ports. The plan takes about a second. test/old_fleet.py times every route on that fleet with three years of history and 22,000 orders open, and the plan again once those lose money and thousands of boxes are free later.

@@ -114,8 +114,53 @@ pub data FreeLater {
 
 pub FreeLater is Json
 
+// The number of the first day that the box may go back.
+pub spec fn free_day(box: Empty) -> Int { box.hire.hired_on.day_number() + box.hire.minimum_days }
+
+pub spec fn is_free_later(yard: Yard, box: Empty) -> Bool {
+  yard.today.day_number() < free_day(box) <= yard.today.year_month().last_day().day_number()
+}
+
+pub spec fn cents_saved_once_free(yard: Yard, box: Empty, horizon: Horizon) -> Int? {
+  cents_saved(yard, box, max(yard.today.day_number() + horizon - free_day(box), 0))
+}
+
+pub spec fn is_worth_waiting_for(
+  yard: Yard,
+  box: Empty,
+  proposals: [Proposal],
+  horizon: Horizon,
+) -> Bool {
+  is_free_later(yard, box)
+    and cents_saved_once_free(yard, box, horizon) is some(cents)
+    and proposals.any(proposal => proposal.lessor == box.lessor and proposal.saving.units < cents)
+}
+
+pub spec fn FreeLater.shows(self, yard: Yard, box: Empty, horizon: Horizon) -> Bool {
+  @number == box.number
+    and @depot == box.depot
+    and @lessor == box.lessor
+    and @box_type == box.box_type
+    and @free_on.day_number() == free_day(box)
+    and cents_saved_once_free(yard, box, horizon) is some(cents)
+    and @saving.units == cents
+}
+
 // This is only a hint, so it doesn't look at bookings.
 pub fn free_later(yard: Yard, proposals: [Proposal], horizon: Horizon) -> List<FreeLater> {
+  // Each empty that's worth waiting for is listed once, and no other is.
+  claim every number: Text {
+    result.count(later => later.number == number) == yard.empties.count(
+      box => box.number == number and is_worth_waiting_for(yard, box, proposals, horizon)
+    )
+  }
+
+  claim every later in result {
+    any box in yard.empties { later.shows(yard, box, horizon) }
+  }
+
+  claim every at in 1..result.size { result[at - 1].saving >= result[at].saving }
+
   least = least_savings(proposals)
   var listed = yard.empties.filter_map(box => {
     to_beat = try least.get(box.lessor)
@@ -123,12 +168,26 @@ pub fn free_later(yard: Yard, proposals: [Proposal], horizon: Horizon) -> List<F
     if later.saving > to_beat { later } else { none }
   })
 
+  prove every number: Text {
+    listed.count(later => later.number == number) == yard.empties.count(
+      box => box.number == number and is_worth_waiting_for(yard, box, proposals, horizon)
+    )
+  }
+
   listed.sort_by(later => (-later.saving.units, later.free_on.day_number(), later.number[..]))
   listed
 }
 
 // Returns the least that any of each lessor's proposals saves.
 fn least_savings(proposals: [Proposal]) -> Map<Text, Usd> {
+  claim every proposal in proposals {
+    result.get(proposal.lessor) is some(lowest) and lowest <= proposal.saving
+  }
+
+  claim every lessor, lowest in result {
+    proposals.any(proposal => proposal.lessor == lessor and proposal.saving == lowest)
+  }
+
   var least = Map<Text, Usd>()
   for proposal in proposals {
     edit lowest = least.get_or_insert(proposal.lessor, proposal.saving)
@@ -140,6 +199,9 @@ fn least_savings(proposals: [Proposal]) -> Map<Text, Usd> {
 
 // Returns none unless the box's minimum ends later this month, and there's a quota to return it to.
 fn once_free(yard: Yard, box: Empty, horizon: Horizon) -> FreeLater? {
+  claim (result is not none) == (yard.quotas.has(box.lessor) and is_free_later(yard, box))
+  claim if result is some(later) { later.shows(yard, box, horizon) }
+
   quota = try yard.quotas.get(box.lessor)
   wait = box.hire.minimum_days_left(yard.today)
   if wait == 0 or wait > time.days_between(yard.today, yard.today.year_month().last_day()) {
@@ -274,6 +336,16 @@ pub spec fn is_needed(yard: Yard, order: OpenOrder) -> Bool {
     or sound_in(in_port, yard.empties) < booked_in(in_port, yard.demands)
 }
 
+// Returns the cents that the box's return would save over that many days, at this month's fee.
+pub spec fn cents_saved(yard: Yard, box: Empty, days: Int) -> Int? {
+  quota = try yard.quotas.get(box.lessor)
+  box.hire.daily_rent.units * days - (box.repair_cost else 0).units - quota.return_fee.units
+}
+
+pub spec fn is_a_loss(yard: Yard, order: OpenOrder, horizon: Horizon) -> Bool {
+  cents_saved(yard, order.box, horizon) is some(cents) and cents < 0
+}
+
 // An order was allowed when it was made, but bookings, damage, the fee and the month can change
 // while it's open.
 pub fn warnings(yard: Yard, orders: [OpenOrder], horizon: Horizon) -> List<Warning> {
@@ -281,6 +353,36 @@ pub fn warnings(yard: Yard, orders: [OpenOrder], horizon: Horizon) -> List<Warni
   claim every id: Int {
     result.any(warning => warning.return_id == id and warning.concern is :needed_for_bookings)
       == orders.any(order => order.id == id and is_needed(yard, order))
+  }
+
+  // No box goes back at a loss without a word to the manager, whatever else is true of its order.
+  claim every order in orders {
+    if is_a_loss(yard, order, horizon) { result.any(warning => warning.return_id == order.id) }
+  }
+
+  claim every id: Int {
+    result.any(warning => warning.return_id == id and warning.concern is :loses_money)
+      == orders.any(
+        order => order.id == id and is_a_loss(yard, order, horizon) and not is_needed(yard, order)
+      )
+  }
+
+  claim every warning in result {
+    (warning.saving is not none) == (warning.concern is :loses_money)
+  }
+
+  claim every warning in result {
+    if warning.saving is some(saving) {
+      any order in orders {
+        order.id == warning.return_id
+          and cents_saved(yard, order.box, horizon) is some(cents)
+          and saving.units == cents
+      }
+    }
+  }
+
+  claim every id: Int {
+    result.count(warning => warning.return_id == id) <= orders.count(order => order.id == id)
   }
 
   counted = Stock.of(yard.empties, yard.demands)
