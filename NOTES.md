@@ -1,22 +1,27 @@
 # Notes
 
 ## Open questions
-None.
+- Should a late box put its port in the plan? For now it doesn't: `GET /plan` has the ports with a quota
+  this month or an open order, and another port's `late` is only seen with `?port=`.
 
 ## What must always hold
-1. No return is proposed or ordered that leaves a depot short for its confirmed bookings.
+1. No return is proposed or ordered that leaves its depot or port short for confirmed bookings on any
+   day.
 2. No box is proposed or ordered back while it's within its minimum rental period.
 3. A lessor never gets more boxes back at a port in a month than its quota there.
 4. Each container is in exactly one place: at one depot, away between depots, or back with its lessor.
 5. A box's rent stops on the day that its lessor accepts it, and not before.
 6. The plan never proposes a return that costs more than it saves, and no allowed list saves more.
-7. A clerk records what happens at their own depot, and at no other.
+7. A clerk records what happens, and expects or cancels boxes, at their own depot and at no other.
 8. Only managers see what the line pays in rent and in return fees.
 9. Only an account's latest token works. The first manager's is always ADMIN_TOKEN.
 10. While its lessor has a quota there this month, an open order that costs more than it saves always
     has a warning.
 11. Neither a warning nor `free_later` changes what's proposed, or what may be ordered or accepted.
 12. Hiring a box again never changes or hides an earlier hire's rent or movements.
+13. A box counts toward bookings once at most, at one depot, and never for a booking that's due before
+    the box is ready.
+14. No movement is refused because a box is expected, or no longer is.
 
 ## Other rules
 - Days and months are UTC's at every port.
@@ -24,9 +29,20 @@ None.
   hired on 1 March may go back on 31 March, having paid for 30 days.
 - A plan counts 90 days of rent, unless the manager asks for another horizon.
 - Every confirmed booking that still has boxes to collect is upcoming, however far off or overdue.
-  Only sound empties that are in the depot now can cover it, and not laden boxes or those on their way.
-- A port keeps enough sound empties for all of its depots' bookings, so one depot's shortage holds
-  back another's spare boxes of that type.
+  It's covered by a sound empty that's in the depot now, or by a counted box that's ready by its due
+  day. So only the first kind covers one that's overdue.
+- An expected box counts unless it's damaged or late, which it is once its `ready_on` is before today.
+- `needed` is the most, on any day, by which the boxes due by then outnumber the counted boxes ready by
+  then, or else 0. It decides what's spare or short. `short_on` is a due day, so it may be in the past.
+- A port's `needed` is for all of its depots' bookings and expected boxes together. So one depot's
+  shortage holds back another's spare boxes of that type, unless boxes expected in the port cover it.
+- A depot can expect a box that's away or laden there, for a day from today to 365 days ahead. That
+  ends when the box is empty there, arrives at another depot or is canceled, and not when it's late.
+- A list of expected boxes gets 200, with the boxes in the order that they were sent. If several are
+  unfit, the refusal names the first. A box that's laden in a depot that expects it gets
+  `expected_elsewhere` from any other.
+- `?count_expected=false` holds for the whole plan, including its warnings and `kept`. An empty value
+  gets 400. An order always counts the expected boxes.
 - A damaged box covers no booking, and may go back unrepaired at its latest repair cost. But it stays
   while its depot or port is short of its type, since it could be repaired.
 - A quota is for all types of box together. With no quota, a lessor takes none, and a quota can't be
@@ -42,7 +58,8 @@ None.
   The highest saving comes first, then the earlier `free_on`, then the lower number.
 - An order is checked as a plan is, but needn't save money. If one box is refused, none is ordered.
 - A box that's ordered back can't leave its depot or cover a booking until the order is canceled.
-- A booking is taken even if it makes a depot short, and the plan then warns of open orders there.
+- A booking, a change to one, or an expected box's cancellation or later day is taken even if it makes
+  a depot short. The plan then warns of open orders there, as it does when late boxes make it short.
   Their acceptance isn't refused for that, and the clerk isn't told, since it records what the lessor
   has done.
 - An open order loses money if its rent over the plan's horizon is less than the box's repair cost now
