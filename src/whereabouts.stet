@@ -5,8 +5,11 @@ import ./terms { Charge }
 pub data Stay { depot: Text, is_laden: Bool }
 pub type Place = depot(Stay) | away | returned(Date)
 
+// The depot expects the box to be empty there from that day.
+pub data Expectation { depot: Text, ready_on: Date }
+
 // A box is damaged if it has a repair cost. That goes with it from one depot to the next.
-pub data State { place: Place, repair_cost: Charge? = none }
+pub data State { place: Place, repair_cost: Charge? = none, expectation: Expectation? = none }
 
 pub type Event =
   | arrived(is_laden: Bool)
@@ -27,6 +30,16 @@ pub table Refusal  | reason: Literal {
 }
 
 pub fn State.is_at(self, depot: Str) -> Bool { @place is :depot(stay) and stay.depot == depot }
+
+pub fn State.is_expected_at(self, depot: Str) -> Bool {
+  @expectation is some(expectation) and expectation.depot == depot
+}
+
+// A box that a depot is counting on isn't also an empty, in another depot or back with its lessor.
+pub spec fn State.counts_once(self) -> Bool {
+  expectation = @expectation else return true
+  @place is :away or @place is :depot(stay) and stay.is_laden and stay.depot == expectation.depot
+}
 
 // Returns the box's state once `event` has happened to it at `depot`.
 pub fn State.after(self, depot: Str, event: Event) -> State {
@@ -82,11 +95,23 @@ pub fn State.after(self, depot: Str, event: Event) -> State {
     @place is :depot(stay) and not stay.is_laden
   }
 
+  // A box stays expected, for the same day, until it's empty there or arrives at another depot.
+  claim if succeeds {
+    match event {
+      :emptied | :arrived(false) => result.expectation is none
+      :arrived(true) if not @is_expected_at(depot) => result.expectation is none
+      else => result.expectation == @expectation
+    }
+  }
+
+  claim if succeeds and @counts_once() { result.counts_once() }
+
   stay = match @place {
     :returned(_) => fail Refusal.returned
     :away => {
       :arrived(is_laden) = event else fail Refusal.not_here
-      return State { ..self, place: :depot(Stay { depot, is_laden }) }
+      expectation = if is_laden and @is_expected_at(depot) { @expectation } else { none }
+      return State { ..self, place: :depot(Stay { depot, is_laden }), expectation }
     }
     :depot(current) => current
   }
@@ -97,11 +122,37 @@ pub fn State.after(self, depot: Str, event: Event) -> State {
     :arrived(_) => fail Refusal.already_here
     :left => State { ..self, place: :away }
     :emptied if not stay.is_laden => fail Refusal.not_laden
-    :emptied => State { ..self, place: :depot(Stay { depot, is_laden: false }) }
+    :emptied => State { ..self, place: :depot(Stay { depot, is_laden: false }), expectation: none }
     :damaged(cost) => State { ..self, repair_cost: cost }
     :repaired if @repair_cost is none => fail Refusal.not_damaged
     :repaired => State { ..self, repair_cost: none }
     :accepted(_) if stay.is_laden => fail Refusal.not_empty
     :accepted(day) => State { ..self, place: :returned(day) }
+  }
+}
+
+pub table Unfit      | reason: Literal {
+  expected_elsewhere | "is expected at another depot"
+  not_available      | "isn't away, or laden in this depot"
+}
+
+// Returns why `depot` can't expect the box, if it can't.
+pub fn State.unfit_to_expect(self, depot: Str) -> Unfit? {
+  spec is_taken = @expectation is some(earlier) and earlier.depot != depot
+  spec is_coming =
+    @place is :away or @place is :depot(stay) and stay.is_laden and stay.depot == depot
+  claim (result is none) == (is_coming and not is_taken)
+  claim (result is some(:expected_elsewhere)) == is_taken
+  claim if result is none {
+    every ready_on: Date {
+      State { ..self, expectation: Expectation { depot, ready_on } }.counts_once()
+    }
+  }
+
+  if @expectation is not none and not @is_expected_at(depot) { return :expected_elsewhere }
+  match @place {
+    :away => none
+    :depot(stay) if stay.depot == depot and stay.is_laden => none
+    :depot(_) | :returned(_) => :not_available
   }
 }

@@ -20,3 +20,28 @@ test "an event that can't have happened is refused, with the reason" {
   expect State { place: :away }.after("EAST", :left) fails :not_here
   expect at_east(false).after("EAST", :accepted(day)).after("EAST", :arrived(false)) fails :returned
 }
+
+fn expected_at_east() -> State {
+  ready_on = Date { year: 2027, month: 1, day: 20 }
+  State { place: :away, expectation: Expectation { depot: "EAST", ready_on } }
+}
+
+test "a box is expected until it's empty there, or arrives at another depot" {
+  away = expected_at_east()
+  there = away.after("EAST", :arrived(true))
+  expect there.after("EAST", each(Event.left, :damaged(5.00))).expectation == away.expectation
+  expect there.after("EAST", :emptied).expectation is none
+  expect away.after("EAST", :arrived(false)).expectation is none
+  expect away.after("WEST", :arrived(each(true, false))).expectation is none
+}
+
+test "a depot can expect a box that's away or laden there, unless another does" {
+  away = expected_at_east()
+  for state in [away, away.after("EAST", :arrived(true))] {
+    expect state.unfit_to_expect("EAST") is none
+    expect state.unfit_to_expect("WEST") == :expected_elsewhere
+  }
+
+  expect at_east(false).unfit_to_expect("EAST") == :not_available
+  expect at_east(true).unfit_to_expect("WEST") == :not_available
+}
