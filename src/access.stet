@@ -142,6 +142,11 @@ pub fn containers_at(caller: AtDepot) -> sql.Writable<Containers, sql.Everyone> 
   Containers.rows().restrict_to("depot is null or depot = {caller.depot}")
 }
 
+// Nor can it expect or cancel a box that another depot expects, or expect one in another's name.
+pub fn expectable_at(caller: AtDepot) -> sql.Writable<Containers, sql.Everyone> {
+  containers_at(caller).restrict_to("expected_at is null or expected_at = {caller.depot}")
+}
+
 pub type Movements {}
 Movements is tables.Shared { name = "movement" }
 

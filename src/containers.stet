@@ -12,7 +12,7 @@ import server/verbs { Verbs }
 import ./access { Containers, Manager }
 import ./hire { Hire }
 import ./terms { BoxNumber, BoxType, Charge, Code, Paging, Usd }
-import ./whereabouts { State, Stay }
+import ./whereabouts { Expectation, State, Stay }
 
 pub fn add_routes(edit router: http.Router<Text>) {
   router.change("POST /containers", add_container)
@@ -39,6 +39,8 @@ pub data Container {
   repair_cost: Charge?,
   is_set_aside: Bool,  // It has been ordered back, and is waiting for its lessor.
   returned_on: Date?,
+  expected_at: Text?,
+  ready_on: Date?,
 }
 
 pub Container is Json
@@ -54,7 +56,12 @@ pub fn Container.state(self) -> State {
     })
   }
 
-  State { place, repair_cost: @repair_cost }
+  expectation = @expected_at.map(depot => Expectation {
+    depot,
+    ready_on: @ready_on else panic("the table requires a day of an expected box"),
+  })
+
+  State { place, repair_cost: @repair_cost, expectation }
 }
 
 fn all_hires() -> sql.Rows<Container> {
@@ -71,6 +78,28 @@ pub fn find(edit tx: Tx, number: Str) -> Container? {
   tx.one<Container>(
     "select * from {all_hires()} box where number = {number} order by id desc limit 1"
   )
+}
+
+// Returns them by number, without any that's unknown or back with its lessor.
+pub fn find_on_hire(edit tx: Tx, numbers: [BoxNumber]) -> Map<Text, Container> {
+  boxes = tx.all<Container>(
+    "select * from {all_hires()} box where number = any({numbers}) and returned_on is null"
+  )
+  Map.of(boxes, box => (box.number, box))
+}
+
+// Returns a body's "containers" as a set. It fails with 400 if there are none, or one is repeated.
+pub fn check_list(numbers: [BoxNumber]) -> Set<Text> {
+  listed = Set.of<Text>(numbers)
+  error.check(listed.size == numbers.size, "a container is listed twice")
+  error.check(listed.size > 0, "no container is listed")
+  listed
+}
+
+// Says which of a body's "containers" the error is about.
+pub fn blame(numbers: [BoxNumber], number: Str, take reason: error.Error) -> error.Error {
+  at = numbers.find_where(each => each == number) else panic("only listed boxes are refused")
+  error.with_field(reason, "containers[{at}]")
 }
 
 // It's kept as text, so that a number too large to be any hire's id is unknown, and not malformed.

@@ -247,5 +247,24 @@ pub Migrations is db.Schema {
           add constraint admin_has_no_stored_token check (id <> 1 or token_hash is null)
         """,
     ).ignorable(),
+
+    // A box has room for one depot that expects it, and is never an empty as well, so it can't
+    // count twice. An older build would break that rule by emptying one, so this isn't ignorable.
+    db.step(
+      "add_container_expectation",
+      """
+        alter table container
+          add expected_at text references depot,
+          add ready_on date,
+          add constraint expected_box_has_a_day check ((expected_at is null) = (ready_on is null)),
+          add constraint expected_box_is_coming check (
+            expected_at is null
+              or returned_on is null and (depot is null or depot = expected_at and is_laden))
+        """,
+    ),
+    db.step(
+      "index_container_by_expected_at",
+      "create index concurrently if not exists container_by_expected_at on container (expected_at)",
+    ),
   ]
 }

@@ -60,6 +60,19 @@ test "the database refuses a write that breaks a rule" {
   })
 }
 
+test "the database refuses an expected box that's empty, elsewhere, returned or has no day" {
+  with_server(() => {
+    make_line()
+    scene.make_away([1])
+    scene.make_expected("EAST", [1], "2027-03-09")
+    rule = "expected_box_is_coming"
+    expect_refused(rule, "update container set depot = 'EAST', is_laden = false")
+    expect_refused(rule, "update container set depot = 'WEST', is_laden = true")
+    expect_refused(rule, "update container set returned_on = '2027-03-01'")
+    expect_refused("expected_box_has_a_day", "update container set ready_on = null")
+  })
+}
+
 fn filing_of(id: Int, month: Str, port: Str, lessor: Str) -> Sql {
   """
     update hand_back set quota_id = (

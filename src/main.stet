@@ -14,6 +14,7 @@ import ./accounts
 import ./bookings
 import ./containers
 import ./database
+import ./expectations
 import ./inventory
 import ./leases
 import ./movements
@@ -28,6 +29,7 @@ fn add_routes(edit router: http.Router<Text>) {
   leases.add_routes(edit router)
   containers.add_routes(edit router)
   movements.add_routes(edit router)
+  expectations.add_routes(edit router)
   bookings.add_routes(edit router)
   inventory.add_routes(edit router)
   quotas.add_routes(edit router)

@@ -75,7 +75,8 @@ pub fn record(
   tx.must_change("""
     update {access.containers_at(caller)}
     set depot = {stay?.depot}, is_laden = {stay?.is_laden}, repair_cost = {state.repair_cost},
-      returned_on = {returned_on}
+      returned_on = {returned_on}, expected_at = {state.expectation?.depot},
+      ready_on = {state.expectation?.ready_on}
     where id = {box.id}
     """)
   tx.execute("""

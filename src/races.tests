@@ -1,10 +1,11 @@
 // Pairs of requests that can't both be right. Each pair is sent at once, in many orders.
+import json
 import keys
 import tasks
 import server/scenarios { Reply }
 import ./scene {
-  make_empty, make_line, make_order, make_quota, manager, pass_days, post_acceptance, post_event,
-  post_order, put_quota, with_server,
+  laden, make_away, make_empty, make_line, make_order, make_quota, manager, pass_days,
+  post_acceptance, post_event, post_expected, post_order, put_quota, with_server,
 }
 
 with scenarios
@@ -80,5 +81,37 @@ test "two old orders that are accepted at once don't share a new month's last pl
     expect returned.int_at("items.size") == 1 and returns_that_are("accepted") == 1
     expect returned.text_at("items.0.number")
       == if is_first { "BOXU0000001" } else { "BOXU0000002" }
+  })
+}
+
+test "two depots that expect a box at once don't both get it, and the loser gets none of its list" {
+  with_server(() => {
+    make_line()
+    make_away([1, 2, 3])
+    is_east = first_wins(
+      () => post_expected(manager(), "EAST", [1, 2], "2027-03-09"),
+      () => post_expected(manager(), "WEST", [3, 2], "2027-03-09"),
+    )
+    boxes = json.parse(manager().get("/containers").body)
+    depots = boxes.at("items").items().map(box => box.at("expected_at").opt_text() else "-")
+    expect depots.join(" ") == if is_east { "EAST EAST -" } else { "- WEST WEST" }
+  })
+}
+
+test "a box that arrives at one depot as another expects it is recorded, and isn't expected" {
+  with_server(() => {
+    make_line()
+    make_away([1])
+    statuses = simulate(only: [], () => tasks.map_index(2, at => {
+      if at == 0 {
+        return post_event(manager(), "WEST", 1, "arrived", laden).status()
+      }
+
+      post_expected(manager(), "EAST", [1], "2027-03-09").status()
+    }))
+
+    expect statuses is [200, 200 | 409]
+    box = manager().get("/containers/BOXU0000001")
+    expect box.text_at("depot") == "WEST" and not box.contains("expected_at")
   })
 }

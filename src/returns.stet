@@ -9,6 +9,7 @@ import server/row
 import server/row_ids { Id }
 import server/verbs { Verbs }
 import ./access { AtDepot, Manager, QuotaLimit, Returns }
+import ./containers
 import ./inventory
 import ./movements
 import ./terms { BoxNumber, Code, Paging }
@@ -51,10 +52,7 @@ data Placed is Json { returns: List<Return> }
 // The list is checked against the ports as they are now, since a plan may be stale. If any box is
 // refused, none is ordered.
 fn order_returns(manager: Manager, edit tx: Tx, order: Order) -> Created<Placed> {
-  chosen = Set.of<Text>(order.containers)
-  error.check(chosen.size == order.containers.size, "a container is listed twice")
-  error.check(chosen.size > 0, "no container is listed")
-
+  chosen = containers.check_list(order.containers)
   today = terms.today()
   ports = tx.all<Text>("""
     select distinct depot.port from {access.containers()}
@@ -67,7 +65,8 @@ fn order_returns(manager: Manager, edit tx: Tx, order: Order) -> Created<Placed>
     yard = inventory.facts_at(edit tx, manager, port, today).yard
     if yard.objection(chosen) is some(objection) {
       breach = objection.breach
-      fail order.blame(objection.number, error.conflict("{breach.reason}", code: "{breach}"))
+      reason = error.conflict("{breach.reason}", code: "{breach}")
+      fail containers.blame(order.containers, objection.number, reason)
     }
 
     for box in yard.empties {
@@ -78,7 +77,7 @@ fn order_returns(manager: Manager, edit tx: Tx, order: Order) -> Created<Placed>
   if order.containers.first_where(number => not free.has(number)) is some(number) {
     reason =
       error.conflict("isn't empty in a depot, or is set aside already", code: "not_available")
-    fail order.blame(number, reason)
+    fail containers.blame(order.containers, number, reason)
   }
 
   ids = tx.execute_all<Int>("""
@@ -97,12 +96,6 @@ fn order_returns(manager: Manager, edit tx: Tx, order: Order) -> Created<Placed>
       "select * from {all_returns()} listed where id = any({ids}) order by id"
     ),
   })
-}
-
-// Says which of the order's containers the error is about.
-fn Order.blame(self, number: Str, take reason: error.Error) -> error.Error {
-  at = @containers.find_where(each => each == number) else panic("only listed boxes are refused")
-  error.with_field(reason, "containers[{at}]")
 }
 
 fn find_open(edit tx: Tx, rows: sql.Rows<Return>, id: Int) -> Return {

@@ -184,3 +184,17 @@ pub fn make_january() {
 pub fn damage(serial: Int, repair_cost: Usd) {
   happen("EAST", serial, "damaged", json.object().put("repair_cost", repair_cost).finish())
 }
+
+// Hires boxes like January's first, which are away.
+pub fn make_away(serials: [Int]) {
+  for serial in serials { _ = created(post_hire(serial, "CHEAP", "2026-06-01")) }
+}
+
+pub fn post_expected(client: TestClient, depot: Str, serials: [Int], ready_on: Str) -> Reply {
+  body = json.object().put("containers", serials.map(box_number)).put("ready_on", ready_on)
+  client.post("/depots/{depot}/expected", body.finish())
+}
+
+pub fn make_expected(depot: Str, serials: [Int], ready_on: Str) {
+  expect post_expected(manager(), depot, serials, ready_on).status() == 200
+}

@@ -38,6 +38,10 @@ analyze container, booking, quota, lease, depot;
 """
 
 
+def in_days(days):
+    return str(datetime.datetime.now(datetime.timezone.utc).date() + datetime.timedelta(days))
+
+
 def sql(statements):
     command = ["psql", os.environ["DATABASE_URL"], "-qAt", "-v", "ON_ERROR_STOP=1"]
     return subprocess.run(command, input=statements, text=True, check=True, stdout=-1).stdout.strip()

@@ -10,7 +10,7 @@ import re
 import statistics
 import time
 
-from harness import FLEET, MONTH, call, server, sql
+from harness import FLEET, MONTH, call, in_days, server, sql
 
 PLANS_ALLOWED = {"GET /plan": 6, "POST /returns": 6}
 
@@ -98,6 +98,7 @@ def use_the_other_routes(serial):
     send("PATCH /containers/:number", {"lease": code}, **at)
     send("POST /bookings", {"code": code, "depot": "P0-0", "box_type": "dry_20", "boxes": 2, "due_on": day})
     send("PATCH /bookings/:code", {"boxes": 1}, **at)
+    send("POST /depots/:depot/expected", {"containers": [at["number"]], "ready_on": in_days(7)}, **at)
     for event, body in [
         ("arrived", {"is_laden": True}),
         ("emptied", None),

@@ -1,0 +1,89 @@
+import keys
+import server/scenarios
+import ./scene {
+  box_number, created, empty, happen, laden, make_away, make_clerk, make_empty, make_january,
+  make_order, manager, post_acceptance, post_expected, post_hire, refusal, with_server,
+  make_expected,
+}
+
+with scenarios
+with Keys, keys.KeyChecks = scene.keys_for_server()
+
+// Returns the depot and the day that the box shows, or nothing if it shows neither.
+fn expectation(serial: Int) -> Text {
+  box = json.parse(manager().get("/containers/{box_number(serial)}").body)
+  ["expected_at", "ready_on"].filter_map(name => box.at(name).opt_text()).join(" ")
+}
+
+test "a clerk expects boxes that are away or laden there, and sends one again to change its day" {
+  with_server(() => {
+    make_january()
+    make_away([2, 3])
+    happen("EAST", 3, "arrived", laden)
+    ann = make_clerk("ann", "EAST")
+    reply = post_expected(ann, "EAST", [3, 2], "2027-01-20")
+    expect reply.status() == 200 and reply.int_at("containers.size") == 2
+    expect reply.json_at("containers.0") == ann.get("/containers/BOXU0000003").body
+    expect reply.json_at("containers.1") == ann.get("/containers/BOXU0000002").body
+
+    expect post_expected(ann, "EAST", [2], "2027-01-25").status() == 200
+    expect [1, 2, 3].map(expectation) == ["", "EAST 2027-01-25", "EAST 2027-01-20"]
+    expect ann.get("/containers/BOXU0000002/movements").int_at("items.size") == 0
+  })
+}
+
+test "a box stays expected until it's empty there, or arrives at another depot" {
+  with_server(() => {
+    make_january()
+    make_away([2, 3, 4])
+    make_expected("EAST", [2, 3, 4], "2027-01-20")
+    happen("EAST", 2, "arrived", laden)
+    expect expectation(2) == "EAST 2027-01-20"
+
+    happen("EAST", 2, "emptied")
+    happen("EAST", 3, "arrived", empty)
+    arrival = scene.post_event(make_clerk("bo", "WEST"), "WEST", 4, "arrived", laden)
+    expect arrival.text_at("depot") == "WEST"
+    expect [2, 3, 4].map(expectation) == ["", "", ""]
+  })
+}
+
+test "a list with an unfit box is refused whole, and says which" {
+  with_server(() => {
+    make_january()
+    make_away([2, 3])
+    happen("WEST", 3, "arrived", laden)
+    make_empty(4, "CHEAP", "EAST", "2026-06-01")
+    expect post_acceptance(manager(), "EAST", make_order(4), "2027-01-08").status() == 200
+
+    // They're empty here, laden in WEST, returned and unknown.
+    for serial in [1, 3, 4, 5] {
+      reply = post_expected(manager(), "EAST", [2, serial, 9], "2027-01-20")
+      expect refusal(reply) == "409 not_available" and reply.text_at("field") == "containers[1]"
+    }
+
+    expect expectation(2) == ""
+
+    // Once the returned box is hired again, only its new hire is expected.
+    _ = created(post_hire(4, "CHEAP", "2027-01-08"))
+    make_expected("EAST", [4], "2027-01-20")
+    expect expectation(4) == "EAST 2027-01-20"
+    expect not manager().get("/containers?place=returned").contains("expected_at")
+  })
+}
+
+test "a list has each box once, and a day from today to 365 days ahead" {
+  with_server(() => {
+    make_january()
+    make_away([2])
+    expect post_expected(manager(), "EAST", [], "2027-01-20").status() == 400
+    expect post_expected(manager(), "EAST", [2, 2], "2027-01-20").status() == 400
+    for day in ["2027-01-07", "2028-01-09", "0001-01-01", "9999-12-31", "soon"] {
+      reply = post_expected(manager(), "EAST", [2], day)
+      expect reply.status() == 400 and reply.text_at("field") == "ready_on"
+    }
+
+    expect expectation(2) == ""
+    for day in ["2027-01-08", "2028-01-08"] { make_expected("EAST", [2], day) }
+  })
+}
