@@ -170,6 +170,7 @@ data Filter is http.Query {
   lessor: Code? = none,
   place: PlaceKind? = none,
   depot: Code? = none,
+  expected_at: Code? = none,
 }
 
 fn list_containers(_: SignedIn<Text>, filter: Filter, paging: Paging) -> Page<Container> {
@@ -178,6 +179,7 @@ fn list_containers(_: SignedIn<Text>, filter: Filter, paging: Paging) -> Page<Co
   if filter.lessor is some(lessor) { rows = rows.where("lessor = {lessor}") }
   if filter.place is some(place) { rows = rows.where("place = {place}") }
   if filter.depot is some(depot) { rows = rows.where("depot = {depot}") }
+  if filter.expected_at is some(depot) { rows = rows.where("expected_at = {depot}") }
   db.page<Container>(rows, "id", paging.page())
 }
 

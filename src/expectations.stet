@@ -13,6 +13,7 @@ import ./whereabouts { Unfit }
 
 pub fn add_routes(edit router: http.Router<Text>) {
   router.change("POST /depots/:depot/expected", expect_boxes)
+  router.change("POST /depots/:depot/expected/:number/cancel", cancel_expectation)
 }
 
 const most_days_ahead = 365
@@ -50,4 +51,17 @@ fn expect_boxes(caller: AtDepot, edit tx: Tx, notice: Notice) -> Noted {
 
 fn refuse(numbers: [BoxNumber], number: Str, unfit: Unfit) -> error.Error {
   containers.blame(numbers, number, error.conflict("{unfit.reason}", code: "{unfit}"))
+}
+
+// It's taken even if it leaves the depot short.
+fn cancel_expectation(caller: AtDepot, edit tx: Tx, number: BoxNumber) -> Container {
+  box = error.found(containers.find(edit tx, number))
+  if not box.state().is_expected_at(caller.depot) {
+    fail error.not_found("this depot doesn't expect that container")
+  }
+
+  tx.must_change(
+    "update {access.expectable_at(caller)} set expected_at = null, ready_on = null where id = {box.id}"
+  )
+  Container { ..box, expected_at: none, ready_on: none }
 }

@@ -1,9 +1,9 @@
 import keys
 import server/scenarios
 import ./scene {
-  box_number, created, empty, happen, laden, make_away, make_clerk, make_empty, make_january,
-  make_order, manager, post_acceptance, post_expected, post_hire, refusal, with_server,
-  make_expected,
+  box_number, cancel_expected, created, empty, happen, laden, make_away, make_clerk, make_empty,
+  make_expected, make_january, make_order, manager, post_acceptance, post_expected, post_hire,
+  refusal, with_server,
 }
 
 with scenarios
@@ -85,5 +85,32 @@ test "a list has each box once, and a day from today to 365 days ahead" {
 
     expect expectation(2) == ""
     for day in ["2027-01-08", "2028-01-08"] { make_expected("EAST", [2], day) }
+  })
+}
+
+fn numbers_expected_at(depot: Str) -> List<Text> {
+  listed = json.parse(manager().get("/containers?expected_at={depot}").body)
+  listed.at("items").items().map(box => box.at("number").text())
+}
+
+test "a box is one depot's to expect, until that depot cancels it" {
+  with_server(() => {
+    make_january()
+    make_away([2, 3, 4])
+    make_expected("EAST", [2, 4], "2027-01-20")
+    (ann, bo) = (make_clerk("ann", "EAST"), make_clerk("bo", "WEST"))
+    reply = post_expected(bo, "WEST", [3, 2], "2027-01-21")
+    expect refusal(reply) == "409 expected_elsewhere" and reply.text_at("field") == "containers[1]"
+    expect post_expected(bo, "EAST", [3], "2027-01-21").status() == 403
+    expect cancel_expected(bo, "EAST", 2).status() == 403
+    for serial in [2, 3, 9] { expect cancel_expected(bo, "WEST", serial).status() == 404 }
+    expect [2, 3].map(expectation) == ["EAST 2027-01-20", ""]
+
+    canceled = cancel_expected(ann, "EAST", 2)
+    expect canceled.status() == 200 and canceled.body == ann.get("/containers/BOXU0000002").body
+    expect expectation(2) == "" and cancel_expected(ann, "EAST", 2).status() == 404
+    expect post_expected(bo, "WEST", [3, 2], "2027-01-21").status() == 200
+    expect numbers_expected_at("WEST") == [2, 3].map(box_number)
+    expect ann.get("/containers/BOXU0000002/movements").int_at("items.size") == 0
   })
 }

@@ -10,7 +10,7 @@ import ./terms { Usd }
 import ./scene {
   box_number, post_hire, created, empty, happen, laden, make_booking, make_clerk, make_depot,
   make_empty, make_lessor, make_order, make_port, make_quota, manager, post_acceptance, post_event,
-  post_lease, post_order, put_quota, with_server,
+  post_lease, post_order, put_quota, with_server, cancel_expected, make_expected,
 }
 
 with scenarios
@@ -47,6 +47,12 @@ fn set_up_depot(name: Str) -> Customer {
   make_booking(neighbor, neighbor, 1)
   for serial in first + 6..first + 8 { make_empty(serial, code, neighbor) }
   _ = created(post_order([first + 3, first + 6]))
+  for serial in first + 8..first + 10 { _ = created(post_hire(serial, code)) }
+  make_expected(neighbor, [first + 8], "2027-03-09")
+  make_expected(code, [first, first + 9], "2027-03-09")
+  expect cancel_expected(manager(), code, first).status() == 200
+  make_expected(code, [first], "2027-03-10")
+  _ = manager().get("/containers?expected_at={code}")
   _ = created(manager().post("/accounts", `{"name":"deputy","role":"manager"}`))
   for path in ["/plan", "/quotas/2027-03", "/ports/{code}/stock"] { _ = manager().get(path) }
 
@@ -123,7 +129,9 @@ test "a clerk can't tell what the line pays in rent or in return fees" {
     expect post_acceptance(clerk, "EAST", second, "2027-03-02").status() == 400
     expect post_event(clerk, "EAST", 2, "left").status() == 409
     expect post_event(clerk, "EAST", 3, "collected", `{"booking":"B1"}`).status() == 200
+    expect scene.post_expected(clerk, "EAST", [3], "2027-03-09").status() == 200
     happen("EAST", 3, "arrived", laden)
+    expect cancel_expected(clerk, "EAST", 3).status() == 200
     expect post_event(clerk, "EAST", 3, "emptied").status() == 200
 
     ended = clerk.get("/containers/BOXU0000001").int_at("id")

@@ -198,3 +198,7 @@ pub fn post_expected(client: TestClient, depot: Str, serials: [Int], ready_on: S
 pub fn make_expected(depot: Str, serials: [Int], ready_on: Str) {
   expect post_expected(manager(), depot, serials, ready_on).status() == 200
 }
+
+pub fn cancel_expected(client: TestClient, depot: Str, serial: Int) -> Reply {
+  client.post("/depots/{depot}/expected/{box_number(serial)}/cancel", "")
+}

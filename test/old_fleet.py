@@ -99,6 +99,7 @@ def use_the_other_routes(serial):
     send("POST /bookings", {"code": code, "depot": "P0-0", "box_type": "dry_20", "boxes": 2, "due_on": day})
     send("PATCH /bookings/:code", {"boxes": 1}, **at)
     send("POST /depots/:depot/expected", {"containers": [at["number"]], "ready_on": in_days(7)}, **at)
+    send("POST /depots/:depot/expected/:number/cancel", **at)
     for event, body in [
         ("arrived", {"is_laden": True}),
         ("emptied", None),
@@ -127,6 +128,7 @@ def use_the_other_routes(serial):
     for query in [
         "/plan?port=P0",
         "/containers?depot=P0-0&limit=200",
+        "/containers?expected_at=P0-0&limit=200",
         "/containers?lessor=L3&place=away",
         "/containers?place=returned&limit=200",
         "/bookings?depot=P0-0&status=tentative",
