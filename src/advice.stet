@@ -5,9 +5,9 @@ import sql { Row }
 import time { Date }
 import ./ceiling { saved_by }
 import ./choice { Horizon }
-import ./stock { Empty, Pool, Stock, booked_in, sound_in }
+import ./stock { Empty, Pool, Stock, sound_in }
 import ./terms { BoxType, Usd }
-import ./yard { Quota, Yard, is_allowed }
+import ./yard { Quota, Yard, is_allowed, must_keep }
 
 pub data Proposal {
   number: Text,
@@ -332,8 +332,8 @@ pub Warning is Json
 pub spec fn is_needed(yard: Yard, order: OpenOrder) -> Bool {
   here = Pool { depot: order.box.depot, box_type: order.box.box_type }
   in_port = Pool { depot: none, box_type: order.box.box_type }
-  sound_in(here, yard.empties) < booked_in(here, yard.demands)
-    or sound_in(in_port, yard.empties) < booked_in(in_port, yard.demands)
+  sound_in(here, yard.empties) < must_keep(yard, here)
+    or sound_in(in_port, yard.empties) < must_keep(yard, in_port)
 }
 
 // Returns the cents that the box's return would save over that many days, at this month's fee.
@@ -385,7 +385,7 @@ pub fn warnings(yard: Yard, orders: [OpenOrder], horizon: Horizon) -> List<Warni
     result.count(warning => warning.return_id == id) <= orders.count(order => order.id == id)
   }
 
-  counted = Stock.of(yard.empties, yard.demands)
+  counted = yard.stock()
   orders.filter_map(order => order.warning(yard, counted, horizon))
 }
 

@@ -6,9 +6,9 @@
 // most the price of them all, plus what every box that's free to go would have left after paying.
 // Any prices give a true ceiling, and well chosen ones give the lowest.
 import ./choice { Horizon }
-import ./stock { Empty, Pool, Stock, booked_in, is_in, sound_in }
+import ./stock { Empty, Pool, Stock, is_in, sound_in }
 import ./yard {
-  Yard, has_served_minimum, is_allowed, no_booking_loses_a_box, no_lessor_gets_too_many,
+  Yard, has_served_minimum, is_allowed, must_keep, no_lessor_gets_too_many, only_spare_boxes_go,
 }
 
 // Something that returns use up: a lessor's quota, or a pool's spare boxes.
@@ -37,7 +37,7 @@ pub fn most_saved(yard: Yard, horizon: Horizon, prices: Prices) -> Int {
     if is_allowed(yard, chosen) { saved_by(yard, chosen, horizon) <= result }
   }
 
-  counted = Stock.of(yard.empties, yard.demands)
+  counted = yard.stock()
   worth = prices.entry_list().sum(price => price.value * units_left(yard, counted, price.key))
   left_over = yard.empties.sum(box => left_after_paying(yard, counted, box, horizon, prices))
   prove worth == worth_of_limits(yard, prices)
@@ -87,7 +87,7 @@ fn left_after_paying(
 spec fn is_stock_of(counted: Stock, yard: Yard) -> Bool {
   every pool: Pool {
     counted.level(pool).sound == sound_in(pool, yard.empties)
-      and counted.level(pool).booked == booked_in(pool, yard.demands)
+      and counted.level(pool).needed == must_keep(yard, pool)
   }
 }
 
@@ -99,7 +99,7 @@ spec fn draws_on(box: Empty, limit: Limit) -> Bool {
 }
 
 spec fn excess(yard: Yard, pool: Pool) -> Int {
-  sound_in(pool, yard.empties) - booked_in(pool, yard.demands)
+  sound_in(pool, yard.empties) - must_keep(yard, pool)
 }
 
 spec fn capacity(yard: Yard, limit: Limit) -> Int {
@@ -162,7 +162,7 @@ proof fn no_limit_is_overdrawn(yard: Yard, chosen: Set<Text>, limit: Limit) {
 
   match limit {
     :quota(lessor) => no_lessor_gets_too_many(yard, chosen, lessor)
-    :spare(pool) => no_booking_loses_a_box(yard, chosen, pool)
+    :spare(pool) => only_spare_boxes_go(yard, chosen, pool)
   }
 }
 

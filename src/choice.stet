@@ -34,7 +34,7 @@ pub data Choice { numbers: Set<Text> = Set(), prices: Prices = Map() }
 
 // Of boxes that are alike, it takes the first.
 pub fn best_returns(yard: Yard, horizon: Horizon) -> Choice {
-  counted = Stock.of(yard.empties, yard.demands)
+  counted = yard.stock()
   candidates = candidates_by_kind(yard, counted, horizon)
 
   // Costs can't be negative, so each is what's forgone by not saving as much as the best box does.

@@ -186,7 +186,7 @@ fn large_yard(edit rng: random.Rng, depots: Spread, lessors: Spread, is_dear: Bo
 // No sound box goes if a like one that's listed earlier could go in its place.
 fn expect_ties_go_to_the_first(yard: Yard, chosen: Set<Text>) {
   sound = yard.empties.filter(box => box.repair_cost is none and box.hire.minimum_days <= 59)
-  staying = Stock.of(yard.empties.filter(box => not chosen.has(box.number)), yard.demands)
+  staying = Yard { ..yard, empties: yard.empties.filter(box => not chosen.has(box.number)) }.stock()
   for at, kept in sound {
     if chosen.has(kept.number) { continue }
     level = staying.level(kept.pool())
@@ -195,7 +195,7 @@ fn expect_ties_go_to_the_first(yard: Yard, chosen: Set<Text>) {
         and box.box_type == kept.box_type
         and box.hire.daily_rent == kept.hire.daily_rent
       if is_alike and chosen.has(box.number) {
-        expect box.depot != kept.depot and level.sound <= level.booked
+        expect box.depot != kept.depot and level.sound <= level.needed
       }
     }
   }

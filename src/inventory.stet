@@ -1,5 +1,5 @@
-// Reads a port's empties, bookings, quotas and open orders from the database, and shows what it can
-// spare.
+// Reads a port's empties, bookings, expected boxes, quotas and open orders from the database, and
+// shows what it can spare.
 //
 // The open orders are read once, and matched with the rest here. They come by the thousand after
 // weeks of none, so Postgres often expects none, and would then go through them all for each row
@@ -14,7 +14,7 @@ import server/verbs { Verbs }
 import ./access { Manager }
 import ./advice { OpenOrder }
 import ./places
-import ./stock { Demand, Empty, Stock }
+import ./stock { Demand, Empty, Expected }
 import ./terms { BoxCount, BoxType, Charge, Code }
 import ./yard { Quota, Yard }
 
@@ -30,6 +30,7 @@ pub fn facts_at(edit tx: Tx, manager: Manager, port: Str, today: Date) -> PortFa
     today,
     empties: empties_in(edit tx, manager, port, orders),
     demands: demands_in(edit tx, port),
+    expected: expected_in(edit tx, port),
     quotas: quotas_in(edit tx, manager, port, today, orders),
   }
 
@@ -75,9 +76,19 @@ fn empties_in(edit tx: Tx, manager: Manager, port: Str, orders: [OpenOrder]) -> 
 // A booking counts whenever it's due. One that's overdue may still be collected.
 fn demands_in(edit tx: Tx, port: Str) -> List<Demand> {
   tx.all<Demand>("""
-    select booking.depot, box_type, boxes - collected as boxes
+    select booking.depot, box_type, boxes - collected as boxes, due_on
     from {access.depots()} join {access.bookings()} on booking.depot = depot.code
     where depot.port = {port} and status = 'confirmed' and collected < boxes
+    """)
+}
+
+fn expected_in(edit tx: Tx, port: Str) -> List<Expected> {
+  tx.all<Expected>("""
+    select number, depot.code as depot, box_type, ready_on, repair_cost is not null as is_damaged
+    from {access.depots()}
+      join {access.containers()} on container.expected_at = depot.code
+      join {access.lease_labels()} label on label.code = container.lease
+    where depot.port = {port} and ready_on is not null
     """)
 }
 
@@ -121,8 +132,11 @@ data Line is Json {
   sound: Int,
   damaged: Int,
   booked: Int,
+  expected: Int,
+  needed: Int,
   spare: Int,
   short: Int,
+  short_on: Date?,
 }
 
 data PortStock is Json { totals: List<Line>, depots: List<Line> }
@@ -130,15 +144,18 @@ data PortStock is Json { totals: List<Line>, depots: List<Line> }
 fn show_stock(manager: Manager, edit tx: Tx, port: Code) -> PortStock {
   if not places.has_port(edit tx, port) { fail error.not_found() }
   yard = facts_at(edit tx, manager, port, terms.today()).yard
-  counted = Stock.of(yard.empties, yard.demands)
+  counted = yard.stock()
   var lines = counted.levels.map((pool, level) => Line {
     depot: pool.depot,
     box_type: pool.box_type,
     sound: level.sound,
     damaged: level.damaged,
     booked: level.booked,
+    expected: level.expected,
+    needed: level.needed,
     spare: level.spare(),
     short: level.short(),
+    short_on: level.short_on,
   })
 
   lines.sort_by(line => (line.depot else "", Int(line.box_type)))

@@ -29,13 +29,17 @@ test "a port's spare is its sound empties, less what confirmed bookings have yet
     shown = manager().get("/ports/NLRTM/stock")
     expect shown.int_at("totals.size") == 2 and shown.int_at("depots.size") == 3
     expect shown.json_at("totals.0")
-      == `{"box_type":"dry_20","sound":3,"damaged":1,"booked":2,"spare":1,"short":0}`
+      == `{"box_type":"dry_20","sound":3,"damaged":1,"booked":2,"expected":0,"needed":2,`
+        + `"spare":1,"short":0}`
     expect shown.json_at("totals.1")
-      == `{"box_type":"reefer_20","sound":0,"damaged":0,"booked":4,"spare":0,"short":4}`
+      == `{"box_type":"reefer_20","sound":0,"damaged":0,"booked":4,"expected":0,"needed":4,`
+        + `"spare":0,"short":4,"short_on":"2027-03-15"}`
     expect shown.json_at("depots.0")
-      == `{"depot":"EAST","box_type":"dry_20","sound":3,"damaged":1,"booked":1,"spare":2,"short":0}`
+      == `{"depot":"EAST","box_type":"dry_20","sound":3,"damaged":1,"booked":1,"expected":0,`
+        + `"needed":1,"spare":2,"short":0}`
     expect shown.json_at("depots.1")
-      == `{"depot":"WEST","box_type":"dry_20","sound":0,"damaged":0,"booked":1,"spare":0,"short":1}`
+      == `{"depot":"WEST","box_type":"dry_20","sound":0,"damaged":0,"booked":1,"expected":0,`
+        + `"needed":1,"spare":0,"short":1,"short_on":"2027-03-15"}`
     expect manager().get("/ports/BEANR/stock").status() == 404
   })
 }

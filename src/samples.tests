@@ -1,9 +1,13 @@
 // Helpers that build a port on 2027-03-01, for the tests that need no server.
 import time { Date }
 import ./hire { Hire }
-import ./stock { Demand, Empty }
+import ./stock { Demand, Empty, Expected }
 import ./terms { BoxCount, BoxType, Charge, DailyRent, MinimumDays }
 import ./yard { Quota, Yard }
+
+pub fn in_days(days: Int) -> Date {
+  Date { year: 2027, month: 3, day: 1 }.plus_days(days) else panic("it's in the calendar")
+}
 
 // It was hired 59 days ago.
 pub fn an_empty(
@@ -19,15 +23,34 @@ pub fn an_empty(
   Empty { number, depot, box_type, lessor, repair_cost, hire: hired }
 }
 
-pub fn a_demand(depot: Str, boxes: BoxCount, box_type: BoxType = :dry_20) -> Demand {
-  Demand { depot, box_type, boxes }
+pub fn a_demand(
+  depot: Str,
+  boxes: BoxCount,
+  box_type: BoxType = :dry_20,
+  due_in: Int = 14,
+) -> Demand {
+  Demand { depot, box_type, boxes, due_on: in_days(due_in) }
+}
+
+pub fn an_expected(
+  depot: Str,
+  ready_in: Int,
+  box_type: BoxType = :dry_20,
+  is_damaged: Bool = false,
+) -> Expected {
+  Expected { number: "coming", depot, box_type, ready_on: in_days(ready_in), is_damaged }
 }
 
 pub fn a_quota(lessor: Str, boxes: BoxCount, return_fee: Charge = 0) -> Quota {
   Quota { lessor, boxes, accepted: 0, ordered: 0, return_fee }
 }
 
-pub fn a_yard(take empties: List<Empty>, take demands: List<Demand>, quotas: [Quota]) -> Yard {
+pub fn a_yard(
+  take empties: List<Empty>,
+  take demands: List<Demand>,
+  quotas: [Quota],
+  take expected: List<Expected> = [],
+) -> Yard {
   by_lessor = Map.of(quotas, quota => (quota.lessor, quota))
-  Yard { today: Date { year: 2027, month: 3, day: 1 }, empties, demands, quotas: by_lessor }
+  Yard { today: in_days(0), empties, demands, expected, quotas: by_lessor }
 }

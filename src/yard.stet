@@ -1,6 +1,6 @@
 // The one check of whether some boxes may go back together. Every plan and every order passes it.
 import time { Date }
-import ./stock { Demand, Empty, Pool, Stock, booked_in, sound_in }
+import ./stock { Demand, Empty, Expected, Pool, Stock, due_by, needed_in, ready_by, sound_in }
 import ./terms { BoxCount, Charge }
 
 // A lessor's quota at the port for this month. An order holds its place until it's canceled.
@@ -14,8 +14,19 @@ pub data Yard {
   today: Date,
   empties: List<Empty>,
   demands: List<Demand>,
+  expected: List<Expected>,
   quotas: Map<Text, Quota>,  // by lessor
 }
+
+pub fn Yard.is_late(self, box: Expected) -> Bool { time.days_between(box.ready_on, @today) > 0 }
+
+fn Yard.counted(self) -> List<Expected> {
+  claim result == counted_in(self)
+
+  @expected.filter(box => not box.is_damaged and not @is_late(box))
+}
+
+pub fn Yard.stock(self) -> Stock { Stock.of(@empties, @demands, @counted()) }
 
 pub table Breach      | reason: Literal {
   in_minimum_period   | "is within its minimum rental period"
@@ -32,10 +43,21 @@ pub spec fn has_served_minimum(yard: Yard, box: Empty) -> Bool {
   yard.today.day_number() - box.hire.hired_on.day_number() >= box.hire.minimum_days
 }
 
-// The sound boxes that stay are enough for the pool's bookings.
+// An expected box counts unless it's damaged or late.
+pub spec fn counted_in(yard: Yard) -> [Expected] {
+  yard.expected.filter(
+    box => not box.is_damaged and box.ready_on.day_number() >= yard.today.day_number()
+  )
+}
+
+pub spec fn must_keep(yard: Yard, pool: Pool) -> Int {
+  needed_in(pool, yard.demands, counted_in(yard))
+}
+
+// The sound boxes that stay are enough for the bookings that no expected box covers.
 pub spec fn stays_covered(yard: Yard, chosen: Set<Text>, pool: Pool) -> Bool {
   staying = yard.empties.filter(box => not chosen.has(box.number))
-  sound_in(pool, staying) >= booked_in(pool, yard.demands)
+  sound_in(pool, staying) >= must_keep(yard, pool)
 }
 
 pub spec fn is_within_quota(yard: Yard, chosen: Set<Text>, lessor: Text) -> Bool {
@@ -62,7 +84,7 @@ pub spec fn is_allowed(yard: Yard, chosen: Set<Text>) -> Bool {
 pub fn Yard.objection(self, chosen: Set<Text>) -> Objection? {
   claim (result is none) == is_allowed(self, chosen)
 
-  staying = Stock.of(@empties.filter(box => not chosen.has(box.number)), @demands)
+  staying = Stock.of(@empties.filter(box => not chosen.has(box.number)), @demands, @counted())
   going = @count_by_lessor(chosen)
   for box in @empties {
     if not chosen.has(box.number) { continue }
@@ -100,14 +122,24 @@ fn Yard.breach(self, box: Empty, staying: Stock, going: Int) -> Breach? {
 
 // ## The harm that must never happen
 
-// Whichever depot and type you look at, an allowed list leaves it able to fill as many booked boxes
-// as it could before.
-pub proof fn no_booking_loses_a_box(yard: Yard, chosen: Set<Text>, pool: Pool) {
+// Whichever depot, type and day you look at, an allowed list leaves it able to fill as many of the
+// boxes that are due by then as it could before.
+pub proof fn no_booking_loses_a_box(yard: Yard, chosen: Set<Text>, pool: Pool, day: Date) {
   require is_allowed(yard, chosen)
 
   spec staying = yard.empties.filter(box => not chosen.has(box.number))
-  spec booked = booked_in(pool, yard.demands)
-  claim min(sound_in(pool, staying), booked) == min(sound_in(pool, yard.empties), booked)
+  spec due = due_by(pool, yard.demands, day)
+  spec ready = ready_by(pool, counted_in(yard), day)
+  claim min(sound_in(pool, staying) + ready, due) == min(sound_in(pool, yard.empties) + ready, due)
+}
+
+// So the sound boxes that go are all beyond those that are needed.
+pub proof fn only_spare_boxes_go(yard: Yard, chosen: Set<Text>, pool: Pool) {
+  require is_allowed(yard, chosen)
+
+  spec staying = yard.empties.filter(box => not chosen.has(box.number))
+  spec needed = must_keep(yard, pool)
+  claim min(sound_in(pool, staying), needed) == min(sound_in(pool, yard.empties), needed)
 }
 
 // An allowed list sends no lessor more than it has room for, and none if it has no quota.

@@ -1,0 +1,180 @@
+// How expected boxes cover bookings, as the stock, the plan and orders show it.
+import json
+import keys
+import time { Date }
+import server/scenarios
+import ./scene {
+  cancel_expected, created, damage, go_to, happen, laden, make_away, make_empty, make_expected,
+  make_line, make_quota, manager, post_hire, post_lease, post_order, refusal, with_server,
+}
+
+with scenarios
+with Keys, keys.KeyChecks = scene.keys_for_server()
+
+// It's 8 January 2027, and ACME takes ten boxes back this month. Each saves 50.00.
+fn with_january(steps: fn()) {
+  with_server(() => {
+    go_to("2027-01-08")
+    make_line()
+    make_quota("ACME", 10, 40.00, month: "2027-01")
+    steps()
+  })
+}
+
+fn make_empties(depot: Str, serials: [Int]) {
+  for serial in serials { make_empty(serial, "CHEAP", depot, "2026-06-01") }
+}
+
+fn book(code: Str, boxes: Int, due_on: Str) {
+  wanted = json.object().put("box_type", "dry_20").put("boxes", boxes).put("due_on", due_on)
+  _ = created(manager().post("/bookings", wanted.put("code", code).put("depot", "EAST").finish()))
+}
+
+// Returns those fields of EAST's line, or of another, with a dash for one that's left out.
+fn stock(names: Str, part: Str = "depots") -> Text {
+  shown = json.parse(manager().get("/ports/NLRTM/stock").json_at("{part}.0"))
+  names.words()
+    .map(name => {
+      if name == "short_on" {
+        "{shown.at(name).opt_text() else "-"}"
+      } else {
+        "{shown.at(name).int()}"
+      }
+    })
+    .join(" ")
+}
+
+fn proposed(query: Str = "") -> Int { manager().get("/plan{query}").int_at("ports.0.returns.size") }
+
+fn concerns(query: Str = "") -> List<Text> {
+  warnings = json.parse(manager().get("/plan{query}").json_at("ports.0.warnings"))
+  warnings.root().items().map(warning => warning.at("concern").text())
+}
+
+const both_needed: List<Text> = ["needed_for_bookings", "needed_for_bookings"]
+
+// Boxes 1 to 3 are empty at EAST, and 4 and 5 are laden there.
+fn make_three_booked() {
+  make_empties("EAST", [1, 2, 3])
+  make_away([4, 5])
+  for serial in [4, 5] { happen("EAST", serial, "arrived", laden) }
+  book("B1", 1, "2027-01-10")
+  book("B2", 2, "2027-01-20")
+}
+
+test "boxes that are ready by a booking's day free as many of today's empties" {
+  with_january(() => {
+    make_three_booked()
+    expect proposed() == 0
+    make_expected("EAST", [4, 5], "2027-01-20")
+    expect stock("sound booked expected needed spare short short_on") == "3 3 2 1 2 0 -"
+    plan = manager().get("/plan")
+    expect proposed() == 2 and plan.json_at("saving") == "100.00"
+    expect plan.int_at("ports.0.lapsing.0.kept.not_spare") == 1
+    expect refusal(post_order([1, 2, 3])) == "409 needed_for_bookings"
+
+    make_expected("EAST", [4, 5], "2027-01-21")
+    expect stock("needed") == "3" and proposed() == 0
+  })
+}
+
+test "a cancellation, a later day or an earlier booking is taken, and open orders are warned of" {
+  with_january(() => {
+    make_three_booked()
+    make_expected("EAST", [4, 5], "2027-01-20")
+    _ = created(post_order([1, 2]))
+    expect concerns() == []
+    reply = match each(0..3) {
+      0 => cancel_expected(manager(), "EAST", 4)
+      1 => scene.post_expected(manager(), "EAST", [4], "2027-01-21")
+      else => manager().patch("/bookings/B2", `{"due_on":"2027-01-19"}`)
+    }
+
+    expect reply.status() == 200 and concerns() == both_needed
+  })
+}
+
+test "a depot needs enough for its worst day, and no expected box covers an overdue booking" {
+  with_january(() => {
+    make_empties("EAST", [1, 2, 3, 4, 5])
+    make_away([6, 7, 8, 9, 10, 11, 12])
+    make_expected("EAST", [6], "2027-01-08")
+    make_expected("EAST", [7, 8, 9, 10, 11, 12], "2027-01-16")
+    book("B1", 1, "2027-01-05")
+    expect stock("needed") == "1"
+
+    book("B2", 4, "2027-01-15")
+    book("B3", 2, "2027-01-30")
+    expect stock("booked expected needed spare") == "7 7 4 1" and proposed() == 1
+    expect manager().patch("/bookings/B3", `{"due_on":"2027-01-15"}`).status() == 200
+    expect stock("needed short short_on") == "6 1 2027-01-15" and proposed() == 0
+  })
+}
+
+test "a port counts the boxes that all of its depots expect, and no other port's" {
+  with_january(() => {
+    make_empties("WEST", [1, 2, 3])
+    make_away([4, 5, 6])
+    book("B1", 2, "2027-01-15")
+    make_expected("ELBE", [6], "2027-01-15")
+    expect proposed() == 1
+    make_expected("WEST", [4, 5], "2027-01-15")
+    expect stock("needed", "totals") == "0" and stock("short") == "2" and proposed() == 3
+    make_expected("WEST", [4, 5], "2027-01-16")
+    expect stock("needed", "totals") == "2" and proposed() == 1
+  })
+}
+
+test "a box counts once wherever it is, unless it's damaged, and as an empty once it's emptied" {
+  with_january(() => {
+    make_away([1, 2])
+    make_expected("EAST", [1], "2027-01-20")
+    expect stock("sound expected") == "0 1"
+    for (event, body) in [("arrived", laden), ("left", ""), ("arrived", laden)] {
+      happen("EAST", 1, event, body)
+      expect stock("sound expected") == "0 1"
+    }
+
+    path = "/containers/BOXU0000001"
+    damage(1, 10.00)
+    expect manager().get(path).text_at("expected_at") == "EAST"
+    expect manager().get("/ports/NLRTM/stock").body == `{"totals":[],"depots":[]}`
+    happen("EAST", 1, "repaired")
+    expect stock("sound expected") == "0 1"
+    happen("EAST", 1, "emptied")
+    expect stock("sound expected") == "1 0"
+    happen("EAST", 1, "left")
+    expect not manager().get(path).contains("expected_at")
+    expect manager().get("{path}/movements").int_at("items.size") == 7
+
+    make_expected("EAST", [2], "2027-01-20")
+    happen("WEST", 2, "arrived", laden)
+    expect manager().get("/ports/NLRTM/stock").body == `{"totals":[],"depots":[]}`
+  })
+}
+
+fn weeks_from_january(day: time.Day, weeks: Int) -> Text {
+  "{Date { year: 2027, month: 1, day }.plus_days(7 * weeks) else panic("it's in 2027")}"
+}
+
+test "twelve weeks of bookings don't make a quota lapse while boxes keep coming" {
+  with_january(() => {
+    _ = created(post_lease("FAIR", "ACME", 1.60))
+    make_quota("ACME", 40, 45.00, month: "2027-01")
+    for serial in 0..100 {
+      make_empty(100 + serial, "FAIR", "EAST")
+      _ = created(post_hire(serial, "FAIR"))
+      happen("EAST", serial, "arrived", laden)
+    }
+
+    for week in 0..12 { book("B{week}", 10, weeks_from_january(11, week)) }
+    expect proposed() == 0
+    for week in 0..10 {
+      make_expected("EAST", List.filled_by(10, at => 10 * week + at), weeks_from_january(15, week))
+    }
+
+    expect stock("booked expected needed spare") == "120 100 20 80" and proposed() == 40
+    plan = manager().get("/plan")
+    expect plan.json_at("saving") == "3960.00" and plan.json_at("ports.0.lapsing") == "[]"
+  })
+}
