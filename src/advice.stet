@@ -1,5 +1,6 @@
 // What the equipment manager is told about one port: which boxes to hand back, which dearer ones
-// are free later this month, which quota will lapse, and which open orders need another look.
+// are free later this month, which quota will lapse, which open orders need another look, and which
+// expected boxes are late.
 import json { Json }
 import sql { Row }
 import time { Date }
@@ -404,4 +405,41 @@ fn OpenOrder.warning(self, yard: Yard, counted: Stock, horizon: Horizon) -> Warn
 
 fn OpenOrder.warn(self, concern: Concern, saving: Usd? = none) -> Warning {
   Warning { return_id: @id, number: @box.number, depot: @box.depot, concern, saving }
+}
+
+pub data Late { number: Text, depot: Text, box_type: BoxType, ready_on: Date }
+pub Late is Json
+
+// Returns the late boxes, damaged or not, by their day and then their number.
+pub fn late_boxes(yard: Yard) -> List<Late> {
+  claim every number: Text {
+    result.count(late => late.number == number) == yard.expected.count(
+      box => box.number == number and box.ready_on.day_number() < yard.today.day_number()
+    )
+  }
+
+  claim every late in result {
+    any box in yard.expected {
+      late == Late {
+        number: box.number,
+        depot: box.depot,
+        box_type: box.box_type,
+        ready_on: box.ready_on,
+      }
+    }
+  }
+
+  claim every at in 1..result.size {
+    result[at - 1].ready_on.day_number() <= result[at].ready_on.day_number()
+  }
+
+  var listed = yard.expected.filter(box => box.is_late(yard.today)).map(box => Late {
+    number: box.number,
+    depot: box.depot,
+    box_type: box.box_type,
+    ready_on: box.ready_on,
+  })
+
+  listed.sort_by(late => (late.ready_on.day_number(), late.number[..]))
+  listed
 }

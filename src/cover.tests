@@ -71,10 +71,62 @@ test "boxes that are ready by a booking's day free as many of today's empties" {
     plan = manager().get("/plan")
     expect proposed() == 2 and plan.json_at("saving") == "100.00"
     expect plan.int_at("ports.0.lapsing.0.kept.not_spare") == 1
+    expect proposed("?count_expected=false") == 0 and proposed("?count_expected=true") == 2
     expect refusal(post_order([1, 2, 3])) == "409 needed_for_bookings"
 
     make_expected("EAST", [4, 5], "2027-01-21")
     expect stock("needed") == "3" and proposed() == 0
+  })
+}
+
+// Returns the last digit of each late box, in order.
+fn late(query: Str = "") -> Text {
+  listed = json.parse(manager().get("/plan{query}").json_at("ports.0.late"))
+  listed.root().items().map(box => copy box.at("number").text().last_bytes(1)).join("")
+}
+
+test "a box stops counting the day after it was to be ready, and the orders that relied on it are warned of" {
+  with_january(() => {
+    make_three_booked()
+    make_expected("EAST", [4, 5], "2027-01-20")
+    _ = created(post_order([1, 2]))
+    go_to("2027-01-20")
+    expect concerns() == [] and late() == ""
+    expect concerns("?count_expected=false") == both_needed
+
+    go_to("2027-01-21")
+    expect concerns() == both_needed and late() == "45"
+    expect stock("sound expected needed short short_on") == "1 0 3 2 2027-01-20"
+    happen("EAST", 4, "emptied")
+    expect stock("short") == "1"
+    expect manager().get("/plan").json_at("ports.0.late")
+      == `[{"number":"BOXU0000005","depot":"EAST","box_type":"dry_20","ready_on":"2027-01-20"}]`
+    happen("EAST", 5, "emptied")
+    expect concerns() == []
+  })
+}
+
+test "a port's late boxes are listed by day and then by number, damaged or not" {
+  with_january(() => {
+    make_away([6, 5, 4, 3, 2, 1])
+    make_expected("EAST", [3, 1], "2027-01-10")
+    make_expected("WEST", [2], "2027-01-10")
+    make_expected("WEST", [4], "2027-01-09")
+    make_expected("EAST", [5], "2027-01-11")
+    make_expected("ELBE", [6], "2027-01-09")
+    happen("EAST", 3, "arrived", laden)
+    damage(3, 10.00)
+    go_to("2027-01-11")
+    expect late() == "4123" and late("?count_expected=false") == "4123"
+    expect late("?port=DEHAM") == "6"
+  })
+}
+
+test "count_expected is true or false, and nothing else" {
+  with_server(() => {
+    values = ["", "0", "1", "on", "off", "yes", "no", "TRUE", "False", "null", "true%20"]
+    expect values.filter(value => manager().get("/plan?count_expected={value}").status() != 400)
+      == []
   })
 }
 

@@ -6,7 +6,7 @@ import server/db { Tx }
 import server/http
 import server/verbs { Verbs }
 import ./access { Manager }
-import ./advice { FreeLater, Lapse, Proposal, Warning }
+import ./advice { FreeLater, Lapse, Late, Proposal, Warning }
 import ./choice { Horizon }
 import ./inventory { PortFacts }
 import ./places
@@ -17,7 +17,14 @@ pub fn add_routes(edit router: http.Router<Text>) {
   router.with(http.Options { cpu: 5s }, group => group.read("GET /plan", show_plan))
 }
 
-data Question is http.Query { port: Code? = none, horizon_days: Horizon = 90 }
+// A query's Bool would also take such words as "no" and "1".
+type TrueOrFalse = Text where it == "true" or it == "false", "must be true or false"
+
+data Question is http.Query {
+  port: Code? = none,
+  horizon_days: Horizon = 90,
+  count_expected: TrueOrFalse = "true",
+}
 
 data PortPlan is Json {
   port: Text,
@@ -26,6 +33,7 @@ data PortPlan is Json {
   free_later: List<FreeLater>,
   lapsing: List<Lapse>,
   warnings: List<Warning>,
+  late: List<Late>,
 }
 
 data Plan is Json {
@@ -38,10 +46,15 @@ data Plan is Json {
 
 fn show_plan(manager: Manager, request: http.Request, question: Question) -> Plan {
   (today, horizon) = (terms.today(), question.horizon_days)
-  facts = db.snapshot(tx => {
+  var facts = db.snapshot(tx => {
     ports_to_plan(edit tx, manager, question.port, today)
       .map(port => inventory.facts_at(edit tx, manager, port, today))
   })
+
+  // Late boxes are still listed, and they never count.
+  if question.count_expected == "false" {
+    for edit each_port in facts { each_port.yard.expected.retain(box => box.is_late(today)) }
+  }
 
   ports = request.compute(() => facts.map(each_port => plan_for(each_port, horizon)))
   Plan {
@@ -77,6 +90,7 @@ fn plan_for(facts: PortFacts, horizon: Horizon) -> PortPlan {
     free_later: advice.free_later(facts.yard, returns, horizon),
     lapsing: advice.lapses(facts.yard, returns, horizon),
     warnings: advice.warnings(facts.yard, facts.orders, horizon),
+    late: advice.late_boxes(facts.yard),
     returns,
   }
 }

@@ -42,7 +42,7 @@ test "the manager gets the boxes to hand back, and the quota that will lapse" {
     expect plan.json_at("ports.0")
       == `{"port":"DEHAM","saving":95.00,"returns":[{"number":"BOXU0000004","depot":"ELBE",`
         + `"lessor":"BOLT","box_type":"dry_20","rent_saved":225.00,"repair_cost":100.00,`
-        + `"return_fee":30.00,"saving":95.00}],"free_later":[],"lapsing":[],"warnings":[]}`
+        + `"return_fee":30.00,"saving":95.00}],"free_later":[],"lapsing":[],"warnings":[],"late":[]}`
     expect plan.int_at("ports.1.lapsing.size") == 1
     expect plan.int_at("ports.1.lapsing.0.unused") == 2
     expect plan.int_at("ports.1.lapsing.0.kept.not_spare") == 1

@@ -24,6 +24,8 @@ pub Demand is Row
 pub data Expected { number: Text, depot: Text, box_type: BoxType, ready_on: Date, is_damaged: Bool }
 pub Expected is Row
 
+pub fn Expected.is_late(self, today: Date) -> Bool { time.days_between(@ready_on, today) > 0 }
+
 // The boxes of one type in one depot, or in the whole port if `depot` is none.
 pub data Pool { depot: Text?, box_type: BoxType }
 

@@ -18,12 +18,10 @@ pub data Yard {
   quotas: Map<Text, Quota>,  // by lessor
 }
 
-pub fn Yard.is_late(self, box: Expected) -> Bool { time.days_between(box.ready_on, @today) > 0 }
-
 fn Yard.counted(self) -> List<Expected> {
   claim result == counted_in(self)
 
-  @expected.filter(box => not box.is_damaged and not @is_late(box))
+  @expected.filter(box => not box.is_damaged and not box.is_late(@today))
 }
 
 pub fn Yard.stock(self) -> Stock { Stock.of(@empties, @demands, @counted()) }
