@@ -26,8 +26,7 @@ fn make_empties(depot: Str, serials: [Int]) {
 }
 
 fn book(code: Str, boxes: Int, due_on: Str) {
-  wanted = json.object().put("box_type", "dry_20").put("boxes", boxes).put("due_on", due_on)
-  _ = created(manager().post("/bookings", wanted.put("code", code).put("depot", "EAST").finish()))
+  _ = created(scene.post_booking(code, "EAST", boxes, due_on: due_on))
 }
 
 // Returns those fields of EAST's line, or of another, with a dash for one that's left out.

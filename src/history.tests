@@ -6,12 +6,12 @@ import random { Rng }
 import time { Date }
 import server/scenarios { Reply, day, move_clock }
 import ./model {
-  Booking, Cents, Container, Depot, Kind, Lease, Line, Port, Quota, Return, Slot, Standing,
-  depots_of, lessors,
+  Booking, Cents, Container, Depot, Expected, Kind, Lease, Line, Port, Quota, Return, Slot,
+  Standing, depots_of, lessors,
 }
 import ./scene {
   box_number, created, make_lessor, make_places, manager, post_booking, post_event, post_hire,
-  post_lease, post_acceptance, post_order, put_quota, with_server,
+  post_lease, post_acceptance, post_order, put_quota, with_server, cancel_expected, post_expected,
 }
 import ./terms { Usd }
 
@@ -79,11 +79,14 @@ fn History.some_hire(edit self, serial: Int) -> Container {
 }
 
 fn History.arrive(edit self, serial: Int) {
-  (box, depot, is_laden) = (@line.boxes[serial], @some_depot(), @one_in(5))
+  (box, depot) = (@line.boxes[serial], @some_depot())
+  is_laden = @one_in(if box.expected is none { 5 } else { 2 })
   body = json.object().put("is_laden", is_laden).finish()
   reply = post_event(manager(), depot.code, serial, "arrived", body)
   if @agrees("arrived", reply, box.depot is none and box.returned_on is none) {
-    @line.boxes[serial] = Container { ..box, depot, is_laden }
+    expected = if is_laden and box.expected?.at == some(depot) { box.expected } else { none }
+    if expected is not none { @seen.add("an expected box arrives laden") }
+    @line.boxes[serial] = Container { ..box, depot, is_laden, expected }
   }
 }
 
@@ -96,7 +99,7 @@ fn History.handle(edit self, serial: Int, event: Event) {
   cost: Cents = @pick([0, 4_000, 30_000])
   (is_possible, changed) = match event {
     :left => (not @line.is_set_aside(box), Container { ..box, depot: none })
-    :emptied => (box.is_laden, Container { ..box, is_laden: false })
+    :emptied => (box.is_laden, Container { ..box, is_laden: false, expected: none })
     :damaged => (true, Container { ..box, repair_cost: cost })
     :repaired => (box.repair_cost is not none, Container { ..box, repair_cost: none })
   }
@@ -113,17 +116,62 @@ fn History.handle(edit self, serial: Int, event: Event) {
   }
 }
 
+// One or two boxes, which are nearly always away or laden.
+fn History.expect_some(edit self) {
+  var boxes = copy @line.boxes
+  if not @one_in(8) { boxes.retain(box => box.depot is none or box.is_laden) }
+  @rng.shuffle(edit boxes)
+  boxes.truncate(@pick([1, 1, 2]))
+  (first, elsewhere) = (boxes.first() else return, @some_depot())
+  depot = if @one_in(8) { elsewhere } else { first.depot else elsewhere }
+  are_fit = boxes.all(box => {
+    is_away = box.depot is none and box.returned_on is none
+    (is_away or box.depot == some(depot) and box.is_laden)
+      and (box.expected?.at else depot) == depot
+  })
+
+  ready_on = days_after(@line.today, @pick([0, 1, 10, 30]))
+  reply = post_expected(manager(), depot.code, boxes.map(box => box.serial), "{ready_on}")
+  if @agrees("expect", reply, are_fit) {
+    for box in boxes {
+      @line.boxes[box.serial].expected = Expected { at: depot, ready_on }
+    }
+  }
+}
+
+fn History.stop_expecting(edit self, serial: Int) {
+  (expected_at, elsewhere) = (@line.boxes[serial].expected?.at, @some_depot())
+  depot = if @one_in(4) { elsewhere } else { expected_at else elsewhere }
+  is_its_own = expected_at == some(depot)
+  expect cancel_expected(manager(), depot.code, serial).status()
+    == if is_its_own { 200 } else { 404 }
+  if is_its_own {
+    @line.boxes[serial].expected = none
+    @seen.add("stop expecting ok")
+  }
+}
+
+fn History.some_due_day(edit self) -> Date { days_after(@line.today, @pick([-1, 0, 10, 30, 60])) }
+
 fn History.book(edit self) {
   booking = Booking {
     depot: @some_depot(),
     kind: @pick([Kind.dry_20, :dry_20, :dry_20, :reefer_20]),
     boxes: 1 + @rng.below(2),
     standing: @pick([Standing.confirmed, :confirmed, :tentative]),
+    due_on: @some_due_day(),
   }
 
   code = "B{@line.bookings.size}"
   _ = created(
-    post_booking(code, booking.depot.code, booking.boxes, booking.standing.name, booking.kind.name)
+    post_booking(
+      code,
+      booking.depot.code,
+      booking.boxes,
+      booking.standing.name,
+      booking.kind.name,
+      "{booking.due_on}",
+    )
   )
   @line.bookings.push(booking)
 }
@@ -146,9 +194,11 @@ fn History.rebook(edit self, at: Int) {
   booking = @line.bookings[at]
   boxes = max(booking.collected - 1 + @rng.below(4), 1)
   standing = @pick([Standing.confirmed, :tentative, :canceled])
-  body = json.object().put("boxes", boxes).put("status", standing.name).finish()
+  due_on = @some_due_day()
+  body =
+    json.object().put("boxes", boxes).put("status", standing.name).put("due_on", due_on).finish()
   if @agrees("rebook", manager().patch("/bookings/B{at}", body), boxes >= booking.collected) {
-    @line.bookings[at] = Booking { ..booking, boxes, standing }
+    @line.bookings[at] = Booking { ..booking, boxes, standing, due_on }
   }
 }
 
@@ -208,11 +258,12 @@ fn History.order(edit self, going: [Container]) {
     @line.returns.push(Return { id, box, depot, ordered_on: @line.today })
   }
 
-  // Whatever the rules say, each depot can still fill as many booked boxes as it could.
+  // Whatever the rules say, each depot and port can still fill as many booked boxes as it could.
   for depot in Depot.all {
     for kind in Kind.all {
-      booked = @line.booked([depot], kind)
-      expect min(@line.sound([depot], kind), booked) == min(before.sound([depot], kind), booked)
+      expect @line.filled_on_time([depot], kind) == before.filled_on_time([depot], kind)
+      in_port = depots_of(depot.port)
+      expect @line.filled_on_time(in_port, kind) == before.filled_on_time(in_port, kind)
     }
   }
 }
@@ -296,19 +347,21 @@ fn History.pass_time(edit self) {
   if @line.today.year_month() != month { @open_month() }
 }
 
-table Step     | weight: Int {
-  arrive       | 1
-  handle       | 6
-  book         | 2
-  rebook       | 2
-  collect      | 2
-  set_quota    | 3
-  order        | 6
-  follow_plan  | 1
-  cancel       | 1
-  accept       | 3
-  correct_hire | 1
-  pass_time    | 3
+table Step       | weight: Int {
+  arrive         | 1
+  handle         | 6
+  expect_some    | 3
+  stop_expecting | 1
+  book           | 2
+  rebook         | 2
+  collect        | 2
+  set_quota      | 3
+  order          | 6
+  follow_plan    | 1
+  cancel         | 1
+  accept         | 3
+  correct_hire   | 1
+  pass_time      | 3
 }
 
 fn History.take_step(edit self) {
@@ -322,6 +375,8 @@ fn History.take_step(edit self) {
     :handle if @line.boxes[serial].depot is none and not @one_in(4) => @arrive(serial)
     :handle =>
       @handle(serial, @pick([Event.left, :emptied, :emptied, :damaged, :repaired, :repaired]))
+    :expect_some => @expect_some()
+    :stop_expecting => @stop_expecting(serial)
     :book if @live_bookings().size < most_bookings => @book()
     :book | :rebook => if @some_booking() is some(at) { @rebook(at) }
     :collect => if @some_booking() is some(at) { @collect(at) }
@@ -348,6 +403,8 @@ fn expect_boxes(line: Line) {
       listed.at("items").items().filter(item => item.at("number").text() == box_number(box.serial))
     shown = hires.last() else panic("a hired box is listed")
     expect (shown.at("depot").opt_text() else "") == (box.depot?.code else "")
+    expect (shown.at("expected_at").opt_text() else "") == (box.expected?.at.code else "")
+    expect shown.at("ready_on").opt_text() == box.expected.map(expected => "{expected.ready_on}")
     expect shown.at("is_set_aside").bool() == line.is_set_aside(box)
     expect shown.at("is_laden").opt_bool() == box.depot.map(_ => box.is_laden)
     expect shown.at("returned_on").opt_text().map(text => Date.parse(text))
@@ -360,10 +417,21 @@ fn expect_boxes(line: Line) {
 // `place` is a depot's code, or empty for the whole port.
 fn stock_lines(line: Line, place: Str, depots: [Depot]) -> List<Text> {
   Kind.all.filter_map(kind => {
-    (sound, booked) = (line.sound(depots, kind), line.booked(depots, kind))
+    (sound, booked) = (line.sound(depots, kind), line.due_days(depots, kind).size)
+    (expected, needed) = (line.ready_days(depots, kind).size, line.needed(depots, kind))
     damaged = line.empties(depots).count(box => box.lease.kind == kind) - sound
-    if sound + damaged + booked == 0 { return none }
-    "{place} {kind} {[sound, damaged, booked, max(sound - booked, 0), max(booked - sound, 0)]}"
+    if sound + damaged + booked + expected == 0 { return none }
+    counts = [
+      sound,
+      damaged,
+      booked,
+      expected,
+      needed,
+      max(sound - needed, 0),
+      max(needed - sound, 0),
+    ]
+    short_on = line.short_on(depots, kind).map(date => "{date}") else ""
+    "{place} {kind} {counts} {short_on}"
   })
 }
 
@@ -372,8 +440,12 @@ fn expect_stock(line: Line, port: Port) {
   var shown = List<Text>()
   for part in ["totals", "depots"] {
     for item in stock.at(part).items() {
-      counts = ["sound", "damaged", "booked", "spare", "short"].map(name => item.at(name).int())
-      shown.push("{item.at("depot").opt_text() else ""} {item.at("box_type").text()} {counts}")
+      counts = ["sound", "damaged", "booked", "expected", "needed", "spare", "short"].map(
+        name => item.at(name).int()
+      )
+      place = item.at("depot").opt_text() else ""
+      short_on = item.at("short_on").opt_text() else ""
+      shown.push("{place} {item.at("box_type").text()} {counts} {short_on}")
     }
   }
 
@@ -440,6 +512,12 @@ fn expect_plan(line: Line, port: Port, plan: json.Node) {
   })
 
   expect warnings == warnings_at(line, port)
+
+  late = plan.at("late").items().map(item => {
+    (item.at("ready_on").decode<Date>(), item.at("number").text(), item.at("depot").text())
+  })
+
+  expect late == line.late(port).map(((date, serial, depot)) => (date, box_number(serial), depot))
 }
 
 fn lapses_at(line: Line, port: Port, going: [Container]) -> List<Text> {
@@ -489,7 +567,22 @@ fn History.note_advice(edit self, plans: json.Doc) {
     }
 
     if plan.at("free_later").items().count() > 0 { @seen.add("a box that's free later") }
+    if plan.at("late").items().count() > 1 { @seen.add("two late boxes") }
   }
+}
+
+// It's the plan of a line that expects only its late boxes.
+fn History.plan_without_expected(edit self, usual: json.Doc) {
+  var wary = copy @line
+  for edit box in wary.boxes {
+    if box.expected is some(expected) and expected.ready_on >= @line.today { box.expected = none }
+  }
+
+  plans = get("/plan?count_expected=false")
+  expect_plans(wary, plans)
+  staked = cents_at(usual.root(), "saving") - cents_at(plans.root(), "saving")
+  expect staked >= 0
+  if staked > 0 { @seen.add("a return that relies on an expected box") }
 }
 
 fn History.play(edit self, steps: Int) {
@@ -505,6 +598,7 @@ fn History.play(edit self, steps: Int) {
     plans = get("/plan")
     expect_plans(@line, plans)
     @note_advice(plans)
+    if @line.boxes.any(box => box.expected is not none) { @plan_without_expected(plans) }
     for port in Port.all { expect_stock(@line, port) }
   }
 }
@@ -525,6 +619,13 @@ const outcomes: List<Text> = [
   "emptied ok",
   "damaged ok",
   "repaired ok",
+  "expect ok",
+  "expect expected_elsewhere",
+  "expect not_available",
+  "stop expecting ok",
+  "an expected box arrives laden",
+  "a return that relies on an expected box",
+  "two late boxes",
   "rebook ok",
   "collected ok",
   "collected damaged",

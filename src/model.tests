@@ -23,6 +23,8 @@ pub table Lease | code: Str | lessor: Str | kind: Kind | daily_rent: Cents | min
   cold          | "COLD"    | "ACME"      | :reefer_20 | 400               | 45
 }
 
+pub data Expected { at: Depot, ready_on: Date }
+
 // A box's latest hire. It's away if it has neither a depot nor a day of return.
 pub data Container {
   serial: Int,
@@ -33,11 +35,19 @@ pub data Container {
   repair_cost: Cents? = none,
   returned_on: Date? = none,
   earlier_hire_ended_on: Date? = none,
+  expected: Expected? = none,
 }
 
 pub type Standing = confirmed | tentative | canceled
 
-pub data Booking { depot: Depot, kind: Kind, boxes: Int, collected: Int = 0, standing: Standing }
+pub data Booking {
+  depot: Depot,
+  kind: Kind,
+  boxes: Int,
+  collected: Int = 0,
+  standing: Standing,
+  due_on: Date,
+}
 
 pub const lessors: List<Text> = ["ACME", "BOLT"]
 
@@ -76,19 +86,77 @@ pub fn Line.sound(self, depots: [Depot], kind: Kind) -> Int {
   @empties(depots).count(box => box.lease.kind == kind and box.repair_cost is none)
 }
 
-pub fn Line.booked(self, depots: [Depot], kind: Kind) -> Int {
+// Returns the due day of each box that confirmed bookings have yet to collect.
+pub fn Line.due_days(self, depots: [Depot], kind: Kind) -> List<Date> {
   @bookings
     .filter(
       booking => booking.standing is :confirmed
         and booking.kind == kind
         and depots.has(booking.depot)
     )
-    .sum(booking => booking.boxes - booking.collected)
+    .flat_map(booking => List.filled(booking.boxes - booking.collected, booking.due_on))
+}
+
+// Returns the day that each counted box is ready.
+pub fn Line.ready_days(self, depots: [Depot], kind: Kind) -> List<Date> {
+  @boxes.filter(box => box.lease.kind == kind and box.repair_cost is none).filter_map(box => {
+    expected = try box.expected
+    if depots.has(expected.at) and expected.ready_on >= @today { expected.ready_on } else { none }
+  })
+}
+
+// Returns each due day in order, with the boxes due by then less the counted boxes ready by then.
+fn Line.gaps(self, depots: [Depot], kind: Kind) -> List<(Date, Int)> {
+  (due, ready) = (@due_days(depots, kind), @ready_days(depots, kind))
+  due.sorted()
+    .map(day => (day, due.count(other => other <= day) - ready.count(other => other <= day)))
+}
+
+pub fn Line.needed(self, depots: [Depot], kind: Kind) -> Int {
+  var most = 0
+  for (_, gap) in @gaps(depots, kind) { most = max(most, gap) }
+  most
+}
+
+pub fn Line.short_on(self, depots: [Depot], kind: Kind) -> Date? {
+  for (day, gap) in @gaps(depots, kind) {
+    if gap > @sound(depots, kind) { return day }
+  }
+
+  none
 }
 
 pub fn Line.is_short(self, depot: Depot, kind: Kind) -> Bool {
   in_port = depots_of(depot.port)
-  @sound([depot], kind) < @booked([depot], kind) or @sound(in_port, kind) < @booked(in_port, kind)
+  @sound([depot], kind) < @needed([depot], kind) or @sound(in_port, kind) < @needed(in_port, kind)
+}
+
+// Returns how many booked boxes would be handed over on time. It doesn't use `needed`: each
+// customer comes in turn, and takes a box if one is there.
+pub fn Line.filled_on_time(self, depots: [Depot], kind: Kind) -> Int {
+  var coming = @ready_days(depots, kind), in_stock = @sound(depots, kind), filled = 0
+  for day in @due_days(depots, kind).sorted() {
+    in_stock += coming.count(ready_on => ready_on <= day)
+    coming.retain(ready_on => ready_on > day)
+    if in_stock == 0 { continue }
+    in_stock -= 1
+    filled += 1
+  }
+
+  filled
+}
+
+// Returns each late box's day, serial and depot, in that order.
+pub fn Line.late(self, port: Port) -> List<(Date, Int, Text)> {
+  var listed = List<(Date, Int, Text)>()
+  for box in @boxes {
+    expected = box.expected else continue
+    if expected.at.port == port and expected.ready_on < @today {
+      listed.push((expected.ready_on, box.serial, expected.at.code))
+    }
+  }
+
+  listed.sorted()
 }
 
 pub fn Line.slot_today(self, port: Port, lessor: Str) -> Slot {

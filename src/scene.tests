@@ -129,8 +129,9 @@ pub fn post_booking(
   boxes: Int,
   status: Str = "confirmed",
   box_type: Str = "dry_20",
+  due_on: Str = "2027-03-15",
 ) -> Reply {
-  wanted = json.object().put("box_type", box_type).put("boxes", boxes).put("due_on", "2027-03-15")
+  wanted = json.object().put("box_type", box_type).put("boxes", boxes).put("due_on", due_on)
   manager()
     .post("/bookings", wanted.put("code", code).put("depot", depot).put("status", status).finish())
 }
