@@ -1,6 +1,6 @@
 import random
 import ./ceiling
-import ./samples { a_demand, a_quota, a_yard, an_empty }
+import ./samples { a_demand, a_quota, a_yard, an_empty, an_expected, in_days }
 import ./stock { Demand }
 import ./terms { BoxType, Charge }
 
@@ -101,6 +101,43 @@ fn random_yard(edit rng: random.Rng) -> Yard {
   a_yard(empties, demands, quotas)
 }
 
+// Spreads the bookings over a week, and expects about as many boxes as they're for. Some of those
+// are late, damaged or at another depot.
+fn expect_boxes(edit yard: Yard, edit rng: random.Rng) {
+  depots = yard.demands.map(demand => demand.depot) + yard.empties.map(box => box.depot)
+  for edit demand in yard.demands {
+    demand.due_on = in_days(rng.below(7) - 1)
+    for _ in 0..rng.below(2 * demand.boxes + 1) {
+      depot = if rng.below(4) == 0 { depots[rng.below(depots.size)] } else { demand.depot }
+      yard.expected.push(an_expected(depot, rng.below(6) - 1, demand.box_type, rng.below(8) == 0))
+    }
+  }
+}
+
+// Gives each booked box of the pool an expected one of its own, or else one that's staying.
+fn fills_bookings(
+  yard: Yard,
+  staying: [Empty],
+  box_type: BoxType,
+  is_here: fn(Text) -> Bool,
+) -> Bool {
+  var in_stock = staying.count(box => box.box_type == box_type and is_here(box.depot))
+  var coming = yard.expected.filter(
+    box => box.box_type == box_type and is_here(box.depot) and not box.is_damaged
+  )
+  for demand in yard.demands.sorted_by(demand => demand.due_on) {
+    if demand.box_type != box_type or not is_here(demand.depot) { continue }
+    for _ in 0..demand.boxes {
+      match coming.find_where(box => yard.today <= box.ready_on <= demand.due_on) {
+        some(at) => _ = coming.remove(at)
+        none => in_stock -= 1
+      }
+    }
+  }
+
+  in_stock >= 0
+}
+
 // Returns what returning `going` saves over 10 days, or none if the spec forbids it.
 fn model_saving(yard: Yard, going: [Empty]) -> Usd? {
   staying = yard.empties.filter(box => not going.has(box) and box.repair_cost is none)
@@ -111,11 +148,8 @@ fn model_saving(yard: Yard, going: [Empty]) -> Usd? {
     returned = quota.accepted + quota.ordered + going.count(other => other.lessor == box.lessor)
     if returned > quota.boxes { return none }
 
-    supply = staying.filter(other => other.box_type == box.box_type)
-    wanted = yard.demands.filter(demand => demand.box_type == box.box_type)
-    if supply.size < wanted.sum(demand => demand.boxes) { return none }
-    wanted_here = wanted.filter(demand => demand.depot == box.depot).sum(demand => demand.boxes)
-    if supply.count(other => other.depot == box.depot) < wanted_here { return none }
+    if not fills_bookings(yard, staying, box.box_type, _ => true) { return none }
+    if not fills_bookings(yard, staying, box.box_type, depot => depot == box.depot) { return none }
 
     total += box.hire.daily_rent * 10 - quota.return_fee - (box.repair_cost else 0)
   }
@@ -125,8 +159,10 @@ fn model_saving(yard: Yard, going: [Empty]) -> Usd? {
 
 test "no allowed list saves more than the one that's chosen" {
   var rng = random.new(2027), with_several = 0
+  are_any_expected = each(false, true)
   for _ in 0..3_000 {
-    yard = random_yard(edit rng)
+    var yard = random_yard(edit rng)
+    if are_any_expected { expect_boxes(edit yard, edit rng) }
     var most: Usd = 0
     for mask in 0..(1 << yard.empties.size) {
       var going = List<Empty>()
@@ -209,10 +245,12 @@ test "in a large port, the chosen list is allowed, reaches the ceiling and keeps
   lessors: Spread,
   is_dear: Bool,
   horizon: Horizon,
+  are_any_expected: Bool,
 ) {
   var rng = random.new(seed)
   for _ in 0..5 {
-    yard = large_yard(edit rng, depots, lessors, is_dear)
+    var yard = large_yard(edit rng, depots, lessors, is_dear)
+    if are_any_expected { expect_boxes(edit yard, edit rng) }
     Choice { numbers, prices } = best_returns(yard, horizon)
     expect yard.objection(numbers) is none
 
