@@ -12,7 +12,8 @@ import time
 
 from harness import FLEET, MONTH, call, in_days, server, sql
 
-PLANS_ALLOWED = {"GET /plan": 6, "POST /returns": 6}
+LARGEST_LIST = "POST /depots/P0-0/expected"
+PLANS_ALLOWED = {"GET /plan": 6, "POST /returns": 6, LARGEST_LIST: 6}
 
 # Each old quota has three accepted returns, and a booking that was filled that month. These
 # rows keep the database's rules, whose checks are off only because they'd take a minute.
@@ -151,6 +152,17 @@ def plan_with_second_thoughts():
     assert later == 0 if plan["date"] == plan["quotas_end_on"] else later > 1_000
 
 
+def expect_the_largest_list():
+    """It has as many boxes as fit in a body. They're away, so the hub can expect them."""
+    numbers = sql("""
+        insert into container (number, lease, hired_on)
+        select 'FARU' || lpad(n::text, 7, '0'), 'C' || n % 300, current_date - 9
+        from generate_series(1, 4360) n returning number""").split()
+    for days in range(1, 4):
+        reply = send(LARGEST_LIST, {"containers": numbers, "ready_on": in_days(days)})
+        assert [box["number"] for box in reply["containers"]] == numbers
+
+
 def check_timings(when, first_day):
     """Goes by the median, since any one request may be held up by the machine's other work."""
     slow = []
@@ -185,3 +197,6 @@ with server():
 
     plan_with_second_thoughts()
     check_timings("with losing orders and boxes that are free later", first_day)
+
+    expect_the_largest_list()
+    check_timings("with the largest list of expected boxes", first_day)
