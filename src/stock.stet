@@ -63,6 +63,10 @@ pub spec fn booked_in(pool: Pool, demands: [Demand]) -> Int {
   demands.sum(demand => if is_in(pool, demand.depot, demand.box_type) { demand.boxes } else { 0 })
 }
 
+pub spec fn expected_in(pool: Pool, counted: [Expected]) -> Int {
+  counted.count(box => is_in(pool, box.depot, box.box_type))
+}
+
 pub spec fn due_by(pool: Pool, demands: [Demand], day: Date) -> Int {
   demands.sum(demand => {
     is_due = demand.due_on.day_number() <= day.day_number()
@@ -82,7 +86,22 @@ pub spec fn gap_on(pool: Pool, demands: [Demand], counted: [Expected], day: Date
 
 // The widest gap on any day, or 0 if that's more. It only widens on a day that a booking is due.
 pub spec fn needed_in(pool: Pool, demands: [Demand], counted: [Expected]) -> Int {
-  max(demands.map(demand => gap_on(pool, demands, counted, demand.due_on)).max() else 0, 0)
+  opaque
+
+  claim result >= 0
+
+  widest_gap(pool, demands, counted, demands)
+}
+
+spec fn widest_gap(pool: Pool, demands: [Demand], counted: [Expected], among: [Demand]) -> Int {
+  claim result >= 0
+  claim every demand in among { gap_on(pool, demands, counted, demand.due_on) <= result }
+  claim result == 0
+    or any demand in among { gap_on(pool, demands, counted, demand.due_on) == result }
+
+  last = among.last() else return 0
+  others = widest_gap(pool, demands, counted, among[..among.size - 1])
+  max(others, gap_on(pool, demands, counted, last.due_on))
 }
 
 pub data Stock { levels: Map<Pool, Level> }
@@ -101,15 +120,48 @@ pub fn Stock.of(empties: [Empty], demands: [Demand], counted: [Expected]) -> Sto
     result.level(pool).needed == needed_in(pool, demands, counted)
   }
 
+  claim every pool: Pool { result.level(pool).expected == expected_in(pool, counted) }
+
+  // `short_on` is the first day on which the sound and counted boxes are too few, if there is one.
+  claim every pool: Pool {
+    if result.level(pool).short_on is some(day) {
+      gap_on(pool, demands, counted, day) > sound_in(pool, empties)
+    }
+  }
+
+  claim every pool: Pool {
+    every day: Date {
+      if gap_on(pool, demands, counted, day) > sound_in(pool, empties) {
+        result.level(pool).short_on is some(first) and first.day_number() <= day.day_number()
+      }
+    }
+  }
+
   var stock = Stock { levels: Map() }
-  for box in empties {
+  for at, box in empties {
+    invariant every pool: Pool { stock.level(pool).sound == sound_in(pool, empties[..at]) }
+    invariant every pool: Pool { stock.level(pool).has_no_entries() }
+
     stock.add(box.pool(), box)
     stock.add(box.pool().in_whole_port(), box)
   }
 
-  for entry in timeline(demands, counted) {
+  entries = timeline(demands, counted)
+  for at, entry in entries {
+    invariant every pool: Pool { stock.level(pool).sound == sound_in(pool, empties) }
+    invariant every pool: Pool { stock.level(pool).has_entered(pool, entries, at) }
+
     stock.enter(Pool { depot: entry.depot, box_type: entry.box_type }, entry)
     stock.enter(Pool { depot: none, box_type: entry.box_type }, entry)
+    prove every pool: Pool { stock.level(pool).has_entered(pool, entries, at + 1) } by {
+      gaps_around(pool, entries, at)
+    }
+  }
+
+  prove every pool: Pool {
+    stock.level(pool).needed == needed_in(pool, demands, counted)
+  } by {
+    needed_is_the_widest_gap(pool, demands, counted)
   }
 
   stock
@@ -125,6 +177,15 @@ data Entry { depot: Text, box_type: BoxType, day: Date, booked: Int = 0, expecte
 
 // A day's boxes come before its bookings, since they can cover those.
 fn timeline(demands: [Demand], counted: [Expected]) -> List<Entry> {
+  claim is_in_order(result)
+  claim every pool: Pool { booked_among(pool, result) == booked_in(pool, demands) }
+  claim every pool: Pool { expected_among(pool, result) == expected_in(pool, counted) }
+  claim every pool: Pool {
+    every day: Date {
+      gap_among(pool, result, day) == gap_on(pool, demands, counted, day)
+    }
+  }
+
   due = demands.map(demand => Entry {
     depot: demand.depot,
     box_type: demand.box_type,
@@ -151,4 +212,112 @@ fn Stock.enter(edit self, pool: Pool, entry: Entry) {
   level.expected += entry.expected
   level.needed = max(level.needed, level.booked - level.expected)
   if level.short_on is none and level.short() > 0 { level.short_on = entry.day }
+}
+
+// ## What `needed` means
+
+// It's enough for every day, and no smaller number is.
+pub proof fn needed_is_the_widest_gap(pool: Pool, demands: [Demand], counted: [Expected]) {
+  spec needed = needed_in(pool, demands, counted)
+  claim every day: Date { gap_on(pool, demands, counted, day) <= needed } by {
+    no_gap_is_wider(pool, demands, counted, day)
+  }
+
+  claim needed == 0 or any day: Date { gap_on(pool, demands, counted, day) == needed }
+}
+
+pub proof fn no_gap_is_wider(pool: Pool, demands: [Demand], counted: [Expected], day: Date) {
+  claim gap_on(pool, demands, counted, day) <= needed_in(pool, demands, counted)
+
+  // Nothing more has fallen due since the last due day, and more boxes may be ready.
+  spec due = demands.filter(demand => demand.due_on.day_number() <= day.day_number())
+  if due.max_by(demand => demand.due_on.day_number()) is some(last) {
+    prove due_by(pool, demands, day) == due_by(pool, demands, last.due_on)
+    prove ready_by(pool, counted, day) >= ready_by(pool, counted, last.due_on)
+    prove gap_on(pool, demands, counted, last.due_on) <= needed_in(pool, demands, counted)
+  } else {
+    prove due_by(pool, demands, day) == 0
+  }
+}
+
+// An expected box frees one empty at most, and only in its own pool. So a pool that expects nothing
+// needs all that's booked.
+pub proof fn each_box_frees_one_at_most(pool: Pool, demands: [Demand], counted: [Expected]) {
+  spec booked = booked_in(pool, demands)
+  claim booked - expected_in(pool, counted) <= needed_in(pool, demands, counted) <= booked
+
+  needed_is_the_widest_gap(pool, demands, counted)
+  prove every day: Date { gap_on(pool, demands, counted, day) <= booked }
+  if demands.max_by(demand => demand.due_on.day_number()) is some(last) {
+    prove gap_on(pool, demands, counted, last.due_on) >= booked - expected_in(pool, counted)
+  }
+}
+
+// ## Why one pass through the timeline finds it
+
+spec fn Entry.change(self) -> Int { @booked - @expected }
+
+spec fn is_in_order(entries: [Entry]) -> Bool {
+  every later in 0..entries.size {
+    every earlier in 0..later {
+      (first, second) = (entries[earlier], entries[later])
+      first.day.day_number() < second.day.day_number()
+        or first.day.day_number() == second.day.day_number() and first.change() <= second.change()
+    }
+  }
+}
+
+spec fn booked_among(pool: Pool, entries: [Entry]) -> Int {
+  entries.sum(entry => if is_in(pool, entry.depot, entry.box_type) { entry.booked } else { 0 })
+}
+
+spec fn expected_among(pool: Pool, entries: [Entry]) -> Int {
+  entries.sum(entry => if is_in(pool, entry.depot, entry.box_type) { entry.expected } else { 0 })
+}
+
+spec fn gap_among(pool: Pool, entries: [Entry], day: Date) -> Int {
+  entries.sum(entry => {
+    has_come = entry.day.day_number() <= day.day_number()
+    if is_in(pool, entry.depot, entry.box_type) and has_come { entry.change() } else { 0 }
+  })
+}
+
+spec fn Level.has_no_entries(self) -> Bool {
+  @booked == 0 and @expected == 0 and @needed == 0 and @short_on is none
+}
+
+// What's true of a pool's level once the entries before `at` are in the stock.
+spec fn Level.has_entered(self, pool: Pool, entries: [Entry], at: Int) -> Bool {
+  0 <= at <= entries.size
+    and @booked == booked_among(pool, entries[..at])
+    and @expected == expected_among(pool, entries[..at])
+    and @needed >= max(@booked - @expected, 0)
+    and (every day: Date { gap_among(pool, entries[..at], day) <= @needed })
+    and (@needed == 0 or any day: Date { gap_among(pool, entries, day) >= @needed })
+    and match @short_on {
+      none => @needed <= @sound
+      some(first) => gap_among(pool, entries, first) > @sound and every day: Date {
+        if day.day_number() < first.day_number() { gap_among(pool, entries, day) <= @sound }
+      }
+    }
+}
+
+proof fn gaps_around(pool: Pool, entries: [Entry], at: Int) {
+  require is_in_order(entries), 0 <= at < entries.size
+
+  spec entry = entries[at]
+  spec done = entries[..at + 1]
+  spec running = booked_among(pool, done) - expected_among(pool, done)
+
+  // The earlier days are complete, and the later ones haven't begun.
+  claim every day: Date {
+    if day.day_number() < entry.day.day_number() {
+      gap_among(pool, entries, day) == gap_among(pool, entries[..at], day)
+    } else {
+      gap_among(pool, done, day) == running
+    }
+  }
+
+  // After a booking, the rest of its day can only widen the gap.
+  claim if entry.change() > 0 { gap_among(pool, entries, entry.day) >= running }
 }

@@ -1,6 +1,8 @@
 // The one check of whether some boxes may go back together. Every plan and every order passes it.
 import time { Date }
-import ./stock { Demand, Empty, Expected, Pool, Stock, due_by, needed_in, ready_by, sound_in }
+import ./stock {
+  Demand, Empty, Expected, Pool, Stock, due_by, needed_in, no_gap_is_wider, ready_by, sound_in,
+}
 import ./terms { BoxCount, Charge }
 
 // A lessor's quota at the port for this month. An order holds its place until it's canceled.
@@ -129,6 +131,9 @@ pub proof fn no_booking_loses_a_box(yard: Yard, chosen: Set<Text>, pool: Pool, d
   spec due = due_by(pool, yard.demands, day)
   spec ready = ready_by(pool, counted_in(yard), day)
   claim min(sound_in(pool, staying) + ready, due) == min(sound_in(pool, yard.empties) + ready, due)
+
+  only_spare_boxes_go(yard, chosen, pool)
+  no_gap_is_wider(pool, yard.demands, counted_in(yard), day)
 }
 
 // So the sound boxes that go are all beyond those that are needed.
