@@ -234,9 +234,6 @@ pub proof fn no_gap_is_wider(pool: Pool, demands: [Demand], counted: [Expected],
   if due.max_by(demand => demand.due_on.day_number()) is some(last) {
     prove due_by(pool, demands, day) == due_by(pool, demands, last.due_on)
     prove ready_by(pool, counted, day) >= ready_by(pool, counted, last.due_on)
-    prove gap_on(pool, demands, counted, last.due_on) <= needed_in(pool, demands, counted)
-  } else {
-    prove due_by(pool, demands, day) == 0
   }
 }
 
@@ -246,8 +243,6 @@ pub proof fn each_box_frees_one_at_most(pool: Pool, demands: [Demand], counted: 
   spec booked = booked_in(pool, demands)
   claim booked - expected_in(pool, counted) <= needed_in(pool, demands, counted) <= booked
 
-  needed_is_the_widest_gap(pool, demands, counted)
-  prove every day: Date { gap_on(pool, demands, counted, day) <= booked }
   if demands.max_by(demand => demand.due_on.day_number()) is some(last) {
     prove gap_on(pool, demands, counted, last.due_on) >= booked - expected_in(pool, counted)
   }
