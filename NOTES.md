@@ -1,8 +1,9 @@
 # Notes
 
 ## Open questions
-- Should a late box put its port in the plan? For now it doesn't: `GET /plan` has the ports with a quota
-  this month or an open order, and another port's `late` is only seen with `?port=`.
+- May a damaged empty that's expected still go back unrepaired? For now it may, like any damaged box, if
+  the bookings are covered without it. But it stays while any depot of its port is short of its type,
+  since the plan couldn't then be sure of the best list (rule 6). Canceling its day lifts that.
 
 ## What must always hold
 1. No return is proposed or ordered that leaves its depot or port short for confirmed bookings on any
@@ -22,6 +23,8 @@
 13. A box counts toward bookings once at most, at one depot, and never for a booking that's due before
     the box is ready.
 14. No movement is refused because a box is expected, or no longer is.
+15. A box is never collected for a booking until its repair is recorded.
+16. A repaired box is never counted as both sound and expected.
 
 ## Other rules
 - Days and months are UTC's at every port.
@@ -31,20 +34,28 @@
 - Every confirmed booking that still has boxes to collect is upcoming, however far off or overdue.
   It's covered by a sound empty that's in the depot now, or by a counted box that's ready by its due
   day. So only the first kind covers one that's overdue.
-- An expected box counts unless it's damaged or late, which it is once its `ready_on` is before today.
+- An expected box is late once its `ready_on` is before today, and then doesn't count. Nor does a damaged
+  one that's away or laden. A damaged empty counts from its day, unless it's ordered back.
 - `needed` is the most, on any day, by which the boxes due by then outnumber the counted boxes ready by
   then, or else 0. It decides what's spare or short. `short_on` is a due day, so it may be in the past.
 - A port's `needed` is for all of its depots' bookings and expected boxes together. So one depot's
   shortage holds back another's spare boxes of that type, unless boxes expected in the port cover it.
 - A depot can expect a box that's away or laden there, for a day from today to 365 days ahead. That
   ends when the box is empty there, arrives at another depot or is canceled, and not when it's late.
+- It can also expect a damaged empty that's there, for the day from which it will be sound. That ends
+  when the box is repaired, leaves, is accepted by its lessor or is canceled. A new repair cost doesn't
+  change the day. A box that's ordered back can be given a day and keeps one, and is late like any other.
 - A list of expected boxes gets 200, with the boxes in the order that they were sent. If several are
-  unfit, the refusal names the first. A box that's laden in a depot that expects it gets
-  `expected_elsewhere` from any other.
+  unfit, the refusal names the first. A box that's in a depot that expects it gets `expected_elsewhere`
+  from any other.
+- A late box doesn't put its port in `GET /plan`.
 - `?count_expected=false` holds for the whole plan, including its warnings and `kept`. An empty value
   gets 400. An order always counts the expected boxes.
-- A damaged box covers no booking, and may go back unrepaired at its latest repair cost. But it stays
-  while its depot or port is short of its type, since it could be repaired.
+- A damaged box may go back unrepaired at its latest repair cost. But it stays while its depot or port
+  is short of its type, since it could be repaired.
+- A list of returns can't count on the repair of a box that's in it. A damaged empty that's expected and
+  isn't late also stays while any depot of its port is short of its type. That holds with
+  `?count_expected=false` too, so that such a plan can always be ordered.
 - A quota is for all types of box together. With no quota, a lessor takes none, and a quota can't be
   lowered below the returns that it has. This month's has the open orders from earlier months too, so
   the manager has to cancel enough of those first. It can still be entered or raised to fewer than
