@@ -266,5 +266,19 @@ pub Migrations is db.Schema {
       "index_container_by_expected_at",
       "create index concurrently if not exists container_by_expected_at on container (expected_at)",
     ),
+
+    // An empty can be expected while it's damaged, and so is never sound as well. An older build
+    // would break that rule by repairing one, so this isn't ignorable.
+    db.step(
+      "expect_damaged_empties",
+      """
+        alter table container
+          drop constraint expected_box_is_coming,
+          add constraint expected_box_is_coming check (
+            expected_at is null
+              or returned_on is null
+                and (depot is null or depot = expected_at and (is_laden or repair_cost is not null)))
+        """,
+    ),
   ]
 }

@@ -60,7 +60,7 @@ test "the database refuses a write that breaks a rule" {
   })
 }
 
-test "the database refuses an expected box that's empty, elsewhere, returned or has no day" {
+test "the database refuses an expected box that's a sound empty, elsewhere, returned or has no day" {
   with_server(() => {
     make_line()
     scene.make_away([1])
@@ -70,6 +70,12 @@ test "the database refuses an expected box that's empty, elsewhere, returned or 
     expect_refused(rule, "update container set depot = 'WEST', is_laden = true")
     expect_refused(rule, "update container set returned_on = '2027-03-01'")
     expect_refused("expected_box_has_a_day", "update container set ready_on = null")
+
+    scene.make_empty(2, "CHEAP", "EAST")
+    scene.damage(2, 200.00)
+    scene.make_expected("EAST", [2], "2027-03-09")
+    expect_refused(rule, "update container set repair_cost = null where id = 2")
+    expect_refused(rule, "update container set depot = 'WEST' where id = 2")
   })
 }
 

@@ -1,5 +1,5 @@
-// The boxes that a depot expects to have empty. Expecting one isn't a movement, though a movement
-// can end it.
+// The boxes that a depot expects to have empty, and the damaged empties that it expects to have
+// repaired. Expecting one isn't a movement, though a movement can end it.
 import error
 import json { Json }
 import time { Date }

@@ -1,9 +1,9 @@
 import keys
 import server/scenarios
 import ./scene {
-  box_number, cancel_expected, created, empty, happen, laden, make_away, make_clerk, make_empty,
-  make_expected, make_january, make_order, manager, post_acceptance, post_expected, post_hire,
-  refusal, with_server,
+  box_number, cancel_expected, created, damage, empty, happen, laden, make_away, make_clerk,
+  make_empty, make_expected, make_january, make_order, manager, post_acceptance, post_expected,
+  post_hire, refusal, with_server,
 }
 
 with scenarios
@@ -112,5 +112,25 @@ test "a box is one depot's to expect, until that depot cancels it" {
     expect post_expected(bo, "WEST", [3, 2], "2027-01-21").status() == 200
     expect numbers_expected_at("WEST") == [2, 3].map(box_number)
     expect ann.get("/containers/BOXU0000002/movements").int_at("items.size") == 0
+  })
+}
+
+test "a damaged empty is expected until it's repaired, leaves, goes back or is canceled" {
+  with_server(() => {
+    make_january()
+    damage(1, 200.00)
+    make_expected("EAST", [1], "2027-01-15")
+    make_expected("EAST", [1], "2027-01-20")
+    damage(1, 250.00)
+    expect expectation(1) == "EAST 2027-01-20"
+
+    reply = match each(0..4) {
+      0 => scene.post_event(manager(), "EAST", 1, "repaired")
+      1 => scene.post_event(manager(), "EAST", 1, "left")
+      2 => post_acceptance(manager(), "EAST", make_order(1), "2027-01-08")
+      else => cancel_expected(manager(), "EAST", 1)
+    }
+
+    expect reply.status() == 200 and expectation(1) == ""
   })
 }

@@ -97,11 +97,12 @@ fn History.handle(edit self, serial: Int, event: Event) {
   (box, elsewhere) = (@line.boxes[serial], @some_depot())
   depot = if @one_in(8) { elsewhere } else { box.depot else elsewhere }
   cost: Cents = @pick([0, 4_000, 30_000])
+  expected = if box.is_laden { box.expected } else { none }
   (is_possible, changed) = match event {
-    :left => (not @line.is_set_aside(box), Container { ..box, depot: none })
+    :left => (not @line.is_set_aside(box), Container { ..box, depot: none, expected })
     :emptied => (box.is_laden, Container { ..box, is_laden: false, expected: none })
     :damaged => (true, Container { ..box, repair_cost: cost })
-    :repaired => (box.repair_cost is not none, Container { ..box, repair_cost: none })
+    :repaired => (box.repair_cost is not none, Container { ..box, repair_cost: none, expected })
   }
 
   body = if event is :damaged {
@@ -112,21 +113,25 @@ fn History.handle(edit self, serial: Int, event: Event) {
 
   reply = post_event(manager(), depot.code, serial, event.name, body)
   if @agrees(event.name, reply, box.depot == some(depot) and is_possible) {
+    if box.expected is not none and not box.is_laden { @seen.add("an expected empty {event}") }
     @line.boxes[serial] = changed
   }
 }
 
-// One or two boxes, which are nearly always away or laden.
+// One or two boxes, which are nearly always away, laden or damaged.
 fn History.expect_some(edit self) {
   var boxes = copy @line.boxes
-  if not @one_in(8) { boxes.retain(box => box.depot is none or box.is_laden) }
+  if not @one_in(8) {
+    boxes.retain(box => box.depot is none or box.is_laden or box.repair_cost is not none)
+  }
+
   @rng.shuffle(edit boxes)
   boxes.truncate(@pick([1, 1, 2]))
   (first, elsewhere) = (boxes.first() else return, @some_depot())
   depot = if @one_in(8) { elsewhere } else { first.depot else elsewhere }
   are_fit = boxes.all(box => {
     is_away = box.depot is none and box.returned_on is none
-    (is_away or box.depot == some(depot) and box.is_laden)
+    (is_away or box.depot == some(depot) and (box.is_laden or box.repair_cost is not none))
       and (box.expected?.at else depot) == depot
   })
 
@@ -309,6 +314,7 @@ fn History.accept(edit self, at: Int) {
     @line.returns[at].fate = :accepted(date)
     @line.boxes[order.box.serial].depot = none
     @line.boxes[order.box.serial].returned_on = date
+    @line.boxes[order.box.serial].expected = none
   }
 }
 
@@ -624,6 +630,9 @@ const outcomes: List<Text> = [
   "expect not_available",
   "stop expecting ok",
   "an expected box arrives laden",
+  "an expected empty damaged",
+  "an expected empty left",
+  "an expected empty repaired",
   "a return that relies on an expected box",
   "two late boxes",
   "rebook ok",

@@ -5,7 +5,7 @@ import ./terms { Charge }
 pub data Stay { depot: Text, is_laden: Bool }
 pub type Place = depot(Stay) | away | returned(Date)
 
-// The depot expects the box to be empty there from that day.
+// The depot expects the box to be empty there from that day, or sound if it's a damaged empty.
 pub data Expectation { depot: Text, ready_on: Date }
 
 // A box is damaged if it has a repair cost. That goes with it from one depot to the next.
@@ -35,10 +35,13 @@ pub fn State.is_expected_at(self, depot: Str) -> Bool {
   @expectation is some(expectation) and expectation.depot == depot
 }
 
-// A box that a depot is counting on isn't also an empty, in another depot or back with its lessor.
+pub spec fn State.is_empty(self) -> Bool { @place is :depot(stay) and not stay.is_laden }
+
+// A box that a depot is counting on isn't also a sound empty, in another depot or back with its
+// lessor.
 pub spec fn State.counts_once(self) -> Bool {
   expectation = @expectation else return true
-  @place is :away or @place is :depot(stay) and stay.is_laden and stay.depot == expectation.depot
+  (@place is :away or @is_at(expectation.depot)) and not (@is_empty() and @repair_cost is none)
 }
 
 // Returns the box's state once `event` has happened to it at `depot`.
@@ -95,10 +98,12 @@ pub fn State.after(self, depot: Str, event: Event) -> State {
     @place is :depot(stay) and not stay.is_laden
   }
 
-  // A box stays expected, for the same day, until it's empty there or arrives at another depot.
+  // A box stays expected, for the same day, until it's emptied, arrives empty or arrives at another
+  // depot. A damaged empty does until it's repaired or leaves the depot.
   claim if succeeds {
     match event {
-      :emptied | :arrived(false) => result.expectation is none
+      :emptied | :arrived(false) | :accepted(_) => result.expectation is none
+      :repaired | :left if @is_empty() => result.expectation is none
       :arrived(true) if not @is_expected_at(depot) => result.expectation is none
       else => result.expectation == @expectation
     }
@@ -118,16 +123,17 @@ pub fn State.after(self, depot: Str, event: Event) -> State {
 
   if stay.depot != depot { fail Refusal.at_another_depot }
 
+  expectation_if_laden = if stay.is_laden { @expectation } else { none }
   match event {
     :arrived(_) => fail Refusal.already_here
-    :left => State { ..self, place: :away }
+    :left => State { ..self, place: :away, expectation: expectation_if_laden }
     :emptied if not stay.is_laden => fail Refusal.not_laden
     :emptied => State { ..self, place: :depot(Stay { depot, is_laden: false }), expectation: none }
     :damaged(cost) => State { ..self, repair_cost: cost }
     :repaired if @repair_cost is none => fail Refusal.not_damaged
-    :repaired => State { ..self, repair_cost: none }
+    :repaired => State { ..self, repair_cost: none, expectation: expectation_if_laden }
     :accepted(_) if stay.is_laden => fail Refusal.not_empty
-    :accepted(day) => State { ..self, place: :returned(day) }
+    :accepted(day) => State { ..self, place: :returned(day), expectation: none }
   }
 }
 
@@ -140,7 +146,7 @@ pub table Unfit      | reason: Literal {
 pub fn State.unfit_to_expect(self, depot: Str) -> Unfit? {
   spec is_taken = @expectation is some(earlier) and earlier.depot != depot
   spec is_coming =
-    @place is :away or @place is :depot(stay) and stay.is_laden and stay.depot == depot
+    @place is :away or @is_at(depot) and (not @is_empty() or @repair_cost is not none)
   claim (result is none) == (is_coming and not is_taken)
   claim (result is some(:expected_elsewhere)) == is_taken
   claim if result is none {
@@ -152,7 +158,7 @@ pub fn State.unfit_to_expect(self, depot: Str) -> Unfit? {
   if @expectation is not none and not @is_expected_at(depot) { return :expected_elsewhere }
   match @place {
     :away => none
-    :depot(stay) if stay.depot == depot and stay.is_laden => none
+    :depot(stay) if stay.depot == depot and (stay.is_laden or @repair_cost is not none) => none
     :depot(_) | :returned(_) => :not_available
   }
 }

@@ -45,3 +45,13 @@ test "a depot can expect a box that's away or laden there, unless another does" 
   expect at_east(false).unfit_to_expect("EAST") == :not_available
   expect at_east(true).unfit_to_expect("WEST") == :not_available
 }
+
+test "a damaged empty can be expected where it is, until it's repaired or leaves the depot" {
+  dented = at_east(false, 200.00)
+  expect dented.unfit_to_expect("EAST") is none and dented.unfit_to_expect("WEST") == :not_available
+
+  waiting = State { ..dented, expectation: expected_at_east().expectation }
+  expect waiting.after("EAST", :damaged(250.00)).expectation == waiting.expectation
+  day = Date { year: 2027, month: 1, day: 9 }
+  expect waiting.after("EAST", each(Event.repaired, :left, :accepted(day))).expectation is none
+}
