@@ -8,7 +8,8 @@
 import ./choice { Horizon }
 import ./stock { Empty, Pool, Stock, is_in, sound_in }
 import ./yard {
-  Yard, has_served_minimum, is_allowed, must_keep, no_lessor_gets_too_many, only_spare_boxes_go,
+  Yard, has_served_minimum, is_allowed, is_held, must_keep, no_lessor_gets_too_many,
+  only_spare_boxes_go,
 }
 
 // Something that returns use up: a lessor's quota, or a pool's spare boxes.
@@ -71,7 +72,7 @@ fn left_after_paying(
 
   quota = yard.quotas.get(box.lessor) else return 0
   pool = box.pool()
-  if box.hire.minimum_days_left(yard.today) > 0 or counted.is_short_of(pool) { return 0 }
+  if box.hire.minimum_days_left(yard.today) > 0 or yard.must_stay(box, counted) { return 0 }
 
   var paid: Int = prices.get(:quota(box.lessor)) else 0
   if box.repair_cost is none {
@@ -123,6 +124,7 @@ spec fn toll(box: Empty, prices: Prices) -> Int {
 spec fn is_free(yard: Yard, box: Empty) -> Bool {
   has_served_minimum(yard, box)
     and yard.quotas.has(box.lessor)
+    and not is_held(yard, box)
     and excess(yard, Pool { depot: box.depot, box_type: box.box_type }) >= 0
     and excess(yard, Pool { depot: none, box_type: box.box_type }) >= 0
 }

@@ -132,7 +132,7 @@ fn candidates_by_kind(yard: Yard, counted: Stock, horizon: Horizon) -> Map<Kind,
     quota = yard.quotas.get(box.lessor) else continue
     saved = saving(box, quota, horizon)
     if saved <= 0 or box.hire.minimum_days_left(yard.today) > 0 { continue }
-    if counted.is_short_of(box.pool()) { continue }
+    if yard.must_stay(box, counted) { continue }
 
     pool = if box.repair_cost is none { some(box.pool()) } else { none }
     kind = Kind { lessor: box.lessor, pool, cents_saved: saved.units }

@@ -5,8 +5,10 @@ import time { Date }
 import server/scenarios
 import ./scene {
   cancel_expected, created, damage, go_to, happen, laden, make_away, make_empty, make_expected,
-  make_line, make_quota, manager, post_hire, post_lease, post_order, refusal, with_server,
+  make_clerk, make_line, make_order, make_quota, manager, post_event, post_expected, post_hire,
+  post_lease, post_order, refusal, with_server,
 }
+import ./terms { Usd }
 
 with scenarios
 with Keys, keys.KeyChecks = scene.keys_for_server()
@@ -137,7 +139,7 @@ test "a cancellation, a later day or an earlier booking is taken, and open order
     expect concerns() == []
     reply = match each(0..3) {
       0 => cancel_expected(manager(), "EAST", 4)
-      1 => scene.post_expected(manager(), "EAST", [4], "2027-01-21")
+      1 => post_expected(manager(), "EAST", [4], "2027-01-21")
       else => manager().patch("/bookings/B2", `{"due_on":"2027-01-19"}`)
     }
 
@@ -227,5 +229,137 @@ test "twelve weeks of bookings don't make a quota lapse while boxes keep coming"
     expect stock("booked expected needed spare") == "120 100 20 80" and proposed() == 40
     plan = manager().get("/plan")
     expect plan.json_at("saving") == "3960.00" and plan.json_at("ports.0.lapsing") == "[]"
+  })
+}
+
+// ## Damaged empties
+
+// It's 9 January. Boxes 1 to 3 are sound empties at EAST, and 4 and 5 are damaged ones.
+fn make_two_damaged(repair_cost: Usd = 200.00) {
+  go_to("2027-01-09")
+  make_empties("EAST", [1, 2, 3, 4, 5])
+  for serial in [4, 5] { damage(serial, repair_cost) }
+  book("B1", 3, "2027-01-20")
+}
+
+test "repairs that are done by a booking's day free as many sound empties" {
+  with_january(() => {
+    make_two_damaged()
+    expect proposed() == 0
+    make_expected("EAST", [4, 5], "2027-01-20")
+    for part in ["depots", "totals"] {
+      expect stock("sound damaged booked expected needed spare", part) == "3 2 3 2 1 2"
+    }
+
+    expect proposed() == 2 and manager().get("/plan").json_at("saving") == "100.00"
+    expect proposed("?count_expected=false") == 0
+
+    make_expected("EAST", [4, 5], "2027-01-21")
+    expect stock("needed") == "3" and proposed() == 0
+  })
+}
+
+test "a damaged empty counts until it's repaired or leaves, and can't be collected before" {
+  with_january(() => {
+    make_two_damaged()
+    make_expected("EAST", [4, 5], "2027-01-20")
+    repaired = post_event(manager(), "EAST", 4, "repaired")
+    expect repaired.status() == 200
+    expect not repaired.contains("expected_at") and not repaired.contains("ready_on")
+    names = "sound damaged expected needed spare"
+    expect stock(names) == "4 1 1 2 2"
+
+    collection = `{"booking":"B1"}`
+    expect refusal(post_event(manager(), "EAST", 5, "collected", collection)) == "409 damaged"
+    damage(5, 250.00)
+    expect manager().get("/containers/BOXU0000005").text_at("ready_on") == "2027-01-20"
+    expect stock(names) == "4 1 1 2 2"
+
+    go_to("2027-01-20")
+    expect refusal(post_event(manager(), "EAST", 5, "collected", collection)) == "409 damaged"
+    happen("EAST", 5, "left")
+    expect not manager().get("/containers/BOXU0000005").contains("expected_at")
+    expect stock(names) == "4 0 0 3 1"
+  })
+}
+
+test "a repair is late once its day has passed, and the orders that relied on it are warned of" {
+  with_january(() => {
+    make_two_damaged()
+    make_expected("EAST", [4, 5], "2027-01-20")
+    _ = created(post_order([1, 2]))
+    go_to("2027-01-20")
+    expect concerns() == [] and late() == ""
+
+    go_to("2027-01-21")
+    expect concerns() == both_needed and late() == "45"
+    expect stock("sound damaged expected needed short") == "1 2 0 3 2"
+    make_expected("EAST", [4, 5], "2027-01-22")
+    expect late() == "" and stock("expected short") == "2 2"
+    for serial in [4, 5] { happen("EAST", serial, "repaired") }
+    expect concerns() == []
+  })
+}
+
+test "one list may have a damaged empty and a box that's away, but no sound empty" {
+  with_january(() => {
+    make_empties("EAST", [1, 3])
+    damage(1, 200.00)
+    make_away([2])
+    (ann, bo) = (make_clerk("ann", "EAST"), make_clerk("bo", "WEST"))
+    reply = post_expected(ann, "EAST", [1, 2, 3], "2027-01-20")
+    expect refusal(reply) == "409 not_available" and reply.text_at("field") == "containers[2]"
+    expect not ann.get("/containers").contains("expected_at")
+    expect refusal(post_expected(bo, "WEST", [1], "2027-01-20")) == "409 not_available"
+
+    expect post_expected(ann, "EAST", [1, 2], "2027-01-20").status() == 200
+    expect ann.get("/containers?expected_at=EAST").int_at("items.size") == 2
+    expect stock("expected") == "2"
+    expect refusal(post_expected(bo, "WEST", [1], "2027-01-20")) == "409 expected_elsewhere"
+    expect cancel_expected(ann, "EAST", 1).status() == 200
+    expect stock("damaged expected") == "1 1"
+  })
+}
+
+test "a damaged box only counts once it's empty and has a day for that repair" {
+  with_january(() => {
+    make_away([1])
+    happen("EAST", 1, "arrived", laden)
+    damage(1, 200.00)
+    make_expected("EAST", [1], "2027-01-15")
+    expect manager().get("/ports/NLRTM/stock").body == `{"totals":[],"depots":[]}`
+
+    path = "/containers/BOXU0000001"
+    happen("EAST", 1, "emptied")
+    expect not manager().get(path).contains("expected_at") and stock("damaged expected") == "1 0"
+    make_expected("EAST", [1], "2027-01-18")
+    expect stock("expected") == "1"
+    happen("EAST", 1, "repaired")
+    damage(1, 200.00)
+    expect not manager().get(path).contains("expected_at") and stock("damaged expected") == "1 0"
+  })
+}
+
+test "a repair that's cheap enough to return isn't sent back beside the sound box that it frees" {
+  with_january(() => {
+    make_two_damaged(10.00)
+    make_expected("EAST", [4, 5], "2027-01-20")
+    expect proposed() == 2 and manager().get("/plan").json_at("saving") == "100.00"
+    expect refusal(post_order([1, 2, 4])) == "409 needed_for_bookings"
+    _ = created(post_order([1, 2]))
+    expect refusal(post_order([4])) == "409 needed_for_bookings"
+    expect proposed() == 0 and stock("short") == "0"
+  })
+}
+
+test "a damaged box that's ordered back covers no booking until its order is canceled" {
+  with_january(() => {
+    make_two_damaged(10.00)
+    id = make_order(4)
+    make_expected("EAST", [4], "2027-01-20")
+    expect stock("damaged expected needed") == "1 0 3"
+    expect refusal(post_order([1])) == "409 needed_for_bookings"
+    expect manager().post("/returns/{id}/cancel", "").status() == 200
+    expect stock("damaged expected needed") == "2 1 2"
   })
 }

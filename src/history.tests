@@ -577,15 +577,9 @@ fn History.note_advice(edit self, plans: json.Doc) {
   }
 }
 
-// It's the plan of a line that expects only its late boxes.
 fn History.plan_without_expected(edit self, usual: json.Doc) {
-  var wary = copy @line
-  for edit box in wary.boxes {
-    if box.expected is some(expected) and expected.ready_on >= @line.today { box.expected = none }
-  }
-
   plans = get("/plan?count_expected=false")
-  expect_plans(wary, plans)
+  expect_plans(Line { ..@line, counts_expected: false }, plans)
   staked = cents_at(usual.root(), "saving") - cents_at(plans.root(), "saving")
   expect staked >= 0
   if staked > 0 { @seen.add("a return that relies on an expected box") }

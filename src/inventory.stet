@@ -46,7 +46,7 @@ pub fn quota_at(edit tx: Tx, manager: Manager, port: Str, lessor: Str, today: Da
 fn open_orders_at(edit tx: Tx, manager: Manager, port: Str) -> List<OpenOrder> {
   tx.all<OpenOrder>("""
     select hand_back.id, ordered_on, number, hand_back.depot, box_type, lessor, repair_cost,
-      hired_on, daily_rent, minimum_days, returned_on
+      hired_on, daily_rent, minimum_days, returned_on, ready_on
     from {access.returns()}
       join {access.containers()} on container.id = hand_back.container_id
       join {access.leases_for(manager)} on lease.code = container.lease
@@ -60,7 +60,7 @@ fn open_orders_at(edit tx: Tx, manager: Manager, port: Str) -> List<OpenOrder> {
 fn empties_in(edit tx: Tx, manager: Manager, port: Str, orders: [OpenOrder]) -> List<Empty> {
   var empties = tx.all<Empty>("""
     select number, depot.code as depot, box_type, lessor, repair_cost,
-      hired_on, daily_rent, minimum_days, returned_on
+      hired_on, daily_rent, minimum_days, returned_on, ready_on
     from {access.depots()}
       join {access.containers()} on container.depot = depot.code
       join {access.leases_for(manager)} on lease.code = container.lease

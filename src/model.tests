@@ -65,6 +65,7 @@ pub data Line {
   bookings: List<Booking> = [],
   quotas: Map<Slot, Quota> = Map(),
   returns: List<Return> = [],
+  counts_expected: Bool = true,
 }
 
 pub fn depots_of(port: Port) -> List<Depot> { Depot.all.filter(depot => depot.port == port) }
@@ -99,8 +100,10 @@ pub fn Line.due_days(self, depots: [Depot], kind: Kind) -> List<Date> {
 
 // Returns the day that each counted box is ready.
 pub fn Line.ready_days(self, depots: [Depot], kind: Kind) -> List<Date> {
-  @boxes.filter(box => box.lease.kind == kind and box.repair_cost is none).filter_map(box => {
+  if not @counts_expected { return [] }
+  @boxes.filter(box => box.lease.kind == kind).filter_map(box => {
     expected = try box.expected
+    if box.repair_cost is not none and not @empties(depots).has(box) { return none }
     if depots.has(expected.at) and expected.ready_on >= @today { expected.ready_on } else { none }
   })
 }
@@ -195,6 +198,12 @@ pub fn Line.may_order(self, going: [Container]) -> Bool {
     depot = box.depot else return false
     if not after.empties([depot]).has(box) { return false }
     if time.days_between(box.hired_on, @today) < box.lease.minimum_days { return false }
+    if box.expected is some(expected)
+        and expected.ready_on >= @today
+        and not @due_days(depots_of(depot.port), box.lease.kind).is_empty() {
+      return false
+    }
+
     after.returns.push(Return { id: 0, box, depot, ordered_on: @today })
   }
 

@@ -51,9 +51,8 @@ fn show_plan(manager: Manager, request: http.Request, question: Question) -> Pla
       .map(port => inventory.facts_at(edit tx, manager, port, today))
   })
 
-  // Late boxes are still listed, and they never count.
-  if question.count_expected == "false" {
-    for edit each_port in facts { each_port.yard.expected.retain(box => box.is_late(today)) }
+  for edit each_port in facts {
+    each_port.yard.counts_expected = question.count_expected == "true"
   }
 
   ports = request.compute(() => facts.map(each_port => plan_for(each_port, horizon)))

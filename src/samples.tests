@@ -20,7 +20,20 @@ pub fn an_empty(
   box_type: BoxType = :dry_20,
 ) -> Empty {
   hired = Hire { hired_on: Date { year: 2027, month: 1, day: 1 }, daily_rent, minimum_days }
-  Empty { number, depot, box_type, lessor, repair_cost, hire: hired }
+  Empty { number, depot, box_type, lessor, repair_cost, hire: hired, ready_on: none }
+}
+
+// A damaged empty that's expected.
+pub fn a_repair(
+  number: Str,
+  ready_in: Int,
+  depot: Str = "EAST",
+  daily_rent: DailyRent = 1.00,
+) -> Empty {
+  Empty {
+    ..an_empty(number, depot, daily_rent: daily_rent, repair_cost: 5.00),
+    ready_on: in_days(ready_in),
+  }
 }
 
 pub fn a_demand(

@@ -12,6 +12,7 @@ pub data Empty {
   lessor: Text,
   repair_cost: Charge?,
   hire: Hire,
+  ready_on: Date?,  // The day that its repair is expected to be done.
 }
 
 pub Empty is Row
@@ -20,7 +21,7 @@ pub Empty is Row
 pub data Demand { depot: Text, box_type: BoxType, boxes: BoxCount, due_on: Date }
 pub Demand is Row
 
-// A box that one of the port's depots expects to have empty from `ready_on`.
+// A box that one of the port's depots expects to have empty, or repaired, from `ready_on`.
 pub data Expected { number: Text, depot: Text, box_type: BoxType, ready_on: Date, is_damaged: Bool }
 pub Expected is Row
 
@@ -32,7 +33,7 @@ pub data Pool { depot: Text?, box_type: BoxType }
 pub fn Empty.pool(self) -> Pool { Pool { depot: @depot, box_type: @box_type } }
 pub fn Pool.in_whole_port(self) -> Pool { Pool { depot: none, box_type: @box_type } }
 
-// A damaged box can't fill a booking.
+// A damaged box can't fill a booking until it's repaired, so it may be `expected` but not `sound`.
 pub data Level {
   sound: Int = 0,
   damaged: Int = 0,

@@ -11,22 +11,45 @@ pub data Quota { lessor: Text, boxes: BoxCount, accepted: Size, ordered: Size, r
 // It's below zero if last month's open orders outnumber what this month's quota has left.
 pub fn Quota.room(self) -> Int { @boxes - @accepted - @ordered }
 
-// One port as it is today. `empties` leaves out the boxes that are ordered back already.
+// One port as it is today. `empties` leaves out the boxes that are ordered back already. A damaged
+// empty that's expected is in `expected` too, but only counts while it's one of the `empties`.
 pub data Yard {
   today: Date,
   empties: List<Empty>,
   demands: List<Demand>,
   expected: List<Expected>,
   quotas: Map<Text, Quota>,  // by lessor
+  counts_expected: Bool = true,
 }
 
-fn Yard.counted(self) -> List<Expected> {
-  claim result == counted_in(self)
+// Returns the day from which a damaged empty is expected to be sound, unless that has passed.
+pub fn Yard.repair_day(self, box: Empty) -> Date? {
+  claim result == if awaits_repair(self, box) { box.ready_on } else { none }
 
-  @expected.filter(box => not box.is_damaged and not box.is_late(@today))
+  day = try box.ready_on
+  if box.repair_cost is none or time.days_between(day, @today) > 0 { none } else { day }
 }
 
-pub fn Yard.stock(self) -> Stock { Stock.of(@empties, @demands, @counted()) }
+// Returns the expected boxes that count if just these empties stay.
+fn Yard.counted(self, staying: [Empty]) -> List<Expected> {
+  claim result == counted_with(self, staying)
+
+  if not @counts_expected { return [] }
+  coming = @expected.filter(box => not box.is_damaged and not box.is_late(@today))
+  coming + staying.filter_map(box => @repair_day(box).map(ready_on => Expected {
+    number: box.number,
+    depot: box.depot,
+    box_type: box.box_type,
+    ready_on,
+    is_damaged: true,
+  }))
+}
+
+fn Yard.stock_with(self, staying: [Empty]) -> Stock {
+  Stock.of(staying, @demands, @counted(staying))
+}
+
+pub fn Yard.stock(self) -> Stock { @stock_with(@empties) }
 
 pub table Breach      | reason: Literal {
   in_minimum_period   | "is within its minimum rental period"
@@ -43,12 +66,31 @@ pub spec fn has_served_minimum(yard: Yard, box: Empty) -> Bool {
   yard.today.day_number() - box.hire.hired_on.day_number() >= box.hire.minimum_days
 }
 
-// An expected box counts unless it's damaged or late.
-pub spec fn counted_in(yard: Yard) -> [Expected] {
-  yard.expected.filter(
+pub spec fn awaits_repair(yard: Yard, box: Empty) -> Bool {
+  box.repair_cost is not none
+    and box.ready_on is some(day)
+    and day.day_number() >= yard.today.day_number()
+}
+
+// An expected box counts unless it's late, or it's damaged and isn't an empty that stays.
+pub spec fn counted_with(yard: Yard, staying: [Empty]) -> [Expected] {
+  if not yard.counts_expected { return [] }
+  sound = yard.expected.filter(
     box => not box.is_damaged and box.ready_on.day_number() >= yard.today.day_number()
   )
+  sound + staying.filter_map(box => {
+    if not awaits_repair(yard, box) { return none }
+    Expected {
+      number: box.number,
+      depot: box.depot,
+      box_type: box.box_type,
+      ready_on: try box.ready_on,
+      is_damaged: true,
+    }
+  })
 }
+
+pub spec fn counted_in(yard: Yard) -> [Expected] { counted_with(yard, yard.empties) }
 
 pub spec fn must_keep(yard: Yard, pool: Pool) -> Int {
   needed_in(pool, yard.demands, counted_in(yard))
@@ -57,7 +99,7 @@ pub spec fn must_keep(yard: Yard, pool: Pool) -> Int {
 // The sound boxes that stay are enough for the bookings that no expected box covers.
 pub spec fn stays_covered(yard: Yard, chosen: Set<Text>, pool: Pool) -> Bool {
   staying = yard.empties.filter(box => not chosen.has(box.number))
-  sound_in(pool, staying) >= must_keep(yard, pool)
+  sound_in(pool, staying) >= needed_in(pool, yard.demands, counted_with(yard, staying))
 }
 
 pub spec fn is_within_quota(yard: Yard, chosen: Set<Text>, lessor: Text) -> Bool {
@@ -65,8 +107,14 @@ pub spec fn is_within_quota(yard: Yard, chosen: Set<Text>, lessor: Text) -> Bool
   yard.quotas.get(lessor) is some(quota) and quota.accepted + quota.ordered + going <= quota.boxes
 }
 
+pub spec fn is_held(yard: Yard, box: Empty) -> Bool {
+  in_port = Pool { depot: none, box_type: box.box_type }
+  awaits_repair(yard, box) and stock.booked_in(in_port, yard.demands) > 0
+}
+
 pub spec fn may_go(yard: Yard, chosen: Set<Text>, box: Empty) -> Bool {
   has_served_minimum(yard, box)
+    and not is_held(yard, box)
     and stays_covered(yard, chosen, Pool { depot: box.depot, box_type: box.box_type })
     and stays_covered(yard, chosen, Pool { depot: none, box_type: box.box_type })
     and is_within_quota(yard, chosen, box.lessor)
@@ -84,7 +132,7 @@ pub spec fn is_allowed(yard: Yard, chosen: Set<Text>) -> Bool {
 pub fn Yard.objection(self, chosen: Set<Text>) -> Objection? {
   claim (result is none) == is_allowed(self, chosen)
 
-  staying = Stock.of(@empties.filter(box => not chosen.has(box.number)), @demands, @counted())
+  staying = @stock_with(@empties.filter(box => not chosen.has(box.number)))
   going = @count_by_lessor(chosen)
   for box in @empties {
     if not chosen.has(box.number) { continue }
@@ -110,11 +158,17 @@ fn Yard.count_by_lessor(self, chosen: Set<Text>) -> Map<Text, Int> {
   counts
 }
 
-// `staying` is the stock without the box, and `going` counts it among its lessor's. A damaged box
-// stays too while bookings are short, since it could be repaired for them.
+// A damaged box stays too while bookings are short, since it could be repaired for them. So does
+// one whose repair they may be counting on.
+pub fn Yard.must_stay(self, box: Empty, counted: Stock) -> Bool {
+  counted.is_short_of(box.pool())
+    or @repair_day(box) is not none and counted.level(box.pool().in_whole_port()).booked > 0
+}
+
+// `staying` is the stock without the box, and `going` counts it among its lessor's.
 fn Yard.breach(self, box: Empty, staying: Stock, going: Int) -> Breach? {
   if box.hire.minimum_days_left(@today) > 0 { return :in_minimum_period }
-  if staying.is_short_of(box.pool()) { return :needed_for_bookings }
+  if @must_stay(box, staying) { return :needed_for_bookings }
 
   quota = @quotas.get(box.lessor) else return :no_quota
   if going > quota.room() { :over_quota } else { none }

@@ -1,4 +1,4 @@
-import ./samples { a_demand, a_quota, a_yard, an_empty, an_expected }
+import ./samples { a_demand, a_quota, a_repair, a_yard, an_empty, an_expected }
 
 fn breach_by(yard: Yard, numbers: List<Text>) -> Breach? { yard.objection(Set.of(numbers))?.breach }
 
@@ -66,4 +66,18 @@ test "a damaged box may go once expected boxes cover its depot's bookings" {
   dented = an_empty("dented", repair_cost: 5.00)
   yard = a_yard([dented], [a_demand("EAST", 1)], [a_quota("ACME", 9)], [an_expected("EAST", 1)])
   expect breach_by(yard, ["dented"]) is none
+}
+
+fn yard_with(repair: Empty) -> Yard {
+  a_yard([an_empty("a"), repair], [a_demand("EAST", 1, due_in: 5)], [a_quota("ACME", 9)])
+}
+
+test "a damaged empty covers a booking at its depot, if it's repaired in time and stays" {
+  yard = yard_with(a_repair("dented", each(0, 5)))
+  expect breach_by(yard, ["a"]) is none
+  expect breach_by(yard, ["a", "dented"]) == :needed_for_bookings
+  expect breach_by(Yard { ..yard, counts_expected: false }, ["a"]) == :needed_for_bookings
+  for repair in [a_repair("dented", 6), a_repair("dented", -1), a_repair("dented", 5, "WEST")] {
+    expect breach_by(yard_with(repair), ["a"]) == :needed_for_bookings
+  }
 }
