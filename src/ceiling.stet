@@ -5,15 +5,17 @@
 // for those that it uses. An allowed list can't use more of them than there are. So it saves at
 // most the price of them all, plus what every box that's free to go would have left after paying.
 // Any prices give a true ceiling, and well chosen ones give the lowest.
+import time { Date }
 import ./choice { Horizon }
-import ./stock { Empty, Pool, Stock, is_in, sound_in }
+import ./stock { Empty, Expected, Pool, Stock, is_in, sound_in }
 import ./yard {
-  Yard, has_served_minimum, is_allowed, is_held, must_keep, no_lessor_gets_too_many,
-  only_spare_boxes_go,
+  Yard, can_fill, counted_in, in_hand_on, has_served_minimum, is_allowed, is_held, must_keep,
+  no_booking_loses_a_box, no_lessor_gets_too_many, only_spare_boxes_go,
 }
 
-// Something that returns use up: a lessor's quota, or a pool's spare boxes.
-pub type Limit = quota(Text) | spare(Pool)
+// Something that returns use up: a lessor's quota, a pool's spare boxes, or those that it would
+// have in hand at the end of a day, which include its repairs by then.
+pub type Limit = quota(Text) | spare(Pool) | in_hand(Pool, Date)
 
 // In cents for each unit. A limit that isn't listed costs nothing.
 pub type Prices = Map<Limit, Size>
@@ -39,8 +41,11 @@ pub fn most_saved(yard: Yard, horizon: Horizon, prices: Prices) -> Int {
   }
 
   counted = yard.stock()
-  worth = prices.entry_list().sum(price => price.value * units_left(yard, counted, price.key))
-  left_over = yard.empties.sum(box => left_after_paying(yard, counted, box, horizon, prices))
+  expected = yard.counted(yard.empties)
+  priced = prices.entry_list().filter(price => price.value > 0)
+  worth = priced.sum(price => price.value * units_left(yard, counted, expected, price.key))
+  daily = priced.filter(price => price.key is :in_hand(_, _))
+  left_over = yard.empties.sum(box => left_after_paying(yard, counted, box, horizon, prices, daily))
   prove worth == worth_of_limits(yard, prices)
   prove left_over == yard.empties.sum(box => surplus(yard, box, horizon, prices))
   prove every chosen: Set<Text> {
@@ -52,12 +57,15 @@ pub fn most_saved(yard: Yard, horizon: Horizon, prices: Prices) -> Int {
   worth + left_over
 }
 
-fn units_left(yard: Yard, counted: Stock, limit: Limit) -> Int {
-  claim if is_stock_of(counted, yard) { result == capacity(yard, limit) }
+fn units_left(yard: Yard, counted: Stock, expected: [Expected], limit: Limit) -> Int {
+  claim if is_stock_of(counted, yard) and expected == counted_in(yard) {
+    result == capacity(yard, limit)
+  }
 
   match limit {
     :quota(lessor) => max((yard.quotas.get(lessor) else return 0).room(), 0)
     :spare(pool) => counted.level(pool).spare()
+    :in_hand(pool, day) => max(counted.level(pool).sound - pool.gap(yard.demands, expected, day), 0)
   }
 }
 
@@ -67,8 +75,13 @@ fn left_after_paying(
   box: Empty,
   horizon: Horizon,
   prices: Prices,
+  daily: [MapEntry<Limit, Size>],
 ) -> Int {
-  claim if is_stock_of(counted, yard) { result == surplus(yard, box, horizon, prices) }
+  claim if is_stock_of(counted, yard)
+      and daily
+        == prices.entry_list().filter(price => price.value > 0 and price.key is :in_hand(_, _)) {
+    result == surplus(yard, box, horizon, prices)
+  }
 
   quota = yard.quotas.get(box.lessor) else return 0
   pool = box.pool()
@@ -79,7 +92,12 @@ fn left_after_paying(
     paid += (prices.get(:spare(pool)) else 0) + (prices.get(:spare(pool.in_whole_port())) else 0)
   }
 
-  proof toll_is_three_prices(box, prices)
+  paid += daily.sum(price => {
+    :in_hand(priced, day) = price.key else return 0
+    if priced.has(box.depot, box.box_type) and yard.is_sound_by(box, day) { price.value } else { 0 }
+  })
+
+  proof toll_is_three_prices(yard, box, prices)
   max(choice.saving(box, quota, horizon).units - paid, 0)
 }
 
@@ -92,10 +110,11 @@ spec fn is_stock_of(counted: Stock, yard: Yard) -> Bool {
   }
 }
 
-spec fn draws_on(box: Empty, limit: Limit) -> Bool {
+spec fn draws_on(yard: Yard, box: Empty, limit: Limit) -> Bool {
   match limit {
     :quota(lessor) => box.lessor == lessor
     :spare(pool) => is_in(pool, box.depot, box.box_type) and box.repair_cost is none
+    :in_hand(pool, day) => can_fill(yard, box, pool, day)
   }
 }
 
@@ -110,6 +129,7 @@ spec fn capacity(yard: Yard, limit: Limit) -> Int {
       max(quota.boxes - quota.accepted - quota.ordered, 0)
     }
     :spare(pool) => max(excess(yard, pool), 0)
+    :in_hand(pool, day) => max(in_hand_on(yard, yard.empties, pool, day), 0)
   }
 }
 
@@ -117,28 +137,32 @@ spec fn worth_of_limits(yard: Yard, prices: Prices) -> Int {
   prices.entry_list().sum(price => price.value * capacity(yard, price.key))
 }
 
-spec fn toll(box: Empty, prices: Prices) -> Int {
-  prices.entry_list().sum(price => if draws_on(box, price.key) { price.value } else { 0 })
+spec fn toll(yard: Yard, box: Empty, prices: Prices) -> Int {
+  prices.entry_list().sum(price => if draws_on(yard, box, price.key) { price.value } else { 0 })
 }
 
 spec fn is_free(yard: Yard, box: Empty) -> Bool {
   has_served_minimum(yard, box)
     and yard.quotas.has(box.lessor)
-    and not is_held(yard, box)
+    and not is_held(yard, yard.empties, box)
     and excess(yard, Pool { depot: box.depot, box_type: box.box_type }) >= 0
     and excess(yard, Pool { depot: none, box_type: box.box_type }) >= 0
 }
 
 spec fn surplus(yard: Yard, box: Empty, horizon: Horizon, prices: Prices) -> Int {
-  if is_free(yard, box) { max(cents_saved(yard, box, horizon) - toll(box, prices), 0) } else { 0 }
+  if is_free(yard, box) {
+    max(cents_saved(yard, box, horizon) - toll(yard, box, prices), 0)
+  } else {
+    0
+  }
 }
 
 spec fn used_by(yard: Yard, chosen: Set<Text>, limit: Limit) -> Int {
-  yard.empties.count(box => chosen.has(box.number) and draws_on(box, limit))
+  yard.empties.count(box => chosen.has(box.number) and draws_on(yard, box, limit))
 }
 
 spec fn tolls_of(yard: Yard, chosen: Set<Text>, prices: Prices) -> Int {
-  yard.empties.sum(box => if chosen.has(box.number) { toll(box, prices) } else { 0 })
+  yard.empties.sum(box => if chosen.has(box.number) { toll(yard, box, prices) } else { 0 })
 }
 
 proof fn price_is_listed_once(prices: Prices, limit: Limit) {
@@ -146,12 +170,13 @@ proof fn price_is_listed_once(prices: Prices, limit: Limit) {
     == (prices.get(limit) else 0)
 }
 
-proof fn toll_is_three_prices(box: Empty, prices: Prices) {
+proof fn toll_is_three_prices(yard: Yard, box: Empty, prices: Prices) {
   spec here = Limit.spare(Pool { depot: box.depot, box_type: box.box_type })
   spec in_port = Limit.spare(Pool { depot: none, box_type: box.box_type })
   spec for_spare = (prices.get(here) else 0) + (prices.get(in_port) else 0)
   spec for_quota = prices.get(:quota(box.lessor)) else 0
-  claim toll(box, prices) == if box.repair_cost is none { for_quota + for_spare } else { for_quota }
+  claim toll(yard, box, prices)
+    == if box.repair_cost is none { for_quota + for_spare } else { for_quota }
 
   price_is_listed_once(prices, :quota(box.lessor))
   price_is_listed_once(prices, here)
@@ -165,6 +190,7 @@ proof fn no_limit_is_overdrawn(yard: Yard, chosen: Set<Text>, limit: Limit) {
   match limit {
     :quota(lessor) => no_lessor_gets_too_many(yard, chosen, lessor)
     :spare(pool) => only_spare_boxes_go(yard, chosen, pool)
+    :in_hand(pool, day) => no_booking_loses_a_box(yard, chosen, pool, day)
   }
 }
 
@@ -176,12 +202,12 @@ proof fn tolls_fit_worth(yard: Yard, chosen: Set<Text>, prices: Prices) {
   sum_by_rows_or_columns(
     yard.empties,
     entries,
-    (box, price) => if chosen.has(box.number) and draws_on(box, price.key) {
+    (box, price) => if chosen.has(box.number) and draws_on(yard, box, price.key) {
       price.value
     } else {
       0
     },
-    box => if chosen.has(box.number) { toll(box, prices) } else { 0 },
+    box => if chosen.has(box.number) { toll(yard, box, prices) } else { 0 },
     price => price.value * used_by(yard, chosen, price.key),
   )
   prove every price in entries {

@@ -8,9 +8,18 @@
 //
 // A damaged box was never spare, so its unit goes straight from its lessor to the sink. So does a
 // place that lapses, which saves nothing.
+//
+// But one that's counted as repaired is missed from its day on. Where such a box could go, its
+// depot's units pass through that depot's lows, and its own joins at the first from its day on:
+//
+//     a type in a depot -> its first low -> ... -> its last low -> sink
+//
+// Those skip the port, since such a box only goes if no depot is short, and then neither is the
+// port.
 import graph
+import time { Date }
 import ./ceiling { Limit, Prices }
-import ./stock { Empty, Pool, Stock }
+import ./stock { Empty, Low, Pool, Stock }
 import ./terms { Usd }
 import ./yard { Quota, Yard }
 
@@ -26,8 +35,8 @@ pub fn saving(box: Empty, quota: Quota, days: DaysSaved) -> Usd {
   rent_saved(box, days) - (box.repair_cost else 0) - quota.return_fee
 }
 
-// Boxes that are all the same to the flow, and so share an edge. A damaged one has no pool.
-data Kind { lessor: Text, pool: Pool?, cents_saved: Int }
+// Boxes that are all the same to the flow, and so share an edge from their lessor to `start`.
+data Kind { lessor: Text, start: Node, cents_saved: Int }
 
 // The boxes to hand back, and the prices at which the ceiling is just what they save.
 pub data Choice { numbers: Set<Text> = Set(), prices: Prices = Map() }
@@ -35,15 +44,15 @@ pub data Choice { numbers: Set<Text> = Set(), prices: Prices = Map() }
 // Of boxes that are alike, it takes the first.
 pub fn best_returns(yard: Yard, horizon: Horizon) -> Choice {
   counted = yard.stock()
-  candidates = candidates_by_kind(yard, counted, horizon)
+  lows = lows_for_repairs(yard, counted)
+  candidates = candidates_by_kind(yard, counted, lows, horizon)
 
   // Costs can't be negative, so each is what's forgone by not saving as much as the best box does.
   most = candidates.map((kind, _) => kind.cents_saved).max() else return Choice {}
 
   var network = Network {}
   for kind, boxes in candidates {
-    target: Node = if kind.pool is some(pool) { :pool(pool) } else { :sink }
-    network.link(:lessor(kind.lessor), target, boxes.size, most - kind.cents_saved)
+    network.link(:lessor(kind.lessor), kind.start, boxes.size, most - kind.cents_saved)
   }
 
   for lessor, quota in yard.quotas {
@@ -52,39 +61,87 @@ pub fn best_returns(yard: Yard, horizon: Horizon) -> Choice {
     network.link(:lessor(lessor), :sink, quota.room(), most)
   }
 
-  for pool, level in counted.levels { network.link(:pool(pool), after(pool), level.spare(), 0) }
+  var routes = Routes.of(counted, lows)
+  for node, outlet in routes.outlets { network.link(node, outlet.to, outlet.room, 0) }
 
   // The candidates' edges were added first.
   flows = network.cheapest_flows()
-  var ties = Map<Kind, Tie>(), spare = Map<Pool, Int>()
+  prices = prices_of(network.distances(flows), routes, most)
+  var ties = Map<Kind, Tie>()
   for edge, entry in candidates.entry_list() {
     (kind, boxes, flow) = (entry.key, entry.value, Int(flows[edge]))
-    edit tie = ties.get_or_insert(Kind { ..kind, pool: kind.pool?.in_whole_port() }, Tie {})
-    tie.boxes.extend(boxes)
+    start: Node = if kind.start is :pool(pool) { :pool(pool.in_whole_port()) } else { :sink }
+    edit tie = ties.get_or_insert(Kind { ..kind, start }, Tie {})
+    for at in boxes { tie.starts[at] = kind.start }
     tie.going.extend(boxes[..flow])
-    if kind.pool is some(pool) {
-      spare.get_or_insert(pool, counted.level(pool).spare()) -= flow
-    }
+    routes.send(kind.start, flow)
   }
 
-  Choice {
-    numbers: settle(ties, yard.empties, spare),
-    prices: prices_of(network.distances(flows), most),
+  Choice { numbers: settle(ties, yard.empties, routes), prices }
+}
+
+// Returns the lows of each depot and type that has a counted repair which bookings might spare.
+fn lows_for_repairs(yard: Yard, counted: Stock) -> Map<Pool, List<Low>> {
+  repairs = yard.empties.filter(
+    box => yard.repair_day(box) is not none and not yard.must_stay(box, counted)
+  )
+  if repairs.is_empty() or not yard.counts_expected { return Map() }
+
+  pools = Set.of(repairs.map(box => box.pool()))
+  var lows = counted.lows(yard.demands, yard.counted(yard.empties))
+  lows.retain((pool, _) => pools.has(pool))
+  lows
+}
+
+// Each pool and each low has one edge on toward the sink.
+data Outlet { to: Node, room: Int }
+type Routes { outlets: Map<Node, Outlet> = Map() }
+
+fn Routes.of(counted: Stock, lows: Map<Pool, List<Low>>) -> Routes {
+  var routes = Routes {}
+  for pool, level in counted.levels {
+    var from = Node.pool(pool), room = level.spare()
+    var to: Node = if pool.depot is none { :sink } else { :pool(pool.in_whole_port()) }
+    if lows.get(pool) is some(ahead) {
+      to = :sink
+      for low in ahead {
+        routes.outlets[from] = Outlet { to: :low(pool, low.day), room }
+        (from, room) = (:low(pool, low.day), low.in_hand)
+      }
+    }
+
+    routes.outlets[from] = Outlet { to, room }
+  }
+
+  routes
+}
+
+fn Routes.has_room(self, start: Node) -> Bool {
+  outlet = @outlets.get(start) else return true
+  outlet.room > 0 and @has_room(outlet.to)
+}
+
+// Takes room for that many boxes all the way to the sink, or gives it back if they're below zero.
+fn Routes.send(edit self, start: Node, boxes: Int) {
+  var node = copy start
+  while edit @outlets.get(node) is some(outlet) {
+    outlet.room -= boxes
+    node = outlet.to
   }
 }
 
-// Boxes that are alike but for their depots, by their positions among the yard's empties. The flow
-// says how many of them go, but it has no reason to prefer one depot.
-type Tie { boxes: List<Size> = [], going: List<Size> = [] }
+// Boxes that are alike but for where they start, by their positions among the yard's empties. The
+// flow says how many of them go, but it has no reason to prefer one depot or day.
+type Tie { starts: Map<Size, Node> = Map(), going: List<Size> = [] }
 
-// Returns the numbers of the boxes that go. `spare` is what each depot has left once those have.
-fn settle(take ties: Map<Kind, Tie>, empties: [Empty], take spare: Map<Pool, Int>) -> Set<Text> {
+// Returns the numbers of the boxes that go. `routes` has the room that's left once those have.
+fn settle(take ties: Map<Kind, Tie>, empties: [Empty], take routes: Routes) -> Set<Text> {
   // A move can free a spare box for another tie. Each is toward the front, so they come to an end.
   var has_moved = true
   while has_moved {
     has_moved = false
-    for kind, edit tie in ties {
-      if kind.pool is not none and tie.move_to_first(empties, edit spare) { has_moved = true }
+    for _, edit tie in ties {
+      if tie.move_to_first(edit routes) { has_moved = true }
     }
   }
 
@@ -92,32 +149,29 @@ fn settle(take ties: Map<Kind, Tie>, empties: [Empty], take spare: Map<Pool, Int
 }
 
 // Sends as many as before, but the first that their depots can spare. Returns whether any is new.
-fn Tie.move_to_first(edit self, empties: [Empty], edit spare: Map<Pool, Int>) -> Bool {
+fn Tie.move_to_first(edit self, edit routes: Routes) -> Bool {
   before = replace(edit @going, []).sorted()
-  for at in before { spare[empties[at].pool()] += 1 }
-  for at in @boxes.sorted() {
+  for at in before { routes.send(@starts[at], -1) }
+  for at in @starts.keys().sorted() {
     if @going.size == before.size { break }
-    edit left = spare[empties[at].pool()]
-    if left == 0 { continue }
-    left -= 1
+    if not routes.has_room(@starts[at]) { continue }
+    routes.send(@starts[at], 1)
     @going.push(at)
   }
 
   @going != before
 }
 
-fn after(pool: Pool) -> Node {
-  if pool.depot is none { :sink } else { :pool(pool.in_whole_port()) }
-}
-
 // A limit's price is what another unit of it would save. For a quota, that's how much less it costs
 // to go from its lessor to the sink than by lapsing, which costs `most`.
-fn prices_of(distances: Map<Node, Int>, most: Int) -> Prices {
+fn prices_of(distances: Map<Node, Int>, routes: Routes, most: Int) -> Prices {
   var prices = Map<Limit, Size>()
   for node, distance in distances {
     match node {
       :lessor(lessor) => prices[:quota(lessor)] = max(most - (distances[:sink] - distance), 0)
-      :pool(pool) => prices[:spare(pool)] = max(distances[after(pool)] - distance, 0)
+      :pool(pool) => prices[:spare(pool)] = max(distances[routes.outlets[node].to] - distance, 0)
+      :low(pool, day) =>
+        prices[:in_hand(pool, day)] = max(distances[routes.outlets[node].to] - distance, 0)
       :source | :sink => {}
     }
   }
@@ -126,7 +180,12 @@ fn prices_of(distances: Map<Node, Int>, most: Int) -> Prices {
 }
 
 // The positions of the boxes that could go back, and that are worth it.
-fn candidates_by_kind(yard: Yard, counted: Stock, horizon: Horizon) -> Map<Kind, List<Size>> {
+fn candidates_by_kind(
+  yard: Yard,
+  counted: Stock,
+  lows: Map<Pool, List<Low>>,
+  horizon: Horizon,
+) -> Map<Kind, List<Size>> {
   var candidates = Map<Kind, List<Size>>()
   for at, box in yard.empties {
     quota = yard.quotas.get(box.lessor) else continue
@@ -134,15 +193,21 @@ fn candidates_by_kind(yard: Yard, counted: Stock, horizon: Horizon) -> Map<Kind,
     if saved <= 0 or box.hire.minimum_days_left(yard.today) > 0 { continue }
     if yard.must_stay(box, counted) { continue }
 
-    pool = if box.repair_cost is none { some(box.pool()) } else { none }
-    kind = Kind { lessor: box.lessor, pool, cents_saved: saved.units }
+    kind = Kind { lessor: box.lessor, start: start_of(yard, box, lows), cents_saved: saved.units }
     candidates.get_or_insert(kind, []).push(at)
   }
 
   candidates
 }
 
-type Node = source | sink | lessor(Text) | pool(Pool)
+fn start_of(yard: Yard, box: Empty, lows: Map<Pool, List<Low>>) -> Node {
+  if box.repair_cost is none { return :pool(box.pool()) }
+  ahead = lows.get(box.pool()) else return :sink
+  low = ahead.first_where(each => yard.is_sound_by(box, each.day)) else return :sink
+  :low(box.pool(), low.day)
+}
+
+type Node = source | sink | lessor(Text) | pool(Pool) | low(Pool, Date)
 
 type Network {
   numbers: Map<Node, Size> = Map(),

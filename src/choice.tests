@@ -1,6 +1,6 @@
 import random
 import ./ceiling
-import ./samples { a_demand, a_quota, a_yard, an_empty, an_expected, in_days }
+import ./samples { a_demand, a_quota, a_repair, a_yard, an_empty, an_expected, in_days }
 import ./stock { Demand }
 import ./terms { BoxType, Charge }
 
@@ -56,12 +56,22 @@ test "settling one lessor's tie can free the spare box that another's was waitin
   ties = Map.of(
     [0, 1],
     at => (
-      Kind { lessor: empties[at].lessor, pool: empties[at].pool().in_whole_port(), cents_saved: 1 },
-      Tie { boxes: [at, at + 2], going: [at + 2] },
+      Kind {
+        lessor: empties[at].lessor,
+        start: :pool(empties[at].pool().in_whole_port()),
+        cents_saved: 1,
+      },
+      Tie {
+        starts: Map.of([at, at + 2], each => (Size(each), Node.pool(empties[each].pool()))),
+        going: [at + 2],
+      },
     ),
   )
-  spare = Map.of(empties, box => (box.pool(), if box.depot == "NORTH" { 1 } else { 0 }))
-  expect settle(ties, empties, spare).keys() == ["acme first", "bolt first"]
+  outlets = Map.of(
+    empties,
+    box => (Node.pool(box.pool()), Outlet { to: :sink, room: Int(box.depot == "NORTH") }),
+  )
+  expect settle(ties, empties, Routes { outlets }).keys() == ["acme first", "bolt first"]
 }
 
 test "nothing goes from an empty port, or without room in a quota" {
@@ -69,6 +79,33 @@ test "nothing goes from an empty port, or without room in a quota" {
   expect best_of(a_yard([], [], [a_quota("ACME", 1)])) == ""
   expect best_of(a_yard([an_empty("a")], [], [])) == ""
   expect best_of(a_yard([an_empty("a")], [], [overdrawn])) == ""
+}
+
+test "a repair or the sound box that it frees may go, whichever saves more, but not both" {
+  for (cents, best) in [(100, "sound"), (200, "dented")] {
+    empties: List<Empty> = [an_empty("sound"), a_repair("dented", 5, daily_rent: Usd.units(cents))]
+    expect best_of(a_yard(empties, [a_demand("EAST", 1)], [a_quota("ACME", 9)])) == best
+  }
+}
+
+test "a repair that no booking needs goes like any damaged box, unless a depot is short" {
+  empties: List<Empty> = [an_empty("a"), an_empty("b"), a_repair("dented", each(5, 20))]
+  quotas = [a_quota("ACME", 9)]
+  expect best_of(a_yard(empties, [], quotas)) == "a b dented"
+  expect best_of(a_yard(empties, [a_demand("EAST", 1, due_in: 4)], quotas)) == "a dented"
+  expect best_of(a_yard(empties, [a_demand("WEST", 1, due_in: 4)], quotas)) == "a"
+}
+
+test "of damaged boxes that are alike, the first that bookings can spare goes" {
+  empties: List<Empty> = [
+    a_repair("needed", 1),
+    a_repair("spare", 3),
+    an_empty("plain", repair_cost: 5.00),
+    a_repair("last", 9),
+  ]
+  demands = [a_demand("EAST", 1, due_in: 2)]
+  expect best_of(a_yard(empties, demands, [a_quota("ACME", 1)])) == "spare"
+  expect best_of(a_yard(empties, demands, [a_quota("ACME", 2)])) == "plain spare"
 }
 
 // ## A plain model, which tries every list
@@ -114,21 +151,34 @@ fn expect_boxes(edit yard: Yard, edit rng: random.Rng) {
   }
 }
 
-// Gives each booked box of the pool an expected one of its own, or else one that's staying.
+// Damages about half of the sound boxes, and gives most damaged ones a day, which may have passed.
+fn expect_repairs(edit yard: Yard, edit rng: random.Rng) {
+  for edit box in yard.empties {
+    if box.repair_cost is none and rng.below(2) == 0 {
+      box.repair_cost = Charge(Usd.units(rng.below(2) * 500))
+    }
+
+    if box.repair_cost is not none and rng.below(8) > 0 { box.ready_on = in_days(rng.below(7) - 1) }
+  }
+}
+
+// Gives each booked box of the pool an expected one of its own, or else a sound one that's staying.
 fn fills_bookings(
   yard: Yard,
   staying: [Empty],
   box_type: BoxType,
   is_here: fn(Text) -> Bool,
 ) -> Bool {
-  var in_stock = staying.count(box => box.box_type == box_type and is_here(box.depot))
-  var coming = yard.expected.filter(
-    box => box.box_type == box_type and is_here(box.depot) and not box.is_damaged
-  )
+  here = staying.filter(box => box.box_type == box_type and is_here(box.depot))
+  var in_stock = here.count(box => box.repair_cost is none)
+  var coming = yard.expected
+      .filter(box => box.box_type == box_type and is_here(box.depot) and not box.is_damaged)
+      .map(box => box.ready_on)
+    + here.filter_map(box => box.ready_on)
   for demand in yard.demands.sorted_by(demand => demand.due_on) {
     if demand.box_type != box_type or not is_here(demand.depot) { continue }
     for _ in 0..demand.boxes {
-      match coming.find_where(box => yard.today <= box.ready_on <= demand.due_on) {
+      match coming.find_where(ready_on => yard.today <= ready_on <= demand.due_on) {
         some(at) => _ = coming.remove(at)
         none => in_stock -= 1
       }
@@ -140,7 +190,7 @@ fn fills_bookings(
 
 // Returns what returning `going` saves over 10 days, or none if the spec forbids it.
 fn model_saving(yard: Yard, going: [Empty]) -> Usd? {
-  staying = yard.empties.filter(box => not going.has(box) and box.repair_cost is none)
+  staying = yard.empties.filter(box => not going.has(box))
   var total: Usd = 0
   for box in going {
     if box.hire.minimum_days > 59 { return none }
@@ -150,6 +200,13 @@ fn model_saving(yard: Yard, going: [Empty]) -> Usd? {
 
     if not fills_bookings(yard, staying, box.box_type, _ => true) { return none }
     if not fills_bookings(yard, staying, box.box_type, depot => depot == box.depot) { return none }
+    if box.ready_on is some(day) and day >= yard.today {
+      for demand in yard.demands {
+        if not fills_bookings(yard, yard.empties, box.box_type, depot => depot == demand.depot) {
+          return none
+        }
+      }
+    }
 
     total += box.hire.daily_rent * 10 - quota.return_fee - (box.repair_cost else 0)
   }
@@ -159,10 +216,11 @@ fn model_saving(yard: Yard, going: [Empty]) -> Usd? {
 
 test "no allowed list saves more than the one that's chosen" {
   var rng = random.new(2027), with_several = 0
-  are_any_expected = each(false, true)
+  (are_any_expected, are_any_repairs) = each((false, false), (true, false), (true, true))
   for _ in 0..3_000 {
     var yard = random_yard(edit rng)
     if are_any_expected { expect_boxes(edit yard, edit rng) }
+    if are_any_repairs { expect_repairs(edit yard, edit rng) }
     var most: Usd = 0
     for mask in 0..(1 << yard.empties.size) {
       var going = List<Empty>()
@@ -246,11 +304,13 @@ test "in a large port, the chosen list is allowed, reaches the ceiling and keeps
   is_dear: Bool,
   horizon: Horizon,
   are_any_expected: Bool,
+  are_any_repairs: Bool,
 ) {
   var rng = random.new(seed)
   for _ in 0..5 {
     var yard = large_yard(edit rng, depots, lessors, is_dear)
     if are_any_expected { expect_boxes(edit yard, edit rng) }
+    if are_any_repairs { expect_repairs(edit yard, edit rng) }
     Choice { numbers, prices } = best_returns(yard, horizon)
     expect yard.objection(numbers) is none
 

@@ -352,6 +352,19 @@ test "a repair that's cheap enough to return isn't sent back beside the sound bo
   })
 }
 
+test "a repair that bookings can do without may be ordered back, and then stops counting" {
+  with_january(() => {
+    make_two_damaged(10.00)
+    make_expected("EAST", [4, 5], "2027-01-20")
+    expect manager().get("/plan?count_expected=false").json_at("saving") == "80.00"
+    _ = created(post_order([1, 4]))
+    expect stock("sound damaged expected needed spare") == "2 1 1 2 0"
+    expect proposed() == 0 and concerns() == []
+    go_to("2027-01-21")
+    expect late() == "45"
+  })
+}
+
 test "a damaged box that's ordered back covers no booking until its order is canceled" {
   with_january(() => {
     make_two_damaged(10.00)

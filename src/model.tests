@@ -198,10 +198,8 @@ pub fn Line.may_order(self, going: [Container]) -> Bool {
     depot = box.depot else return false
     if not after.empties([depot]).has(box) { return false }
     if time.days_between(box.hired_on, @today) < box.lease.minimum_days { return false }
-    if box.expected is some(expected)
-        and expected.ready_on >= @today
-        and not @due_days(depots_of(depot.port), box.lease.kind).is_empty() {
-      return false
+    if box.expected is some(expected) and expected.ready_on >= @today {
+      if depots_of(depot.port).any(other => @is_short(other, box.lease.kind)) { return false }
     }
 
     after.returns.push(Return { id: 0, box, depot, ordered_on: @today })

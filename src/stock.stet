@@ -33,6 +33,21 @@ pub data Pool { depot: Text?, box_type: BoxType }
 pub fn Empty.pool(self) -> Pool { Pool { depot: @depot, box_type: @box_type } }
 pub fn Pool.in_whole_port(self) -> Pool { Pool { depot: none, box_type: @box_type } }
 
+pub fn Pool.has(self, depot: Str, box_type: BoxType) -> Bool {
+  @box_type == box_type and (@depot else depot) == depot
+}
+
+// Returns the boxes that are due by that day, less the counted boxes that are ready by then.
+pub fn Pool.gap(self, demands: [Demand], counted: [Expected], day: Date) -> Int {
+  claim result == gap_on(self, demands, counted, day)
+
+  due = demands.sum(demand => {
+    if demand.due_on <= day and @has(demand.depot, demand.box_type) { demand.boxes } else { 0 }
+  })
+
+  due - counted.count(box => box.ready_on <= day and @has(box.depot, box.box_type))
+}
+
 // A damaged box can't fill a booking until it's repaired, so it may be `expected` but not `sound`.
 pub data Level {
   sound: Int = 0,
@@ -112,6 +127,10 @@ pub fn Stock.level(self, pool: Pool) -> Level { @levels.get(pool) else Level {} 
 // Whether a depot lacks boxes of the pool's type for its bookings, or its whole port does.
 pub fn Stock.is_short_of(self, pool: Pool) -> Bool {
   @level(pool).short() > 0 or @level(pool.in_whole_port()).short() > 0
+}
+
+pub fn Stock.is_short_anywhere(self, box_type: BoxType) -> Bool {
+  @levels.any((pool, level) => pool.box_type == box_type and level.short() > 0)
 }
 
 pub fn Stock.of(empties: [Empty], demands: [Demand], counted: [Expected]) -> Stock {
@@ -213,6 +232,26 @@ fn Stock.enter(edit self, pool: Pool, entry: Entry) {
   level.expected += entry.expected
   level.needed = max(level.needed, level.booked - level.expected)
   if level.short_on is none and level.short() > 0 { level.short_on = entry.day }
+}
+
+// A due day that leaves a depot with fewer boxes in hand than any later one does.
+pub data Low { day: Date, in_hand: Int }
+
+// Returns each depot's lows, in order of day. `demands` and `counted` are those of this stock.
+pub fn Stock.lows(self, demands: [Demand], counted: [Expected]) -> Map<Pool, List<Low>> {
+  var in_hand = Map<Pool, Int>(), by_pool = Map<Pool, List<Low>>()
+  for entry in timeline(demands, counted) {
+    pool = Pool { depot: entry.depot, box_type: entry.box_type }
+    edit boxes = in_hand.get_or_insert(pool, @level(pool).sound)
+    boxes += entry.expected - entry.booked
+    if entry.booked == 0 { continue }
+
+    edit lows = by_pool.get_or_insert(pool, [])
+    while lows.last() is some(last) and last.in_hand >= boxes { _ = lows.pop() }
+    lows.push(Low { day: entry.day, in_hand: boxes })
+  }
+
+  by_pool
 }
 
 // ## What `needed` means

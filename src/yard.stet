@@ -1,7 +1,8 @@
 // The one check of whether some boxes may go back together. Every plan and every order passes it.
 import time { Date }
 import ./stock {
-  Demand, Empty, Expected, Pool, Stock, due_by, needed_in, no_gap_is_wider, ready_by, sound_in,
+  Demand, Empty, Expected, Pool, Stock, due_by, gap_on, is_in, needed_in, no_gap_is_wider, ready_by,
+  sound_in,
 }
 import ./terms { BoxCount, Charge }
 
@@ -30,8 +31,14 @@ pub fn Yard.repair_day(self, box: Empty) -> Date? {
   if box.repair_cost is none or time.days_between(day, @today) > 0 { none } else { day }
 }
 
+// Whether an empty counts toward the bookings that are due on that day.
+pub fn Yard.is_sound_by(self, box: Empty, day: Date) -> Bool {
+  box.repair_cost is none
+    or @counts_expected and @repair_day(box) is some(ready_on) and ready_on <= day
+}
+
 // Returns the expected boxes that count if just these empties stay.
-fn Yard.counted(self, staying: [Empty]) -> List<Expected> {
+pub fn Yard.counted(self, staying: [Empty]) -> List<Expected> {
   claim result == counted_with(self, staying)
 
   if not @counts_expected { return [] }
@@ -96,10 +103,26 @@ pub spec fn must_keep(yard: Yard, pool: Pool) -> Int {
   needed_in(pool, yard.demands, counted_in(yard))
 }
 
+// The empty is in the pool, and is sound or counted as repaired by that day.
+pub spec fn can_fill(yard: Yard, box: Empty, pool: Pool, day: Date) -> Bool {
+  is_repaired = yard.counts_expected
+    and awaits_repair(yard, box)
+    and box.ready_on is some(ready_on)
+    and ready_on.day_number() <= day.day_number()
+  is_in(pool, box.depot, box.box_type) and (box.repair_cost is none or is_repaired)
+}
+
+pub spec fn in_hand_on(yard: Yard, staying: [Empty], pool: Pool, day: Date) -> Int {
+  sound_in(pool, staying) - gap_on(pool, yard.demands, counted_with(yard, staying), day)
+}
+
+pub spec fn is_short_with(yard: Yard, staying: [Empty], pool: Pool) -> Bool {
+  sound_in(pool, staying) < needed_in(pool, yard.demands, counted_with(yard, staying))
+}
+
 // The sound boxes that stay are enough for the bookings that no expected box covers.
 pub spec fn stays_covered(yard: Yard, chosen: Set<Text>, pool: Pool) -> Bool {
-  staying = yard.empties.filter(box => not chosen.has(box.number))
-  sound_in(pool, staying) >= needed_in(pool, yard.demands, counted_with(yard, staying))
+  not is_short_with(yard, yard.empties.filter(box => not chosen.has(box.number)), pool)
 }
 
 pub spec fn is_within_quota(yard: Yard, chosen: Set<Text>, lessor: Text) -> Bool {
@@ -107,14 +130,15 @@ pub spec fn is_within_quota(yard: Yard, chosen: Set<Text>, lessor: Text) -> Bool
   yard.quotas.get(lessor) is some(quota) and quota.accepted + quota.ordered + going <= quota.boxes
 }
 
-pub spec fn is_held(yard: Yard, box: Empty) -> Bool {
-  in_port = Pool { depot: none, box_type: box.box_type }
-  awaits_repair(yard, box) and stock.booked_in(in_port, yard.demands) > 0
+pub spec fn is_held(yard: Yard, staying: [Empty], box: Empty) -> Bool {
+  awaits_repair(yard, box) and any pool: Pool {
+    pool.box_type == box.box_type and is_short_with(yard, staying, pool)
+  }
 }
 
 pub spec fn may_go(yard: Yard, chosen: Set<Text>, box: Empty) -> Bool {
   has_served_minimum(yard, box)
-    and not is_held(yard, box)
+    and not is_held(yard, yard.empties.filter(other => not chosen.has(other.number)), box)
     and stays_covered(yard, chosen, Pool { depot: box.depot, box_type: box.box_type })
     and stays_covered(yard, chosen, Pool { depot: none, box_type: box.box_type })
     and is_within_quota(yard, chosen, box.lessor)
@@ -158,11 +182,12 @@ fn Yard.count_by_lessor(self, chosen: Set<Text>) -> Map<Text, Int> {
   counts
 }
 
-// A damaged box stays too while bookings are short, since it could be repaired for them. So does
-// one whose repair they may be counting on.
+// A damaged box stays too while bookings are short, since it could be repaired for them. One that's
+// expected stays if any depot is short. It would then be weighed day by day against both its own
+// depot's bookings and the port's, and no flow finds the best list under both.
 pub fn Yard.must_stay(self, box: Empty, counted: Stock) -> Bool {
   counted.is_short_of(box.pool())
-    or @repair_day(box) is not none and counted.level(box.pool().in_whole_port()).booked > 0
+    or @repair_day(box) is not none and counted.is_short_anywhere(box.box_type)
 }
 
 // `staying` is the stock without the box, and `going` counts it among its lessor's.
