@@ -214,6 +214,20 @@ fn model_saving(yard: Yard, going: [Empty]) -> Usd? {
   total
 }
 
+// No damaged box goes if a like one that's listed earlier could go in its place.
+fn expect_damaged_ties_go_to_the_first(yard: Yard, chosen: Set<Text>) {
+  going = yard.empties.filter(box => chosen.has(box.number))
+  damaged = yard.empties.filter(box => box.repair_cost is not none)
+  for at, kept in damaged {
+    if going.has(kept) { continue }
+    for box in damaged[at + 1..] {
+      if not going.has(box) or box.lessor != kept.lessor { continue }
+      swapped = going.filter(other => other != box) + [kept]
+      expect model_saving(yard, swapped) != model_saving(yard, going)
+    }
+  }
+}
+
 test "no allowed list saves more than the one that's chosen" {
   var rng = random.new(2027), with_several = 0
   (are_any_expected, are_any_repairs) = each((false, false), (true, false), (true, true))
@@ -235,6 +249,7 @@ test "no allowed list saves more than the one that's chosen" {
     expect ceiling.most_saved(yard, 10, prices) == most.units
     expect model_saving(yard, yard.empties.filter(box => chosen.has(box.number))) == most
     expect yard.objection(chosen) is none
+    expect_damaged_ties_go_to_the_first(yard, chosen)
     if chosen.size >= 2 { with_several += 1 }
   }
 
@@ -293,6 +308,33 @@ fn expect_ties_go_to_the_first(yard: Yard, chosen: Set<Text>) {
       }
     }
   }
+}
+
+// No depot is short, so any repair might go, and each has bookings on many days.
+test "in a port that relies on repairs, the chosen list is allowed and reaches the ceiling" {
+  var rng = random.new(2027), with_a_days_price = 0
+  for _ in 0..200 {
+    var yard = large_yard(edit rng, 1 + rng.below(4), 1 + rng.below(4), rng.below(2) == 0)
+    expect_repairs(edit yard, edit rng)
+    yard.demands = yard.empties.filter_map(box => {
+      day = if box.repair_cost is none { yard.today } else { try yard.repair_day(box) }
+      if rng.below(3) == 0 { return none }
+      due_in = time.days_between(yard.today, day) + rng.below(3)
+      a_demand(box.depot, 1, box.box_type, due_in)
+    })
+
+    Choice { numbers, prices } = best_returns(yard, 3_650)
+    expect yard.objection(numbers) is none
+    going = yard.empties.filter(box => numbers.has(box.number))
+    expect going.sum(box => saving(box, yard.quotas[box.lessor], 3_650).units)
+      == ceiling.most_saved(yard, 3_650, prices)
+    expect_ties_go_to_the_first(yard, numbers)
+    if prices.any((limit, cents) => limit is :in_hand(_, _) and cents > 0) {
+      with_a_days_price += 1
+    }
+  }
+
+  expect with_a_days_price >= 50
 }
 
 // The ceiling is proved, so a list that reaches it is the best. One that didn't would fail the

@@ -115,6 +115,7 @@ fn History.handle(edit self, serial: Int, event: Event) {
   if @agrees(event.name, reply, box.depot == some(depot) and is_possible) {
     if box.expected is not none and not box.is_laden { @seen.add("an expected empty {event}") }
     @line.boxes[serial] = changed
+    if event is :damaged and not @one_in(3) { @send_expected([changed]) }
   }
 }
 
@@ -127,6 +128,10 @@ fn History.expect_some(edit self) {
 
   @rng.shuffle(edit boxes)
   boxes.truncate(@pick([1, 1, 2]))
+  @send_expected(boxes)
+}
+
+fn History.send_expected(edit self, boxes: [Container]) {
   (first, elsewhere) = (boxes.first() else return, @some_depot())
   depot = if @one_in(8) { elsewhere } else { first.depot else elsewhere }
   are_fit = boxes.all(box => {
@@ -260,6 +265,7 @@ fn History.order(edit self, going: [Container]) {
     expect reply.text_at("returns.{at}.number") == box_number(box.serial)
     depot = box.depot else panic("an ordered box is in a depot")
     id = reply.int_at("returns.{at}.id")
+    if box.expected is not none { @seen.add("an expected empty is ordered back") }
     @line.returns.push(Return { id, box, depot, ordered_on: @line.today })
   }
 
@@ -574,6 +580,15 @@ fn History.note_advice(edit self, plans: json.Doc) {
 
     if plan.at("free_later").items().count() > 0 { @seen.add("a box that's free later") }
     if plan.at("late").items().count() > 1 { @seen.add("two late boxes") }
+
+    var unrepaired = copy @line
+    for edit box in unrepaired.boxes {
+      if box.repair_cost is not none { box.expected = none }
+    }
+
+    if not unrepaired.may_order(proposed_in(unrepaired, plan)) {
+      @seen.add("a return that relies on a repair")
+    }
   }
 }
 
@@ -583,6 +598,7 @@ fn History.plan_without_expected(edit self, usual: json.Doc) {
   staked = cents_at(usual.root(), "saving") - cents_at(plans.root(), "saving")
   expect staked >= 0
   if staked > 0 { @seen.add("a return that relies on an expected box") }
+  for plan in plans.at("ports").items() { expect @line.may_order(proposed_in(@line, plan)) }
 }
 
 fn History.play(edit self, steps: Int) {
@@ -628,6 +644,8 @@ const outcomes: List<Text> = [
   "an expected empty left",
   "an expected empty repaired",
   "a return that relies on an expected box",
+  "a return that relies on a repair",
+  "an expected empty is ordered back",
   "two late boxes",
   "rebook ok",
   "collected ok",
@@ -662,7 +680,7 @@ test "a long history meets the successes and refusals that matter" {
   set_time_limit(10m)
   with_server(() => {
     var history = History.begin(2027)
-    for _ in 0..20 {
+    for _ in 0..40 {
       history.play(100)
       if outcomes.all(outcome => history.seen.has(outcome)) { break }
     }

@@ -115,3 +115,32 @@ test "a box that arrives at one depot as another expects it is recorded, and isn
     expect box.text_at("depot") == "WEST" and not box.contains("expected_at")
   })
 }
+
+test "a repair and the sound box that it frees aren't both ordered back" {
+  with_server(() => {
+    make_two_empties(2)
+    scene.damage(2, 5.00)
+    scene.make_expected("EAST", [2], "2027-03-09")
+    scene.make_booking("B1", "EAST", 1)
+    _ = first_wins(() => post_order([1]), () => post_order([2]))
+    expect returns_that_are("ordered") == 1
+    expect manager().get("/ports/NLRTM/stock").int_at("depots.0.short") == 0
+  })
+}
+
+test "a box that's repaired as it's given a day ends up sound, and not expected" {
+  with_server(() => {
+    make_line()
+    make_empty(1, "CHEAP", "EAST")
+    scene.damage(1, 200.00)
+    statuses = simulate(only: [], () => tasks.map_index(2, at => {
+      if at == 0 { return post_event(manager(), "EAST", 1, "repaired").status() }
+      post_expected(manager(), "EAST", [1], "2027-03-09").status()
+    }))
+
+    expect statuses is [200, 200 | 409]
+    stock = manager().get("/ports/NLRTM/stock")
+    expect stock.int_at("depots.0.sound") == 1 and stock.int_at("depots.0.expected") == 0
+    expect not manager().get("/containers/BOXU0000001").contains("expected_at")
+  })
+}
