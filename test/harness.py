@@ -3,6 +3,7 @@ import contextlib
 import datetime
 import json
 import os
+import statistics
 import subprocess
 import time
 import urllib.error
@@ -35,6 +36,27 @@ insert into container (number, lease, hired_on, depot, is_laden, repair_cost)
     false, case when random() < 0.1 then round(random()::numeric * 300, 2) end
   from generate_series(1, {BOXES}) n;
 analyze container, booking, quota, lease, depot;
+"""
+
+# The yardstick is the plan with every box empty, which proposes about as many. The margin is
+# old_fleet.py's, since a busy machine can triple the time of the very same plan.
+PLANS_ALLOWED = 6
+
+# Counts the days on which a depot that's returning a type of box would have too few of it.
+SHORT_DAYS = """
+with typed as materialized (
+  select container.*, box_type, hand_back.id is not null as is_going
+  from container join lease on lease.code = lease left join hand_back on container.id = container_id),
+change as (
+  select depot, box_type, date '-infinity' as day, 1 as boxes from typed
+    where not is_laden and not is_going and repair_cost is null
+  union all select expected_at, box_type, ready_on, 1 from typed
+    where expected_at is not null and (repair_cost is null or not is_laden and not is_going)
+  union all select depot, box_type, due_on, -boxes from booking)
+select count(*) from (
+  select depot, box_type, sum(boxes) over (partition by depot, box_type order by day) as in_stock
+  from change) running
+where in_stock < 0 and (depot, box_type) in (select depot, box_type from typed where is_going)
 """
 
 
@@ -76,3 +98,22 @@ def server():
     finally:
         program.terminate()
         program.wait()
+
+
+def time_plan(when):
+    seconds = []
+    for _ in range(5):
+        began = time.monotonic()
+        plan = call("GET", "/plan")
+        seconds.append(time.monotonic() - began)
+    print(f"the plan {when}: {statistics.median(seconds):.2f} s", flush=True)
+    return plan, statistics.median(seconds)
+
+
+def order_all(plan):
+    """Orders the whole plan, and checks that it leaves no depot short."""
+    numbers = [box["number"] for port in plan["ports"] for box in port["returns"]]
+    for at in range(0, len(numbers), 4_000):
+        call("POST", "/returns", {"containers": numbers[at : at + 4_000]})
+    sql("analyze hand_back")
+    assert sql(SHORT_DAYS) == "0"
