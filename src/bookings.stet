@@ -104,6 +104,9 @@ table Misfit       | reason: Literal {
 }
 
 fn Booking.misfit(self, depot: Str, box: Container) -> Misfit? {
+  // A box isn't collected until its repair is recorded, whatever day that was expected on.
+  claim if box.repair_cost is not none { result is not none }
+
   if @depot != depot { return :booked_elsewhere }
   if @status is not :confirmed { return :not_confirmed }
   if @collected >= @boxes { return :booking_filled }

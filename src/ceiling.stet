@@ -9,8 +9,9 @@ import time { Date }
 import ./choice { Horizon }
 import ./stock { Empty, Expected, Pool, Stock, is_in, sound_in }
 import ./yard {
-  Yard, can_fill, counted_in, in_hand_on, has_served_minimum, is_allowed, is_held, must_keep,
-  no_booking_loses_a_box, no_lessor_gets_too_many, only_spare_boxes_go,
+  Yard, can_fill, counted_in, in_hand_on, has_served_minimum, is_allowed, is_held, is_short_with,
+  must_keep, no_booking_loses_a_box, no_empty_counts_twice, no_lessor_gets_too_many,
+  returns_end_no_shortage, only_spare_boxes_go,
 }
 
 // Something that returns use up: a lessor's quota, a pool's spare boxes, or those that it would
@@ -46,6 +47,8 @@ pub fn most_saved(yard: Yard, horizon: Horizon, prices: Prices) -> Int {
   worth = priced.sum(price => price.value * units_left(yard, counted, expected, price.key))
   daily = priced.filter(price => price.key is :in_hand(_, _))
   left_over = yard.empties.sum(box => left_after_paying(yard, counted, box, horizon, prices, daily))
+  prove is_stock_of(counted, yard)
+  prove daily == daily_prices(prices)
   prove worth == worth_of_limits(yard, prices)
   prove left_over == yard.empties.sum(box => surplus(yard, box, horizon, prices))
   prove every chosen: Set<Text> {
@@ -77,28 +80,33 @@ fn left_after_paying(
   prices: Prices,
   daily: [MapEntry<Limit, Size>],
 ) -> Int {
-  claim if is_stock_of(counted, yard)
-      and daily
-        == prices.entry_list().filter(price => price.value > 0 and price.key is :in_hand(_, _)) {
+  claim if is_stock_of(counted, yard) and daily == daily_prices(prices) {
     result == surplus(yard, box, horizon, prices)
   }
 
   quota = yard.quotas.get(box.lessor) else return 0
-  pool = box.pool()
   if box.hire.minimum_days_left(yard.today) > 0 or yard.must_stay(box, counted) { return 0 }
+  max(choice.saving(box, quota, horizon).units - paid_by(yard, box, prices, daily), 0)
+}
 
+// `daily` has the prices of boxes in hand, which can't be looked up by the box.
+fn paid_by(yard: Yard, box: Empty, prices: Prices, daily: [MapEntry<Limit, Size>]) -> Int {
+  claim if daily == daily_prices(prices) { result == toll(yard, box, prices) }
+
+  pool = box.pool()
   var paid: Int = prices.get(:quota(box.lessor)) else 0
   if box.repair_cost is none {
     paid += (prices.get(:spare(pool)) else 0) + (prices.get(:spare(pool.in_whole_port())) else 0)
   }
 
-  paid += daily.sum(price => {
-    :in_hand(priced, day) = price.key else return 0
-    if priced.has(box.depot, box.box_type) and yard.is_sound_by(box, day) { price.value } else { 0 }
-  })
+  proof toll_by_kind_of_limit(yard, box, prices)
+  paid + daily.sum(price => if is_in_hand(yard, box, price.key) { price.value } else { 0 })
+}
 
-  proof toll_is_three_prices(yard, box, prices)
-  max(choice.saving(box, quota, horizon).units - paid, 0)
+fn is_in_hand(yard: Yard, box: Empty, limit: Limit) -> Bool {
+  claim result == (limit is :in_hand(_, _) and draws_on(yard, box, limit))
+
+  limit is :in_hand(pool, day) and pool.has(box.depot, box.box_type) and yard.is_sound_by(box, day)
 }
 
 // ## Why it's a ceiling
@@ -108,6 +116,10 @@ spec fn is_stock_of(counted: Stock, yard: Yard) -> Bool {
     counted.level(pool).sound == sound_in(pool, yard.empties)
       and counted.level(pool).needed == must_keep(yard, pool)
   }
+}
+
+spec fn daily_prices(prices: Prices) -> [MapEntry<Limit, Size>] {
+  prices.entry_list().filter(price => price.value > 0).filter(price => price.key is :in_hand(_, _))
 }
 
 spec fn draws_on(yard: Yard, box: Empty, limit: Limit) -> Bool {
@@ -170,13 +182,20 @@ proof fn price_is_listed_once(prices: Prices, limit: Limit) {
     == (prices.get(limit) else 0)
 }
 
-proof fn toll_is_three_prices(yard: Yard, box: Empty, prices: Prices) {
+proof fn toll_by_kind_of_limit(yard: Yard, box: Empty, prices: Prices) {
   spec here = Limit.spare(Pool { depot: box.depot, box_type: box.box_type })
   spec in_port = Limit.spare(Pool { depot: none, box_type: box.box_type })
   spec for_spare = (prices.get(here) else 0) + (prices.get(in_port) else 0)
   spec for_quota = prices.get(:quota(box.lessor)) else 0
+  spec for_days = prices.entry_list()
+    .sum(price => if price.key is :in_hand(_, _) and draws_on(yard, box, price.key) {
+      price.value
+    } else {
+      0
+    })
+
   claim toll(yard, box, prices)
-    == if box.repair_cost is none { for_quota + for_spare } else { for_quota }
+    == for_quota + for_days + if box.repair_cost is none { for_spare } else { 0 }
 
   price_is_listed_once(prices, :quota(box.lessor))
   price_is_listed_once(prices, here)
@@ -190,7 +209,11 @@ proof fn no_limit_is_overdrawn(yard: Yard, chosen: Set<Text>, limit: Limit) {
   match limit {
     :quota(lessor) => no_lessor_gets_too_many(yard, chosen, lessor)
     :spare(pool) => only_spare_boxes_go(yard, chosen, pool)
-    :in_hand(pool, day) => no_booking_loses_a_box(yard, chosen, pool, day)
+    :in_hand(pool, day) => {
+      no_booking_loses_a_box(yard, chosen, pool, day)
+      no_empty_counts_twice(yard, yard.empties, pool, day)
+      no_empty_counts_twice(yard, yard.empties.filter(box => not chosen.has(box.number)), pool, day)
+    }
   }
 }
 
@@ -223,6 +246,13 @@ proof fn no_list_saves_more(yard: Yard, chosen: Set<Text>, horizon: Horizon, pri
     <= worth_of_limits(yard, prices) + yard.empties.sum(box => surplus(yard, box, horizon, prices))
 
   tolls_fit_worth(yard, chosen, prices)
+  spec staying = yard.empties.filter(box => not chosen.has(box.number))
+  prove every pool: Pool {
+    if is_short_with(yard, yard.empties, pool) { is_short_with(yard, staying, pool) }
+  } by {
+    returns_end_no_shortage(yard, chosen, pool)
+  }
+
   prove every box in yard.empties {
     if chosen.has(box.number) { is_free(yard, box) }
   }

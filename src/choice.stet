@@ -117,8 +117,13 @@ fn Routes.of(counted: Stock, lows: Map<Pool, List<Low>>) -> Routes {
 }
 
 fn Routes.has_room(self, start: Node) -> Bool {
-  outlet = @outlets.get(start) else return true
-  outlet.room > 0 and @has_room(outlet.to)
+  var node = copy start
+  while @outlets.get(node) is some(outlet) {
+    if outlet.room == 0 { return false }
+    node = outlet.to
+  }
+
+  true
 }
 
 // Takes room for that many boxes all the way to the sink, or gives it back if they're below zero.

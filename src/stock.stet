@@ -33,7 +33,9 @@ pub data Pool { depot: Text?, box_type: BoxType }
 pub fn Empty.pool(self) -> Pool { Pool { depot: @depot, box_type: @box_type } }
 pub fn Pool.in_whole_port(self) -> Pool { Pool { depot: none, box_type: @box_type } }
 
-pub fn Pool.has(self, depot: Str, box_type: BoxType) -> Bool {
+pub fn Pool.has(self, depot: Text, box_type: BoxType) -> Bool {
+  claim result == is_in(self, depot, box_type)
+
   @box_type == box_type and (@depot else depot) == depot
 }
 
@@ -130,6 +132,10 @@ pub fn Stock.is_short_of(self, pool: Pool) -> Bool {
 }
 
 pub fn Stock.is_short_anywhere(self, box_type: BoxType) -> Bool {
+  claim result == any pool: Pool {
+    pool.box_type == box_type and @level(pool).sound < @level(pool).needed
+  }
+
   @levels.any((pool, level) => pool.box_type == box_type and level.short() > 0)
 }
 
@@ -270,11 +276,29 @@ pub proof fn no_gap_is_wider(pool: Pool, demands: [Demand], counted: [Expected],
   claim gap_on(pool, demands, counted, day) <= needed_in(pool, demands, counted)
 
   // Nothing more has fallen due since the last due day, and more boxes may be ready.
-  spec due = demands.filter(demand => demand.due_on.day_number() <= day.day_number())
-  if due.max_by(demand => demand.due_on.day_number()) is some(last) {
+  if last_due(demands, day) is some(last) {
     prove due_by(pool, demands, day) == due_by(pool, demands, last.due_on)
     prove ready_by(pool, counted, day) >= ready_by(pool, counted, last.due_on)
   }
+}
+
+// It's `max_by` for a proof, whose lists have no limit on their size.
+spec fn last_due(demands: [Demand], day: Date) -> Demand? {
+  claim if result is some(found) {
+    demands.has(found) and found.due_on.day_number() <= day.day_number()
+  }
+
+  claim every demand in demands {
+    if demand.due_on.day_number() <= day.day_number() {
+      result is some(found) and demand.due_on.day_number() <= found.due_on.day_number()
+    }
+  }
+
+  last = try demands.last()
+  others = last_due(demands[..demands.size - 1], day)
+  is_later =
+    others is none or others is some(other) and other.due_on.day_number() < last.due_on.day_number()
+  if is_later and last.due_on.day_number() <= day.day_number() { last } else { others }
 }
 
 // An expected box frees one empty at most, and only in its own pool. So a pool that expects nothing

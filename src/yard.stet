@@ -186,6 +186,12 @@ fn Yard.count_by_lessor(self, chosen: Set<Text>) -> Map<Text, Int> {
 // expected stays if any depot is short. It would then be weighed day by day against both its own
 // depot's bookings and the port's, and no flow finds the best list under both.
 pub fn Yard.must_stay(self, box: Empty, counted: Stock) -> Bool {
+  claim result
+    == (counted.is_short_of(box.pool())
+      or awaits_repair(self, box) and any pool: Pool {
+        pool.box_type == box.box_type and counted.level(pool).sound < counted.level(pool).needed
+      })
+
   counted.is_short_of(box.pool())
     or @repair_day(box) is not none and counted.is_short_anywhere(box.box_type)
 }
@@ -201,18 +207,50 @@ fn Yard.breach(self, box: Empty, staying: Stock, going: Int) -> Breach? {
 
 // ## The harm that must never happen
 
+// An empty counts once at most: as sound, or else as repaired from its day on.
+pub proof fn no_empty_counts_twice(yard: Yard, staying: [Empty], pool: Pool, day: Date) {
+  claim sound_in(pool, staying) + ready_by(pool, counted_with(yard, staying), day)
+    == staying.count(box => can_fill(yard, box, pool, day))
+      + ready_by(pool, counted_with(yard, []), day)
+}
+
 // Whichever depot, type and day you look at, an allowed list leaves it able to fill as many of the
-// boxes that are due by then as it could before.
+// boxes that are due by then as it could before, with no help from the repair of a box that goes.
 pub proof fn no_booking_loses_a_box(yard: Yard, chosen: Set<Text>, pool: Pool, day: Date) {
   require is_allowed(yard, chosen)
 
   spec staying = yard.empties.filter(box => not chosen.has(box.number))
   spec due = due_by(pool, yard.demands, day)
-  spec ready = ready_by(pool, counted_in(yard), day)
-  claim min(sound_in(pool, staying) + ready, due) == min(sound_in(pool, yard.empties) + ready, due)
+  spec before = sound_in(pool, yard.empties) + ready_by(pool, counted_in(yard), day)
+  spec after = sound_in(pool, staying) + ready_by(pool, counted_with(yard, staying), day)
+  claim min(after, due) == min(before, due)
 
-  only_spare_boxes_go(yard, chosen, pool)
-  no_gap_is_wider(pool, yard.demands, counted_in(yard), day)
+  no_empty_counts_twice(yard, yard.empties, pool, day)
+  no_empty_counts_twice(yard, staying, pool, day)
+  no_gap_is_wider(pool, yard.demands, counted_with(yard, staying), day)
+}
+
+proof fn repairs_add_to_the_rest(yard: Yard, staying: [Empty], pool: Pool, day: Date) {
+  claim ready_by(pool, counted_with(yard, staying), day)
+    == ready_by(pool, counted_with(yard, []), day)
+      + staying.count(box => box.repair_cost is not none and can_fill(yard, box, pool, day))
+}
+
+// Taking boxes away never lowers what's needed, and never ends a shortage.
+pub proof fn returns_end_no_shortage(yard: Yard, chosen: Set<Text>, pool: Pool) {
+  spec staying = yard.empties.filter(box => not chosen.has(box.number))
+  claim needed_in(pool, yard.demands, counted_with(yard, staying)) >= must_keep(yard, pool)
+  claim if is_short_with(yard, yard.empties, pool) { is_short_with(yard, staying, pool) }
+
+  prove every day: Date {
+    ready_by(pool, counted_with(yard, staying), day) <= ready_by(pool, counted_in(yard), day)
+  } by {
+    repairs_add_to_the_rest(yard, staying, pool, day)
+    repairs_add_to_the_rest(yard, yard.empties, pool, day)
+  }
+
+  stock.needed_is_the_widest_gap(pool, yard.demands, counted_in(yard))
+  stock.needed_is_the_widest_gap(pool, yard.demands, counted_with(yard, staying))
 }
 
 // So the sound boxes that go are all beyond those that are needed.
@@ -222,6 +260,8 @@ pub proof fn only_spare_boxes_go(yard: Yard, chosen: Set<Text>, pool: Pool) {
   spec staying = yard.empties.filter(box => not chosen.has(box.number))
   spec needed = must_keep(yard, pool)
   claim min(sound_in(pool, staying), needed) == min(sound_in(pool, yard.empties), needed)
+
+  returns_end_no_shortage(yard, chosen, pool)
 }
 
 // An allowed list sends no lessor more than it has room for, and none if it has no quota.
