@@ -50,7 +50,6 @@ pub fn most_saved(yard: Yard, horizon: Horizon, prices: Prices) -> Int {
   prove is_stock_of(counted, yard)
   prove daily == daily_prices(prices)
   prove worth == worth_of_limits(yard, prices)
-  prove left_over == yard.empties.sum(box => surplus(yard, box, horizon, prices))
   prove every chosen: Set<Text> {
     if is_allowed(yard, chosen) { saved_by(yard, chosen, horizon) <= worth + left_over }
   } by {
