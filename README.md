@@ -2,7 +2,7 @@
 
 An HTTP service on Postgres that follows a shipping line's leased containers between depots, and chooses which empty ones to return under each lessor's monthly port quotas.
 
-Clerks record what happens to boxes at their depot, and which boxes they expect to have empty there. The equipment manager asks for the plan, which lists the boxes whose return saves the most (rent, less repair and return fee) and the quota that will lapse even so. They order some or all of that list, and each box's rent stops when its lessor accepts it. NOTES.md has the rules, and what was decided where the spec is silent.
+Clerks record what happens to boxes at their depot, and which boxes they expect to have empty or repaired there. The equipment manager asks for the plan, which lists the boxes whose return saves the most (rent, less repair and return fee) and the quota that will lapse even so. They order some or all of that list, and each box's rent stops when its lessor accepts it. NOTES.md has the rules, and what was decided where the spec is silent.
 
 ## Running it
 It needs Postgres 14 or later. `stet run` builds it, and serves it at http://127.0.0.1:8080 on a development database:
@@ -52,7 +52,7 @@ Each takes a bearer token. Bodies are JSON, and a field with `?` is optional. A 
 | `…/left`, `…/emptied`, `…/repaired` | Nothing |
 | `…/collected`, when a box leaves for a booking | `booking` |
 | `…/damaged` | `repair_cost` |
-| `POST /depots/:depot/expected` | `containers`, a list like an order's, and `ready_on`, the day from which they'll be empty there |
+| `POST /depots/:depot/expected` | `containers`, a list like an order's, and `ready_on`, the day from which they'll be empty there, or sound if they're damaged empties |
 | `POST /depots/:depot/expected/:number/cancel` | Nothing |
 | `POST /depots/:depot/returns/:id/accepted` | `accepted_on` |
 
@@ -71,7 +71,9 @@ The box types are `dry_20`, `dry_40`, `high_cube_40`, `high_cube_45`, `reefer_20
 
 A depot can expect a box that's away or laden there, up to 365 days ahead. The box shows `expected_at` and `ready_on` until it's empty there, arrives at another depot or is canceled. It counts toward bookings that are due on or after that day, unless it's damaged or late.
 
-Each line of a port's stock has `booked`, `expected` (the boxes that count) and `needed`, the sound empties to keep now so that no day's bookings go short. `spare` and `short` compare `sound` with `needed`, and a short line has `short_on`, the first due day that it can't meet.
+A depot can also expect a damaged empty that's there, for the day that its repair will be done. That box counts in the same way, though it's damaged, until it's repaired, leaves or is canceled. It can't be collected until its repair is recorded. It may still go back unrepaired if the bookings are covered without it and no depot of its port is short of its type, and it doesn't count while it's ordered back. A damaged box that's emptied or arrives empty stops being expected, so send it again with the day of its repair.
+
+Each line of a port's stock has `booked`, `expected` (the boxes that count, some of which may be under `damaged` too) and `needed`, the sound empties to keep now so that no day's bookings go short. `spare` and `short` compare `sound` with `needed`, and a short line has `short_on`, the first due day that it can't meet.
 
 For each port, the plan has:
 - `returns`: the boxes to hand back, each with the rent that it saves, its repair cost and its fee.
@@ -82,15 +84,16 @@ For each port, the plan has:
 
 ## How sure it is
 **Proved.** Each proof starts from the empties, bookings, expected boxes, quotas, open orders or box that it's given. Reading and counting those, saving the outcome and writing the reply are only tested.
-- `needed` is the most by which the boxes due by any day outnumber the counted boxes ready by then, or else 0. An expected box counts if and only if it's neither damaged nor late. It frees one empty at most, so with none expected, `needed` is `booked`. `short_on` is the first day on which the sound and counted boxes are too few.
-- The check on a list of returns passes it if and only if every box has served its minimum, the sound empties that stay are at least those needed of each box's type at its depot and its port, and no lessor goes over its quota. So after a list that passes, each depot and port can fill as many of the boxes due by any day as it could before, if the counted boxes come on time. Refusing a number that isn't one of the empties is only tested.
+- `needed` is the most by which the boxes due by any day outnumber the counted boxes ready by then, or else 0. An expected box counts if and only if it isn't late, and is either undamaged or one of the empties. No empty counts both as sound and as a repair. A counted box frees one empty at most, so with none expected, `needed` is `booked`. `short_on` is the first day on which the sound and counted boxes are too few.
+- The check on a list of returns passes it if and only if every box has served its minimum, the sound empties that stay are at least those needed of each box's type at its depot and its port, no expected repair goes while a depot is short of its type, and no lessor goes over its quota. What's needed is worked out without the repairs of the boxes that go. So after a list that passes, each depot and port can fill as many of the boxes due by any day as it could before, if the counted boxes come on time. Refusing a number that isn't one of the empties is only tested.
 - No list that passes that check saves more than a ceiling that's worked out for the port (src/ceiling.stet).
 - Each proposal is one of the port's empties, and none is listed twice. It shows that box's own rent and repair cost, its own lessor's fee, and the rent less those two as its saving. Those that save the most come first. The totals for a port and for the plan are only tested.
 - A quota is listed as lapsing if and only if it has places left after the accepted, ordered and proposed boxes, and with just that many. The counts under `kept` add up to the lessor's empties that stay. Which reason each is counted under is only tested.
 - An open order gets the warning about bookings if and only if its depot or port is short of its type. Any other gets `loses_money`, with that saving, if and only if its lessor has a quota there this month and its saving is below zero. So under a quota, an order that loses money always has a warning. No order has two, and no other warning has a saving. The warning about an earlier month is only tested.
 - `free_later` has an empty, once, if and only if its minimum ends after today and by the month's last day, and it would then save more than one of its lessor's proposals. It shows that box's own day and saving, and the highest saving comes first. The order of ties is only tested.
 - `late` has an expected box, once, if and only if its day is before today, and the earliest comes first. The order of ties is only tested.
-- A depot can expect a box if and only if it's away or laden there, and no other depot expects it. Of the movements, just those that leave it empty there or at another depot end that, so an expected box is never an empty too.
+- A depot can expect a box if and only if it's away, or is there and laden or damaged, and no other depot expects it. Just these movements end that: being emptied, arriving empty or at another depot, and an empty's repair, leaving or acceptance. So an expected box is never a sound empty too.
+- The check on a collection refuses every damaged box, whether or not it's expected.
 - A box can arrive only while it's away, only the depot that has it can record anything else, and nothing moves it once it's returned. Its load changes only when it arrives or is emptied, and its repair cost only when it's damaged or repaired. It can be accepted from its depot if and only if it's empty. The further rules for a box that's ordered back or collected for a booking are only tested.
 - Rent is the daily rate for each day from hire up to acceptance, and doesn't grow afterward.
 
@@ -98,15 +101,16 @@ For each port, the plan has:
 - Each plan and each order goes through the check on a list of returns. In a plan, each box also has to save more than it costs, and each port's list has to reach the ceiling, so no allowed list saves more. A plan that failed would get a 500, and wouldn't be shown.
 - The database refuses a commit that exceeds a quota, or files a return under any quota but that of its own lessor, its depot's port and the month of its acceptance (of its order, while it's open).
 - It also refuses one that orders or accepts a box within its minimum, puts a box in two places or on two hires at once, accepts a box without stopping its rent, changes a lease, a returned hire or a closed return, or stores a token for account 1.
-- A box's row has room for one depot that expects it, and the database refuses an expected box that's empty, in another depot or returned.
+- A box's row has room for one depot that expects it, and the database refuses an expected box that's a sound empty, in another depot or returned.
 
 **Only tested**
-- That the search always finds a list that passes the plan's checks: in 3,000 small ports, against trying every list, and in drawn ports of up to 400 boxes in 8 depots.
+- That the search always finds a list that passes the plan's checks: in 3,000 small ports, against trying every list, and in drawn ports of up to 400 boxes in 8 depots. Both are tried with and without expected boxes and repairs.
 - The routes and their SQL, against a plain model (src/history.tests). Drawn histories of ten boxes in three depots run through several months of movements, expected boxes, bookings, quotas, orders and acceptances. Each request has to succeed exactly when the model allows it, and the boxes, the stock and the plan are compared after each step.
 - That an open order from an earlier month holds a place in this month's quota, against both new orders and a lowering of it. The database's own rule doesn't count those.
-- Canceling an expected box, the limits on its day, and that `?count_expected=false` counts none.
+- Canceling an expected box, the limits on its day, and that a repair doesn't count while its box is ordered back.
+- That `?count_expected=false` counts no expected box, and that such a plan can be ordered.
 - That the longest hired of like boxes goes first.
 - That neither a warning nor `free_later` changes what's proposed, or what may be ordered or accepted. They're worked out after the proposals, and only the plan's reply uses them.
 - That an earlier hire still shows its own rent and movements once its box is hired again.
 - Who may call what, that only an account's latest token works, that no reply to a clerk depends on a rent or a return fee, and clerks and managers acting at once.
-- Size: test/fleet.py plans and orders for 100,000 boxes in 200 ports. The plan takes about a second. test/old_fleet.py times every route on that fleet with three years of history and 22,000 orders open, and the plan again once those lose money and thousands of boxes are free later. test/expected_fleet.py plans and orders with a third of the fleet expected. That plan takes about as long as with every box empty, though the script only fails at six times that.
+- Size: test/fleet.py plans and orders for 100,000 boxes in 200 ports. The plan takes about a second. test/old_fleet.py times every route on that fleet with three years of history and 22,000 orders open, and the plan again once those lose money and thousands of boxes are free later. test/expected_fleet.py plans and orders with a third of the fleet expected. That plan takes about as long as with every box empty, though the script only fails at six times that. test/repair_fleet.py does the same with a third of the fleet waiting for repairs over a year, which takes about twice as long.
