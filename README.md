@@ -26,7 +26,7 @@ It needs Postgres 14 or later. `stet run` builds it, and serves it at http://127
     api GET /containers/ACMU1234567/rent
 
 ## Routes
-Each takes a bearer token. Bodies are JSON, and a field with `?` is optional. A list has `items`, and a `next` to pass as `?after=`. A write that's repeated with the same `Idempotency-Key` header is done once. A refusal has an `error`, and usually a `code` or a `field`.
+Each takes a bearer token. Bodies are JSON, and a field with `?` is optional. A list has `items`, and a `next` to pass as `?after=`. A write that's repeated with the same `Idempotency-Key` header is done once, except that each request for a token gets a new one. A refusal has an `error`, and usually a `code` or a `field`.
 
 | A manager's | Takes |
 |-|-|
@@ -83,22 +83,39 @@ For each port, the plan has:
 - `late`: expected boxes whose `ready_on` has passed, earliest first. A port with no quota this month and no open order is only planned on `?port=`.
 
 ## How sure it is
-**Proved.** Each proof starts from the empties, bookings, expected boxes, quotas, open orders or box that it's given. Reading and counting those, saving the outcome and writing the reply are only tested.
-- `needed` is the most by which the boxes due by any day outnumber the counted boxes ready by then, or else 0. An expected box counts if and only if it isn't late, and is either undamaged or one of the empties. No empty counts both as sound and as a repair. A counted box frees one empty at most, so with none expected, `needed` is `booked`. `short_on` is the first day on which the sound and counted boxes are too few.
-- The check on a list of returns passes it if and only if every box has served its minimum, the sound empties that stay are at least those needed of each box's type at its depot and its port, no expected repair goes while a depot is short of its type, and no lessor goes over its quota. What's needed is worked out without the repairs of the boxes that go. So after a list that passes, each depot and port can fill as many of the boxes due by any day as it could before, if the counted boxes come on time. Refusing a number that isn't one of the empties is only tested.
-- No list that passes that check saves more than a ceiling that's worked out for the port (src/ceiling.stet).
+**Proved.** These rules are proved of the code that decides, given the right boxes, bookings, quotas and orders. Reading those from the database, choosing which ports to plan, saving the outcome and writing the reply are only tested.
+
+Stock:
+- An expected box counts if and only if it isn't late, and is either undamaged or a damaged empty in the depot. No empty counts both as sound and as a repair.
+- `needed` is the most by which the boxes due by any day outnumber the counted boxes ready by then, or else 0. Each counted box lowers it by one at most, so with none, `needed` is `booked`.
+- `short_on` is the first day on which the sound and counted boxes are too few.
+
+Lists of returns:
+- A list of a port's empties is allowed if and only if all of these hold:
+  - Every box has served its minimum.
+  - No lessor goes over its quota.
+  - Each box's depot and port keep the sound empties that they need of its type, without counting on the repair of a box that goes.
+  - No box with a repair expected today or later goes while any depot of the port is short of its type.
+- So an allowed list costs no booking a box on any day, if the counted boxes come on time. That's for the bookings as they stand when it's planned or ordered. An acceptance doesn't check them again.
+
+The plan:
 - Each proposal is one of the port's empties, and none is listed twice. It shows that box's own rent and repair cost, its own lessor's fee, and the rent less those two as its saving. Those that save the most come first. The totals for a port and for the plan are only tested.
 - A quota is listed as lapsing if and only if it has places left after the accepted, ordered and proposed boxes, and with just that many. The counts under `kept` add up to the lessor's empties that stay. Which reason each is counted under is only tested.
-- An open order gets the warning about bookings if and only if its depot or port is short of its type. Any other gets `loses_money`, with that saving, if and only if its lessor has a quota there this month and its saving is below zero. So under a quota, an order that loses money always has a warning. No order has two, and no other warning has a saving. The warning about an earlier month is only tested.
-- `free_later` has an empty, once, if and only if its minimum ends after today and by the month's last day, and it would then save more than one of its lessor's proposals. It shows that box's own day and saving, and the highest saving comes first. The order of ties is only tested.
-- `late` has an expected box, once, if and only if its day is before today, and the earliest comes first. The order of ties is only tested.
-- A depot can expect a box if and only if it's away, or is there and laden or damaged, and no other depot expects it. Just these movements end that: being emptied, arriving empty or at another depot, and an empty's repair, leaving or acceptance. So an expected box is never a sound empty too.
-- The check on a collection refuses every damaged box, whether or not it's expected.
-- A box can arrive only while it's away, only the depot that has it can record anything else, and nothing moves it once it's returned. Its load changes only when it arrives or is emptied, and its repair cost only when it's damaged or repaired. It can be accepted from its depot if and only if it's empty. The further rules for a box that's ordered back or collected for a booking are only tested.
+- An open order gets `needed_for_bookings` if and only if its depot or port is short of its type. Any other gets `loses_money`, with its saving, if and only if its lessor has a quota there this month and that saving is below zero. No order has two warnings. A warning's `return_id` is proved, but its box number and depot are only tested, and so is `from_an_earlier_month`.
+- `free_later` has an empty, once, if and only if its minimum ends after today and by the month's last day, and it would then save more than one of its lessor's proposals. It shows that box's own day and saving, and the highest saving comes first.
+- `late` has an expected box, once, if and only if its day is before today, and the earliest comes first.
+
+Boxes:
+- A box can arrive only while it's away, only the depot that has it can record any other movement, and nothing moves it once it's returned. Its load changes only when it arrives or is emptied, and its repair cost only when it's damaged or repaired.
+- A depot can expect a box if and only if no other depot does, and the box is away, or is there and laden or damaged.
+- A movement ends that if and only if the box is emptied, arrives empty, arrives at another depot, or is an empty that's repaired, leaves or is accepted. So an expected box is never a sound empty too.
+- A damaged box is never collected for a booking, even if it's expected. The other rules for a collection are only tested.
+- A laden box is never accepted by its lessor. An empty one also needs an open order and room in that month's quota, which isn't proved.
 - Rent is the daily rate for each day from hire up to acceptance, and doesn't grow afterward.
 
 **Checked on every call**
-- Each plan and each order goes through the check on a list of returns. In a plan, each box also has to save more than it costs, and each port's list has to reach the ceiling, so no allowed list saves more. A plan that failed would get a 500, and wouldn't be shown.
+- Each plan and each order has to be an allowed list, by the proved rule above.
+- A plan is the best. Each box has to save more than it costs, and each port's list has to reach a ceiling that no allowed list can beat, which is proved in src/ceiling.stet. A plan that failed a check would get a 500, and wouldn't be shown.
 - The database refuses a commit that exceeds a quota, or files a return under any quota but that of its own lessor, its depot's port and the month of its acceptance (of its order, while it's open).
 - It also refuses one that orders or accepts a box within its minimum, puts a box in two places or on two hires at once, accepts a box without stopping its rent, changes a lease, a returned hire or a closed return, or stores a token for account 1.
 - A box's row has room for one depot that expects it, and the database refuses an expected box that's a sound empty, in another depot or returned.
@@ -109,7 +126,8 @@ For each port, the plan has:
 - That an open order from an earlier month holds a place in this month's quota, against both new orders and a lowering of it. The database's own rule doesn't count those.
 - Canceling an expected box, the limits on its day, and that a repair doesn't count while its box is ordered back.
 - That `?count_expected=false` counts no expected box, and that such a plan can be ordered.
-- That the longest hired of like boxes goes first.
+- That an order is refused if a box isn't an empty in a depot or is ordered back already, and that a box that's ordered back can't leave.
+- That the longest hired of like boxes goes first, and the order of ties in `free_later` and `late`.
 - That neither a warning nor `free_later` changes what's proposed, or what may be ordered or accepted. They're worked out after the proposals, and only the plan's reply uses them.
 - That an earlier hire still shows its own rent and movements once its box is hired again.
 - Who may call what, that only an account's latest token works, that no reply to a clerk depends on a rent or a return fee, and clerks and managers acting at once.
