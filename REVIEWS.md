@@ -33,3 +33,39 @@ Each of these was seen, and looks deliberate. Boxes cost $1 a day, and the retur
    month late. EAST still gets `expected_elsewhere`, until WEST or a manager cancels it.
 7. **A repeated request for a token ends the first one,** even with the same `Idempotency-Key`. So if
    it's sent twice, the token in the first reply gets 401.
+
+## 9 January 2027, again, at fc63d45
+**No bug found.** This looked where the first review didn't, on the running server:
+- 2,000 drawn ports of up to 120 boxes, 9 depots and 14 lessors, with amounts from 0 to their limits
+  and horizons of 1 to 3,650 days. A separate model agreed that each list was allowed, and on which of
+  like boxes went, `kept`, `free_later`, `late` and the totals. Ordering half of a plan left the rest
+  of its saving to the cent.
+- Paging and filters with codes such as `NULL`, `1E5` and `-`, nulls in a PATCH, and years 0 to 9999.
+- Two copies of the server on one database, whose connections were cut at random. Every write that was
+  retried with its key was done once, and a replaced token stopped working on the other copy at once.
+- An upgrade from the first release with orders open, by two copies that started together. A database
+  with another time zone and date style. README.md's example, as it's written.
+- 16 callers collecting for one booking, and 48 accepting under one quota.
+- A new month's quotas that Postgres had no statistics for, 50,000 boxes that nearly all tie (3 s),
+  twelve plans at once, four orders at once (13 s), and a repeated order of 4,600. One port's stock
+  took 0.5 s for 200,000 empties, and got 500 (CPU) for 300,000, though its plan still worked.
+
+### For the owner to decide
+Each of these was seen, and an owner could fairly have wanted it. The prices are as above.
+1. **A collection that's recorded by mistake can't be undone.** EAST has 2 empties and 1 booked. A clerk
+   records a box as collected, and then as arrived to put that right. The booking stays filled, so the
+   plan proposes both boxes with no warning. The manager would have to book that box again.
+2. **Nor can a collection be recorded once the box has left.** `…/left` with `{"booking":"B"}` gets 200
+   and ignores the booking, and `…/collected` then gets 409. With 4 empties and 2 that left this way,
+   the plan keeps the other 2 for B and saves 0.00, not 100.00.
+3. **A misspelled query is ignored,** though a misspelled field in a body gets 400. So
+   `?count-expected=false` counts the expected boxes, and the plan doesn't say which way it counted.
+   `?hire_id=1` gave the latest hire's rent of 0.00, where the first hire's was 373.00.
+4. **Nothing warns that open orders won't fit their next quota.** With 5 open and February's quota set
+   to 0, January's plan has no warning. With 3 open from December and a January quota of 1, each shows
+   only `from_an_earlier_month`. The second acceptance then gets 409, as in the first review's gap 3.
+5. **A new rate can only be entered as a correction, which rewrites the past.** Moving a box to a $2
+   lease took its rent so far from 373.00 to 746.00. Moving one to another lessor's lease made its
+   canceled order name that lessor. The box's movements don't show a correction.
+6. **An account can't be closed or moved to another depot.** Replacing its token locks its holder out.
+   But a token that a dismissed manager drew for a clerk's account still works, and records as that clerk.
