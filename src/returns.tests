@@ -4,7 +4,7 @@ import server/scenarios
 import ./scene {
   created, happen, laden, empty, make_clerk, post_acceptance, make_booking, make_empty, make_line,
   make_order, make_quota, manager, pass_days, post_event, post_hire, post_order, put_quota, refusal,
-  with_server,
+  with_server, box_number, cancel_order, go_to, make_year_old_empties, post_booking,
 }
 
 with scenarios
@@ -152,5 +152,82 @@ test "a return that's accepted and canceled at once ends as one or the other" {
     expect statuses.sorted() == [200, 409]
     place = manager().get("/containers/BOXU0000000").text_at("place")
     expect place == if statuses[0] == 200 { "returned" } else { "depot" }
+  })
+}
+
+// ## Orders that were canceled after the lessor took the box
+
+// Returns the id of an order for the box, which is canceled at once.
+fn make_canceled(serial: Int) -> Int {
+  id = make_order(serial)
+  cancel_order(id)
+  id
+}
+
+fn is_on_rent(serial: Int) -> Bool {
+  not manager().get("/containers/{box_number(serial)}/rent").contains("stopped_on")
+}
+
+test "a manager records the acceptance of a canceled order, and its rent stops on that day" {
+  with_server(() => {
+    make_year_old_empties("2027-01-05", 1)
+    id = make_order(1)
+    go_to("2027-01-09")
+    _ = created(post_booking("B", "EAST", 1, due_on: "2027-01-20"))
+    cancel_order(id)
+
+    ann = make_clerk("ann", "EAST")
+    expect refusal(post_acceptance(ann, "EAST", id, "2027-01-06")) == "409 not_open"
+    for day in ["2027-01-04", "2027-01-10"] {
+      reply = post_acceptance(manager(), "EAST", id, day)
+      expect reply.status() == 400 and reply.text_at("field") == "accepted_on"
+    }
+
+    expect post_acceptance(manager(), "WEST", id, "2027-01-06").status() == 404
+    accepted = post_acceptance(manager(), "EAST", id, "2027-01-06")
+    expect accepted.status() == 200 and accepted.text_at("status") == "accepted"
+    expect ann.get("/returns").json_at("items.0") == accepted.body
+
+    expect ann.get("/containers/BOXU0000001").text_at("place") == "returned"
+    history = ann.get("/containers/BOXU0000001/movements")
+    expect history.int_at("items.size") == 2 and history.text_at("items.1.event") == "accepted"
+    rent = manager().get("/containers/BOXU0000001/rent")
+    expect rent.json_at("rent") == "370.00" and rent.text_at("stopped_on") == "2027-01-06"
+    stock = manager().get("/ports/NLRTM/stock")
+    expect stock.int_at("totals.0.sound") == 0 and stock.int_at("totals.0.short") == 1
+    expect manager().get("/plan").int_at("ports.0.lapsing.0.unused") == 9
+
+    expect refusal(post_acceptance(manager(), "EAST", id, "2027-01-06")) == "409 not_open"
+    expect refusal(manager().post("/returns/{id}/cancel", "")) == "409 not_open"
+  })
+}
+
+test "a canceled order has given up its place, so its acceptance needs room in the quota" {
+  with_server(() => {
+    make_year_old_empties("2027-01-05", 2, quota: 1)
+    (first, second) = (make_canceled(1), make_order(2))
+    go_to("2027-01-09")
+    expect refusal(post_acceptance(manager(), "EAST", first, "2027-01-06")) == "409 over_quota"
+    expect manager().get("/containers/BOXU0000001").text_at("depot") == "EAST"
+
+    cancel_order(second)
+    expect post_acceptance(manager(), "EAST", first, "2027-01-06").status() == 200
+    expect refusal(post_acceptance(manager(), "EAST", second, "2027-01-09")) == "409 over_quota"
+  })
+}
+
+test "a canceled order isn't accepted once there's a later one, the box is gone or its hire is too new" {
+  with_server(() => {
+    make_year_old_empties("2027-01-05", 3)
+    canceled = [1, 2, 3].map(serial => make_canceled(serial))
+    go_to("2027-01-09")
+    again = make_order(1)
+    happen("EAST", 2, "left")
+    expect manager().patch("/containers/BOXU0000003", `{"hired_on":"2026-12-08"}`).status() == 200
+
+    refusals = canceled.map(id => refusal(post_acceptance(manager(), "EAST", id, "2027-01-08")))
+    expect refusals == ["409 not_latest", "409 not_available", "409 in_minimum_period"]
+    expect [1, 2, 3].all(serial => is_on_rent(serial))
+    expect post_acceptance(manager(), "EAST", again, "2027-01-09").status() == 200
   })
 }

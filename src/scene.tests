@@ -182,6 +182,17 @@ pub fn make_january() {
   make_empty(1, "CHEAP", "EAST", "2026-06-01")
 }
 
+// It's `today`, and ACME takes `quota` boxes back in that month, for $40 each. Boxes 1 to `boxes`
+// are its empties at EAST, which have cost $1 a day since 1 January 2026.
+pub fn make_year_old_empties(today: Str, boxes: Int, quota: Int = 10) {
+  go_to(today)
+  make_line()
+  make_quota("ACME", quota, 40.00, month: today.first_bytes(7))
+  for serial in 1..=boxes { make_empty(serial, "CHEAP", "EAST", "2026-01-01") }
+}
+
+pub fn cancel_order(id: Int) { expect manager().post("/returns/{id}/cancel", "").status() == 200 }
+
 pub fn damage(serial: Int, repair_cost: Usd) {
   happen("EAST", serial, "damaged", json.object().put("repair_cost", repair_cost).finish())
 }
