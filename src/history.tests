@@ -4,7 +4,7 @@ import json
 import keys
 import random { Rng }
 import time { Date }
-import server/scenarios { Reply, day, move_clock }
+import server/scenarios { Reply, TestClient, day, move_clock }
 import ./model {
   Booking, Cents, Container, Depot, Expected, Kind, Lease, Line, Port, Quota, Return, Slot,
   Standing, depots_of, lessors,
@@ -12,6 +12,7 @@ import ./model {
 import ./scene {
   box_number, created, make_lessor, make_places, manager, post_booking, post_event, post_hire,
   post_lease, post_acceptance, post_order, put_quota, with_server, cancel_expected, post_expected,
+  make_clerk,
 }
 import ./terms { Usd }
 
@@ -29,6 +30,7 @@ type EarlierHire { id: Int, box: Container, movements: Text }
 type History {
   line: Line,
   rng: Rng,
+  clerks: Map<Depot, TestClient>,
   seen: Set<Text> = Set(),
   earlier_hires: List<EarlierHire> = [],
 }
@@ -60,7 +62,8 @@ fn History.begin(seed: u32) -> History {
   }
 
   line = Line { today: Date { year: 2027, month: 3, day: 1 } }
-  var history = History { line, rng: random.new(seed) }
+  clerks = Map.of(Depot.all, depot => (depot, make_clerk(depot.name, depot.code)))
+  var history = History { line, rng: random.new(seed), clerks }
   for serial in 0..fleet_size {
     box = history.some_hire(serial)
     _ = created(post_hire(serial, box.lease.code, "{box.hired_on}"))
@@ -297,6 +300,13 @@ fn History.some_return(edit self) -> Int? {
   if choices.is_empty() { none } else { @pick(choices) }
 }
 
+// It's one of the last few, since an older one's box has often been ordered again.
+fn History.some_canceled(edit self) -> Int? {
+  all = List.filled_by(@line.returns.size, at => at)
+  canceled = all.filter(at => @line.returns[at].fate is :canceled)
+  if canceled.is_empty() { none } else { @pick(canceled.last_items(3)) }
+}
+
 fn History.cancel(edit self, at: Int) {
   order = @line.returns[at]
   if @agrees("cancel", manager().post("/returns/{order.id}/cancel", ""), order.fate is :ordered) {
@@ -307,8 +317,12 @@ fn History.cancel(edit self, at: Int) {
 fn History.accept(edit self, at: Int) {
   (order, today) = (@line.returns[at], @line.today)
   date = if @one_in(2) { today } else { @pick(order.ordered_on.through(today)) }
-  reply = post_acceptance(manager(), order.depot.code, order.id, "{date}")
-  request = if date.year_month() > order.ordered_on.year_month() {
+  is_manager = not @one_in(3)
+  client = if is_manager { manager() } else { @clerks[order.depot] }
+  reply = post_acceptance(client, order.depot.code, order.id, "{date}")
+  request = if order.fate is :canceled {
+    "accept a canceled order"
+  } else if date.year_month() > order.ordered_on.year_month() {
     "accept in a later month"
   } else if date.year_month() < today.year_month() {
     "accept as of an earlier month"
@@ -316,8 +330,13 @@ fn History.accept(edit self, at: Int) {
     "accept"
   }
 
-  if @agrees(request, reply, @line.may_accept(order, date)) {
-    @line.returns[at].fate = :accepted(date)
+  if @agrees(request, reply, @line.may_accept(order, date, is_manager)) {
+    @line.returns[at] = Return {
+      ..order,
+      box: @line.boxes[order.box.serial],
+      fate: :accepted(date),
+    }
+
     @line.boxes[order.box.serial].depot = none
     @line.boxes[order.box.serial].returned_on = date
     @line.boxes[order.box.serial].expected = none
@@ -359,21 +378,22 @@ fn History.pass_time(edit self) {
   if @line.today.year_month() != month { @open_month() }
 }
 
-table Step       | weight: Int {
-  arrive         | 1
-  handle         | 6
-  expect_some    | 3
-  stop_expecting | 1
-  book           | 2
-  rebook         | 2
-  collect        | 2
-  set_quota      | 3
-  order          | 6
-  follow_plan    | 1
-  cancel         | 1
-  accept         | 3
-  correct_hire   | 1
-  pass_time      | 3
+table Step        | weight: Int {
+  arrive          | 1
+  handle          | 6
+  expect_some     | 3
+  stop_expecting  | 1
+  book            | 2
+  rebook          | 2
+  collect         | 2
+  set_quota       | 3
+  order           | 6
+  follow_plan     | 1
+  cancel          | 2
+  accept          | 3
+  accept_canceled | 2
+  correct_hire    | 1
+  pass_time       | 3
 }
 
 fn History.take_step(edit self) {
@@ -397,6 +417,7 @@ fn History.take_step(edit self) {
     :follow_plan => @follow_plan()
     :cancel => if @some_return() is some(at) { @cancel(at) }
     :accept => if @some_return() is some(at) { @accept(at) }
+    :accept_canceled => if @some_canceled() is some(at) { @accept(at) }
     :correct_hire => @correct_hire(serial)
     :pass_time => @pass_time()
   }
@@ -572,6 +593,14 @@ fn expect_no_quota_exceeded(line: Line) {
   }
 }
 
+// However it was recorded, no box has gone back within its minimum.
+fn expect_minimums_served(line: Line) {
+  for order in line.returns {
+    :accepted(date) = order.fate else continue
+    expect time.days_between(order.box.hired_on, date) >= order.box.lease.minimum_days
+  }
+}
+
 fn History.note_advice(edit self, plans: json.Doc) {
   for plan in plans.at("ports").items() {
     for warning in plan.at("warnings").items() {
@@ -610,6 +639,7 @@ fn History.play(edit self, steps: Int) {
     }
 
     expect_no_quota_exceeded(@line)
+    expect_minimums_served(@line)
     expect_boxes(@line)
     plans = get("/plan")
     expect_plans(@line, plans)
@@ -666,6 +696,11 @@ const outcomes: List<Text> = [
   "accept in a later month no_quota",
   "accept in a later month over_quota",
   "accept as of an earlier month ok",
+  "accept a canceled order ok",
+  "accept a canceled order not_open",
+  "accept a canceled order not_latest",
+  "accept a canceled order not_available",
+  "accept a canceled order over_quota",
   "hire ok",
   "correct ok",
   "correct ordered_back",

@@ -56,7 +56,7 @@ pub data Quota { boxes: Int, fee: Cents }
 
 pub type Fate = ordered | accepted(Date) | canceled
 
-// `box` is as it was when it was ordered back.
+// `box` is as it was when it was ordered back, or else accepted.
 pub data Return { id: Int, box: Container, depot: Depot, ordered_on: Date, fate: Fate = :ordered }
 
 pub data Line {
@@ -213,11 +213,25 @@ pub fn Line.may_order(self, going: [Container]) -> Bool {
   })
 }
 
-pub fn Line.may_accept(self, order: Return, day: Date) -> Bool {
-  slot = Slot { month: day.year_month(), port: order.depot.port, lessor: order.box.lease.lessor }
+// Whether the lessor could have taken the box under a canceled order.
+fn Line.could_have_gone(self, order: Return) -> Bool {
+  box = @boxes[order.box.serial]
+  @returns.last_where(other => other.box.serial == box.serial)?.id == some(order.id)
+    and box.depot == some(order.depot)
+    and not box.is_laden
+    and time.days_between(box.hired_on, order.ordered_on) >= box.lease.minimum_days
+}
+
+pub fn Line.may_accept(self, order: Return, day: Date, is_manager: Bool) -> Bool {
+  lessor = @boxes[order.box.serial].lease.lessor
+  slot = Slot { month: day.year_month(), port: order.depot.port, lessor }
   quota = @quotas.get(slot) else return false
   others = @open_since(slot).count(other => other.id != order.id)
-  order.fate is :ordered and @accepted(slot) + others < quota.boxes
+  @accepted(slot) + others < quota.boxes and match order.fate {
+    :ordered => true
+    :canceled => is_manager and @could_have_gone(order)
+    :accepted(_) => false
+  }
 }
 
 pub fn Line.rent(self, box: Container) -> Cents {
