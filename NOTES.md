@@ -8,10 +8,10 @@
 ## What must always hold
 1. No return is proposed or ordered that leaves its depot or port short for confirmed bookings on any
    day.
-2. No box is proposed or ordered back while it's within its minimum rental period.
+2. No box is proposed, ordered back or accepted while it's within its minimum rental period.
 3. A lessor never gets more boxes back at a port in a month than its quota there.
 4. Each container is in exactly one place: at one depot, away between depots, or back with its lessor.
-5. A box's rent stops on the day that its lessor accepts it, and not before.
+5. A box's rent stops on the day that its lessor accepts it, and not before, however that's recorded.
 6. The plan never proposes a return that costs more than it saves, and no allowed list saves more.
 7. A clerk records what happens, and expects or cancels boxes, at their own depot and at no other.
 8. Only managers see what the line pays in rent and in return fees.
@@ -82,13 +82,17 @@
 - An acceptance may be dated from the day of its order to today, even before the box's last event,
   since clerks record those late. Rent stops on that day, and it can't be corrected. Other events are
   dated when they're recorded.
+- A canceled order is accepted under the box's lease as it now stands, even if that's another lessor's,
+  and even if the box has left and come back. As for any acceptance, the quota's room is what that
+  month's other orders and acceptances leave. Open orders from earlier months don't hold it back.
 - Only a lessor's acceptance ends a hire, even if the box is lost or sold, or its number was mistyped.
 - A newly hired box is away until a depot records its arrival. An arrival is refused until the last
   depot has recorded that the box left.
 - A returned box can be hired again, from the day of its acceptance. Its number then means the new hire,
   unless `?hire=` asks for an earlier one's rent or movements. A whole number that isn't one of that
   box's hires gets 404, however large it is. Any other value gets 400, even an empty one.
-- A lease's terms never change. A box's lease and day of hire can be corrected until it's ordered back.
+- A lease's terms never change. A box's lease and day of hire can be corrected unless it's ordered back
+  or returned.
 - Money is in dollars and cents. Rent is at most $1,000 a day, a fee or a repair $1,000,000, a quota or
   a booking 1,000,000 boxes, a minimum period 36,500 days, and a plan's horizon 3,650 days.
 - A code is up to 32 capital letters, digits or hyphens. A box's number is 4 capital letters and 7

@@ -65,6 +65,8 @@ Each takes a bearer token. Bodies are JSON, and a field with `?` is optional. A 
 
 A box's number means its latest hire. For an earlier one's rent or movements, pass its `id` from `GET /containers?number=` as `?hire=`.
 
+If the lessor took a box before its order was canceled, a manager can still record the acceptance, with the usual limits on its day and on that month's quota. It gets 409 unless that's the box's latest order (`not_latest`), the box is an empty in that order's depot (`not_available`), and its hire as it now stands had served its minimum by the order's day (`in_minimum_period`). A clerk gets 409 `not_open`. An accepted return is final.
+
 Only a lessor's acceptance ends a hire. So there's no way to end one whose box is lost or sold, or whose number was mistyped.
 
 The box types are `dry_20`, `dry_40`, `high_cube_40`, `high_cube_45`, `reefer_20`, `reefer_40`, `open_top_20`, `open_top_40`, `flat_rack_20`, `flat_rack_40` and `tank_20`.
@@ -110,14 +112,14 @@ Boxes:
 - A depot can expect a box if and only if no other depot does, and the box is away, or is there and laden or damaged.
 - A movement ends that if and only if the box is emptied, arrives empty, arrives at another depot, or is an empty that's repaired, leaves or is accepted. So an expected box is never a sound empty too.
 - A damaged box is never collected for a booking, even if it's expected. The other rules for a collection are only tested.
-- A laden box is never accepted by its lessor. An empty one also needs an open order and room in that month's quota, which isn't proved.
+- A laden box is never accepted by its lessor. An empty one also needs an order and room in that month's quota, which isn't proved.
 - Rent is the daily rate for each day from hire up to acceptance, and doesn't grow afterward.
 
 **Checked on every call**
 - Each plan and each order has to be an allowed list, by the proved rule above.
 - A plan is the best. Each box has to save more than it costs, and each port's list has to reach a ceiling that no allowed list can beat, which is proved in src/ceiling.stet. A plan that failed a check would get a 500, and wouldn't be shown.
 - The database refuses a commit that exceeds a quota, or files a return under any quota but that of its own lessor, its depot's port and the month of its acceptance (of its order, while it's open).
-- It also refuses one that orders or accepts a box within its minimum, puts a box in two places or on two hires at once, accepts a box without stopping its rent, changes a lease, a returned hire or a closed return, or stores a token for account 1.
+- It also refuses one that orders or accepts a box within its minimum, puts a box in two places or on two hires at once, accepts a box without stopping its rent, changes a lease, a returned hire or an accepted return, or stores a token for account 1. All that it lets happen to a canceled order is its acceptance, and only if it's the box's latest.
 - A box's row has room for one depot that expects it, and the database refuses an expected box that's a sound empty, in another depot or returned.
 
 **Only tested**

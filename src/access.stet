@@ -7,7 +7,7 @@ import keys
 import sql { Row }
 import server/auth
 import server/db { Tx }
-import server/http { SignedIn, Staff }
+import server/http { MaybeStaff, Staff }
 import server/row_ids
 import server/tables
 import server/verbs
@@ -45,7 +45,11 @@ pub fn sign_in(request: http.SignInRequest, admin_token: keys.Key) -> auth.SignI
 }
 
 // Someone who may record what happens at the path's :depot, which is its clerk or any manager.
-pub check AtDepot { pub readonly depot: Text, pub readonly account_id: Int }
+pub check AtDepot {
+  pub readonly depot: Text,
+  pub readonly account_id: Int,
+  pub readonly manager: Manager?,
+}
 
 data InDepot { depot: Code }
 data Posting is Row { id: Int, role: Role, depot: Text? }
@@ -53,15 +57,15 @@ data Posting is Row { id: Int, role: Role, depot: Text? }
 pub AtDepot is verbs.Caller<Text> {
   checks = ["manager, or this depot's clerk"]
 
-  fn admit(take by: SignedIn<Text>, given: InDepot, edit tx: Tx) -> AtDepot {
+  fn admit(take by: MaybeStaff<Text>, given: InDepot, edit tx: Tx) -> AtDepot {
     depot = error.found(tx.one<Text>("select code from {depots()} where code = {given.depot}"))
-    account =
-      tx.one<Posting>("select * from {Accounts.readable(by.owner())}") else fail error.forbidden()
+    account = tx.one<Posting>("select * from {Accounts.readable(by.caller.owner())}")
+      else fail error.forbidden()
     if account.role is not :manager and account.depot != some(depot) {
       fail error.forbidden("that isn't your depot")
     }
 
-    AtDepot { depot, account_id: account.id }
+    AtDepot { depot, account_id: account.id, manager: by.staff }
   }
 }
 

@@ -120,6 +120,14 @@ pub fn find_hire(edit tx: Tx, number: Str, which: WhichHire) -> Container? {
   tx.one<Container>("select * from {all_hires()} box where number = {number} and id = {id}")
 }
 
+pub fn hire_of(edit tx: Tx, manager: Manager, box: Container) -> Hire {
+  row.required(tx.one<Hire>("""
+    select hired_on, returned_on, daily_rent, minimum_days
+    from {access.containers()} join {access.leases_for(manager)} on lease.code = container.lease
+    where container.id = {box.id}
+    """))
+}
+
 data NewHire is Json { number: BoxNumber, lease: Code, hired_on: Date }
 
 // A new hire is away until a clerk records its arrival.
@@ -197,13 +205,7 @@ data Rent is Json {
 }
 
 fn show_rent(manager: Manager, edit tx: Tx, number: BoxNumber, which: WhichHire) -> Rent {
-  box = error.found(find_hire(edit tx, number, which))
-  hired = row.required(tx.one<Hire>("""
-    select hired_on, returned_on, daily_rent, minimum_days
-    from {access.containers()} join {access.leases_for(manager)} on lease.code = container.lease
-    where container.id = {box.id}
-    """))
-
+  hired = hire_of(edit tx, manager, error.found(find_hire(edit tx, number, which)))
   today = terms.today()
   Rent {
     as_of: today,

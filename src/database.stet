@@ -280,5 +280,22 @@ pub Migrations is db.Schema {
                 and (depot is null or depot = expected_at and (is_laden or repair_cost is not null)))
         """,
     ),
+
+    // A box's latest order can be accepted after it's canceled. Nothing else about a closed return
+    // changes. An older build never accepts one, and reads it as it does any other.
+    db_rules.on_update(
+      "closed_return_is_only_accepted",
+      "hand_back",
+      """
+        old.status = 'ordered'
+          or old.status = 'canceled' and new.status = 'accepted'
+            and new.id = old.id and new.container_id = old.container_id
+            and new.depot = old.depot and new.ordered_on = old.ordered_on
+            and not exists (
+              select 1 from hand_back later
+              where later.container_id = old.container_id and later.id > old.id)
+        """,
+    ).ignorable(),
+    db_rules.drop("closed_return_is_final").ignorable(),
   ]
 }

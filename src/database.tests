@@ -136,9 +136,36 @@ test "the database refuses to backdate an acceptance, or to rewrite a closed ret
 
     // The minimum period is checked on the day of the order, so no box may go before that.
     expect_refused("acceptance_follows_order", acceptance_of(id, "2027-03-01"))
-    expect_refused("closed_return_is_final", "update hand_back set depot = 'WEST' where id = 1")
-    expect_refused("closed_return_is_final", "update hand_back set depot = 'WEST' where id = 2")
+    rule = "closed_return_is_only_accepted"
+    expect_refused(rule, "update hand_back set depot = 'WEST' where id = 1")
+    expect_refused(rule, "update hand_back set depot = 'WEST' where id = 2")
     expect_refused("lease_is_final", "update lease set daily_rent = 9 where code = 'CHEAP'")
+  })
+}
+
+test "the database only lets a canceled order be accepted, if it's the latest and within the rules" {
+  with_server(() => {
+    make_returns()
+    scene.cancel_order(2)
+    scene.cancel_order(make_order(2))
+    make_quota("ACME", 1, month: "2027-02")
+
+    rule = "closed_return_is_only_accepted"
+    expect_refused(rule, acceptance_of(2, "2027-03-01"))
+    expect_refused(rule, "update hand_back set status = 'ordered' where id = 3")
+    expect_refused(rule, """
+      with taken as (
+        update container set depot = null, is_laden = null, returned_on = '2027-02-28' where id = 2)
+      update hand_back set status = 'accepted', ordered_on = '2027-02-28',
+        quota_id = (select id from quota where month = '2027-02')
+      where id = 3
+      """)
+
+    make_quota("ACME", 1)
+    expect_refused("quota allows", acceptance_of(3, "2027-03-01"))
+    make_quota("ACME", 2)
+    expect manager().patch("/containers/BOXU0000002", `{"hired_on":"2027-02-28"}`).status() == 200
+    expect_refused("return_follows_minimum", acceptance_of(3, "2027-03-01"))
   })
 }
 

@@ -84,6 +84,45 @@ test "two old orders that are accepted at once don't share a new month's last pl
   })
 }
 
+test "a canceled order isn't accepted as its box is ordered again, leaves or loses its minimum or place" {
+  rival = each(0..5)
+  with_server(() => {
+    make_two_empties(1)
+    id = make_order(1)
+    scene.cancel_order(id)
+    is_accepted = first_wins(
+      () => post_acceptance(manager(), "EAST", id, "2027-03-01"),
+      () => match rival {
+        0 => post_order([1])
+        1 => post_event(manager(), "EAST", 1, "left")
+        2 => manager().patch("/containers/BOXU0000001", `{"hired_on":"2027-02-28"}`)
+        3 => post_order([2])
+        else => put_quota("ACME", 0)
+      },
+    )
+
+    expect returns_that_are("accepted") == Int(is_accepted)
+    expect manager().get("/containers/BOXU0000001/rent").contains("stopped_on") == is_accepted
+  })
+}
+
+test "a return that a manager accepts as it's canceled ends up accepted" {
+  with_server(() => {
+    make_two_empties(1)
+    id = make_order(1)
+    statuses = simulate(only: [], () => tasks.map_index(2, at => {
+      if at == 0 {
+        return post_acceptance(manager(), "EAST", id, "2027-03-01").status()
+      }
+
+      manager().post("/returns/{id}/cancel", "").status()
+    }))
+
+    expect statuses is [200, 200 | 409] and returns_that_are("accepted") == 1
+    expect manager().get("/containers/BOXU0000001").text_at("place") == "returned"
+  })
+}
+
 test "two depots that expect a box at once don't both get it, and the loser gets none of its list" {
   with_server(() => {
     make_line()

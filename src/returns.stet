@@ -10,9 +10,11 @@ import server/row_ids { Id }
 import server/verbs { Verbs }
 import ./access { AtDepot, Manager, QuotaLimit, Returns }
 import ./containers
+import ./hire { Hire }
 import ./inventory
 import ./movements
 import ./terms { BoxNumber, Code, Paging }
+import ./whereabouts { State, Stay }
 
 pub fn add_routes(edit router: http.Router<Text>) {
   // An order reads all of its ports' empties.
@@ -98,55 +100,94 @@ fn order_returns(manager: Manager, edit tx: Tx, order: Order) -> Created<Placed>
   })
 }
 
-fn find_open(edit tx: Tx, rows: sql.Rows<Return>, id: Int) -> Return {
-  found = error.found(tx.find<Return>(rows, id))
-  if found.status is not :ordered {
-    fail error.conflict("that return is {found.status} already", code: "not_open")
+fn Return.check_open(self) {
+  if @status is not :ordered {
+    fail error.conflict("that return is {@status} already", code: "not_open")
   }
-
-  found
 }
 
 // The box is free again, and so is its place in the quota.
 fn cancel_return(manager: Manager, edit tx: Tx, id: Int) -> Return {
-  open = find_open(edit tx, all_returns(), id)
+  order = error.found(tx.find<Return>(all_returns(), id))
+  order.check_open()
   tx.must_change("update {access.returns_for(manager)} set status = 'canceled' where id = {id}")
-  Return { ..open, status: :canceled }
+  Return { ..order, status: :canceled }
 }
 
 data Acceptance is Json { accepted_on: Date }
 
 // The lessor has taken the box. That may be recorded late, and rent stops on the day that's given.
+// A manager can record it even if the order has been canceled in the meantime.
 fn accept_return(caller: AtDepot, edit tx: Tx, id: Int, acceptance: Acceptance) -> Return {
-  open = find_open(edit tx, all_returns().where("depot = {caller.depot}"), id)
+  order = error.found(tx.find<Return>(all_returns().where("depot = {caller.depot}"), id))
+  if order.status is :canceled and caller.manager is some(manager) {
+    check_canceled(edit tx, manager, order, id)
+  } else {
+    order.check_open()
+  }
+
   day = acceptance.accepted_on
-  if day < open.ordered_on or day > terms.today() {
+  if day < order.ordered_on or day > terms.today() {
     fail error.with_field(
       error.bad_request("must be from the day of the order to today"),
       "accepted_on",
     )
   }
 
-  quota_id = quota_with_room(edit tx, caller, open, day)
-  _ = movements.record(edit tx, caller, open.number, :accepted(day))
+  quota_id = quota_with_room(edit tx, caller, order, day)
+  _ = movements.record(edit tx, caller, order.number, :accepted(day))
   tx.must_change(
     "update {access.returns_at(caller)} set status = 'accepted', quota_id = {quota_id} where id = {id}"
   )
-  Return { ..open, status: :accepted, accepted_on: day }
+  Return { ..order, status: :accepted, accepted_on: day }
+}
+
+// An open order keeps its box and its hire as they were. A canceled one has let go of both.
+fn check_canceled(edit tx: Tx, manager: Manager, order: Return, id: Int) {
+  box = row.required(containers.find(edit tx, order.number))
+  ids = tx.all<Int>("select id from {access.returns()} where container_id = {box.id}")
+  hired = containers.hire_of(edit tx, manager, box)
+
+  // An order from an earlier hire of the box isn't among those.
+  is_latest = ids.max() == some(id)
+  if order.obstacle(is_latest, box.state(), hired) is some(obstacle) {
+    fail error.conflict("{obstacle.reason}", code: "{obstacle}")
+  }
+}
+
+table Obstacle      | reason: Literal {
+  not_latest        | "that container has been ordered back again since"
+  not_available     | "that container isn't empty in this depot"
+  in_minimum_period | "that container was within its minimum rental period on the day of the order"
+}
+
+// Returns why the box can't be accepted under this canceled order, if it can't.
+fn Return.obstacle(self, is_latest: Bool, state: State, hired: Hire) -> Obstacle? {
+  spec days_served = @ordered_on.day_number() - hired.hired_on.day_number()
+  claim (result is none)
+    == (is_latest
+      and state.is_at(@depot)
+      and state.is_empty()
+      and days_served >= hired.minimum_days)
+
+  if not is_latest { return :not_latest }
+  if state.place != :depot(Stay { depot: @depot, is_laden: false }) { return :not_available }
+  if hired.minimum_days_left(@ordered_on) > 0 { return :in_minimum_period }
+  none
 }
 
 // A return counts in the month that it's accepted, which may be later than the one it was ordered
 // in.
-fn quota_with_room(edit tx: Tx, caller: AtDepot, open: Return, day: Date) -> Int {
+fn quota_with_room(edit tx: Tx, caller: AtDepot, order: Return, day: Date) -> Int {
   quota = tx.one<QuotaLimit>("""
     select * from {access.quota_limits_at(caller)} limits
-    where lessor = {open.lessor} and month = {day.year_month()}
+    where lessor = {order.lessor} and month = {day.year_month()}
     """)
     else fail error.conflict("the lessor has no quota here that month", code: "no_quota")
 
   others = row.required(tx.one<Int>("""
     select count(*) from {access.returns()}
-    where quota_id = {quota.id} and status <> 'canceled' and id <> {open.id}
+    where quota_id = {quota.id} and status <> 'canceled' and id <> {order.id}
     """))
   if others >= quota.boxes {
     fail error.conflict("the lessor's quota here is used up that month", code: "over_quota")

@@ -137,13 +137,14 @@ test "an order that's accepted in a later month uses that month's quota" {
   })
 }
 
-test "a return that's accepted and canceled at once ends as one or the other" {
+test "a return that a clerk accepts as it's canceled ends as one or the other" {
   with_server(() => {
     make_three_empties(1)
+    ann = make_clerk("ann", "EAST")
     id = make_order(0)
     statuses = tasks.map_index(2, at => {
       if at == 0 {
-        return post_acceptance(manager(), "EAST", id, "2027-03-01").status()
+        return post_acceptance(ann, "EAST", id, "2027-03-01").status()
       }
 
       manager().post("/returns/{id}/cancel", "").status()
@@ -229,5 +230,38 @@ test "a canceled order isn't accepted once there's a later one, the box is gone 
     expect refusals == ["409 not_latest", "409 not_available", "409 in_minimum_period"]
     expect [1, 2, 3].all(serial => is_on_rent(serial))
     expect post_acceptance(manager(), "EAST", again, "2027-01-09").status() == 200
+  })
+}
+
+test "a canceled order goes by the box's hire as it now stands, to the day" {
+  with_server(() => {
+    make_year_old_empties("2027-01-05", 1)
+    id = make_canceled(1)
+    go_to("2027-02-02")
+    correction = `{"lease":"DEAR","hired_on":"2026-12-06"}`
+    expect manager().patch("/containers/BOXU0000001", correction).status() == 200
+    make_quota("BOLT", 1, month: "2027-02")
+    expect refusal(post_acceptance(manager(), "EAST", id, "2027-01-31")) == "409 no_quota"
+    expect post_acceptance(manager(), "EAST", id, "2027-02-01").text_at("lessor") == "BOLT"
+    expect manager().get("/containers/BOXU0000001/rent").json_at("rent") == "142.50"
+  })
+}
+
+test "a canceled order needs its box empty in its own depot, and never ends a later hire" {
+  with_server(() => {
+    make_year_old_empties("2027-01-05", 1)
+    id = make_canceled(1)
+    for (origin, depot, load) in [("EAST", "WEST", empty), ("WEST", "EAST", laden)] {
+      happen(origin, 1, "left")
+      happen(depot, 1, "arrived", load)
+      expect refusal(post_acceptance(manager(), "EAST", id, "2027-01-05")) == "409 not_available"
+    }
+
+    happen("EAST", 1, "emptied")
+    expect post_acceptance(manager(), "EAST", make_canceled(1), "2027-01-05").status() == 200
+    _ = created(scene.post_lease("NO-MINIMUM", "ACME", 1.00))
+    make_empty(1, "NO-MINIMUM", "EAST", "2027-01-05")
+    expect refusal(post_acceptance(manager(), "EAST", id, "2027-01-05")) == "409 not_latest"
+    expect is_on_rent(1)
   })
 }

@@ -191,7 +191,9 @@ pub fn make_year_old_empties(today: Str, boxes: Int, quota: Int = 10) {
   for serial in 1..=boxes { make_empty(serial, "CHEAP", "EAST", "2026-01-01") }
 }
 
-pub fn cancel_order(id: Int) { expect manager().post("/returns/{id}/cancel", "").status() == 200 }
+pub fn cancel_order(id: Int) {
+  expect manager().post("/returns/{id}/cancel", "").status() == 200
+}
 
 pub fn damage(serial: Int, repair_cost: Usd) {
   happen("EAST", serial, "damaged", json.object().put("repair_cost", repair_cost).finish())
