@@ -1,5 +1,7 @@
+import json
 import keys
-import server/scenarios { Reply }
+import server/scenarios { Reply, served_routes }
+import server/test_db
 import ./scene {
   created, happen, laden, make_clerk, make_year_old_empties, manager, post_booking, post_event,
   with_server,
@@ -37,5 +39,87 @@ test "a write that takes nothing refuses a body, and changes nothing" {
     expect unknown_name(manager().post("/accounts/2/token", `{"expires_on":"2027-02-01"}`))
       == "expires_on"
     expect ann.get("/ports").status() == 200
+  })
+}
+
+// ## Every route, including any that's added later
+
+// Account 2 is a clerk and return 2 is open. Box 1 is laden, damaged and expected, so each write
+// that takes nothing would succeed.
+fn make_a_row_for_each_path() {
+  make_year_old_empties("2027-01-09", 3)
+  _ = make_clerk("ann", "EAST")
+  _ = created(scene.post_order([2, 3]))
+  _ = created(post_booking("B", "EAST", 1))
+  happen("EAST", 1, "left")
+  happen("EAST", 1, "arrived", laden)
+  scene.damage(1, 5.00)
+  scene.make_expected("EAST", [1], "2027-01-20")
+}
+
+table value_of(segment: Str) -> Str? {
+  ":code"   => "B"
+  ":depot"  => "EAST"
+  ":id"     => "2"
+  ":lessor" => "ACME"
+  ":month"  => "2027-01"
+  ":number" => "BOXU0000001"
+  ":port"   => "NLRTM"
+  else      => none
+}
+
+// Returns the method and a path of each route but the health check.
+fn all_routes() -> List<(Text, Text)> {
+  routes = served_routes().filter(((_, pattern)) => pattern != "/healthz")
+  expect routes.size >= 30
+  routes.map(((method, pattern)) => {
+    (method, pattern.split('/').map(segment => value_of(segment) else segment).join("/"))
+  })
+}
+
+fn all_rows() -> List<List<Text?>> {
+  test_db.rows("""
+    select account::text from account union select booking::text from booking
+    union select container::text from container union select depot::text from depot
+    union select hand_back::text from hand_back union select lease::text from lease
+    union select lessor::text from lessor union select movement::text from movement
+    union select port::text from port union select quota::text from quota
+    order by 1
+    """)
+}
+
+test "no route takes a body with a field that it doesn't know, or one that isn't an object" {
+  with_server(() => {
+    make_a_row_for_each_path()
+    before = all_rows()
+    var unrefused = List<Text>()
+    for (method, path) in all_routes() {
+      for value in ["900", "null", `""`, `{}`] {
+        reply = manager().call(method, path, `{"surplus":` + value + "}")
+        if not reply.contains(`"code":"unknown_name","field":"surplus"`) or reply.status() != 400 {
+          unrefused.push_unique("{method} {path}")
+        }
+      }
+
+      for body in ["junk", "surplus=1", " ", "null", "0", `""`, "[]", "[\{}]", `{}{}`, "\{"] {
+        if manager().call(method, path, body).status() != 400 {
+          unrefused.push_unique("{method} {path}")
+        }
+      }
+    }
+
+    expect unrefused == []
+    expect all_rows() == before
+  })
+}
+
+test "a write that takes nothing works with an empty body, or an object with no fields" {
+  body = each("", `{}`, " \{ }\n")
+  with_server(() => {
+    make_a_row_for_each_path()
+    expect manager().post("/accounts/2/token", body).status() == 201
+    expect manager().post("/returns/2/cancel", body).status() == 200
+    expect manager().post("/depots/EAST/expected/BOXU0000001/cancel", body).status() == 200
+    for event in ["emptied", "repaired", "left"] { happen("EAST", 1, event, body) }
   })
 }
