@@ -25,6 +25,7 @@
 14. No movement is refused because a box is expected, or no longer is.
 15. A box is never collected for a booking until its repair is recorded.
 16. A repaired box is never counted as both sound and expected.
+17. A request that succeeds has had no field ignored.
 
 ## Other rules
 - Days and months are UTC's at every port.

@@ -28,6 +28,8 @@ It needs Postgres 14 or later. `stet run` builds it, and serves it at http://127
 ## Routes
 Each takes a bearer token. Bodies are JSON, and a field with `?` is optional. A list has `items`, and a `next` to pass as `?after=`. A write that's repeated with the same `Idempotency-Key` header is done once, except that each request for a token gets a new one. A refusal has an `error`, and usually a `code` or a `field`.
 
+A field that the route doesn't take gets 400 `unknown_name`, with that `field`, and nothing changes. A GET, or a write that takes nothing, may have no body, an empty one or `{}`. Any other gets 400.
+
 | A manager's | Takes |
 |-|-|
 | `POST /accounts` | `name`, `role` (`clerk` or `manager`), and a clerk's `depot` |

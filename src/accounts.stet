@@ -8,6 +8,7 @@ import server/http { Created }
 import server/row
 import server/verbs { Verbs }
 import ./access { Manager, Role }
+import ./inputs { NoFields }
 import ./places
 import ./terms { Code, Name, Paging }
 
@@ -40,7 +41,7 @@ fn list_accounts(manager: Manager, paging: Paging) -> Page<Account> {
 }
 
 // The account's last token stops working. `must_change` fails with 404 if no row matches.
-fn replace_token(manager: Manager, edit tx: Tx, id: Int) -> http.Response {
+fn replace_token(manager: Manager, edit tx: Tx, id: Int, _: NoFields) -> http.Response {
   if id == access.admin_id {
     fail error.conflict("that account's token is the ADMIN_TOKEN setting", code: "admin_token")
   }

@@ -8,6 +8,7 @@ import server/http
 import server/verbs { Verbs }
 import ./access { AtDepot }
 import ./containers { Container }
+import ./inputs { NoFields }
 import ./terms { BoxNumber }
 import ./whereabouts { Unfit }
 
@@ -54,7 +55,7 @@ fn refuse(numbers: [BoxNumber], number: Str, unfit: Unfit) -> error.Error {
 }
 
 // It's taken even if it leaves the depot short.
-fn cancel_expectation(caller: AtDepot, edit tx: Tx, number: BoxNumber) -> Container {
+fn cancel_expectation(caller: AtDepot, edit tx: Tx, number: BoxNumber, _: NoFields) -> Container {
   box = error.found(containers.find(edit tx, number))
   if not box.state().is_expected_at(caller.depot) {
     fail error.not_found("this depot doesn't expect that container")

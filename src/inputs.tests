@@ -1,6 +1,5 @@
-import json
 import keys
-import server/scenarios { Reply, served_routes }
+import server/scenarios { Reply, anonymous, served_routes }
 import server/test_db
 import ./scene {
   created, happen, laden, make_clerk, make_year_old_empties, manager, post_booking, post_event,
@@ -121,5 +120,20 @@ test "a write that takes nothing works with an empty body, or an object with no 
     expect manager().post("/returns/2/cancel", body).status() == 200
     expect manager().post("/depots/EAST/expected/BOXU0000001/cancel", body).status() == 200
     for event in ["emptied", "repaired", "left"] { happen("EAST", 1, event, body) }
+  })
+}
+
+test "a caller who may not use a route is told that, whatever their body" {
+  with_server(() => {
+    make_a_row_for_each_path()
+    body = `{"surplus":1}`
+    for (method, path) in all_routes() {
+      expect anonymous().call(method, path, body).status() == 401
+    }
+
+    bo = make_clerk("bo", "WEST")
+    expect bo.call("GET", "/plan", body).status() == 403
+    expect bo.post("/returns/2/cancel", body).status() == 403
+    expect post_event(bo, "EAST", 1, "left", body).status() == 403
   })
 }

@@ -15,6 +15,7 @@ import ./bookings
 import ./containers
 import ./database
 import ./expectations
+import ./inputs
 import ./inventory
 import ./leases
 import ./movements
@@ -48,7 +49,7 @@ pub fn main() {
     fail config.invalid("ADMIN_TOKEN", "it's under 16 bytes, so it could be guessed")
   }
 
-  http_config = http.Config { max_body: 65_536, staff_role: Int(Role.manager) }
+  http_config = http.Config { max_body: inputs.max_body, staff_role: Int(Role.manager) }
 
   // Check the settings first, since a migration can't be undone.
   http_config.validate(host)
@@ -69,6 +70,7 @@ pub fn main() {
         request => access.sign_in(request, admin_token),
         http.json_errors,
         add_routes,
+        order: inputs.Strict {},
       )
     }
   })

@@ -9,6 +9,7 @@ import server/verbs { Verbs }
 import ./access { AtDepot }
 import ./bookings
 import ./containers { Container, WhichHire }
+import ./inputs { NoFields }
 import ./terms { BoxNumber, Charge, Code, Paging, Usd }
 import ./whereabouts { Event }
 
@@ -30,7 +31,7 @@ fn arrived(caller: AtDepot, edit tx: Tx, number: BoxNumber, arrival: Arrival) ->
   record(edit tx, caller, number, :arrived(arrival.is_laden))
 }
 
-fn left(caller: AtDepot, edit tx: Tx, number: BoxNumber) -> Container {
+fn left(caller: AtDepot, edit tx: Tx, number: BoxNumber, _: NoFields) -> Container {
   record(edit tx, caller, number, :left)
 }
 
@@ -41,7 +42,7 @@ fn collected(caller: AtDepot, edit tx: Tx, number: BoxNumber, collection: Collec
   record(edit tx, caller, number, :left, collection.booking)
 }
 
-fn emptied(caller: AtDepot, edit tx: Tx, number: BoxNumber) -> Container {
+fn emptied(caller: AtDepot, edit tx: Tx, number: BoxNumber, _: NoFields) -> Container {
   record(edit tx, caller, number, :emptied)
 }
 
@@ -49,7 +50,7 @@ fn damaged(caller: AtDepot, edit tx: Tx, number: BoxNumber, damage: Damage) -> C
   record(edit tx, caller, number, :damaged(damage.repair_cost))
 }
 
-fn repaired(caller: AtDepot, edit tx: Tx, number: BoxNumber) -> Container {
+fn repaired(caller: AtDepot, edit tx: Tx, number: BoxNumber, _: NoFields) -> Container {
   record(edit tx, caller, number, :repaired)
 }
 

@@ -11,6 +11,7 @@ import server/verbs { Verbs }
 import ./access { AtDepot, Manager, QuotaLimit, Returns }
 import ./containers
 import ./hire { Hire }
+import ./inputs { NoFields }
 import ./inventory
 import ./movements
 import ./terms { BoxNumber, Code, Paging }
@@ -107,7 +108,7 @@ fn Return.check_open(self) {
 }
 
 // The box is free again, and so is its place in the quota.
-fn cancel_return(manager: Manager, edit tx: Tx, id: Int) -> Return {
+fn cancel_return(manager: Manager, edit tx: Tx, id: Int, _: NoFields) -> Return {
   order = error.found(tx.find<Return>(all_returns(), id))
   order.check_open()
   tx.must_change("update {access.returns_for(manager)} set status = 'canceled' where id = {id}")
