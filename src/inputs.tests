@@ -41,6 +41,28 @@ test "a write that takes nothing refuses a body, and changes nothing" {
   })
 }
 
+test "a query name that the route doesn't take is refused, and changes nothing" {
+  with_server(() => {
+    make_year_old_empties("2027-01-09", 1)
+    for (path, name) in [
+      ("/plan?count-expected=false", "count-expected"),
+      ("/plan?horizon=30", "horizon"),
+      ("/containers/BOXU0000001/rent?hire_id=1", "hire_id"),
+      ("/returns?port=", "port"),
+    ] {
+      expect unknown_name(manager().get(path)) == name
+      expect anonymous().get(path).status() == 401
+    }
+
+    order = manager().post("/returns?dry_run=true", `{"containers":["BOXU0000001"]}`)
+    expect unknown_name(order) == "dry_run"
+    expect manager().get("/containers/BOXU0000001").json_at("is_set_aside") == "false"
+
+    expect manager().get("/containers?depot=EAST&limit=1").status() == 200
+    expect anonymous().get("/healthz?probe=1").status() == 200
+  })
+}
+
 // ## Every route, including any that's added later
 
 // Account 2 is a clerk and return 2 is open. Box 1 is laden, damaged and expected, so each write
