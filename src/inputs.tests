@@ -145,17 +145,102 @@ test "a write that takes nothing works with an empty body, or an object with no 
   })
 }
 
-test "a caller who may not use a route is told that, whatever their body" {
+// Each query name that some route takes, with a value that it can have.
+const known_names: List<(Text, Text)> = [
+  ("after", ""),
+  ("count_expected", "false"),
+  ("depot", "EAST"),
+  ("expected_at", "EAST"),
+  ("hire", "1"),
+  ("horizon_days", "30"),
+  ("lessor", "ACME"),
+  ("limit", "1"),
+  ("number", "BOXU0000001"),
+  ("place", "depot"),
+  ("port", "NLRTM"),
+  ("status", "canceled"),
+]
+
+// No name can have the value "!", so a route that lets one through hasn't read it.
+test "no route ignores a query name, whether or not it's another route's" {
+  with_server(() => {
+    make_a_row_for_each_path()
+    before = all_rows()
+    var unrefused = List<Text>()
+    for (method, path) in all_routes() {
+      for (name, _) in known_names {
+        reply = manager().call(method, "{path}?{name}=!", "")
+        if reply.status() != 400 or not reply.contains(`"field":"` + name + `"`) {
+          unrefused.push_unique("{method} {path}")
+        }
+      }
+    }
+
+    expect unrefused == []
+    expect all_rows() == before
+  })
+}
+
+test "an unknown query name is refused however it's written, and wherever it comes" {
+  with_server(() => {
+    make_a_row_for_each_path()
+    for (method, path) in all_routes() {
+      for query in ["x", "x=", "x=1&x=2", "%78=%zz", "&x=1&"] {
+        expect unknown_name(manager().call(method, "{path}?{query}", "")) == "x"
+      }
+    }
+
+    for name in ["LIMIT", "limit[]", "limi", "limits", "%zz", "?limit"] {
+      expect unknown_name(manager().get("/ports?limit=1&{name}=1&after=")) == name
+    }
+
+    expect scene.refusal(manager().get("/ports?=1")) == "400 unknown_name"
+    expect manager().call("HEAD", "/ports?x=1", "").status() == 400
+  })
+}
+
+test "each route still takes its own query names" {
+  with_server(() => {
+    make_a_row_for_each_path()
+    taken = all_routes().filter_map(((method, path)) => {
+      if method != "GET" { return none }
+      names = known_names.filter(
+        ((name, value)) => manager().get("{path}?{name}={value}").status() == 200
+      )
+      if names.is_empty() { none } else { "{path} {names.map(((name, _)) => name).join(" ")}" }
+    })
+
+    expect taken.sorted() == [
+      "/accounts after limit",
+      "/bookings after depot limit status",
+      "/containers after depot expected_at lessor limit number place",
+      "/containers/BOXU0000001/movements after hire limit",
+      "/containers/BOXU0000001/rent hire",
+      "/depots after limit",
+      "/leases after limit",
+      "/lessors after limit",
+      "/plan count_expected horizon_days port",
+      "/ports after limit",
+      "/quotas/2027-01 after limit",
+      "/returns after depot limit status",
+    ]
+
+    for query in ["", "&", "%6cimit=1"] { expect manager().get("/ports?{query}").status() == 200 }
+    expect manager().call("HEAD", "/ports?limit=1", "").status() == 200
+  })
+}
+
+test "a caller who may not use a route is told that, whatever else is wrong" {
   with_server(() => {
     make_a_row_for_each_path()
     body = `{"surplus":1}`
     for (method, path) in all_routes() {
-      expect anonymous().call(method, path, body).status() == 401
+      expect anonymous().call(method, "{path}?surplus=1", body).status() == 401
     }
 
     bo = make_clerk("bo", "WEST")
-    expect bo.call("GET", "/plan", body).status() == 403
-    expect bo.post("/returns/2/cancel", body).status() == 403
+    expect bo.call("GET", "/plan?surplus=1", body).status() == 403
+    expect bo.post("/returns/2/cancel?surplus=1", body).status() == 403
     expect post_event(bo, "EAST", 1, "left", body).status() == 403
   })
 }
