@@ -25,7 +25,7 @@
 14. No movement is refused because a box is expected, or no longer is.
 15. A box is never collected for a booking until its repair is recorded.
 16. A repaired box is never counted as both sound and expected.
-17. A request that succeeds has had no field ignored.
+17. A request that succeeds has had no field or query name ignored, unless it's the health check.
 
 ## Other rules
 - Days and months are UTC's at every port.
@@ -94,6 +94,8 @@
   box's hires gets 404, however large it is. Any other value gets 400, even an empty one.
 - A lease's terms never change. A box's lease and day of hire can be corrected unless it's ordered back
   or returned.
+- An unknown query name gets 400 after a stranger's 401, and after a clerk's 403 on a manager's route.
+  It comes ahead of what's wrong with the path's values, even if the depot is another clerk's.
 - Money is in dollars and cents. Rent is at most $1,000 a day, a fee or a repair $1,000,000, a quota or
   a booking 1,000,000 boxes, a minimum period 36,500 days, and a plan's horizon 3,650 days.
 - A code is up to 32 capital letters, digits or hyphens. A box's number is 4 capital letters and 7

@@ -26,9 +26,9 @@ It needs Postgres 14 or later. `stet run` builds it, and serves it at http://127
     api GET /containers/ACMU1234567/rent
 
 ## Routes
-Each takes a bearer token. Bodies are JSON, and a field with `?` is optional. A list has `items`, and a `next` to pass as `?after=`. A write that's repeated with the same `Idempotency-Key` header is done once, except that each request for a token gets a new one. A refusal has an `error`, and usually a `code` or a `field`.
+Each takes a bearer token. Bodies are JSON, and a field with `?` is optional. A list has `items`, and a `next` to pass as `?after=`, and takes a `?limit=` of up to 200. A write that's repeated with the same `Idempotency-Key` header is done once, except that each request for a token gets a new one. A refusal has an `error`, and usually a `code` or a `field`.
 
-A field that the route doesn't take gets 400 `unknown_name`, with that `field`, and nothing changes. A GET, or a write that takes nothing, may have no body, an empty one or `{}`. Any other gets 400.
+A body's field or a query name that the route doesn't take gets 400 `unknown_name`, with that `field`, and nothing changes. Only the health check, `GET /healthz`, ignores what it's sent. A GET, or a write that takes nothing, may have no body, an empty one or `{}`. Any other gets 400.
 
 | A manager's | Takes |
 |-|-|

@@ -170,7 +170,7 @@ test "no route ignores a query name, whether or not it's another route's" {
     for (method, path) in all_routes() {
       for (name, _) in known_names {
         reply = manager().call(method, "{path}?{name}=!", "")
-        if reply.status() != 400 or not reply.contains(`"field":"` + name + `"`) {
+        if reply.status() != 400 or not reply.text_at("error").starts_with(name) {
           unrefused.push_unique("{method} {path}")
         }
       }
