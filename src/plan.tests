@@ -214,6 +214,42 @@ test "an order that never paid is taken, and then warned of" {
   })
 }
 
+// ## Orders that won't fit the quota
+
+// Returns the last digit of each box that has a warning, with its concern and any saving.
+fn concerns() -> List<Text> {
+  json.parse(warnings("?port=NLRTM")).root().items().map(warning => {
+    said = "{warning.at("number").text().last_bytes(1)} {warning.at("concern").text()}"
+    if warning.at("saving").opt_float() is none {
+      said
+    } else {
+      "{said} {warning.at("saving").decode<Usd>()}"
+    }
+  })
+}
+
+test "each open order is warned of while its lessor's orders won't all fit this month's quota" {
+  with_server(() => {
+    scene.make_year_old_empties("2026-12-15", 3)
+    _ = created(post_order([1, 2, 3]))
+    go_to("2027-01-09")
+    expect concerns() == ["1 over_quota", "2 over_quota", "3 over_quota"]
+    make_quota("ACME", 1, 40.00, month: "2027-01")
+    expect concerns() == ["1 over_quota", "2 over_quota", "3 over_quota"]
+    expect post_acceptance(manager(), "EAST", 1, "2027-01-09").status() == 200
+    expect concerns() == ["2 over_quota", "3 over_quota"]
+
+    damage(2, 5_000)
+    expect concerns() == ["2 loses_money -4950.00", "3 over_quota"]
+    make_quota("ACME", 2, 40.00, month: "2027-01")
+    expect concerns() == ["2 loses_money -4950.00", "3 over_quota"]
+    scene.cancel_order(2)
+    expect concerns() == ["3 from_an_earlier_month"]
+    make_quota("ACME", 0, 40.00, month: "2027-02")
+    expect concerns() == ["3 from_an_earlier_month"]
+  })
+}
+
 // ## Boxes that are free later this month
 
 // Returns the last digit of each box that's listed, with its day and its saving.
