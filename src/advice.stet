@@ -347,6 +347,12 @@ pub spec fn is_a_loss(yard: Yard, order: OpenOrder, horizon: Horizon) -> Bool {
   cents_saved(yard, order.box, horizon) is some(cents) and cents < 0
 }
 
+// This month's quota has room for all of the lessor's open orders, beside the boxes that it has
+// accepted.
+pub spec fn fits_quota(yard: Yard, order: OpenOrder) -> Bool {
+  yard.quotas.get(order.box.lessor) is some(quota) and quota.accepted + quota.ordered <= quota.boxes
+}
+
 // An order was allowed when it was made, but bookings, damage, the fee and the month can change
 // while it's open.
 pub fn warnings(yard: Yard, orders: [OpenOrder], horizon: Horizon) -> List<Warning> {
@@ -359,6 +365,15 @@ pub fn warnings(yard: Yard, orders: [OpenOrder], horizon: Horizon) -> List<Warni
   // No box goes back at a loss without a word to the manager, whatever else is true of its order.
   claim every order in orders {
     if is_a_loss(yard, order, horizon) { result.any(warning => warning.return_id == order.id) }
+  }
+
+  // An order that the quota may turn away never looks as if it were fine, or merely old.
+  claim every order in orders {
+    if not fits_quota(yard, order) {
+      result.any(
+        warning => warning.return_id == order.id and warning.concern is not :from_an_earlier_month
+      )
+    }
   }
 
   claim every id: Int {

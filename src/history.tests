@@ -330,6 +330,11 @@ fn History.accept(edit self, at: Int) {
     "accept"
   }
 
+  // Whatever the rules say, a quota refuses no open order today without the plan having warned.
+  if order.fate is :ordered and date == today and reply.status() == 409 {
+    expect concern_of(order.id) is some("needed_for_bookings" | "loses_money" | "over_quota")
+  }
+
   if @agrees(request, reply, @line.may_accept(order, date, is_manager)) {
     @line.returns[at] = Return {
       ..order,
@@ -428,6 +433,17 @@ fn History.take_step(edit self) {
 fn get(path: Str) -> json.Doc { json.parse(manager().get(path).body) }
 
 fn cents_at(node: json.Node, name: Str) -> Cents { node.at(name).decode<Usd>().units }
+
+fn concern_of(return_id: Int) -> Text? {
+  plans = get("/plan")
+  for plan in plans.at("ports").items() {
+    for warning in plan.at("warnings").items() {
+      if warning.at("return_id").int() == return_id { return warning.at("concern").text() }
+    }
+  }
+
+  none
+}
 
 fn expect_boxes(line: Line) {
   listed = get("/containers?limit=200")
@@ -708,6 +724,7 @@ const outcomes: List<Text> = [
   "a box that's free later",
   "warning needed_for_bookings",
   "warning loses_money",
+  "warning over_quota",
   "warning from_an_earlier_month",
 ]
 

@@ -272,6 +272,11 @@ pub fn Line.warning(self, order: Return) -> (Text, Cents?)? {
     return ("loses_money", @saving(port, box))
   }
 
+  slot = @slot_today(port, box.lease.lessor)
+  if @open(slot) + @accepted(slot) > (@quotas.get(slot)?.boxes else 0) {
+    return ("over_quota", none)
+  }
+
   if order.ordered_on.year_month() == @today.year_month() { return none }
   ("from_an_earlier_month", none)
 }
