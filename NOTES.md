@@ -26,6 +26,8 @@
 15. A box is never collected for a booking until its repair is recorded.
 16. A repaired box is never counted as both sound and expected.
 17. A request that succeeds has had no field or query name ignored, unless it's the health check.
+18. While a lessor's open orders at a port won't all fit this month's quota, each has a warning that
+    says more than its age.
 
 ## Other rules
 - Days and months are UTC's at every port.
@@ -75,9 +77,9 @@
   Their acceptance isn't refused for that, and the clerk isn't told, since it records what the lessor
   has done.
 - An open order loses money if its rent over the plan's horizon is less than the box's repair cost now
-  and this month's fee, even if it never paid. With no quota this month, there's no such warning.
-- An order gets one warning at most, the first that fits of `needed_for_bookings`, `loses_money` and
-  `from_an_earlier_month`. Only `loses_money` has a `saving`.
+  and this month's fee, even if it never paid. With no quota this month, it's `over_quota` instead.
+- An order gets one warning at most, the first that fits of `needed_for_bookings`, `loses_money`,
+  `over_quota` and `from_an_earlier_month`. Only `loses_money` has a `saving`.
 - An order stays open past its month, and holds a place in the next month's quota too. A return
   counts in the month that it's accepted, and is refused if that month's quota has no room.
 - An acceptance may be dated from the day of its order to today, even before the box's last event,

@@ -83,7 +83,7 @@ For each port, the plan has:
 - `returns`: the boxes to hand back, each with the rent that it saves, its repair cost and its fee.
 - `free_later`: empties whose minimum ends later this month, and that would save more than one of the same lessor's proposals there. Each has its `free_on`, and a `saving` that counts rent from that day to the end of the horizon. It's only a hint: it holds no place, adds to no total and doesn't check bookings.
 - `lapsing`: each quota that would still have `unused` places. `kept` counts the lessor's other empties there by why they stay, including those whose minimum period ends in time to use it.
-- `warnings`: open orders that need another look, each with the first `concern` that fits. It's `needed_for_bookings` if that type of box is now short, `loses_money` if the order's `saving` is below zero at today's repair cost and this month's fee, or else `from_an_earlier_month`.
+- `warnings`: open orders that need another look, each with the first `concern` that fits. It's `needed_for_bookings` if that type of box is now short, `loses_money` if the order's `saving` is below zero at today's repair cost and this month's fee, `over_quota` if its lessor's open orders at the port and its returns accepted there this month come to more than this month's quota (0 if there's none), or else `from_an_earlier_month`.
 - `late`: expected boxes whose `ready_on` has passed, earliest first. A port with no quota this month and no open order is only planned on `?port=`.
 
 ## How sure it is
@@ -105,7 +105,7 @@ Lists of returns:
 The plan:
 - Each proposal is one of the port's empties, and none is listed twice. It shows that box's own rent and repair cost, its own lessor's fee, and the rent less those two as its saving. Those that save the most come first. The totals for a port and for the plan are only tested.
 - A quota is listed as lapsing if and only if it has places left after the accepted, ordered and proposed boxes, and with just that many. The counts under `kept` add up to the lessor's empties that stay. Which reason each is counted under is only tested.
-- An open order gets `needed_for_bookings` if and only if its depot or port is short of its type. Any other gets `loses_money`, with its saving, if and only if its lessor has a quota there this month and that saving is below zero. No order has two warnings. A warning's `return_id` is proved, but its box number and depot are only tested, and so is `from_an_earlier_month`.
+- An open order gets `needed_for_bookings` if and only if its depot or port is short of its type. Any other gets `loses_money`, with its saving, if and only if its lessor has a quota there this month and that saving is below zero. Any other gets `over_quota` if and only if its lessor has no quota there this month, or one that's less than its accepted and ordered boxes. Counting those is only tested. No order has two warnings. A warning's `return_id` is proved, but its box number and depot are only tested, and so is `from_an_earlier_month`.
 - `free_later` has an empty, once, if and only if its minimum ends after today and by the month's last day, and it would then save more than one of its lessor's proposals. It shows that box's own day and saving, and the highest saving comes first.
 - `late` has an expected box, once, if and only if its day is before today, and the earliest comes first.
 

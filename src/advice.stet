@@ -317,7 +317,7 @@ fn why_kept(boxes: [Empty], quota: Quota, today: Date, horizon: Horizon) -> Kept
 pub data OpenOrder { id: Int, ordered_on: Date, box: Empty }
 pub OpenOrder is Row
 
-pub type Concern = needed_for_bookings | loses_money | from_an_earlier_month
+pub type Concern = needed_for_bookings | loses_money | over_quota | from_an_earlier_month
 
 pub data Warning {
   return_id: Int,
@@ -353,8 +353,8 @@ pub spec fn fits_quota(yard: Yard, order: OpenOrder) -> Bool {
   yard.quotas.get(order.box.lessor) is some(quota) and quota.accepted + quota.ordered <= quota.boxes
 }
 
-// An order was allowed when it was made, but bookings, damage, the fee and the month can change
-// while it's open.
+// An order was allowed when it was made, but bookings, damage, the fee, the quota and the month can
+// change while it's open.
 pub fn warnings(yard: Yard, orders: [OpenOrder], horizon: Horizon) -> List<Warning> {
   // The manager is told of each open order that a booking needs, and only of those.
   claim every id: Int {
@@ -383,6 +383,15 @@ pub fn warnings(yard: Yard, orders: [OpenOrder], horizon: Horizon) -> List<Warni
       )
   }
 
+  claim every id: Int {
+    result.any(warning => warning.return_id == id and warning.concern is :over_quota) == orders.any(
+      order => order.id == id
+        and not fits_quota(yard, order)
+        and not is_needed(yard, order)
+        and not is_a_loss(yard, order, horizon)
+    )
+  }
+
   claim every warning in result {
     (warning.saving is not none) == (warning.concern is :loses_money)
   }
@@ -409,10 +418,11 @@ pub fn warnings(yard: Yard, orders: [OpenOrder], horizon: Horizon) -> List<Warni
 fn OpenOrder.warning(self, yard: Yard, counted: Stock, horizon: Horizon) -> Warning? {
   if counted.is_short_of(@box.pool()) { return @warn(:needed_for_bookings) }
 
-  if yard.quotas.get(@box.lessor) is some(quota) {
-    saving = choice.saving(@box, quota, horizon)
-    if saving < 0 { return @warn(:loses_money, saving) }
-  }
+  // With no quota, there's no fee to weigh the order by, and no place for it.
+  quota = yard.quotas.get(@box.lessor) else return @warn(:over_quota)
+  saving = choice.saving(@box, quota, horizon)
+  if saving < 0 { return @warn(:loses_money, saving) }
+  if quota.room() < 0 { return @warn(:over_quota) }
 
   if @ordered_on.year_month() < yard.today.year_month() { return @warn(:from_an_earlier_month) }
   none

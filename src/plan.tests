@@ -94,6 +94,8 @@ test "the plan warns of an open order that a later booking needs, or whose month
 
     expect manager().patch("/bookings/B1", `{"status":"canceled"}`).status() == 200
     pass_days(31)
+    expect manager().get("/plan").text_at("ports.0.warnings.0.concern") == "over_quota"
+    make_quota("ACME", 1, month: "2027-04")
     expect manager().get("/plan").text_at("ports.0.warnings.0.concern") == "from_an_earlier_month"
   })
 }
@@ -196,8 +198,8 @@ test "last month's order is weighed by this month's fee at its port, if there is
     go_to("2027-01-08")
     make_quota("BOLT", 1, 500.00, month: "2027-01")
     make_quota("ACME", 1, 500.00, "DEHAM", "2027-01")
-    expect warnings("?port=NLRTM") == only("from_an_earlier_month")
-    expect warnings("?port=NLRTM&horizon_days=1") == only("from_an_earlier_month")
+    expect warnings("?port=NLRTM") == only("over_quota")
+    expect warnings("?port=NLRTM&horizon_days=1") == only("over_quota")
 
     // A quota of no boxes has a fee too.
     make_quota("ACME", each(1, 0), 40.00, month: "2027-01")
@@ -247,6 +249,28 @@ test "each open order is warned of while its lessor's orders won't all fit this 
     expect concerns() == ["3 from_an_earlier_month"]
     make_quota("ACME", 0, 40.00, month: "2027-02")
     expect concerns() == ["3 from_an_earlier_month"]
+  })
+}
+
+test "this month's order is warned of too, but not another lessor's, and a booking comes first" {
+  with_server(() => {
+    scene.make_year_old_empties("2026-12-15", 2)
+    old = make_order(1)
+    go_to("2027-01-09")
+    for lessor in ["ACME", "BOLT"] { make_quota(lessor, 2, month: "2027-01") }
+    make_empty(3, "DEAR", "WEST", "2026-01-01")
+    make_empty(4, "CHEAP", "WEST", "2026-01-01")
+    canceled = make_order(4)
+    scene.cancel_order(canceled)
+    _ = created(post_order([2, 3]))
+    expect concerns() == ["1 from_an_earlier_month"]
+
+    // The lessor had taken box 4 after all, in the place that the old order was holding.
+    expect post_acceptance(manager(), "WEST", canceled, "2027-01-09").status() == 200
+    expect concerns() == ["1 over_quota", "2 over_quota"]
+    expect refusal(post_acceptance(manager(), "EAST", old, "2027-01-09")) == "409 over_quota"
+    make_booking("B1", "EAST", 1)
+    expect concerns().first() == some("1 needed_for_bookings")
   })
 }
 
