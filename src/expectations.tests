@@ -72,6 +72,15 @@ test "a list with an unfit box is refused whole, and says which" {
   })
 }
 
+test "a sound empty's refusal says that a damaged one could be expected" {
+  with_server(() => {
+    make_january()
+    reply = post_expected(manager(), "EAST", [1], "2027-01-20")
+    expect refusal(reply) == "409 not_available"
+    expect reply.text_at("error") == "containers[0]: isn't away, or laden or damaged in this depot"
+  })
+}
+
 test "a list has each box once, and a day from today to 365 days ahead" {
   with_server(() => {
     make_january()
