@@ -55,3 +55,14 @@ test "a damaged empty can be expected where it is, until it's repaired or leaves
   day = Date { year: 2027, month: 1, day: 9 }
   expect waiting.after("EAST", each(Event.repaired, :left, :accepted(day))).expectation is none
 }
+
+test "the refusal to expect a box names every kind that can be expected, and none that's refused" (
+  is_away: Bool,
+  is_laden: Bool,
+  repair_cost: Charge?,
+) {
+  state = if is_away { State { place: :away, repair_cost } } else { at_east(is_laden, repair_cost) }
+  kinds = [("away", is_away), ("laden", is_laden), ("damaged", repair_cost is not none)]
+  is_named = kinds.any(((word, fits)) => fits and Unfit.not_available.reason.contains(word))
+  expect is_named == (state.unfit_to_expect("EAST") is none)
+}
