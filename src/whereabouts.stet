@@ -139,7 +139,7 @@ pub fn State.after(self, depot: Str, event: Event) -> State {
 
 pub table Unfit      | reason: Literal {
   expected_elsewhere | "is expected at another depot"
-  not_available      | "isn't away, or laden in this depot"
+  not_available      | "isn't away, or laden or damaged in this depot"
 }
 
 // Returns why `depot` can't expect the box, if it can't.
