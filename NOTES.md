@@ -1,9 +1,7 @@
 # Notes
 
 ## Open questions
-- May a damaged empty that's expected still go back unrepaired? For now it may, like any damaged box, if
-  the bookings are covered without it. But it stays while any depot of its port is short of its type,
-  since the plan couldn't then be sure of the best list (rule 6). Canceling its day lifts that.
+None.
 
 ## What must always hold
 1. No return is proposed or ordered that leaves its depot or port short for confirmed bookings on any
@@ -56,9 +54,11 @@
   gets 400. An order always counts the expected boxes.
 - A damaged box may go back unrepaired at its latest repair cost. But it stays while its depot or port
   is short of its type, since it could be repaired.
-- A list of returns can't count on the repair of a box that's in it. A damaged empty that's expected and
-  isn't late also stays while any depot of its port is short of its type. That holds with
-  `?count_expected=false` too, so that such a plan can always be ordered.
+- A damaged empty that's expected may go back unrepaired too, if the bookings are covered without it. A
+  list of returns can't count on the repair of a box that's in it. Unless it's late, such a box also
+  stays while any depot of its port is short of its type, since the plan couldn't then be sure of the
+  best list (rule 6). Canceling its day lifts that. It holds with `?count_expected=false` too, so that
+  such a plan can always be ordered.
 - A quota is for all types of box together. With no quota, a lessor takes none, and a quota can't be
   lowered below the returns that it has. This month's has the open orders from earlier months too, so
   the manager has to cancel enough of those first. It can still be entered or raised to fewer than

@@ -69,8 +69,6 @@ A box's number means its latest hire. For an earlier one's rent or movements, pa
 
 If the lessor took a box before its order was canceled, a manager can still record the acceptance, with the usual limits on its day and on that month's quota. It gets 409 unless that's the box's latest order (`not_latest`), the box is an empty in that order's depot (`not_available`), and its hire as it now stands had served its minimum by the order's day (`in_minimum_period`). A clerk gets 409 `not_open`. An accepted return is final.
 
-Only a lessor's acceptance ends a hire. So there's no way to end one whose box is lost or sold, or whose number was mistyped.
-
 The box types are `dry_20`, `dry_40`, `high_cube_40`, `high_cube_45`, `reefer_20`, `reefer_40`, `open_top_20`, `open_top_40`, `flat_rack_20`, `flat_rack_40` and `tank_20`.
 
 A depot can expect a box that's away or laden there, up to 365 days ahead. The box shows `expected_at` and `ready_on` until it's empty there, arrives at another depot or is canceled. It counts toward bookings that are due on or after that day, unless it's damaged or late.
@@ -85,6 +83,12 @@ For each port, the plan has:
 - `lapsing`: each quota that would still have `unused` places. `kept` counts the lessor's other empties there by why they stay, including those whose minimum period ends in time to use it.
 - `warnings`: open orders that need another look, each with the first `concern` that fits. It's `needed_for_bookings` if that type of box is now short, `loses_money` if the order's `saving` is below zero at today's repair cost and this month's fee, `over_quota` if its lessor's open orders at the port and its returns accepted there this month come to more than this month's quota (0 if there's none), or else `from_an_earlier_month`.
 - `late`: expected boxes whose `ready_on` has passed, earliest first. A port with no quota this month and no open order is only planned on `?port=`.
+
+## Limits
+- Only a lessor's acceptance ends a hire. So there's no way to end one whose box is lost or sold, or whose number was mistyped.
+- A collection can't be undone. A mistaken one is made good by raising the booking's `boxes`.
+- Correcting a box's lease reprices the whole hire, from its first day. So it's no way to enter a new rate.
+- An account can't be closed. It's only shut out by replacing its token.
 
 ## How sure it is
 **Proved.** These rules are proved of the code that decides, given the right boxes, bookings, quotas and orders. Reading those from the database, choosing which ports to plan, saving the outcome and writing the reply are only tested.
@@ -115,6 +119,7 @@ Boxes:
 - A movement ends that if and only if the box is emptied, arrives empty, arrives at another depot, or is an empty that's repaired, leaves or is accepted. So an expected box is never a sound empty too.
 - A damaged box is never collected for a booking, even if it's expected. The other rules for a collection are only tested.
 - A laden box is never accepted by its lessor. An empty one also needs an order and room in that month's quota, which isn't proved.
+- A canceled order is fit to be accepted if and only if it's the box's latest, the box is an empty in its depot, and the hire had served its minimum by its day. Finding the latest order, and that only a manager may record it, are only tested.
 - Rent is the daily rate for each day from hire up to acceptance, and doesn't grow afterward.
 
 **Checked on every call**
@@ -126,7 +131,7 @@ Boxes:
 
 **Only tested**
 - That the search always finds a list that passes the plan's checks: in 3,000 small ports, against trying every list, and in drawn ports of up to 400 boxes in 8 depots. Both are tried with and without expected boxes and repairs.
-- The routes and their SQL, against a plain model (src/history.tests). Drawn histories of ten boxes in three depots run through several months of movements, expected boxes, bookings, quotas, orders and acceptances. Each request has to succeed exactly when the model allows it, and the boxes, the stock and the plan are compared after each step.
+- The routes and their SQL, against a plain model (src/history.tests). Drawn histories of ten boxes in three depots run through several months of movements, expected boxes, bookings, quotas, orders and acceptances, including those of canceled orders. Each request has to succeed exactly when the model allows it, and the boxes, the stock and the plan are compared after each step.
 - That an open order from an earlier month holds a place in this month's quota, against both new orders and a lowering of it. The database's own rule doesn't count those.
 - Canceling an expected box, the limits on its day, and that a repair doesn't count while its box is ordered back.
 - That `?count_expected=false` counts no expected box, and that such a plan can be ordered.
@@ -134,5 +139,6 @@ Boxes:
 - That the longest hired of like boxes goes first, and the order of ties in `free_later` and `late`.
 - That neither a warning nor `free_later` changes what's proposed, or what may be ordered or accepted. They're worked out after the proposals, and only the plan's reply uses them.
 - That an earlier hire still shows its own rent and movements once its box is hired again.
+- That no field or query name is ignored. src/inputs.tests finds every route by itself, and sends each one bodies and names that it doesn't take.
 - Who may call what, that only an account's latest token works, that no reply to a clerk depends on a rent or a return fee, and clerks and managers acting at once.
 - Size: test/fleet.py plans and orders for 100,000 boxes in 200 ports. The plan takes about a second. test/old_fleet.py times every route on that fleet with three years of history and 22,000 orders open, and the plan again once those lose money and thousands of boxes are free later. test/expected_fleet.py plans and orders with a third of the fleet expected. That plan takes about as long as with every box empty, though the script only fails at six times that. test/repair_fleet.py does the same with a third of the fleet waiting for repairs over a year, which takes about twice as long.
