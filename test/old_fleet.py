@@ -112,10 +112,12 @@ def use_the_other_routes(serial):
     ]:
         send(f"POST /depots/:depot/containers/:number/{event}", body, **at)
 
-    first, second = send("GET /returns?depot=P0-0&status=ordered")["items"][:2]
+    first, second, third = send("GET /returns?depot=P0-0&status=ordered")["items"][:3]
     acceptance = {"accepted_on": first["ordered_on"]}
     send("POST /depots/:depot/returns/:id/accepted", acceptance, id=first["id"], **at)
-    send("POST /returns/:id/cancel", id=second["id"])
+    for order in second, third:
+        send("POST /returns/:id/cancel", id=order["id"])
+    send("POST /depots/:depot/returns/:canceled/accepted", acceptance, canceled=third["id"], **at)
 
     old = sql(f"select number from container where returned_on < '{day}' order by id offset {serial} limit 1")
     ended = send("GET /containers/:number", number=old)["id"]
@@ -187,7 +189,8 @@ with server():
     order_the_plan()
     for serial in range(3):
         use_the_other_routes(serial)
-    assert all_routes() == {route.split("?")[0] for route in timings}, "a route isn't timed"
+    timed = {route.split("?")[0].replace(":canceled", ":id") for route in timings}
+    assert all_routes() == timed, "a route isn't timed"
     check_timings("with stale statistics", first_day)
 
     sql("analyze hand_back")
