@@ -1,8 +1,8 @@
 import keys
 import server/scenarios { Reply }
 import ./scene {
-  created, empty, happen, make_january, post_acceptance, post_lease, make_clerk, make_empty,
-  make_line, make_order, make_quota, manager, pass_days, post_hire, refusal, with_server,
+  created, empty, happen, make_clerk, make_empty, make_line, make_order, make_quota, manager,
+  pass_days, post_acceptance, post_hire, post_lease, refusal, set_scene, with_server,
 }
 
 with scenarios
@@ -59,7 +59,7 @@ const movements_path: Str = "/containers/BOXU0000002/movements"
 
 // Box 2 goes back after 100 days at $1, and is hired again that day at $5. Returns its hires' ids.
 fn hire_twice() -> (Int, Int) {
-  make_january()
+  set_scene("2027-01-08", empties: 1, quota: 1)
   make_empty(2, "CHEAP", "EAST", "2026-09-30")
   expect post_acceptance(manager(), "EAST", make_order(2), "2027-01-08").status() == 200
   _ = created(post_lease("FIVE", "ACME", 5.00))

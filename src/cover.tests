@@ -4,31 +4,17 @@ import keys
 import time { Date }
 import server/scenarios
 import ./scene {
-  cancel_expected, created, damage, go_to, happen, laden, make_away, make_empty, make_expected,
-  make_clerk, make_line, make_order, make_quota, manager, post_event, post_expected, post_hire,
-  post_lease, post_order, refusal, with_server,
+  cancel_expected, created, damage, go_to, happen, laden, make_away, make_clerk, make_empties,
+  make_empty, make_expected, make_order, make_quota, manager, post_booking, post_event,
+  post_expected, post_hire, post_lease, post_order, refusal, set_scene, with_server,
 }
 import ./terms { Usd }
 
 with scenarios
 with Keys, keys.KeyChecks = scene.keys_for_server()
 
-// It's 8 January 2027, and ACME takes ten boxes back this month. Each saves 50.00.
-fn with_january(steps: fn()) {
-  with_server(() => {
-    go_to("2027-01-08")
-    make_line()
-    make_quota("ACME", 10, 40.00, month: "2027-01")
-    steps()
-  })
-}
-
-fn make_empties(depot: Str, serials: [Int]) {
-  for serial in serials { make_empty(serial, "CHEAP", depot, "2026-06-01") }
-}
-
 fn book(code: Str, boxes: Int, due_on: Str) {
-  _ = created(scene.post_booking(code, "EAST", boxes, due_on: due_on))
+  _ = created(post_booking(code, "EAST", boxes, due_on: due_on))
 }
 
 // Returns those fields of EAST's line, or of another, with a dash for one that's left out.
@@ -54,9 +40,9 @@ fn concerns(query: Str = "") -> List<Text> {
 
 const both_needed: List<Text> = ["needed_for_bookings", "needed_for_bookings"]
 
-// Boxes 1 to 3 are empty at EAST, and 4 and 5 are laden there.
+// It's 8 January. Boxes 1 to 3 are empty at EAST, and 4 and 5 are laden there.
 fn make_three_booked() {
-  make_empties("EAST", [1, 2, 3])
+  set_scene("2027-01-08", empties: 3)
   make_away([4, 5])
   for serial in [4, 5] { happen("EAST", serial, "arrived", laden) }
   book("B1", 1, "2027-01-10")
@@ -64,7 +50,7 @@ fn make_three_booked() {
 }
 
 test "boxes that are ready by a booking's day free as many of today's empties" {
-  with_january(() => {
+  with_server(() => {
     make_three_booked()
     expect proposed() == 0
     make_expected("EAST", [4, 5], "2027-01-20")
@@ -87,7 +73,7 @@ fn late(query: Str = "") -> Text {
 }
 
 test "a box stops counting the day after it was to be ready, and the orders that relied on it are warned of" {
-  with_january(() => {
+  with_server(() => {
     make_three_booked()
     make_expected("EAST", [4, 5], "2027-01-20")
     _ = created(post_order([1, 2]))
@@ -108,7 +94,8 @@ test "a box stops counting the day after it was to be ready, and the orders that
 }
 
 test "a port's late boxes are listed by day and then by number, damaged or not" {
-  with_january(() => {
+  with_server(() => {
+    set_scene("2027-01-08", empties: 0)
     make_away([6, 5, 4, 3, 2, 1])
     make_expected("EAST", [3, 1], "2027-01-10")
     make_expected("WEST", [2], "2027-01-10")
@@ -132,7 +119,7 @@ test "count_expected is true or false, and nothing else" {
 }
 
 test "a cancellation, a later day or an earlier booking is taken, and open orders are warned of" {
-  with_january(() => {
+  with_server(() => {
     make_three_booked()
     make_expected("EAST", [4, 5], "2027-01-20")
     _ = created(post_order([1, 2]))
@@ -148,8 +135,8 @@ test "a cancellation, a later day or an earlier booking is taken, and open order
 }
 
 test "a depot needs enough for its worst day, and no expected box covers an overdue booking" {
-  with_january(() => {
-    make_empties("EAST", [1, 2, 3, 4, 5])
+  with_server(() => {
+    set_scene("2027-01-08", empties: 5)
     make_away([6, 7, 8, 9, 10, 11, 12])
     make_expected("EAST", [6], "2027-01-08")
     make_expected("EAST", [7, 8, 9, 10, 11, 12], "2027-01-16")
@@ -165,7 +152,8 @@ test "a depot needs enough for its worst day, and no expected box covers an over
 }
 
 test "a port counts the boxes that all of its depots expect, and no other port's" {
-  with_january(() => {
+  with_server(() => {
+    set_scene("2027-01-08", empties: 0)
     make_empties("WEST", [1, 2, 3])
     make_away([4, 5, 6])
     book("B1", 2, "2027-01-15")
@@ -179,7 +167,8 @@ test "a port counts the boxes that all of its depots expect, and no other port's
 }
 
 test "a box counts once wherever it is, unless it's damaged, and as an empty once it's emptied" {
-  with_january(() => {
+  with_server(() => {
+    set_scene("2027-01-08", empties: 0)
     make_away([1, 2])
     make_expected("EAST", [1], "2027-01-20")
     expect stock("sound expected") == "0 1"
@@ -211,7 +200,8 @@ fn weeks_from_january(day: time.Day, weeks: Int) -> Text {
 }
 
 test "twelve weeks of bookings don't make a quota lapse while boxes keep coming" {
-  with_january(() => {
+  with_server(() => {
+    set_scene("2027-01-08", empties: 0)
     _ = created(post_lease("FAIR", "ACME", 1.60))
     make_quota("ACME", 40, 45.00, month: "2027-01")
     for serial in 0..100 {
@@ -236,14 +226,13 @@ test "twelve weeks of bookings don't make a quota lapse while boxes keep coming"
 
 // It's 9 January. Boxes 1 to 3 are sound empties at EAST, and 4 and 5 are damaged ones.
 fn make_two_damaged(repair_cost: Usd = 200.00) {
-  go_to("2027-01-09")
-  make_empties("EAST", [1, 2, 3, 4, 5])
+  set_scene("2027-01-09", empties: 5)
   for serial in [4, 5] { damage(serial, repair_cost) }
   book("B1", 3, "2027-01-20")
 }
 
 test "repairs that are done by a booking's day free as many sound empties" {
-  with_january(() => {
+  with_server(() => {
     make_two_damaged()
     expect proposed() == 0
     make_expected("EAST", [4, 5], "2027-01-20")
@@ -260,7 +249,7 @@ test "repairs that are done by a booking's day free as many sound empties" {
 }
 
 test "a damaged empty counts until it's repaired or leaves, and can't be collected before" {
-  with_january(() => {
+  with_server(() => {
     make_two_damaged()
     make_expected("EAST", [4, 5], "2027-01-20")
     repaired = post_event(manager(), "EAST", 4, "repaired")
@@ -284,7 +273,7 @@ test "a damaged empty counts until it's repaired or leaves, and can't be collect
 }
 
 test "a repair is late once its day has passed, and the orders that relied on it are warned of" {
-  with_january(() => {
+  with_server(() => {
     make_two_damaged()
     make_expected("EAST", [4, 5], "2027-01-20")
     _ = created(post_order([1, 2]))
@@ -302,7 +291,8 @@ test "a repair is late once its day has passed, and the orders that relied on it
 }
 
 test "one list may have a damaged empty and a box that's away, but no sound empty" {
-  with_january(() => {
+  with_server(() => {
+    set_scene("2027-01-08", empties: 0)
     make_empties("EAST", [1, 3])
     damage(1, 200.00)
     make_away([2])
@@ -322,7 +312,8 @@ test "one list may have a damaged empty and a box that's away, but no sound empt
 }
 
 test "a damaged box only counts once it's empty and has a day for that repair" {
-  with_january(() => {
+  with_server(() => {
+    set_scene("2027-01-08", empties: 0)
     make_away([1])
     happen("EAST", 1, "arrived", laden)
     damage(1, 200.00)
@@ -341,7 +332,7 @@ test "a damaged box only counts once it's empty and has a day for that repair" {
 }
 
 test "a repair that's cheap enough to return isn't sent back beside the sound box that it frees" {
-  with_january(() => {
+  with_server(() => {
     make_two_damaged(10.00)
     make_expected("EAST", [4, 5], "2027-01-20")
     expect proposed() == 2 and manager().get("/plan").json_at("saving") == "100.00"
@@ -353,7 +344,7 @@ test "a repair that's cheap enough to return isn't sent back beside the sound bo
 }
 
 test "a repair that bookings can do without may be ordered back, and then stops counting" {
-  with_january(() => {
+  with_server(() => {
     make_two_damaged(10.00)
     make_expected("EAST", [4, 5], "2027-01-20")
     expect manager().get("/plan?count_expected=false").json_at("saving") == "80.00"
@@ -366,7 +357,7 @@ test "a repair that bookings can do without may be ordered back, and then stops 
 }
 
 test "a damaged box that's ordered back covers no booking until its order is canceled" {
-  with_january(() => {
+  with_server(() => {
     make_two_damaged(10.00)
     id = make_order(4)
     make_expected("EAST", [4], "2027-01-20")

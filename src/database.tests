@@ -6,7 +6,8 @@ import server/test_db
 import ./database
 import ./main as server
 import ./scene {
-  make_empty, make_line, make_order, make_quota, manager, pass_days, post_acceptance, with_server,
+  cancel_order, damage, make_away, make_empty, make_expected, make_line, make_order, make_quota,
+  manager, pass_days, post_acceptance, set_scene, with_server,
 }
 
 with scenarios
@@ -15,10 +16,8 @@ with Keys, keys.KeyChecks = scene.keys_for_server()
 // Box 1 has been accepted, and box 2 is ordered back, which fills ACME's quota. Box 3 is free, and
 // box 4 is BOLT's, which has quota left but was hired yesterday.
 fn make_returns() {
-  make_line()
-  make_quota("ACME", 2)
+  set_scene("2027-03-01", empties: 3, quota: 2)
   make_quota("BOLT", 9)
-  for serial in 1..=3 { make_empty(serial, "CHEAP", "EAST") }
   make_empty(4, "DEAR", "EAST", "2027-02-28")
   expect post_acceptance(manager(), "EAST", make_order(1), "2027-03-01").status() == 200
   _ = make_order(2)
@@ -63,17 +62,17 @@ test "the database refuses a write that breaks a rule" {
 test "the database refuses an expected box that's a sound empty, elsewhere, returned or has no day" {
   with_server(() => {
     make_line()
-    scene.make_away([1])
-    scene.make_expected("EAST", [1], "2027-03-09")
+    make_away([1])
+    make_expected("EAST", [1], "2027-03-09")
     rule = "expected_box_is_coming"
     expect_refused(rule, "update container set depot = 'EAST', is_laden = false")
     expect_refused(rule, "update container set depot = 'WEST', is_laden = true")
     expect_refused(rule, "update container set returned_on = '2027-03-01'")
     expect_refused("expected_box_has_a_day", "update container set ready_on = null")
 
-    scene.make_empty(2, "CHEAP", "EAST")
-    scene.damage(2, 200.00)
-    scene.make_expected("EAST", [2], "2027-03-09")
+    make_empty(2, "CHEAP", "EAST")
+    damage(2, 200.00)
+    make_expected("EAST", [2], "2027-03-09")
     expect_refused(rule, "update container set repair_cost = null where id = 2")
     expect_refused(rule, "update container set depot = 'WEST' where id = 2")
   })
@@ -146,8 +145,8 @@ test "the database refuses to backdate an acceptance, or to rewrite a closed ret
 test "the database only lets a canceled order be accepted, if it's the latest and within the rules" {
   with_server(() => {
     make_returns()
-    scene.cancel_order(2)
-    scene.cancel_order(make_order(2))
+    cancel_order(2)
+    cancel_order(make_order(2))
     make_quota("ACME", 1, month: "2027-02")
 
     rule = "closed_return_is_only_accepted"

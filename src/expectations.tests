@@ -2,8 +2,8 @@ import keys
 import server/scenarios
 import ./scene {
   box_number, cancel_expected, created, damage, empty, happen, laden, make_away, make_clerk,
-  make_empty, make_expected, make_january, make_order, manager, post_acceptance, post_expected,
-  post_hire, refusal, with_server,
+  make_empties, make_expected, make_order, manager, post_acceptance, post_event, post_expected,
+  post_hire, refusal, set_scene, with_server,
 }
 
 with scenarios
@@ -17,7 +17,7 @@ fn expectation(serial: Int) -> Text {
 
 test "a clerk expects boxes that are away or laden there, and sends one again to change its day" {
   with_server(() => {
-    make_january()
+    set_scene("2027-01-08", empties: 1, quota: 1)
     make_away([2, 3])
     happen("EAST", 3, "arrived", laden)
     ann = make_clerk("ann", "EAST")
@@ -34,7 +34,7 @@ test "a clerk expects boxes that are away or laden there, and sends one again to
 
 test "a box stays expected until it's empty there, or arrives at another depot" {
   with_server(() => {
-    make_january()
+    set_scene("2027-01-08", empties: 1, quota: 1)
     make_away([2, 3, 4])
     make_expected("EAST", [2, 3, 4], "2027-01-20")
     happen("EAST", 2, "arrived", laden)
@@ -42,7 +42,7 @@ test "a box stays expected until it's empty there, or arrives at another depot" 
 
     happen("EAST", 2, "emptied")
     happen("EAST", 3, "arrived", empty)
-    arrival = scene.post_event(make_clerk("bo", "WEST"), "WEST", 4, "arrived", laden)
+    arrival = post_event(make_clerk("bo", "WEST"), "WEST", 4, "arrived", laden)
     expect arrival.text_at("depot") == "WEST"
     expect [2, 3, 4].map(expectation) == ["", "", ""]
   })
@@ -50,10 +50,10 @@ test "a box stays expected until it's empty there, or arrives at another depot" 
 
 test "a list with an unfit box is refused whole, and says which" {
   with_server(() => {
-    make_january()
+    set_scene("2027-01-08", empties: 1, quota: 1)
     make_away([2, 3])
     happen("WEST", 3, "arrived", laden)
-    make_empty(4, "CHEAP", "EAST", "2026-06-01")
+    make_empties("EAST", [4])
     expect post_acceptance(manager(), "EAST", make_order(4), "2027-01-08").status() == 200
 
     // They're empty here, laden in WEST, returned and unknown.
@@ -74,7 +74,7 @@ test "a list with an unfit box is refused whole, and says which" {
 
 test "a sound empty's refusal says that a damaged one could be expected" {
   with_server(() => {
-    make_january()
+    set_scene("2027-01-08", empties: 1, quota: 1)
     reply = post_expected(manager(), "EAST", [1], "2027-01-20")
     expect refusal(reply) == "409 not_available"
     expect reply.text_at("error") == "containers[0]: isn't away, or laden or damaged in this depot"
@@ -83,7 +83,7 @@ test "a sound empty's refusal says that a damaged one could be expected" {
 
 test "a list has each box once, and a day from today to 365 days ahead" {
   with_server(() => {
-    make_january()
+    set_scene("2027-01-08", empties: 1, quota: 1)
     make_away([2])
     expect post_expected(manager(), "EAST", [], "2027-01-20").status() == 400
     expect post_expected(manager(), "EAST", [2, 2], "2027-01-20").status() == 400
@@ -104,7 +104,7 @@ fn numbers_expected_at(depot: Str) -> List<Text> {
 
 test "a box is one depot's to expect, until that depot cancels it" {
   with_server(() => {
-    make_january()
+    set_scene("2027-01-08", empties: 1, quota: 1)
     make_away([2, 3, 4])
     make_expected("EAST", [2, 4], "2027-01-20")
     (ann, bo) = (make_clerk("ann", "EAST"), make_clerk("bo", "WEST"))
@@ -126,7 +126,7 @@ test "a box is one depot's to expect, until that depot cancels it" {
 
 test "a damaged empty is expected until it's repaired, leaves, goes back or is canceled" {
   with_server(() => {
-    make_january()
+    set_scene("2027-01-08", empties: 1, quota: 1)
     damage(1, 200.00)
     make_expected("EAST", [1], "2027-01-15")
     make_expected("EAST", [1], "2027-01-20")
@@ -134,8 +134,8 @@ test "a damaged empty is expected until it's repaired, leaves, goes back or is c
     expect expectation(1) == "EAST 2027-01-20"
 
     reply = match each(0..4) {
-      0 => scene.post_event(manager(), "EAST", 1, "repaired")
-      1 => scene.post_event(manager(), "EAST", 1, "left")
+      0 => post_event(manager(), "EAST", 1, "repaired")
+      1 => post_event(manager(), "EAST", 1, "left")
       2 => post_acceptance(manager(), "EAST", make_order(1), "2027-01-08")
       else => cancel_expected(manager(), "EAST", 1)
     }

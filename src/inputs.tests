@@ -2,8 +2,8 @@ import keys
 import server/scenarios { Reply, anonymous, served_routes }
 import server/test_db
 import ./scene {
-  created, happen, laden, make_clerk, make_year_old_empties, manager, post_booking, post_event,
-  with_server,
+  created, damage, happen, laden, make_away, make_clerk, make_expected, manager, post_booking,
+  post_event, post_order, refusal, set_scene, with_server,
 }
 
 with scenarios
@@ -11,14 +11,14 @@ with Keys, keys.KeyChecks = scene.keys_for_server()
 
 // Returns the name that the request was refused for.
 fn unknown_name(reply: Reply) -> Text {
-  expect scene.refusal(reply) == "400 unknown_name"
+  expect refusal(reply) == "400 unknown_name"
   reply.text_at("field")
 }
 
 test "a write that takes nothing refuses a body, and changes nothing" {
   with_server(() => {
-    make_year_old_empties("2027-01-09", 1)
-    scene.make_away([2])
+    set_scene("2027-01-09", empties: 1)
+    make_away([2])
     happen("EAST", 2, "arrived", laden)
     _ = created(post_booking("B", "EAST", 1, due_on: "2027-01-20"))
     ann = make_clerk("ann", "EAST")
@@ -43,7 +43,7 @@ test "a write that takes nothing refuses a body, and changes nothing" {
 
 test "a query name that the route doesn't take is refused, and changes nothing" {
   with_server(() => {
-    make_year_old_empties("2027-01-09", 1)
+    set_scene("2027-01-09", empties: 1)
     for (path, name) in [
       ("/plan?count-expected=false", "count-expected"),
       ("/plan?horizon=30", "horizon"),
@@ -68,14 +68,14 @@ test "a query name that the route doesn't take is refused, and changes nothing" 
 // Account 2 is a clerk and return 2 is open. Box 1 is laden, damaged and expected, so each write
 // that takes nothing would succeed.
 fn make_a_row_for_each_path() {
-  make_year_old_empties("2027-01-09", 3)
+  set_scene("2027-01-09", empties: 3)
   _ = make_clerk("ann", "EAST")
-  _ = created(scene.post_order([2, 3]))
+  _ = created(post_order([2, 3]))
   _ = created(post_booking("B", "EAST", 1))
   happen("EAST", 1, "left")
   happen("EAST", 1, "arrived", laden)
-  scene.damage(1, 5.00)
-  scene.make_expected("EAST", [1], "2027-01-20")
+  damage(1, 5.00)
+  make_expected("EAST", [1], "2027-01-20")
 }
 
 table value_of(segment: Str) -> Str? {
@@ -194,7 +194,7 @@ test "an unknown query name is refused however it's written, and wherever it com
       expect unknown_name(manager().get("/ports?limit=1&{name}=1&after=")) == name
     }
 
-    expect scene.refusal(manager().get("/ports?=1")) == "400 unknown_name"
+    expect refusal(manager().get("/ports?=1")) == "400 unknown_name"
     expect manager().call("HEAD", "/ports?x=1", "").status() == 400
   })
 }

@@ -1,9 +1,9 @@
 import keys
 import server/scenarios
 import ./scene {
-  laden, post_hire, refusal, created, damage, go_to, make_january, post_event, happen, make_booking,
-  make_clerk, make_empty, make_line, make_order, make_quota, manager, pass_days, post_acceptance,
-  post_lease, post_order, with_server,
+  cancel_order, created, damage, go_to, happen, laden, make_booking, make_clerk, make_empties,
+  make_empty, make_line, make_order, make_quota, manager, pass_days, post_acceptance, post_event,
+  post_hire, post_lease, post_order, refusal, set_scene, with_server,
 }
 import ./terms { Usd }
 
@@ -154,7 +154,7 @@ fn only(concern: Str, saving: Str? = none) -> Text {
 
 test "the plan warns of an open order for as long as it costs more than it saves" {
   with_server(() => {
-    make_january()
+    set_scene("2027-01-08", empties: 1, quota: 1)
     _ = make_order(1)
     expect warnings() == "[]"
 
@@ -172,7 +172,7 @@ test "the plan warns of an open order for as long as it costs more than it saves
 
 test "a booking's need is the warning ahead of a loss, and neither stops an acceptance" {
   with_server(() => {
-    make_january()
+    set_scene("2027-01-08", empties: 1, quota: 1)
     id = make_order(1)
     damage(1, 5_000)
     make_booking("B1", "EAST", 1)
@@ -209,7 +209,7 @@ test "last month's order is weighed by this month's fee at its port, if there is
 
 test "an order that never paid is taken, and then warned of" {
   with_server(() => {
-    make_january()
+    set_scene("2027-01-08", empties: 1, quota: 1)
     damage(1, 5_000)
     _ = make_order(1)
     expect warnings() == only("loses_money", "-4950.00")
@@ -232,7 +232,7 @@ fn concerns() -> List<Text> {
 
 test "each open order is warned of while its lessor's orders won't all fit this month's quota" {
   with_server(() => {
-    scene.make_year_old_empties("2026-12-15", 3)
+    set_scene("2026-12-15", empties: 3)
     _ = created(post_order([1, 2, 3]))
     go_to("2027-01-09")
     expect concerns() == ["1 over_quota", "2 over_quota", "3 over_quota"]
@@ -245,7 +245,7 @@ test "each open order is warned of while its lessor's orders won't all fit this 
     expect concerns() == ["2 loses_money -4950.00", "3 over_quota"]
     make_quota("ACME", 2, 40.00, month: "2027-01")
     expect concerns() == ["2 loses_money -4950.00", "3 over_quota"]
-    scene.cancel_order(2)
+    cancel_order(2)
     expect concerns() == ["3 from_an_earlier_month"]
     make_quota("ACME", 0, 40.00, month: "2027-02")
     expect concerns() == ["3 from_an_earlier_month"]
@@ -254,14 +254,14 @@ test "each open order is warned of while its lessor's orders won't all fit this 
 
 test "this month's order is warned of too, but not another lessor's, and a booking comes first" {
   with_server(() => {
-    scene.make_year_old_empties("2026-12-15", 2)
+    set_scene("2026-12-15", empties: 2)
     old = make_order(1)
     go_to("2027-01-09")
     for lessor in ["ACME", "BOLT"] { make_quota(lessor, 2, month: "2027-01") }
     make_empty(3, "DEAR", "WEST", "2026-01-01")
-    make_empty(4, "CHEAP", "WEST", "2026-01-01")
+    make_empties("WEST", [4])
     canceled = make_order(4)
-    scene.cancel_order(canceled)
+    cancel_order(canceled)
     _ = created(post_order([2, 3]))
     expect concerns() == ["1 from_an_earlier_month"]
 
@@ -286,7 +286,7 @@ fn free_later() -> List<Text> {
 
 test "the plan shows a dearer box that's free tomorrow, and still proposes today's" {
   with_server(() => {
-    make_january()
+    set_scene("2027-01-08", empties: 1, quota: 1)
     expect free_later() == []
     _ = created(post_lease("FIVE", "ACME", 5.00, 31))
     make_empty(2, "FIVE", "EAST", "2026-12-09")
@@ -306,7 +306,7 @@ test "the plan shows a dearer box that's free tomorrow, and still proposes today
 
 test "an empty is listed if it's free by the month's end, and beats its own lessor's proposal" {
   with_server(() => {
-    make_january()
+    set_scene("2027-01-08", empties: 1, quota: 1)
 
     // With a minimum of 31 days, a box is free on the day of January that it was hired in December.
     _ = created(post_lease("FIVE", "ACME", 5.00, 31))

@@ -1,7 +1,7 @@
 import keys
 import server/scenarios
 import ./scene {
-  make_empty, make_line, make_order, make_quota, manager, pass_days, post_acceptance, put_quota,
+  make_line, make_order, make_quota, manager, pass_days, post_acceptance, put_quota, set_scene,
   with_server,
 }
 
@@ -27,9 +27,7 @@ test "a lessor has one quota for each port and month, and the latest one counts"
 // It's 1 April, and ACME has no quota yet. Its returns 1 and 2 are open from March, and box 3 is
 // free.
 fn carry_two_orders_into_april() {
-  make_line()
-  make_quota("ACME", 2)
-  for serial in 1..=3 { make_empty(serial, "CHEAP", "EAST") }
+  set_scene("2027-03-01", empties: 3, quota: 2)
   for serial in 1..=2 { _ = make_order(serial) }
   pass_days(31)
 }

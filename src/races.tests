@@ -4,19 +4,13 @@ import keys
 import tasks
 import server/scenarios { Reply }
 import ./scene {
-  laden, make_away, make_empty, make_line, make_order, make_quota, manager, pass_days,
-  post_acceptance, post_event, post_expected, post_order, put_quota, with_server,
+  cancel_order, damage, laden, make_away, make_booking, make_empty, make_expected, make_line,
+  make_order, make_quota, manager, pass_days, post_acceptance, post_event, post_expected,
+  post_order, put_quota, set_scene, with_server,
 }
 
 with scenarios
 with Keys, keys.KeyChecks = scene.keys_for_server()
-
-// ACME's boxes 1 and 2 are empty at EAST.
-fn make_two_empties(quota: Int) {
-  make_line()
-  make_quota("ACME", quota)
-  for serial in 1..=2 { make_empty(serial, "CHEAP", "EAST") }
-}
 
 // Returns whether it was `first` that succeeded. Just one has to.
 fn first_wins(first: concurrent fn() -> Reply, second: concurrent fn() -> Reply) -> Bool {
@@ -34,7 +28,7 @@ fn returns_that_are(status: Str) -> Int {
 
 test "a box that's ordered back as it leaves is either set aside or away" {
   with_server(() => {
-    make_two_empties(1)
+    set_scene("2027-03-01", empties: 2, quota: 1)
     is_ordered = first_wins(() => post_order([1]), () => post_event(manager(), "EAST", 1, "left"))
     expect returns_that_are("ordered") == Int(is_ordered)
     place = manager().get("/containers/BOXU0000001").text_at("place")
@@ -44,19 +38,19 @@ test "a box that's ordered back as it leaves is either set aside or away" {
 
 test "a box that's ordered back as its day of hire is corrected doesn't go within its minimum" {
   with_server(() => {
-    make_two_empties(1)
+    set_scene("2027-03-01", empties: 2, quota: 1)
     path = "/containers/BOXU0000001"
     is_ordered =
       first_wins(() => post_order([1]), () => manager().patch(path, `{"hired_on":"2027-02-28"}`))
     expect returns_that_are("ordered") == Int(is_ordered)
     expect manager().get(path).text_at("hired_on")
-      == if is_ordered { "2027-01-01" } else { "2027-02-28" }
+      == if is_ordered { "2026-01-01" } else { "2027-02-28" }
   })
 }
 
 test "an order and a lower quota don't both take the place beside an earlier month's order" {
   with_server(() => {
-    make_two_empties(1)
+    set_scene("2027-03-01", empties: 2, quota: 1)
     _ = make_order(1)
     pass_days(31)
     make_quota("ACME", 2, month: "2027-04")
@@ -69,7 +63,7 @@ test "an order and a lower quota don't both take the place beside an earlier mon
 
 test "two old orders that are accepted at once don't share a new month's last place" {
   with_server(() => {
-    make_two_empties(2)
+    set_scene("2027-03-01", empties: 2, quota: 2)
     (first, second) = (make_order(1), make_order(2))
     pass_days(31)
     make_quota("ACME", 1, month: "2027-04")
@@ -87,9 +81,9 @@ test "two old orders that are accepted at once don't share a new month's last pl
 test "a canceled order isn't accepted as its box is ordered again, leaves or loses its minimum or place" {
   rival = each(0..5)
   with_server(() => {
-    make_two_empties(1)
+    set_scene("2027-03-01", empties: 2, quota: 1)
     id = make_order(1)
-    scene.cancel_order(id)
+    cancel_order(id)
     is_accepted = first_wins(
       () => post_acceptance(manager(), "EAST", id, "2027-03-01"),
       () => match rival {
@@ -108,7 +102,7 @@ test "a canceled order isn't accepted as its box is ordered again, leaves or los
 
 test "a return that a manager accepts as it's canceled ends up accepted" {
   with_server(() => {
-    make_two_empties(1)
+    set_scene("2027-03-01", empties: 2, quota: 1)
     id = make_order(1)
     statuses = simulate(only: [], () => tasks.map_index(2, at => {
       if at == 0 {
@@ -157,10 +151,10 @@ test "a box that arrives at one depot as another expects it is recorded, and isn
 
 test "a repair and the sound box that it frees aren't both ordered back" {
   with_server(() => {
-    make_two_empties(2)
-    scene.damage(2, 5.00)
-    scene.make_expected("EAST", [2], "2027-03-09")
-    scene.make_booking("B1", "EAST", 1)
+    set_scene("2027-03-01", empties: 2, quota: 2)
+    damage(2, 5.00)
+    make_expected("EAST", [2], "2027-03-09")
+    make_booking("B1", "EAST", 1)
     _ = first_wins(() => post_order([1]), () => post_order([2]))
     expect returns_that_are("ordered") == 1
     expect manager().get("/ports/NLRTM/stock").int_at("depots.0.short") == 0
@@ -171,7 +165,7 @@ test "a box that's repaired as it's given a day ends up sound, and not expected"
   with_server(() => {
     make_line()
     make_empty(1, "CHEAP", "EAST")
-    scene.damage(1, 200.00)
+    damage(1, 200.00)
     statuses = simulate(only: [], () => tasks.map_index(2, at => {
       if at == 0 { return post_event(manager(), "EAST", 1, "repaired").status() }
       post_expected(manager(), "EAST", [1], "2027-03-09").status()

@@ -2,73 +2,66 @@ import keys
 import tasks
 import server/scenarios
 import ./scene {
-  created, happen, laden, empty, make_clerk, post_acceptance, make_booking, make_empty, make_line,
-  make_order, make_quota, manager, pass_days, post_event, post_hire, post_order, put_quota, refusal,
-  with_server, box_number, cancel_order, go_to, make_year_old_empties, post_booking,
+  box_number, cancel_order, created, empty, go_to, happen, laden, make_booking, make_clerk,
+  make_empty, make_order, make_quota, manager, pass_days, post_acceptance, post_booking, post_event,
+  post_hire, post_lease, post_order, put_quota, refusal, set_scene, with_server,
 }
 
 with scenarios
 with Keys, keys.KeyChecks = scene.keys_for_server()
 
-// ACME has a quota at Rotterdam, and its boxes 0, 1 and 2 are empty at EAST.
-fn make_three_empties(quota: Int) {
-  make_line()
-  make_quota("ACME", quota)
-  for serial in 0..3 { make_empty(serial, "CHEAP", "EAST") }
-}
-
 test "an order sets its box aside and holds quota, until it's canceled" {
   with_server(() => {
-    make_three_empties(1)
-    id = make_order(0)
+    set_scene("2027-03-01", empties: 3, quota: 1)
+    id = make_order(1)
     expect manager().get("/returns?depot=EAST&status=ordered").json_at("items")
-      == `[{"id":1,"number":"BOXU0000000","lessor":"ACME","depot":"EAST","status":"ordered","ordered_on":"2027-03-01"}]`
+      == `[{"id":1,"number":"BOXU0000001","lessor":"ACME","depot":"EAST","status":"ordered","ordered_on":"2027-03-01"}]`
     expect manager().get("/ports/NLRTM/stock").int_at("totals.0.spare") == 2
-    expect refusal(post_event(manager(), "EAST", 0, "left")) == "409 set_aside"
-    expect refusal(post_order([0])) == "409 not_available"
-    expect refusal(post_order([1])) == "409 over_quota"
+    expect refusal(post_event(manager(), "EAST", 1, "left")) == "409 set_aside"
+    expect refusal(post_order([1])) == "409 not_available"
+    expect refusal(post_order([2])) == "409 over_quota"
     expect put_quota("ACME", 0).status() == 409
 
     expect manager().post("/returns/{id}/cancel", "").text_at("status") == "canceled"
     expect refusal(manager().post("/returns/{id}/cancel", "")) == "409 not_open"
-    happen("EAST", 0, "left")
-    _ = make_order(1)
+    happen("EAST", 1, "left")
+    _ = make_order(2)
   })
 }
 
 test "an order with one bad box is refused whole, and says which" {
   with_server(() => {
-    make_three_empties(9)
+    set_scene("2027-03-01", empties: 3, quota: 9)
     make_booking("B1", "WEST", 3)
-    make_empty(3, "CHEAP", "EAST", "2027-01-31")
-    make_empty(4, "CHEAP", "ELBE")
-    _ = created(post_hire(5, "CHEAP"))
-    happen("EAST", 5, "arrived", laden)
+    make_empty(4, "CHEAP", "EAST", "2027-01-31")
+    make_empty(5, "CHEAP", "ELBE")
+    _ = created(post_hire(6, "CHEAP"))
+    happen("EAST", 6, "arrived", laden)
 
-    for (serial, code) in [(4, "no_quota"), (5, "not_available"), (6, "not_available")] {
-      reply = post_order([0, serial])
+    for (serial, code) in [(5, "no_quota"), (6, "not_available"), (7, "not_available")] {
+      reply = post_order([1, serial])
       expect refusal(reply) == "409 {code}" and reply.text_at("field") == "containers[1]"
     }
 
-    expect refusal(post_order([3])) == "409 in_minimum_period"
-    expect refusal(post_order([0, 1])) == "409 needed_for_bookings"
-    expect post_order([0, 0]).status() == 400 and post_order([]).status() == 400
+    expect refusal(post_order([4])) == "409 in_minimum_period"
+    expect refusal(post_order([1, 2])) == "409 needed_for_bookings"
+    expect post_order([1, 1]).status() == 400 and post_order([]).status() == 400
     expect manager().get("/returns").int_at("items.size") == 0
 
     pass_days(1)
     make_quota("ACME", 1, port: "DEHAM")
-    expect created(post_order([3, 4])).int_at("returns.size") == 2
+    expect created(post_order([4, 5])).int_at("returns.size") == 2
   })
 }
 
 test "orders made at once share neither the last of a quota nor the last spare box" {
   is_quota_scarce = each(true, false)
   with_server(() => {
-    make_three_empties(if is_quota_scarce { 1 } else { 9 })
+    set_scene("2027-03-01", empties: 3, quota: if is_quota_scarce { 1 } else { 9 })
     make_quota("BOLT", 9)
-    make_empty(3, if is_quota_scarce { "CHEAP" } else { "DEAR" }, "EAST")
+    make_empty(4, if is_quota_scarce { "CHEAP" } else { "DEAR" }, "EAST")
     if not is_quota_scarce { make_booking("B1", "EAST", 3) }
-    expect tasks.map_index(4, at => post_order([at]).status()).sorted() == [201, 409, 409, 409]
+    expect tasks.map_index(4, at => post_order([at + 1]).status()).sorted() == [201, 409, 409, 409]
     expect manager().get("/returns").int_at("items.size") == 1
   })
 }
@@ -76,9 +69,9 @@ test "orders made at once share neither the last of a quota nor the last spare b
 // This runs many times, and loses a different reply inside `simulate` each time.
 test "a retry gets the first order, even if a reply is lost" {
   with_server(() => {
-    make_three_empties(1)
+    set_scene("2027-03-01", empties: 3, quota: 1)
     client = manager().with_header("idempotency-key", "k")
-    body = `{"containers":["BOXU0000000"]}`
+    body = `{"containers":["BOXU0000001"]}`
     _ = simulate(only: [:lost_reply], () => client.post("/returns", body))
     expect client.post("/returns", body).status() == 201
     expect manager().get("/returns").int_at("items.size") == 1
@@ -87,61 +80,61 @@ test "a retry gets the first order, even if a reply is lost" {
 
 test "rent stops on the day of acceptance, and not on the day of the order" {
   with_server(() => {
-    make_three_empties(1)
+    set_scene("2027-03-01", empties: 3, quota: 1)
     (ann, bo) = (make_clerk("ann", "EAST"), make_clerk("bo", "WEST"))
-    id = make_order(0)
+    id = make_order(1)
     pass_days(5)
-    expect manager().get("/containers/BOXU0000000/rent").json_at("rent") == "64.00"
+    expect manager().get("/containers/BOXU0000001/rent").json_at("rent") == "429.00"
     expect post_acceptance(bo, "WEST", id, "2027-03-04").status() == 404
     expect post_acceptance(ann, "EAST", id, "2027-02-28").text_at("field") == "accepted_on"
     expect post_acceptance(ann, "EAST", id, "2027-03-07").text_at("field") == "accepted_on"
     expect post_acceptance(ann, "EAST", id, "2027-03-04").text_at("status") == "accepted"
 
     pass_days(10)
-    expect manager().get("/containers/BOXU0000000/rent").json_at("rent") == "62.00"
-    expect ann.get("/containers/BOXU0000000").text_at("place") == "returned"
+    expect manager().get("/containers/BOXU0000001/rent").json_at("rent") == "427.00"
+    expect ann.get("/containers/BOXU0000001").text_at("place") == "returned"
     expect ann.get("/returns").text_at("items.0.accepted_on") == "2027-03-04"
-    expect refusal(post_event(ann, "EAST", 0, "arrived", empty)) == "409 returned"
+    expect refusal(post_event(ann, "EAST", 1, "arrived", empty)) == "409 returned"
     expect refusal(post_acceptance(ann, "EAST", id, "2027-03-02")) == "409 not_open"
     expect refusal(manager().post("/returns/{id}/cancel", "")) == "409 not_open"
-    expect refusal(post_order([1])) == "409 over_quota"
+    expect refusal(post_order([2])) == "409 over_quota"
   })
 }
 
 test "a returned box can be hired again, but no day is paid for twice" {
   with_server(() => {
-    make_three_empties(1)
-    expect post_acceptance(manager(), "EAST", make_order(0), "2027-03-01").status() == 200
-    expect post_hire(0, "DEAR", "2027-02-28").status() == 409
-    expect post_hire(0, "DEAR", "2027-03-01").text_at("place") == "away"
-    expect manager().get("/containers/BOXU0000000/rent").int_at("days") == 0
-    expect manager().get("/containers?number=BOXU0000000").int_at("items.size") == 2
+    set_scene("2027-03-01", empties: 3, quota: 1)
+    expect post_acceptance(manager(), "EAST", make_order(1), "2027-03-01").status() == 200
+    expect post_hire(1, "DEAR", "2027-02-28").status() == 409
+    expect post_hire(1, "DEAR", "2027-03-01").text_at("place") == "away"
+    expect manager().get("/containers/BOXU0000001/rent").int_at("days") == 0
+    expect manager().get("/containers?number=BOXU0000001").int_at("items.size") == 2
   })
 }
 
 test "an order that's accepted in a later month uses that month's quota" {
   with_server(() => {
-    make_three_empties(2)
-    (first, second) = (make_order(0), make_order(1))
+    set_scene("2027-03-01", empties: 3, quota: 2)
+    (first, second) = (make_order(1), make_order(2))
     pass_days(31)
     expect refusal(post_acceptance(manager(), "EAST", first, "2027-04-01")) == "409 no_quota"
     make_quota("ACME", 1, month: "2027-04")
-    expect refusal(post_order([2])) == "409 over_quota"
+    expect refusal(post_order([3])) == "409 over_quota"
 
     expect post_acceptance(manager(), "EAST", first, "2027-04-01").status() == 200
     expect refusal(post_acceptance(manager(), "EAST", second, "2027-04-01")) == "409 over_quota"
     expect post_acceptance(manager(), "EAST", second, "2027-03-31").status() == 200
-    expect refusal(post_order([2])) == "409 over_quota"
+    expect refusal(post_order([3])) == "409 over_quota"
     make_quota("ACME", 2, month: "2027-04")
-    _ = make_order(2)
+    _ = make_order(3)
   })
 }
 
 test "a return that a clerk accepts as it's canceled ends as one or the other" {
   with_server(() => {
-    make_three_empties(1)
+    set_scene("2027-03-01", empties: 3, quota: 1)
     ann = make_clerk("ann", "EAST")
-    id = make_order(0)
+    id = make_order(1)
     statuses = tasks.map_index(2, at => {
       if at == 0 {
         return post_acceptance(ann, "EAST", id, "2027-03-01").status()
@@ -151,7 +144,7 @@ test "a return that a clerk accepts as it's canceled ends as one or the other" {
     })
 
     expect statuses.sorted() == [200, 409]
-    place = manager().get("/containers/BOXU0000000").text_at("place")
+    place = manager().get("/containers/BOXU0000001").text_at("place")
     expect place == if statuses[0] == 200 { "returned" } else { "depot" }
   })
 }
@@ -171,7 +164,7 @@ fn is_on_rent(serial: Int) -> Bool {
 
 test "a manager records the acceptance of a canceled order, and its rent stops on that day" {
   with_server(() => {
-    make_year_old_empties("2027-01-05", 1)
+    set_scene("2027-01-05", empties: 1)
     id = make_order(1)
     go_to("2027-01-09")
     _ = created(post_booking("B", "EAST", 1, due_on: "2027-01-20"))
@@ -205,7 +198,7 @@ test "a manager records the acceptance of a canceled order, and its rent stops o
 
 test "a canceled order has given up its place, so its acceptance needs room in the quota" {
   with_server(() => {
-    make_year_old_empties("2027-01-05", 2, quota: 1)
+    set_scene("2027-01-05", empties: 2, quota: 1)
     (first, second) = (make_canceled(1), make_order(2))
     go_to("2027-01-09")
     expect refusal(post_acceptance(manager(), "EAST", first, "2027-01-06")) == "409 over_quota"
@@ -219,7 +212,7 @@ test "a canceled order has given up its place, so its acceptance needs room in t
 
 test "a canceled order isn't accepted once there's a later one, the box is gone or its hire is too new" {
   with_server(() => {
-    make_year_old_empties("2027-01-05", 3)
+    set_scene("2027-01-05", empties: 3)
     canceled = [1, 2, 3].map(serial => make_canceled(serial))
     go_to("2027-01-09")
     again = make_order(1)
@@ -235,7 +228,7 @@ test "a canceled order isn't accepted once there's a later one, the box is gone 
 
 test "a canceled order goes by the box's hire as it now stands, to the day" {
   with_server(() => {
-    make_year_old_empties("2027-01-05", 1)
+    set_scene("2027-01-05", empties: 1)
     id = make_canceled(1)
     go_to("2027-02-02")
     correction = `{"lease":"DEAR","hired_on":"2026-12-06"}`
@@ -249,7 +242,7 @@ test "a canceled order goes by the box's hire as it now stands, to the day" {
 
 test "a canceled order needs its box empty in its own depot, and never ends a later hire" {
   with_server(() => {
-    make_year_old_empties("2027-01-05", 1)
+    set_scene("2027-01-05", empties: 1)
     id = make_canceled(1)
     for (origin, depot, load) in [("EAST", "WEST", empty), ("WEST", "EAST", laden)] {
       happen(origin, 1, "left")
@@ -259,7 +252,7 @@ test "a canceled order needs its box empty in its own depot, and never ends a la
 
     happen("EAST", 1, "emptied")
     expect post_acceptance(manager(), "EAST", make_canceled(1), "2027-01-05").status() == 200
-    _ = created(scene.post_lease("NO-MINIMUM", "ACME", 1.00))
+    _ = created(post_lease("NO-MINIMUM", "ACME", 1.00))
     make_empty(1, "NO-MINIMUM", "EAST", "2027-01-05")
     expect refusal(post_acceptance(manager(), "EAST", id, "2027-01-05")) == "409 not_latest"
     expect is_on_rent(1)

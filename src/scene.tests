@@ -173,22 +173,25 @@ pub fn post_acceptance(client: TestClient, depot: Str, id: Int, accepted_on: Str
   client.post("/depots/{depot}/returns/{id}/accepted", body)
 }
 
-// It's 8 January 2027, and ACME takes one box back this month, for $40. Box 1 is an empty of ACME's
-// at EAST, which costs $1 a day and has served its minimum.
-pub fn make_january() {
-  go_to("2027-01-08")
-  make_line()
-  make_quota("ACME", 1, 40.00, month: "2027-01")
-  make_empty(1, "CHEAP", "EAST", "2026-06-01")
+// Hires boxes of ACME's, which have cost $1 a day since 1 January 2026. They're away.
+pub fn make_away(serials: [Int]) {
+  for serial in serials { _ = created(post_hire(serial, "CHEAP", "2026-01-01")) }
 }
 
-// It's `today`, and ACME takes `quota` boxes back in that month, for $40 each. Boxes 1 to `boxes`
-// are its empties at EAST, which have cost $1 a day since 1 January 2026.
-pub fn make_year_old_empties(today: Str, boxes: Int, quota: Int = 10) {
+// Hires boxes like those, and has them arrive empty.
+pub fn make_empties(depot: Str, serials: [Int]) {
+  make_away(serials)
+  for serial in serials { happen(depot, serial, "arrived", empty) }
+}
+
+// The scene that most tests begin with. It's `today`, and ACME takes `quota` boxes back at
+// Rotterdam that month, for $40 each. Boxes 1 to `empties` are its empties at EAST, so each saves
+// 50.00.
+pub fn set_scene(today: Str, empties: Int, quota: Int = 10) {
   go_to(today)
   make_line()
   make_quota("ACME", quota, 40.00, month: today.first_bytes(7))
-  for serial in 1..=boxes { make_empty(serial, "CHEAP", "EAST", "2026-01-01") }
+  make_empties("EAST", List.filled_by(empties, at => at + 1))
 }
 
 pub fn cancel_order(id: Int) {
@@ -197,11 +200,6 @@ pub fn cancel_order(id: Int) {
 
 pub fn damage(serial: Int, repair_cost: Usd) {
   happen("EAST", serial, "damaged", json.object().put("repair_cost", repair_cost).finish())
-}
-
-// Hires boxes like January's first, which are away.
-pub fn make_away(serials: [Int]) {
-  for serial in serials { _ = created(post_hire(serial, "CHEAP", "2026-06-01")) }
 }
 
 pub fn post_expected(client: TestClient, depot: Str, serials: [Int], ready_on: Str) -> Reply {
