@@ -2,8 +2,8 @@ import keys
 import tasks
 import server/scenarios { Reply }
 import ./scene {
-  created, happen, laden, make_booking, make_empty, make_line, manager, post_booking, post_event,
-  post_hire, refusal, with_server,
+  created, damage, happen, laden, make_booking, make_empty, make_line, manager, post_booking,
+  post_event, post_hire, refusal, with_server,
 }
 
 with scenarios
@@ -47,7 +47,7 @@ test "only a sound empty of the right type, in the depot, counts toward a confir
     happen("EAST", 1, "arrived", laden)
     expect refusal(post_collection(1, "B1")) == "409 not_empty"
     happen("EAST", 1, "emptied")
-    happen("EAST", 1, "damaged", `{"repair_cost":0}`)
+    damage(1, 0)
     expect refusal(post_collection(1, "B1")) == "409 damaged"
     happen("EAST", 1, "repaired")
 

@@ -4,9 +4,10 @@ import keys
 import time { Date }
 import server/scenarios
 import ./scene {
-  cancel_expected, created, damage, go_to, happen, laden, make_away, make_clerk, make_empties,
-  make_empty, make_expected, make_order, make_quota, manager, post_booking, post_event,
-  post_expected, post_hire, post_lease, post_order, refusal, set_scene, with_server,
+  cancel_expected, cancel_order, concerns, created, damage, go_to, happen, laden, late, make_away,
+  make_clerk, make_empties, make_empty, make_expected, make_order, make_quota, manager,
+  post_booking, post_event, post_expected, post_hire, post_lease, post_order, proposed, refusal,
+  set_scene, with_server,
 }
 import ./terms { Usd }
 
@@ -31,14 +32,7 @@ fn stock(names: Str, part: Str = "depots") -> Text {
     .join(" ")
 }
 
-fn proposed(query: Str = "") -> Int { manager().get("/plan{query}").int_at("ports.0.returns.size") }
-
-fn concerns(query: Str = "") -> List<Text> {
-  warnings = json.parse(manager().get("/plan{query}").json_at("ports.0.warnings"))
-  warnings.root().items().map(warning => warning.at("concern").text())
-}
-
-const both_needed: List<Text> = ["needed_for_bookings", "needed_for_bookings"]
+const both_needed: List<Text> = ["1 needed_for_bookings", "2 needed_for_bookings"]
 
 // It's 8 January. Boxes 1 to 3 are empty at EAST, and 4 and 5 are laden there.
 fn make_three_booked() {
@@ -52,24 +46,18 @@ fn make_three_booked() {
 test "boxes that are ready by a booking's day free as many of today's empties" {
   with_server(() => {
     make_three_booked()
-    expect proposed() == 0
+    expect proposed() == []
     make_expected("EAST", [4, 5], "2027-01-20")
     expect stock("sound booked expected needed spare short short_on") == "3 3 2 1 2 0 -"
     plan = manager().get("/plan")
-    expect proposed() == 2 and plan.json_at("saving") == "100.00"
+    expect proposed() == [1, 2] and plan.json_at("saving") == "100.00"
     expect plan.int_at("ports.0.lapsing.0.kept.not_spare") == 1
-    expect proposed("?count_expected=false") == 0 and proposed("?count_expected=true") == 2
+    expect proposed("?count_expected=false") == [] and proposed("?count_expected=true") == [1, 2]
     expect refusal(post_order([1, 2, 3])) == "409 needed_for_bookings"
 
     make_expected("EAST", [4, 5], "2027-01-21")
-    expect stock("needed") == "3" and proposed() == 0
+    expect stock("needed") == "3" and proposed() == []
   })
-}
-
-// Returns the last digit of each late box, in order.
-fn late(query: Str = "") -> Text {
-  listed = json.parse(manager().get("/plan{query}").json_at("ports.0.late"))
-  listed.root().items().map(box => copy box.at("number").text().last_bytes(1)).join("")
 }
 
 test "a box stops counting the day after it was to be ready, and the orders that relied on it are warned of" {
@@ -78,11 +66,11 @@ test "a box stops counting the day after it was to be ready, and the orders that
     make_expected("EAST", [4, 5], "2027-01-20")
     _ = created(post_order([1, 2]))
     go_to("2027-01-20")
-    expect concerns() == [] and late() == ""
+    expect concerns() == [] and late() == []
     expect concerns("?count_expected=false") == both_needed
 
     go_to("2027-01-21")
-    expect concerns() == both_needed and late() == "45"
+    expect concerns() == both_needed and late() == [4, 5]
     expect stock("sound expected needed short short_on") == "1 0 3 2 2027-01-20"
     happen("EAST", 4, "emptied")
     expect stock("short") == "1"
@@ -105,8 +93,8 @@ test "a port's late boxes are listed by day and then by number, damaged or not" 
     happen("EAST", 3, "arrived", laden)
     damage(3, 10.00)
     go_to("2027-01-11")
-    expect late() == "4123" and late("?count_expected=false") == "4123"
-    expect late("?port=DEHAM") == "6"
+    expect late() == [4, 1, 2, 3] and late("?count_expected=false") == [4, 1, 2, 3]
+    expect late("?port=DEHAM") == [6]
   })
 }
 
@@ -145,9 +133,9 @@ test "a depot needs enough for its worst day, and no expected box covers an over
 
     book("B2", 4, "2027-01-15")
     book("B3", 2, "2027-01-30")
-    expect stock("booked expected needed spare") == "7 7 4 1" and proposed() == 1
+    expect stock("booked expected needed spare") == "7 7 4 1" and proposed() == [1]
     expect manager().patch("/bookings/B3", `{"due_on":"2027-01-15"}`).status() == 200
-    expect stock("needed short short_on") == "6 1 2027-01-15" and proposed() == 0
+    expect stock("needed short short_on") == "6 1 2027-01-15" and proposed() == []
   })
 }
 
@@ -158,11 +146,11 @@ test "a port counts the boxes that all of its depots expect, and no other port's
     make_away([4, 5, 6])
     book("B1", 2, "2027-01-15")
     make_expected("ELBE", [6], "2027-01-15")
-    expect proposed() == 1
+    expect proposed() == [1]
     make_expected("WEST", [4, 5], "2027-01-15")
-    expect stock("needed", "totals") == "0" and stock("short") == "2" and proposed() == 3
+    expect stock("needed", "totals") == "0" and stock("short") == "2" and proposed() == [1, 2, 3]
     make_expected("WEST", [4, 5], "2027-01-16")
-    expect stock("needed", "totals") == "2" and proposed() == 1
+    expect stock("needed", "totals") == "2" and proposed() == [1]
   })
 }
 
@@ -211,12 +199,12 @@ test "twelve weeks of bookings don't make a quota lapse while boxes keep coming"
     }
 
     for week in 0..12 { book("B{week}", 10, weeks_from_january(11, week)) }
-    expect proposed() == 0
+    expect proposed() == []
     for week in 0..10 {
       make_expected("EAST", List.filled_by(10, at => 10 * week + at), weeks_from_january(15, week))
     }
 
-    expect stock("booked expected needed spare") == "120 100 20 80" and proposed() == 40
+    expect stock("booked expected needed spare") == "120 100 20 80" and proposed().size == 40
     plan = manager().get("/plan")
     expect plan.json_at("saving") == "3960.00" and plan.json_at("ports.0.lapsing") == "[]"
   })
@@ -234,17 +222,17 @@ fn make_two_damaged(repair_cost: Usd = 200.00) {
 test "repairs that are done by a booking's day free as many sound empties" {
   with_server(() => {
     make_two_damaged()
-    expect proposed() == 0
+    expect proposed() == []
     make_expected("EAST", [4, 5], "2027-01-20")
     for part in ["depots", "totals"] {
       expect stock("sound damaged booked expected needed spare", part) == "3 2 3 2 1 2"
     }
 
-    expect proposed() == 2 and manager().get("/plan").json_at("saving") == "100.00"
-    expect proposed("?count_expected=false") == 0
+    expect proposed() == [1, 2] and manager().get("/plan").json_at("saving") == "100.00"
+    expect proposed("?count_expected=false") == []
 
     make_expected("EAST", [4, 5], "2027-01-21")
-    expect stock("needed") == "3" and proposed() == 0
+    expect stock("needed") == "3" and proposed() == []
   })
 }
 
@@ -278,13 +266,13 @@ test "a repair is late once its day has passed, and the orders that relied on it
     make_expected("EAST", [4, 5], "2027-01-20")
     _ = created(post_order([1, 2]))
     go_to("2027-01-20")
-    expect concerns() == [] and late() == ""
+    expect concerns() == [] and late() == []
 
     go_to("2027-01-21")
-    expect concerns() == both_needed and late() == "45"
+    expect concerns() == both_needed and late() == [4, 5]
     expect stock("sound damaged expected needed short") == "1 2 0 3 2"
     make_expected("EAST", [4, 5], "2027-01-22")
-    expect late() == "" and stock("expected short") == "2 2"
+    expect late() == [] and stock("expected short") == "2 2"
     for serial in [4, 5] { happen("EAST", serial, "repaired") }
     expect concerns() == []
   })
@@ -335,11 +323,11 @@ test "a repair that's cheap enough to return isn't sent back beside the sound bo
   with_server(() => {
     make_two_damaged(10.00)
     make_expected("EAST", [4, 5], "2027-01-20")
-    expect proposed() == 2 and manager().get("/plan").json_at("saving") == "100.00"
+    expect proposed() == [1, 2] and manager().get("/plan").json_at("saving") == "100.00"
     expect refusal(post_order([1, 2, 4])) == "409 needed_for_bookings"
     _ = created(post_order([1, 2]))
     expect refusal(post_order([4])) == "409 needed_for_bookings"
-    expect proposed() == 0 and stock("short") == "0"
+    expect proposed() == [] and stock("short") == "0"
   })
 }
 
@@ -350,9 +338,9 @@ test "a repair that bookings can do without may be ordered back, and then stops 
     expect manager().get("/plan?count_expected=false").json_at("saving") == "80.00"
     _ = created(post_order([1, 4]))
     expect stock("sound damaged expected needed spare") == "2 1 1 2 0"
-    expect proposed() == 0 and concerns() == []
+    expect proposed() == [] and concerns() == []
     go_to("2027-01-21")
-    expect late() == "45"
+    expect late() == [4, 5]
   })
 }
 
@@ -363,7 +351,7 @@ test "a damaged box that's ordered back covers no booking until its order is can
     make_expected("EAST", [4], "2027-01-20")
     expect stock("damaged expected needed") == "1 0 3"
     expect refusal(post_order([1])) == "409 needed_for_bookings"
-    expect manager().post("/returns/{id}/cancel", "").status() == 200
+    cancel_order(id)
     expect stock("damaged expected needed") == "2 1 2"
   })
 }

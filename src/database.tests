@@ -120,7 +120,7 @@ test "the database refuses a return that's under another lessor's, port's or mon
 test "a canceled order doesn't tie its box to a lessor" {
   with_server(() => {
     make_returns()
-    expect manager().post("/returns/2/cancel", "").status() == 200
+    cancel_order(2)
     expect manager().patch("/containers/BOXU0000002", `{"lease":"DEAR"}`).status() == 200
     expect post_acceptance(manager(), "EAST", make_order(2), "2027-03-01").status() == 200
   })
@@ -130,7 +130,7 @@ test "the database refuses to backdate an acceptance, or to rewrite a closed ret
   with_server(() => {
     make_returns()
     pass_days(1)
-    expect manager().post("/returns/2/cancel", "").status() == 200
+    cancel_order(2)
     id = make_order(2)
 
     // The minimum period is checked on the day of the order, so no box may go before that.

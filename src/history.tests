@@ -10,9 +10,9 @@ import ./model {
   Standing, depots_of, lessors,
 }
 import ./scene {
-  box_number, created, make_lessor, make_places, manager, post_booking, post_event, post_hire,
-  post_lease, post_acceptance, post_order, put_quota, with_server, cancel_expected, post_expected,
-  make_clerk,
+  box_number, cancel_expected, created, empty, make_clerk, make_lessor, make_places, manager,
+  post_acceptance, post_booking, post_cancellation, post_event, post_expected, post_hire,
+  post_lease, post_order, put_quota, with_server,
 }
 import ./terms { Usd }
 
@@ -309,7 +309,7 @@ fn History.some_canceled(edit self) -> Int? {
 
 fn History.cancel(edit self, at: Int) {
   order = @line.returns[at]
-  if @agrees("cancel", manager().post("/returns/{order.id}/cancel", ""), order.fate is :ordered) {
+  if @agrees("cancel", post_cancellation(order.id), order.fate is :ordered) {
     @line.returns[at].fate = :canceled
   }
 }

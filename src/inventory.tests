@@ -1,8 +1,8 @@
 import keys
 import server/scenarios
 import ./scene {
-  created, happen, laden, make_booking, make_empty, make_line, manager, pass_days, post_booking,
-  post_hire, with_server,
+  created, damage, happen, laden, make_booking, make_empty, make_line, manager, pass_days,
+  post_booking, post_hire, with_server,
 }
 
 with scenarios
@@ -12,7 +12,7 @@ test "a port's spare is its sound empties, less what confirmed bookings have yet
   with_server(() => {
     make_line()
     for serial in 1..=6 { make_empty(serial, "CHEAP", "EAST") }
-    happen("EAST", 1, "damaged", `{"repair_cost":50}`)
+    damage(1, 50.00)
     happen("EAST", 2, "left")
     happen("EAST", 2, "arrived", laden)
     make_empty(7, "CHEAP", "ELBE")

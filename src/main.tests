@@ -8,9 +8,10 @@ import server/test_db
 import server/two_worlds
 import ./terms { Usd }
 import ./scene {
-  box_number, post_hire, created, empty, happen, laden, make_booking, make_clerk, make_depot,
-  make_empty, make_lessor, make_order, make_port, make_quota, manager, post_acceptance, post_event,
-  post_lease, post_order, put_quota, with_server, cancel_expected, make_expected,
+  box_number, cancel_expected, cancel_order, created, damage, happen, laden, make_booking,
+  make_clerk, make_depot, make_empty, make_expected, make_lessor, make_order, make_port, make_quota,
+  manager, post_acceptance, post_event, post_expected, post_hire, post_lease, post_order, put_quota,
+  with_server,
 }
 
 with scenarios
@@ -31,7 +32,7 @@ fn set_up_depot(name: Str) -> Customer {
   for serial in first..first + 6 { make_empty(serial, code, code) }
   happen(code, first, "collected", json.object().put("booking", code).finish())
   happen(code, first, "arrived", laden)
-  happen(code, first + 1, "damaged", `{"repair_cost":20}`)
+  damage(first + 1, 20.00, code)
   happen(code, first + 1, "repaired")
   happen(code, first, "emptied")
   happen(code, first, "left")
@@ -40,7 +41,7 @@ fn set_up_depot(name: Str) -> Customer {
   ended = manager().get(returned).int_at("id")
   _ = created(post_hire(first + 2, code, "2027-03-01"))
   for part in ["rent", "movements"] { _ = manager().get("{returned}/{part}?hire={ended}") }
-  expect manager().post("/returns/{make_order(first + 3)}/cancel", "").status() == 200
+  cancel_order(make_order(first + 3))
 
   neighbor = "{code}-2"
   make_depot(neighbor, code)
@@ -129,7 +130,7 @@ test "a clerk can't tell what the line pays in rent or in return fees" {
     expect post_acceptance(clerk, "EAST", second, "2027-03-02").status() == 400
     expect post_event(clerk, "EAST", 2, "left").status() == 409
     expect post_event(clerk, "EAST", 3, "collected", `{"booking":"B1"}`).status() == 200
-    expect scene.post_expected(clerk, "EAST", [3], "2027-03-09").status() == 200
+    expect post_expected(clerk, "EAST", [3], "2027-03-09").status() == 200
     happen("EAST", 3, "arrived", laden)
     expect cancel_expected(clerk, "EAST", 3).status() == 200
     expect post_event(clerk, "EAST", 3, "emptied").status() == 200

@@ -2,8 +2,8 @@ import keys
 import tasks
 import server/scenarios
 import ./scene {
-  created, empty, happen, laden, make_clerk, make_empty, make_line, manager, post_event, post_hire,
-  with_server,
+  created, damage, empty, laden, make_clerk, make_empty, make_line, manager, post_event, post_hire,
+  refusal, with_server,
 }
 
 with scenarios
@@ -16,11 +16,11 @@ test "a box is followed from one depot to the next" {
     expect post_hire(1, "CHEAP").text_at("place") == "away"
     expect post_event(ann, "EAST", 1, "arrived", laden).json_at("is_laden") == "true"
     expect post_event(ann, "EAST", 1, "emptied").json_at("is_laden") == "false"
-    happen("EAST", 1, "damaged", `{"repair_cost":120.50}`)
-    expect scene.refusal(post_event(bo, "ELBE", 1, "arrived", empty)) == "409 at_another_depot"
+    damage(1, 120.50)
+    expect refusal(post_event(bo, "ELBE", 1, "arrived", empty)) == "409 at_another_depot"
 
     expect post_event(ann, "EAST", 1, "left").text_at("place") == "away"
-    expect scene.refusal(post_event(ann, "EAST", 1, "left")) == "409 not_here"
+    expect refusal(post_event(ann, "EAST", 1, "left")) == "409 not_here"
     expect post_event(bo, "ELBE", 1, "arrived", empty).json_at("repair_cost") == "120.50"
     expect not post_event(bo, "ELBE", 1, "repaired").contains("repair_cost")
     expect ann.get("/containers?depot=EAST").int_at("items.size") == 0
@@ -39,7 +39,7 @@ test "a clerk records nothing at another depot, even in the same port" {
     make_empty(1, "CHEAP", "WEST")
     ann = make_clerk("ann", "EAST")
     expect post_event(ann, "WEST", 1, "left").status() == 403
-    expect scene.refusal(post_event(ann, "EAST", 1, "left")) == "409 at_another_depot"
+    expect refusal(post_event(ann, "EAST", 1, "left")) == "409 at_another_depot"
     expect post_event(manager(), "NOWHERE", 1, "left").status() == 404
     expect post_event(ann, "EAST", 2, "left").status() == 404
   })

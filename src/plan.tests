@@ -1,27 +1,14 @@
 import keys
 import server/scenarios
 import ./scene {
-  cancel_order, created, damage, go_to, happen, laden, make_booking, make_clerk, make_empties,
-  make_empty, make_line, make_order, make_quota, manager, pass_days, post_acceptance, post_event,
-  post_hire, post_lease, post_order, refusal, set_scene, with_server,
+  cancel_order, concerns, created, damage, free_later, go_to, happen, laden, make_booking,
+  make_clerk, make_empties, make_empty, make_line, make_order, make_quota, manager, pass_days,
+  post_acceptance, post_event, post_hire, post_lease, post_order, proposed, refusal, set_scene,
+  with_server,
 }
-import ./terms { Usd }
 
 with scenarios
 with Keys, keys.KeyChecks = scene.keys_for_server()
-
-// Returns the last digit of each box that's proposed, in order.
-fn proposed(query: Str = "") -> Text {
-  plan = json.parse(manager().get("/plan{query}").body)
-  var digits = ""
-  for port in plan.at("ports").items() {
-    for proposal in port.at("returns").items() {
-      digits.add(proposal.at("number").text().last_bytes(1))
-    }
-  }
-
-  digits
-}
 
 test "the manager gets the boxes to hand back, and the quota that will lapse" {
   with_server(() => {
@@ -29,13 +16,13 @@ test "the manager gets the boxes to hand back, and the quota that will lapse" {
     for serial in 1..=2 { make_empty(serial, "CHEAP", "EAST") }
     make_empty(3, "DEAR", "EAST")
     make_empty(4, "DEAR", "ELBE")
-    happen("ELBE", 4, "damaged", `{"repair_cost":100}`)
+    damage(4, 100.00, "ELBE")
     make_booking("B1", "EAST", 1)
     make_quota("ACME", 3, 20.00)
     make_quota("BOLT", 1, 25.00)
     make_quota("BOLT", 1, 30.00, "DEHAM")
-    expect proposed() == "431" and proposed("?port=NLRTM") == "31"
-    expect proposed("?horizon_days=20") == "3"
+    expect proposed() == [4, 3, 1] and proposed("?port=NLRTM") == [3, 1]
+    expect proposed("?horizon_days=20") == [3]
 
     plan = manager().get("/plan")
     expect plan.text_at("quotas_end_on") == "2027-03-31" and plan.json_at("saving") == "365.00"
@@ -50,7 +37,7 @@ test "the manager gets the boxes to hand back, and the quota that will lapse" {
     // Once the list is ordered, nothing is proposed twice, and the same quota lapses.
     id = created(post_order([4, 3, 1])).int_at("returns.0.id")
     expect post_acceptance(manager(), "EAST", id, "2027-03-01").status() == 200
-    expect proposed() == ""
+    expect proposed() == []
     lapse = manager().get("/plan?port=NLRTM")
     expect lapse.int_at("ports.0.lapsing.0.accepted") == 1
     expect lapse.int_at("ports.0.lapsing.0.unused") == 2
@@ -63,11 +50,11 @@ test "a box is proposed once its minimum is over, and only while that month's qu
     make_quota("ACME", 5)
     make_empty(1, "CHEAP", "EAST", "2027-03-01")
     pass_days(29)
-    expect proposed() == ""
+    expect proposed() == []
     pass_days(1)
-    expect proposed() == "1"
+    expect proposed() == [1]
     pass_days(1)
-    expect manager().get("/plan").json_at("ports") == "[]" and proposed("?port=NLRTM") == ""
+    expect manager().get("/plan").json_at("ports") == "[]" and proposed("?port=NLRTM") == []
   })
 }
 
@@ -110,22 +97,23 @@ test "of like boxes, the longest hired goes first" {
     make_empty(2, "TWIN", "EAST", "2026-12-01")
     make_empty(3, "CHEAP", "EAST", "2027-01-20")
     make_empty(4, "CHEAP", "EAST", "2026-12-31")
-    for (boxes, expected) in [(1, "2"), (2, "24"), (3, "241"), (4, "2413")] {
+    oldest_first = [2, 4, 1, 3]
+    for boxes in 1..=4 {
       make_quota("ACME", boxes)
-      expect proposed() == expected
+      expect proposed() == oldest_first[..boxes]
     }
 
     // It's the same when a booking is what holds some back, and a corrected day of hire counts.
     make_booking("B1", "EAST", 2)
-    expect proposed() == "24"
+    expect proposed() == [2, 4]
     expect manager().patch("/containers/BOXU0000003", `{"hired_on":"2026-11-30"}`).status() == 200
-    expect proposed() == "32"
+    expect proposed() == [3, 2]
 
     // But it's only a tie-break, so a box that saves a cent a day more goes ahead of them.
     _ = created(post_lease("DEARER", "ACME", 1.01, 30))
     make_empty(5, "DEARER", "EAST", "2027-01-30")
     make_quota("ACME", 1)
-    expect proposed() == "5"
+    expect proposed() == [5]
   })
 }
 
@@ -136,9 +124,9 @@ test "the longest hired goes first from any of a port's depots that can spare it
     make_empty(2, "CHEAP", "WEST", "2026-02-10")
     make_empty(3, "CHEAP", "EAST", "2026-03-10")
     make_quota("ACME", 2)
-    expect proposed() == "12"
+    expect proposed() == [1, 2]
     make_booking("B1", "WEST", 1)
-    expect proposed() == "13"
+    expect proposed() == [1, 3]
   })
 }
 
@@ -218,18 +206,6 @@ test "an order that never paid is taken, and then warned of" {
 
 // ## Orders that won't fit the quota
 
-// Returns the last digit of each box that has a warning, with its concern and any saving.
-fn concerns() -> List<Text> {
-  json.parse(warnings("?port=NLRTM")).root().items().map(warning => {
-    said = "{warning.at("number").text().last_bytes(1)} {warning.at("concern").text()}"
-    if warning.at("saving").opt_float() is none {
-      said
-    } else {
-      "{said} {warning.at("saving").decode<Usd>()}"
-    }
-  })
-}
-
 test "each open order is warned of while its lessor's orders won't all fit this month's quota" {
   with_server(() => {
     set_scene("2026-12-15", empties: 3)
@@ -276,14 +252,6 @@ test "this month's order is warned of too, but not another lessor's, and a booki
 
 // ## Boxes that are free later this month
 
-// Returns the last digit of each box that's listed, with its day and its saving.
-fn free_later() -> List<Text> {
-  json.parse(manager().get("/plan").json_at("ports.0.free_later")).root().items().map(later => {
-    digit = later.at("number").text().last_bytes(1)
-    "{digit} {later.at("free_on").text()} {later.at("saving").decode<Usd>()}"
-  })
-}
-
 test "the plan shows a dearer box that's free tomorrow, and still proposes today's" {
   with_server(() => {
     set_scene("2027-01-08", empties: 1, quota: 1)
@@ -292,7 +260,7 @@ test "the plan shows a dearer box that's free tomorrow, and still proposes today
     make_empty(2, "FIVE", "EAST", "2026-12-09")
 
     plan = manager().get("/plan")
-    expect proposed() == "1"
+    expect proposed() == [1]
     expect plan.json_at("saving") == "50.00" and plan.json_at("ports.0.saving") == "50.00"
     expect plan.json_at("ports.0.free_later")
       == `[{"number":"BOXU0000002","depot":"EAST","lessor":"ACME","box_type":"dry_20",`
@@ -300,7 +268,7 @@ test "the plan shows a dearer box that's free tomorrow, and still proposes today
 
     expect refusal(post_order([2])) == "409 in_minimum_period"
     _ = make_order(1)
-    expect proposed() == "" and free_later() == []
+    expect proposed() == [] and free_later() == []
   })
 }
 
@@ -325,6 +293,6 @@ test "an empty is listed if it's free by the month's end, and beats its own less
     make_quota("BOLT", 1, 40.00, month: "2027-01")
     make_empty(7, "OTHER", "EAST", "2026-12-09")
     make_empty(8, "FIVE", "ELBE", "2026-12-09")
-    expect proposed() == "1" and free_later() == listed
+    expect proposed() == [1] and free_later() == listed
   })
 }

@@ -1,8 +1,8 @@
 import keys
 import server/scenarios
 import ./scene {
-  make_line, make_order, make_quota, manager, pass_days, post_acceptance, put_quota, set_scene,
-  with_server,
+  cancel_order, make_line, make_order, make_quota, manager, pass_days, post_acceptance, put_quota,
+  set_scene, with_server,
 }
 
 with scenarios
@@ -43,7 +43,7 @@ test "a quota can't be lowered past the places that an earlier month's open orde
     expect put_april(3) == 200
 
     // A canceled order gives its place up, and one that's accepted in April keeps it.
-    expect manager().post("/returns/{april_order}/cancel", "").status() == 200
+    cancel_order(april_order)
     expect post_acceptance(manager(), "EAST", 1, "2027-04-01").status() == 200
     expect put_april(1) == 409
     expect put_april(2) == 200

@@ -5,8 +5,8 @@ import tasks
 import server/scenarios { Reply }
 import ./scene {
   cancel_order, damage, laden, make_away, make_booking, make_empty, make_expected, make_line,
-  make_order, make_quota, manager, pass_days, post_acceptance, post_event, post_expected,
-  post_order, put_quota, set_scene, with_server,
+  make_order, make_quota, manager, pass_days, post_acceptance, post_cancellation, post_event,
+  post_expected, post_order, put_quota, set_scene, with_server,
 }
 
 with scenarios
@@ -109,7 +109,7 @@ test "a return that a manager accepts as it's canceled ends up accepted" {
         return post_acceptance(manager(), "EAST", id, "2027-03-01").status()
       }
 
-      manager().post("/returns/{id}/cancel", "").status()
+      post_cancellation(id).status()
     }))
 
     expect statuses is [200, 200 | 409] and returns_that_are("accepted") == 1

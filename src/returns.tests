@@ -3,8 +3,9 @@ import tasks
 import server/scenarios
 import ./scene {
   box_number, cancel_order, created, empty, go_to, happen, laden, make_booking, make_clerk,
-  make_empty, make_order, make_quota, manager, pass_days, post_acceptance, post_booking, post_event,
-  post_hire, post_lease, post_order, put_quota, refusal, set_scene, with_server,
+  make_empty, make_order, make_quota, manager, pass_days, post_acceptance, post_booking,
+  post_cancellation, post_event, post_hire, post_lease, post_order, put_quota, refusal, set_scene,
+  with_server,
 }
 
 with scenarios
@@ -22,8 +23,8 @@ test "an order sets its box aside and holds quota, until it's canceled" {
     expect refusal(post_order([2])) == "409 over_quota"
     expect put_quota("ACME", 0).status() == 409
 
-    expect manager().post("/returns/{id}/cancel", "").text_at("status") == "canceled"
-    expect refusal(manager().post("/returns/{id}/cancel", "")) == "409 not_open"
+    expect post_cancellation(id).text_at("status") == "canceled"
+    expect refusal(post_cancellation(id)) == "409 not_open"
     happen("EAST", 1, "left")
     _ = make_order(2)
   })
@@ -96,7 +97,7 @@ test "rent stops on the day of acceptance, and not on the day of the order" {
     expect ann.get("/returns").text_at("items.0.accepted_on") == "2027-03-04"
     expect refusal(post_event(ann, "EAST", 1, "arrived", empty)) == "409 returned"
     expect refusal(post_acceptance(ann, "EAST", id, "2027-03-02")) == "409 not_open"
-    expect refusal(manager().post("/returns/{id}/cancel", "")) == "409 not_open"
+    expect refusal(post_cancellation(id)) == "409 not_open"
     expect refusal(post_order([2])) == "409 over_quota"
   })
 }
@@ -140,7 +141,7 @@ test "a return that a clerk accepts as it's canceled ends as one or the other" {
         return post_acceptance(ann, "EAST", id, "2027-03-01").status()
       }
 
-      manager().post("/returns/{id}/cancel", "").status()
+      post_cancellation(id).status()
     })
 
     expect statuses.sorted() == [200, 409]
@@ -192,7 +193,7 @@ test "a manager records the acceptance of a canceled order, and its rent stops o
     expect manager().get("/plan").int_at("ports.0.lapsing.0.unused") == 9
 
     expect refusal(post_acceptance(manager(), "EAST", id, "2027-01-06")) == "409 not_open"
-    expect refusal(manager().post("/returns/{id}/cancel", "")) == "409 not_open"
+    expect refusal(post_cancellation(id)) == "409 not_open"
   })
 }
 

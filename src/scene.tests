@@ -87,6 +87,10 @@ pub fn go_to(date: Str) {
 
 pub fn box_number(serial: Int) -> Text { "BOXU{serial.zero_pad(7)}" }
 
+pub fn serial_of(number: Str) -> Int {
+  number.trim_prefix("BOXU").to_int() else panic("that's a box_number")
+}
+
 pub fn post_hire(serial: Int, lease: Str, hired_on: Str = "2027-01-01") -> Reply {
   body = json.object().put("number", box_number(serial)).put("lease", lease)
   manager().post("/containers", body.put("hired_on", hired_on).finish())
@@ -194,12 +198,12 @@ pub fn set_scene(today: Str, empties: Int, quota: Int = 10) {
   make_empties("EAST", List.filled_by(empties, at => at + 1))
 }
 
-pub fn cancel_order(id: Int) {
-  expect manager().post("/returns/{id}/cancel", "").status() == 200
-}
+pub fn post_cancellation(id: Int) -> Reply { manager().post("/returns/{id}/cancel", "") }
 
-pub fn damage(serial: Int, repair_cost: Usd) {
-  happen("EAST", serial, "damaged", json.object().put("repair_cost", repair_cost).finish())
+pub fn cancel_order(id: Int) { expect post_cancellation(id).status() == 200 }
+
+pub fn damage(serial: Int, repair_cost: Usd, depot: Str = "EAST") {
+  happen(depot, serial, "damaged", json.object().put("repair_cost", repair_cost).finish())
 }
 
 pub fn post_expected(client: TestClient, depot: Str, serials: [Int], ready_on: Str) -> Reply {
@@ -213,4 +217,46 @@ pub fn make_expected(depot: Str, serials: [Int], ready_on: Str) {
 
 pub fn cancel_expected(client: TestClient, depot: Str, serial: Int) -> Reply {
   client.post("/depots/{depot}/expected/{box_number(serial)}/cancel", "")
+}
+
+// ## Reading the plan
+
+// Returns what `read_item` makes of each item in one of the plan's lists, port after port.
+fn listed<T: Owned>(
+  list: Str,
+  query: Str,
+  read_item: fn(json.Node) -> T fails json.Error,
+) -> List<T> {
+  plan = json.parse(manager().get("/plan{query}").body)
+  expect plan.at("ports").items().count() > 0  // Or an empty list would show nothing.
+
+  var items = List<T>()
+  for port in plan.at("ports").items() {
+    for item in port.at(list).items() { items.push(read_item(item)) }
+  }
+
+  items
+}
+
+fn serial_in(item: json.Node) -> Int { serial_of(item.at("number").text()) }
+
+// Returns the serials of the boxes to hand back.
+pub fn proposed(query: Str = "") -> List<Int> { listed("returns", query, serial_in) }
+
+pub fn late(query: Str = "") -> List<Int> { listed("late", query, serial_in) }
+
+// Returns each box's serial, day and saving, as in "2 2027-01-31 295.00".
+pub fn free_later() -> List<Text> {
+  listed("free_later", "", later => {
+    "{serial_in(later)} {later.at("free_on").text()} {later.at("saving").decode<Usd>()}"
+  })
+}
+
+// Returns each warning's serial, concern and any saving, as in "2 loses_money -10.00".
+pub fn concerns(query: Str = "") -> List<Text> {
+  listed("warnings", query, warning => {
+    said = "{serial_in(warning)} {warning.at("concern").text()}"
+    if warning.at("saving").opt_float() is none { return said }
+    "{said} {warning.at("saving").decode<Usd>()}"
+  })
 }
