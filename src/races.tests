@@ -1,23 +1,27 @@
-// Pairs of requests that can't both be right. Each pair is sent at once, in many orders.
+// Pairs of requests that get in each other's way. Each pair is sent at once, in many orders.
 import json
 import keys
 import tasks
 import server/scenarios { Reply }
 import ./scene {
-  cancel_order, damage, laden, make_away, make_booking, make_empty, make_expected, make_line,
-  make_order, make_quota, manager, pass_days, post_acceptance, post_cancellation, post_event,
-  post_expected, post_order, put_quota, set_scene, with_server,
+  cancel_order, damage, laden, make_away, make_booking, make_clerk, make_empty, make_expected,
+  make_line, make_order, make_quota, manager, pass_days, post_acceptance, post_cancellation,
+  post_event, post_expected, post_order, put_quota, set_scene, with_server,
 }
 
 with scenarios
 with Keys, keys.KeyChecks = scene.keys_for_server()
 
-// Returns whether it was `first` that succeeded. Just one has to.
-fn first_wins(first: concurrent fn() -> Reply, second: concurrent fn() -> Reply) -> Bool {
-  statuses = simulate(only: [], () => {
+// Returns their two statuses.
+fn at_once(first: concurrent fn() -> Reply, second: concurrent fn() -> Reply) -> List<Int> {
+  simulate(only: [], () => {
     tasks.map_index(2, at => if at == 0 { first().status() } else { second().status() })
   })
+}
 
+// Returns whether it was `first` that succeeded. Just one has to.
+fn first_wins(first: concurrent fn() -> Reply, second: concurrent fn() -> Reply) -> Bool {
+  statuses = at_once(first, second)
   expect statuses.count(status => status is 200 | 201) == 1 and statuses.has(409)
   statuses[0] != 409
 }
@@ -100,17 +104,27 @@ test "a canceled order isn't accepted as its box is ordered again, leaves or los
   })
 }
 
+test "a return that a clerk accepts as it's canceled ends as one or the other" {
+  with_server(() => {
+    set_scene("2027-03-01", empties: 2, quota: 1)
+    (ann, id) = (make_clerk("ann", "EAST"), make_order(1))
+    statuses =
+      at_once(() => post_acceptance(ann, "EAST", id, "2027-03-01"), () => post_cancellation(id))
+
+    expect statuses.sorted() == [200, 409]
+    place = manager().get("/containers/BOXU0000001").text_at("place")
+    expect place == if statuses[0] == 200 { "returned" } else { "depot" }
+  })
+}
+
 test "a return that a manager accepts as it's canceled ends up accepted" {
   with_server(() => {
     set_scene("2027-03-01", empties: 2, quota: 1)
     id = make_order(1)
-    statuses = simulate(only: [], () => tasks.map_index(2, at => {
-      if at == 0 {
-        return post_acceptance(manager(), "EAST", id, "2027-03-01").status()
-      }
-
-      post_cancellation(id).status()
-    }))
+    statuses = at_once(
+      () => post_acceptance(manager(), "EAST", id, "2027-03-01"),
+      () => post_cancellation(id),
+    )
 
     expect statuses is [200, 200 | 409] and returns_that_are("accepted") == 1
     expect manager().get("/containers/BOXU0000001").text_at("place") == "returned"
@@ -135,13 +149,10 @@ test "a box that arrives at one depot as another expects it is recorded, and isn
   with_server(() => {
     make_line()
     make_away([1])
-    statuses = simulate(only: [], () => tasks.map_index(2, at => {
-      if at == 0 {
-        return post_event(manager(), "WEST", 1, "arrived", laden).status()
-      }
-
-      post_expected(manager(), "EAST", [1], "2027-03-09").status()
-    }))
+    statuses = at_once(
+      () => post_event(manager(), "WEST", 1, "arrived", laden),
+      () => post_expected(manager(), "EAST", [1], "2027-03-09"),
+    )
 
     expect statuses is [200, 200 | 409]
     box = manager().get("/containers/BOXU0000001")
@@ -166,10 +177,10 @@ test "a box that's repaired as it's given a day ends up sound, and not expected"
     make_line()
     make_empty(1, "CHEAP", "EAST")
     damage(1, 200.00)
-    statuses = simulate(only: [], () => tasks.map_index(2, at => {
-      if at == 0 { return post_event(manager(), "EAST", 1, "repaired").status() }
-      post_expected(manager(), "EAST", [1], "2027-03-09").status()
-    }))
+    statuses = at_once(
+      () => post_event(manager(), "EAST", 1, "repaired"),
+      () => post_expected(manager(), "EAST", [1], "2027-03-09"),
+    )
 
     expect statuses is [200, 200 | 409]
     stock = manager().get("/ports/NLRTM/stock")

@@ -131,25 +131,6 @@ test "an order that's accepted in a later month uses that month's quota" {
   })
 }
 
-test "a return that a clerk accepts as it's canceled ends as one or the other" {
-  with_server(() => {
-    set_scene("2027-03-01", empties: 3, quota: 1)
-    ann = make_clerk("ann", "EAST")
-    id = make_order(1)
-    statuses = tasks.map_index(2, at => {
-      if at == 0 {
-        return post_acceptance(ann, "EAST", id, "2027-03-01").status()
-      }
-
-      post_cancellation(id).status()
-    })
-
-    expect statuses.sorted() == [200, 409]
-    place = manager().get("/containers/BOXU0000001").text_at("place")
-    expect place == if statuses[0] == 200 { "returned" } else { "depot" }
-  })
-}
-
 // ## Orders that were canceled after the lessor took the box
 
 // Returns the id of an order for the box, which is canceled at once.
