@@ -1,6 +1,6 @@
 import keys
 import server/scenarios { anonymous, start }
-import ./scene { admin_token, make_clerk, make_places, manager, with_server, with_token }
+import ./scene { admin_token, created, make_clerk, make_places, manager, with_server, with_token }
 
 with scenarios
 with Keys, keys.KeyChecks = scene.keys_for_server()
@@ -13,6 +13,18 @@ test "only a manager hands out tokens, and a new token ends the last one" {
     expect ann.post("/accounts/2/token", "").status() == 403
     expect manager().post("/accounts/2/token", "").status() == 201
     expect ann.get("/ports").status() == 401
+  })
+}
+
+test "a request for a token that's repeated with its key gets a new one, which ends the first" {
+  with_server(() => {
+    make_places()
+    _ = make_clerk("ann", "EAST")
+    client = manager().with_header("idempotency-key", "k")
+    first = created(client.post("/accounts/2/token", "")).text_at("token")
+    second = created(client.post("/accounts/2/token", "")).text_at("token")
+    expect with_token("ann", first).get("/ports").status() == 401
+    expect with_token("ann", second).get("/ports").status() == 200
   })
 }
 

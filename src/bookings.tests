@@ -2,8 +2,8 @@ import keys
 import tasks
 import server/scenarios { Reply }
 import ./scene {
-  created, damage, happen, laden, make_booking, make_empty, make_line, manager, post_booking,
-  post_event, post_hire, refusal, with_server,
+  created, damage, empty, happen, laden, make_booking, make_empty, make_line, manager, post_booking,
+  post_event, post_hire, proposed, refusal, set_scene, stock, with_server,
 }
 
 with scenarios
@@ -66,5 +66,22 @@ test "when two boxes are collected at once for a booking of one, the other stays
     for serial in 0..2 { make_empty(serial, "CHEAP", "EAST") }
     expect tasks.map_index(2, at => post_collection(at, "B1").status()).sorted() == [200, 409]
     expect manager().get("/containers?depot=EAST").int_at("items.size") == 1
+  })
+}
+
+test "a collection that was a mistake is made good by raising the booking's boxes" {
+  with_server(() => {
+    set_scene("2027-01-09", empties: 2)
+    make_booking("B", "EAST", 1, "2027-01-20")
+    expect proposed().size == 1
+
+    expect post_collection(1, "B").status() == 200
+    happen("EAST", 1, "arrived", empty)
+    expect proposed().size == 2 and refusal(post_collection(2, "B")) == "409 booking_filled"
+
+    expect manager().patch("/bookings/B", `{"boxes":2}`).int_at("collected") == 1
+    expect stock("booked spare") == "1 1"
+    expect proposed().size == 1 and manager().get("/plan").json_at("saving") == "50.00"
+    expect post_collection(2, "B").status() == 200
   })
 }

@@ -1,8 +1,8 @@
 import keys
-import server/scenarios { Reply }
+import server/scenarios
 import ./scene {
-  created, empty, happen, make_clerk, make_empty, make_line, make_order, make_quota, manager,
-  pass_days, post_acceptance, post_hire, post_lease, refusal, set_scene, with_server,
+  created, empty, events, happen, make_clerk, make_empty, make_line, make_order, make_quota,
+  manager, pass_days, post_acceptance, post_hire, post_lease, refusal, set_scene, with_server,
 }
 
 with scenarios
@@ -66,10 +66,6 @@ fn hire_twice() -> (Int, Int) {
   _ = created(post_hire(2, "FIVE", "2027-01-08"))
   hires = manager().get("/containers?number=BOXU0000002")
   (hires.int_at("items.0.id"), hires.int_at("items.1.id"))
-}
-
-fn events(page: Reply) -> Text {
-  List.filled_by(page.int_at("items.size"), at => page.text_at("items.{at}.event")).join(" ")
 }
 
 test "each of a box's hires has its own rent and movements, and the latest is the default" {

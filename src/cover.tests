@@ -1,36 +1,17 @@
 // How expected boxes cover bookings, as the stock, the plan and orders show it.
-import json
 import keys
 import time { Date }
 import server/scenarios
 import ./scene {
   cancel_expected, cancel_order, concerns, created, damage, go_to, happen, laden, late, make_away,
-  make_clerk, make_empties, make_empty, make_expected, make_order, make_quota, manager,
-  post_booking, post_event, post_expected, post_hire, post_lease, post_order, proposed, refusal,
-  set_scene, with_server,
+  make_booking, make_clerk, make_empties, make_empty, make_expected, make_order, make_quota,
+  manager, post_event, post_expected, post_hire, post_lease, post_order, proposed, refusal,
+  set_scene, stock, with_server,
 }
 import ./terms { Usd }
 
 with scenarios
 with Keys, keys.KeyChecks = scene.keys_for_server()
-
-fn book(code: Str, boxes: Int, due_on: Str) {
-  _ = created(post_booking(code, "EAST", boxes, due_on: due_on))
-}
-
-// Returns those fields of EAST's line, or of another, with a dash for one that's left out.
-fn stock(names: Str, part: Str = "depots") -> Text {
-  shown = json.parse(manager().get("/ports/NLRTM/stock").json_at("{part}.0"))
-  names.words()
-    .map(name => {
-      if name == "short_on" {
-        "{shown.at(name).opt_text() else "-"}"
-      } else {
-        "{shown.at(name).int()}"
-      }
-    })
-    .join(" ")
-}
 
 const both_needed: List<Text> = ["1 needed_for_bookings", "2 needed_for_bookings"]
 
@@ -39,8 +20,8 @@ fn make_three_booked() {
   set_scene("2027-01-08", empties: 3)
   make_away([4, 5])
   for serial in [4, 5] { happen("EAST", serial, "arrived", laden) }
-  book("B1", 1, "2027-01-10")
-  book("B2", 2, "2027-01-20")
+  make_booking("B1", "EAST", 1, "2027-01-10")
+  make_booking("B2", "EAST", 2, "2027-01-20")
 }
 
 test "boxes that are ready by a booking's day free as many of today's empties" {
@@ -128,11 +109,11 @@ test "a depot needs enough for its worst day, and no expected box covers an over
     make_away([6, 7, 8, 9, 10, 11, 12])
     make_expected("EAST", [6], "2027-01-08")
     make_expected("EAST", [7, 8, 9, 10, 11, 12], "2027-01-16")
-    book("B1", 1, "2027-01-05")
+    make_booking("B1", "EAST", 1, "2027-01-05")
     expect stock("needed") == "1"
 
-    book("B2", 4, "2027-01-15")
-    book("B3", 2, "2027-01-30")
+    make_booking("B2", "EAST", 4, "2027-01-15")
+    make_booking("B3", "EAST", 2, "2027-01-30")
     expect stock("booked expected needed spare") == "7 7 4 1" and proposed() == [1]
     expect manager().patch("/bookings/B3", `{"due_on":"2027-01-15"}`).status() == 200
     expect stock("needed short short_on") == "6 1 2027-01-15" and proposed() == []
@@ -144,7 +125,7 @@ test "a port counts the boxes that all of its depots expect, and no other port's
     set_scene("2027-01-08", empties: 0)
     make_empties("WEST", [1, 2, 3])
     make_away([4, 5, 6])
-    book("B1", 2, "2027-01-15")
+    make_booking("B1", "EAST", 2, "2027-01-15")
     make_expected("ELBE", [6], "2027-01-15")
     expect proposed() == [1]
     make_expected("WEST", [4, 5], "2027-01-15")
@@ -198,7 +179,10 @@ test "twelve weeks of bookings don't make a quota lapse while boxes keep coming"
       happen("EAST", serial, "arrived", laden)
     }
 
-    for week in 0..12 { book("B{week}", 10, weeks_from_january(11, week)) }
+    for week in 0..12 {
+      make_booking("B{week}", "EAST", 10, weeks_from_january(11, week))
+    }
+
     expect proposed() == []
     for week in 0..10 {
       make_expected("EAST", List.filled_by(10, at => 10 * week + at), weeks_from_january(15, week))
@@ -216,7 +200,7 @@ test "twelve weeks of bookings don't make a quota lapse while boxes keep coming"
 fn make_two_damaged(repair_cost: Usd = 200.00) {
   set_scene("2027-01-09", empties: 5)
   for serial in [4, 5] { damage(serial, repair_cost) }
-  book("B1", 3, "2027-01-20")
+  make_booking("B1", "EAST", 3, "2027-01-20")
 }
 
 test "repairs that are done by a booking's day free as many sound empties" {
@@ -353,5 +337,26 @@ test "a damaged box that's ordered back covers no booking until its order is can
     expect refusal(post_order([1])) == "409 needed_for_bookings"
     cancel_order(id)
     expect stock("damaged expected needed") == "2 1 2"
+  })
+}
+
+// Returns how many boxes the plan proposes, and what they save.
+fn plan_total(query: Str = "") -> Text {
+  "{proposed(query).size} {manager().get("/plan{query}").json_at("saving")}"
+}
+
+test "a repair that's expected stays while another depot is short, until its day is canceled" {
+  with_server(() => {
+    set_scene("2027-01-09", empties: 8)
+    for serial in 4..=8 { damage(serial, 10.00) }
+    make_booking("B", "WEST", 1, "2027-01-20")
+    expect plan_total() == "7 300.00"
+
+    make_expected("EAST", [4, 5, 6, 7, 8], "2027-01-14")
+    expect plan_total() == "3 150.00" and plan_total("?count_expected=false") == "2 100.00"
+    expect refusal(post_order([4])) == "409 needed_for_bookings"
+
+    expect cancel_expected(manager(), "EAST", 4).status() == 200
+    expect plan_total() == "4 190.00" and plan_total("?count_expected=false") == "3 140.00"
   })
 }

@@ -2,8 +2,8 @@ import keys
 import server/scenarios { Reply, anonymous, served_routes }
 import server/test_db
 import ./scene {
-  created, damage, happen, laden, make_away, make_clerk, make_expected, manager, post_booking,
-  post_event, post_order, refusal, set_scene, with_server,
+  created, damage, events, happen, laden, make_away, make_booking, make_clerk, make_expected,
+  manager, post_event, post_order, proposed, refusal, set_scene, with_server,
 }
 
 with scenarios
@@ -20,7 +20,7 @@ test "a write that takes nothing refuses a body, and changes nothing" {
     set_scene("2027-01-09", empties: 1)
     make_away([2])
     happen("EAST", 2, "arrived", laden)
-    _ = created(post_booking("B", "EAST", 1, due_on: "2027-01-20"))
+    make_booking("B", "EAST", 1, "2027-01-20")
     ann = make_clerk("ann", "EAST")
 
     expect unknown_name(post_event(ann, "EAST", 2, "emptied", `{"repair_cost":900}`))
@@ -63,6 +63,25 @@ test "a query name that the route doesn't take is refused, and changes nothing" 
   })
 }
 
+test "an unknown query name is refused ahead of another depot's clerk" {
+  with_server(() => {
+    set_scene("2027-01-09", empties: 1)
+    (bo, path) = (make_clerk("bo", "WEST"), "/depots/EAST/containers/BOXU0000001/left")
+    expect unknown_name(bo.post("{path}?x=1", "")) == "x"
+    expect bo.post(path, "").status() == 403
+    expect events(bo.get("/containers/BOXU0000001/movements")) == "arrived"
+  })
+}
+
+test "a known query name may be empty, but can't be sent twice" {
+  with_server(() => {
+    set_scene("2027-01-09", empties: 1)
+    expect proposed("?port=") == [1]
+    expect manager().get("/plan?port=").body == manager().get("/plan").body
+    expect manager().get("/plan?horizon_days=30&horizon_days=90").status() == 400
+  })
+}
+
 // ## Every route, including any that's added later
 
 // Account 2 is a clerk and return 2 is open. Box 1 is laden, damaged and expected, so each write
@@ -71,7 +90,7 @@ fn make_a_row_for_each_path() {
   set_scene("2027-01-09", empties: 3)
   _ = make_clerk("ann", "EAST")
   _ = created(post_order([2, 3]))
-  _ = created(post_booking("B", "EAST", 1))
+  make_booking("B", "EAST", 1)
   happen("EAST", 1, "left")
   happen("EAST", 1, "arrived", laden)
   damage(1, 5.00)

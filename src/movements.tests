@@ -2,8 +2,8 @@ import keys
 import tasks
 import server/scenarios
 import ./scene {
-  created, damage, empty, laden, make_clerk, make_empty, make_line, manager, post_event, post_hire,
-  refusal, with_server,
+  created, damage, empty, events, laden, make_clerk, make_empty, make_line, manager, post_event,
+  post_hire, refusal, with_server,
 }
 
 with scenarios
@@ -27,8 +27,7 @@ test "a box is followed from one depot to the next" {
     expect ann.get("/containers?depot=ELBE&place=depot").int_at("items.size") == 1
 
     history = ann.get("/containers/BOXU0000001/movements")
-    events = List.filled_by(history.int_at("items.size"), at => history.text_at("items.{at}.event"))
-    expect events.join(" ") == "arrived emptied damaged left arrived repaired"
+    expect events(history) == "arrived emptied damaged left arrived repaired"
     expect history.text_at("items.4.depot") == "ELBE" and history.int_at("items.4.recorded_by") == 3
   })
 }

@@ -1,10 +1,10 @@
 import keys
-import server/scenarios
+import server/scenarios { Reply }
 import ./scene {
   cancel_order, concerns, created, damage, free_later, go_to, happen, laden, make_booking,
   make_clerk, make_empties, make_empty, make_line, make_order, make_quota, manager, pass_days,
-  post_acceptance, post_event, post_hire, post_lease, post_order, proposed, refusal, set_scene,
-  with_server,
+  post_acceptance, post_event, post_hire, post_lease, post_order, proposed, put_quota, refusal,
+  set_scene, with_server,
 }
 
 with scenarios
@@ -64,6 +64,32 @@ test "a plan is for managers, a known port and a real horizon" {
     expect make_clerk("ann", "EAST").get("/plan").status() == 403
     expect manager().get("/plan?port=BEANR").status() == 404
     expect manager().get("/plan?horizon_days=0").status() == 400
+  })
+}
+
+fn bad_field(reply: Reply) -> Text {
+  expect reply.status() == 400
+  reply.text_at("field")
+}
+
+test "a rent, a repair, a fee and a horizon are taken up to their limits, and planned with" {
+  with_server(() => {
+    set_scene("2027-01-09", empties: 1)
+    expect bad_field(post_lease("TOP", "ACME", 1_000.01, 30)) == "daily_rent"
+    expect bad_field(post_lease("TOP", "ACME", 1_000, 36_501)) == "minimum_days"
+    _ = created(post_lease("TOP", "ACME", 1_000, 30))
+    expect manager().patch("/containers/BOXU0000001", `{"lease":"TOP"}`).status() == 200
+
+    repair = post_event(manager(), "EAST", 1, "damaged", `{"repair_cost":1000000.01}`)
+    expect bad_field(repair) == "repair_cost"
+    expect bad_field(put_quota("ACME", 10, 1_000_000.01, month: "2027-01")) == "return_fee"
+    damage(1, 1_000_000)
+    make_quota("ACME", 10, 1_000_000, month: "2027-01")
+
+    expect proposed("?horizon_days=3650") == [1]
+    expect manager().get("/plan?horizon_days=3650").json_at("saving") == "1650000.00"
+    expect proposed("?horizon_days=2000") == []
+    expect manager().get("/plan?horizon_days=3651").status() == 400
   })
 }
 

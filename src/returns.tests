@@ -2,10 +2,10 @@ import keys
 import tasks
 import server/scenarios
 import ./scene {
-  box_number, cancel_order, created, empty, go_to, happen, laden, make_booking, make_clerk,
-  make_empty, make_order, make_quota, manager, pass_days, post_acceptance, post_booking,
-  post_cancellation, post_event, post_hire, post_lease, post_order, put_quota, refusal, set_scene,
-  with_server,
+  box_number, cancel_order, concerns, created, damage, empty, events, go_to, happen, laden,
+  make_booking, make_clerk, make_empty, make_expected, make_order, make_quota, manager, pass_days,
+  post_acceptance, post_cancellation, post_event, post_hire, post_lease, post_order, put_quota,
+  refusal, set_scene, stock, with_server,
 }
 
 with scenarios
@@ -131,6 +131,23 @@ test "an order that's accepted in a later month uses that month's quota" {
   })
 }
 
+test "a clerk's acceptance is taken though a booking needs the box, and it was damaged since" {
+  with_server(() => {
+    set_scene("2027-01-05", empties: 1)
+    id = make_order(1)
+    go_to("2027-01-09")
+    make_booking("B", "EAST", 1, "2027-01-20")
+    damage(1, 10.00)
+    expect concerns() == ["1 needed_for_bookings"]
+
+    expect post_acceptance(make_clerk("ann", "EAST"), "EAST", id, "2027-01-06").status() == 200
+    rent = manager().get("/containers/BOXU0000001/rent")
+    expect rent.json_at("rent") == "370.00" and rent.text_at("stopped_on") == "2027-01-06"
+    expect events(manager().get("/containers/BOXU0000001/movements")) == "arrived damaged accepted"
+    expect concerns() == [] and stock("short short_on") == "1 2027-01-20"
+  })
+}
+
 // ## Orders that were canceled after the lessor took the box
 
 // Returns the id of an order for the box, which is canceled at once.
@@ -149,7 +166,7 @@ test "a manager records the acceptance of a canceled order, and its rent stops o
     set_scene("2027-01-05", empties: 1)
     id = make_order(1)
     go_to("2027-01-09")
-    _ = created(post_booking("B", "EAST", 1, due_on: "2027-01-20"))
+    make_booking("B", "EAST", 1, "2027-01-20")
     cancel_order(id)
 
     ann = make_clerk("ann", "EAST")
@@ -238,5 +255,26 @@ test "a canceled order needs its box empty in its own depot, and never ends a la
     make_empty(1, "NO-MINIMUM", "EAST", "2027-01-05")
     expect refusal(post_acceptance(manager(), "EAST", id, "2027-01-05")) == "409 not_latest"
     expect is_on_rent(1)
+  })
+}
+
+test "a canceled order is accepted though its box has been away, and is now a counted repair" {
+  with_server(() => {
+    set_scene("2027-01-05", empties: 1)
+    id = make_canceled(1)
+    go_to("2027-01-09")
+    happen("EAST", 1, "left")
+    happen("EAST", 1, "arrived", empty)
+    damage(1, 200.00)
+    make_expected("EAST", [1], "2027-01-14")
+    make_booking("B", "EAST", 1, "2027-01-20")
+    expect stock("damaged expected short") == "1 1 0"
+
+    expect post_acceptance(manager(), "EAST", id, "2027-01-09").status() == 200
+    box = manager().get("/containers/BOXU0000001")
+    expect box.text_at("place") == "returned"
+    expect not box.contains("expected_at") and not box.contains("ready_on")
+    expect manager().get("/containers/BOXU0000001/rent").json_at("rent") == "373.00"
+    expect stock("damaged expected short") == "0 0 1"
   })
 }

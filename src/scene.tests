@@ -118,6 +118,11 @@ pub fn happen(depot: Str, serial: Int, event: Str, body: Str = "") {
   expect post_event(manager(), depot, serial, event, body).status() == 200
 }
 
+// Returns the events on a page of movements, as in "arrived left".
+pub fn events(page: Reply) -> Text {
+  List.filled_by(page.int_at("items.size"), at => page.text_at("items.{at}.event")).join(" ")
+}
+
 pub const empty: Str = `{"is_laden":false}`
 pub const laden: Str = `{"is_laden":true}`
 
@@ -140,8 +145,8 @@ pub fn post_booking(
     .post("/bookings", wanted.put("code", code).put("depot", depot).put("status", status).finish())
 }
 
-pub fn make_booking(code: Str, depot: Str, boxes: Int) {
-  _ = created(post_booking(code, depot, boxes))
+pub fn make_booking(code: Str, depot: Str, boxes: Int, due_on: Str = "2027-03-15") {
+  _ = created(post_booking(code, depot, boxes, due_on: due_on))
 }
 
 pub fn put_quota(
@@ -219,7 +224,21 @@ pub fn cancel_expected(client: TestClient, depot: Str, serial: Int) -> Reply {
   client.post("/depots/{depot}/expected/{box_number(serial)}/cancel", "")
 }
 
-// ## Reading the plan
+// ## Reading the stock and the plan
+
+// Returns those fields of Rotterdam's first line, with a dash for one that's left out.
+pub fn stock(names: Str, part: Str = "depots") -> Text {
+  shown = json.parse(manager().get("/ports/NLRTM/stock").json_at("{part}.0"))
+  names.words()
+    .map(name => {
+      if name == "short_on" {
+        "{shown.at(name).opt_text() else "-"}"
+      } else {
+        "{shown.at(name).int()}"
+      }
+    })
+    .join(" ")
+}
 
 // Returns what `read_item` makes of each item in one of the plan's lists, port after port.
 fn listed<T: Owned>(
