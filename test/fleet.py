@@ -4,7 +4,7 @@ checks what the database then holds."""
 import time
 from concurrent.futures import ThreadPoolExecutor
 
-from harness import FLEET, MONTH, PORTS, call, server, sql
+from harness import FLEET, MONTH, PORTS, call, orders_for, proposed, server, sql
 
 # Each of these counts the rows that break a rule.
 BREACHES = {
@@ -46,15 +46,14 @@ def check_fleet():
     timed("the hub's stock", "GET", "/ports/P0/stock")
     timed("a page of containers", "GET", "/containers?lessor=L3&place=depot")
     plan = timed("the fleet's plan", "GET", "/plan")
-    numbers = [box["number"] for port in plan["ports"] for box in port["returns"]]
+    numbers = proposed(plan)
     print(f"it proposes {len(numbers)} boxes")
     assert len(plan["ports"]) == PORTS and len(numbers) > 10_000
 
     with ThreadPoolExecutor(4) as clerks:
         work = clerks.map(pass_through, range(300))
         placed = []
-        for at in range(0, len(numbers), 4_000):
-            order = {"containers": numbers[at : at + 4_000]}
+        for order in orders_for(numbers):
             placed += timed("an order of the largest size", "POST", "/returns", order)["returns"]
         list(work)
 

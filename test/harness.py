@@ -38,9 +38,11 @@ insert into container (number, lease, hired_on, depot, is_laden, repair_cost)
 analyze container, booking, quota, lease, depot;
 """
 
-# The yardstick is the plan with every box empty, which proposes about as many. The margin is
-# old_fleet.py's, since a busy machine can triple the time of the very same plan.
+# A request about the whole fleet may take this many times as long as the plan does for FLEET as it
+# stands. The margin is wide, since a busy machine can triple the time of the very same plan.
 PLANS_ALLOWED = 6
+
+ORDER_SIZE = 4_000  # About as many box numbers as fit in a body.
 
 # Counts the days on which a depot that's returning a type of box would have too few of it.
 SHORT_DAYS = """
@@ -110,10 +112,18 @@ def time_plan(when):
     return plan, statistics.median(seconds)
 
 
+def proposed(plan):
+    return [box["number"] for port in plan["ports"] for box in port["returns"]]
+
+
+def orders_for(numbers):
+    """Returns the bodies of the requests that order all of those boxes."""
+    return [{"containers": numbers[at : at + ORDER_SIZE]} for at in range(0, len(numbers), ORDER_SIZE)]
+
+
 def order_all(plan):
     """Orders the whole plan, and checks that it leaves no depot short."""
-    numbers = [box["number"] for port in plan["ports"] for box in port["returns"]]
-    for at in range(0, len(numbers), 4_000):
-        call("POST", "/returns", {"containers": numbers[at : at + 4_000]})
+    for order in orders_for(proposed(plan)):
+        call("POST", "/returns", order)
     sql("analyze hand_back")
     assert sql(SHORT_DAYS) == "0"

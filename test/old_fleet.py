@@ -10,10 +10,10 @@ import re
 import statistics
 import time
 
-from harness import FLEET, MONTH, call, in_days, server, sql
+from harness import FLEET, MONTH, PLANS_ALLOWED, call, in_days, orders_for, proposed, server, sql
 
 LARGEST_LIST = "POST /depots/P0-0/expected"
-PLANS_ALLOWED = {"GET /plan": 6, "POST /returns": 6, LARGEST_LIST: 6}
+WHOLE_FLEET = {"GET /plan", "POST /returns", LARGEST_LIST}
 
 # Each old quota has three accepted returns, and a booking that was filled that month. These
 # rows keep the database's rules, whose checks are off only because they'd take a minute.
@@ -57,16 +57,17 @@ update container set hired_on = (now() at time zone 'UTC')::date + 1 - minimum_d
 alter table container enable trigger user;
 """
 
-# The seconds that each route took, with its query if it had one.
+# The seconds that requests took, by their route and their case. A route has its query, if it had one.
 timings = collections.defaultdict(list)
 
 
-def send(route, body=None, **values):
+def send(route, body=None, case="", **values):
+    """Name a `case` to have its times judged apart from the route's usual ones."""
     method, pattern = route.split()
     path = re.sub(r":(\w+)", lambda name: str(values[name[1]]), pattern)
     began = time.monotonic()
     reply = call(method, path, body)
-    timings[route].append(time.monotonic() - began)
+    timings[route, case].append(time.monotonic() - began)
     return reply
 
 
@@ -76,10 +77,10 @@ def all_routes():
 
 
 def order_the_plan():
-    numbers = [box["number"] for port in call("GET", "/plan")["ports"] for box in port["returns"]]
+    numbers = proposed(call("GET", "/plan"))
     assert len(numbers) > 10_000
-    for at in range(0, len(numbers), 4_000):
-        send("POST /returns", {"containers": numbers[at : at + 4_000]})
+    for order in orders_for(numbers):
+        send("POST /returns", order)
 
 
 def use_the_other_routes(serial):
@@ -113,11 +114,11 @@ def use_the_other_routes(serial):
         send(f"POST /depots/:depot/containers/:number/{event}", body, **at)
 
     first, second, third = send("GET /returns?depot=P0-0&status=ordered")["items"][:3]
-    acceptance = {"accepted_on": first["ordered_on"]}
-    send("POST /depots/:depot/returns/:id/accepted", acceptance, id=first["id"], **at)
+    accept, acceptance = "POST /depots/:depot/returns/:id/accepted", {"accepted_on": first["ordered_on"]}
+    send(accept, acceptance, id=first["id"], **at)
     for order in second, third:
         send("POST /returns/:id/cancel", id=order["id"])
-    send("POST /depots/:depot/returns/:canceled/accepted", acceptance, canceled=third["id"], **at)
+    send(accept, acceptance, case="of a canceled order", id=third["id"], **at)
 
     old = sql(f"select number from container where returned_on < '{day}' order by id offset {serial} limit 1")
     ended = send("GET /containers/:number", number=old)["id"]
@@ -168,12 +169,13 @@ def expect_the_largest_list():
 def check_timings(when, first_day):
     """Goes by the median, since any one request may be held up by the machine's other work."""
     slow = []
-    for route, seconds in sorted(timings.items()):
-        took, limit = statistics.median(seconds), PLANS_ALLOWED.get(route, 1) * first_day
+    for (route, case), seconds in sorted(timings.items()):
+        name, took = f"{route} {case}".strip(), statistics.median(seconds)
+        limit = PLANS_ALLOWED * first_day if route in WHOLE_FLEET else first_day
         if took > limit / 10:
-            print(f"{when}: {route} took {took:.2f} s, of {limit:.2f} s", flush=True)
+            print(f"{when}: {name} took {took:.2f} s, of {limit:.2f} s", flush=True)
         if took > limit:
-            slow.append(route)
+            slow.append(name)
 
     assert not slow, f"too slow {when}: {slow}"
     timings.clear()
@@ -183,13 +185,13 @@ with server():
     sql(FLEET)
     for _ in range(3):
         send("GET /plan")
-    first_day = statistics.median(timings.pop("GET /plan"))
+    first_day = statistics.median(timings.pop(("GET /plan", "")))
 
     sql(HISTORY)
     order_the_plan()
     for serial in range(3):
         use_the_other_routes(serial)
-    timed = {route.split("?")[0].replace(":canceled", ":id") for route in timings}
+    timed = {route.split("?")[0] for route, _ in timings}
     assert all_routes() == timed, "a route isn't timed"
     check_timings("with stale statistics", first_day)
 
