@@ -6,8 +6,8 @@ import random { Rng }
 import time { Date }
 import server/scenarios { Reply, TestClient, day, move_clock }
 import ./model {
-  Booking, Cents, Container, Depot, Expected, Kind, Lease, Line, Port, Quota, Return, Slot,
-  Standing, depots_of, lessors,
+  Booking, Cents, Container, Depot, Kind, Lapse, Lease, Line, Port, Quota, Slot, Standing,
+  StockLine, depots_of, lessors,
 }
 import ./scene {
   box_number, cancel_expected, created, empty, make_clerk, make_lessor, make_places, manager,
@@ -43,12 +43,12 @@ fn History.some_depot(edit self) -> Depot { @pick([Depot.east, :east, :east, :we
 
 fn days_after(date: Date, days: Int) -> Date { date.plus_days(days) else panic("it's about 2027") }
 
-// Returns `is_valid`, having checked that the server agreed.
-fn History.agrees(edit self, request: Str, reply: Reply, is_valid: Bool) -> Bool {
-  expect if is_valid { reply.status() is 200 | 201 } else { reply.status() == 409 }
+// Returns `is_allowed`, having checked that the server agreed.
+fn History.agrees(edit self, request: Str, reply: Reply, is_allowed: Bool) -> Bool {
+  expect if is_allowed { reply.status() is 200 | 201 } else { reply.status() == 409 }
   code = json.parse(reply.body).at("code").opt_text() else "refused"
-  @seen.add(if is_valid { "{request} ok" } else { "{request} {code}" })
-  is_valid
+  @seen.add(if is_allowed { "{request} ok" } else { "{request} {code}" })
+  is_allowed
 }
 
 // ## Steps
@@ -82,14 +82,13 @@ fn History.some_hire(edit self, serial: Int) -> Container {
 }
 
 fn History.arrive(edit self, serial: Int) {
-  (box, depot) = (@line.boxes[serial], @some_depot())
-  is_laden = @one_in(if box.expected is none { 5 } else { 2 })
+  depot = @some_depot()
+  is_laden = @one_in(if @line.boxes[serial].expected is none { 5 } else { 2 })
   body = json.object().put("is_laden", is_laden).finish()
   reply = post_event(manager(), depot.code, serial, "arrived", body)
-  if @agrees("arrived", reply, box.depot is none and box.returned_on is none) {
-    expected = if is_laden and box.expected?.at == some(depot) { box.expected } else { none }
-    if expected is not none { @seen.add("an expected box arrives laden") }
-    @line.boxes[serial] = Container { ..box, depot, is_laden, expected }
+  is_allowed = @line.arrive(serial, depot, is_laden)
+  if @agrees("arrived", reply, is_allowed) and @line.boxes[serial].expected is not none {
+    @seen.add("an expected box arrives laden")
   }
 }
 
@@ -100,14 +99,6 @@ fn History.handle(edit self, serial: Int, event: Event) {
   (box, elsewhere) = (@line.boxes[serial], @some_depot())
   depot = if @one_in(8) { elsewhere } else { box.depot else elsewhere }
   cost: Cents = @pick([0, 4_000, 30_000])
-  expected = if box.is_laden { box.expected } else { none }
-  (is_possible, changed) = match event {
-    :left => (not @line.is_set_aside(box), Container { ..box, depot: none, expected })
-    :emptied => (box.is_laden, Container { ..box, is_laden: false, expected: none })
-    :damaged => (true, Container { ..box, repair_cost: cost })
-    :repaired => (box.repair_cost is not none, Container { ..box, repair_cost: none, expected })
-  }
-
   body = if event is :damaged {
     json.object().put("repair_cost", Usd.units(cost)).finish()
   } else {
@@ -115,10 +106,16 @@ fn History.handle(edit self, serial: Int, event: Event) {
   }
 
   reply = post_event(manager(), depot.code, serial, event.name, body)
-  if @agrees(event.name, reply, box.depot == some(depot) and is_possible) {
+  is_allowed = match event {
+    :left => @line.leave(serial, depot)
+    :emptied => @line.unload(serial, depot)
+    :damaged => @line.damage(serial, depot, cost)
+    :repaired => @line.repair(serial, depot)
+  }
+
+  if @agrees(event.name, reply, is_allowed) {
     if box.expected is not none and not box.is_laden { @seen.add("an expected empty {event}") }
-    @line.boxes[serial] = changed
-    if event is :damaged and not @one_in(3) { @send_expected([changed]) }
+    if event is :damaged and not @one_in(3) { @send_expected([box]) }
   }
 }
 
@@ -137,31 +134,20 @@ fn History.expect_some(edit self) {
 fn History.send_expected(edit self, boxes: [Container]) {
   (first, elsewhere) = (boxes.first() else return, @some_depot())
   depot = if @one_in(8) { elsewhere } else { first.depot else elsewhere }
-  are_fit = boxes.all(box => {
-    is_away = box.depot is none and box.returned_on is none
-    (is_away or box.depot == some(depot) and (box.is_laden or box.repair_cost is not none))
-      and (box.expected?.at else depot) == depot
-  })
-
-  ready_on = days_after(@line.today, @pick([0, 1, 10, 30]))
-  reply = post_expected(manager(), depot.code, boxes.map(box => box.serial), "{ready_on}")
-  if @agrees("expect", reply, are_fit) {
-    for box in boxes {
-      @line.boxes[box.serial].expected = Expected { at: depot, ready_on }
-    }
-  }
+  (serials, ready_on) =
+    (boxes.map(box => box.serial), days_after(@line.today, @pick([0, 1, 10, 30])))
+  reply = post_expected(manager(), depot.code, serials, "{ready_on}")
+  is_allowed = @line.expect_boxes(serials, depot, ready_on)
+  _ = @agrees("expect", reply, is_allowed)
 }
 
 fn History.stop_expecting(edit self, serial: Int) {
   (expected_at, elsewhere) = (@line.boxes[serial].expected?.at, @some_depot())
   depot = if @one_in(4) { elsewhere } else { expected_at else elsewhere }
-  is_its_own = expected_at == some(depot)
+  is_allowed = @line.stop_expecting(serial, depot)
   expect cancel_expected(manager(), depot.code, serial).status()
-    == if is_its_own { 200 } else { 404 }
-  if is_its_own {
-    @line.boxes[serial].expected = none
-    @seen.add("stop expecting ok")
-  }
+    == if is_allowed { 200 } else { 404 }
+  if is_allowed { @seen.add("stop expecting ok") }
 }
 
 fn History.some_due_day(edit self) -> Date { days_after(@line.today, @pick([-1, 0, 10, 30, 60])) }
@@ -204,35 +190,30 @@ fn History.some_booking(edit self) -> Int? {
 }
 
 fn History.rebook(edit self, at: Int) {
-  booking = @line.bookings[at]
-  boxes = max(booking.collected - 1 + @rng.below(4), 1)
+  boxes = max(@line.bookings[at].collected - 1 + @rng.below(4), 1)
   standing = @pick([Standing.confirmed, :tentative, :canceled])
   due_on = @some_due_day()
   body =
     json.object().put("boxes", boxes).put("status", standing.name).put("due_on", due_on).finish()
-  if @agrees("rebook", manager().patch("/bookings/B{at}", body), boxes >= booking.collected) {
-    @line.bookings[at] = Booking { ..booking, boxes, standing, due_on }
-  }
+  is_allowed = @line.rebook(at, boxes, standing, due_on)
+  _ = @agrees("rebook", manager().patch("/bookings/B{at}", body), is_allowed)
 }
 
 fn History.collect(edit self, at: Int) {
-  booking = @line.bookings[at]
-  there = @line.boxes.filter(box => box.depot == some(booking.depot))
+  depot = @line.bookings[at].depot
+  there = @line.boxes.filter(box => box.depot == some(depot))
   box = @rng.choice(there) else return
-  fits = box.lease.kind == booking.kind and not box.is_laden and box.repair_cost is none
-  is_wanted = booking.standing is :confirmed and booking.collected < booking.boxes
   body = json.object().put("booking", "B{at}").finish()
-  reply = post_event(manager(), booking.depot.code, box.serial, "collected", body)
-  if @agrees("collected", reply, fits and is_wanted and not @line.is_set_aside(box)) {
-    @line.boxes[box.serial].depot = none
-    @line.bookings[at].collected += 1
-  }
+  reply = post_event(manager(), depot.code, box.serial, "collected", body)
+  is_allowed = @line.collect(box.serial, at)
+  _ = @agrees("collected", reply, is_allowed)
 }
 
 fn History.set_quota(edit self, slot: Slot) {
   quota = Quota { boxes: @pick([0, 1, 1, 2, 2, 4]), fee: @pick([0, 2_500, 9_000]) }
   reply = put_quota(slot.lessor, quota.boxes, Usd.units(quota.fee), slot.port.code, "{slot.month}")
-  if @agrees("quota", reply, @line.may_set(slot, quota.boxes)) { @line.quotas[slot] = quota }
+  is_allowed = @line.set_quota(slot, quota)
+  _ = @agrees("quota", reply, is_allowed)
 }
 
 fn History.some_slot(edit self) -> Slot {
@@ -266,10 +247,8 @@ fn History.order(edit self, going: [Container]) {
 
   for at, box in going.sorted_by(box => box.serial) {
     expect reply.text_at("returns.{at}.number") == box_number(box.serial)
-    depot = box.depot else panic("an ordered box is in a depot")
-    id = reply.int_at("returns.{at}.id")
     if box.expected is not none { @seen.add("an expected empty is ordered back") }
-    @line.returns.push(Return { id, box, depot, ordered_on: @line.today })
+    @line.order(reply.int_at("returns.{at}.id"), box)
   }
 
   // Whatever the rules say, each depot and port can still fill as many booked boxes as it could.
@@ -308,10 +287,8 @@ fn History.some_canceled(edit self) -> Int? {
 }
 
 fn History.cancel(edit self, at: Int) {
-  order = @line.returns[at]
-  if @agrees("cancel", post_cancellation(order.id), order.fate is :ordered) {
-    @line.returns[at].fate = :canceled
-  }
+  is_allowed = @line.cancel(at)
+  _ = @agrees("cancel", post_cancellation(@line.returns[at].id), is_allowed)
 }
 
 fn History.accept(edit self, at: Int) {
@@ -335,22 +312,13 @@ fn History.accept(edit self, at: Int) {
     expect concern_of(order.id) is some("needed_for_bookings" | "loses_money" | "over_quota")
   }
 
-  if @agrees(request, reply, @line.may_accept(order, date, is_manager)) {
-    @line.returns[at] = Return {
-      ..order,
-      box: @line.boxes[order.box.serial],
-      fate: :accepted(date),
-    }
-
-    @line.boxes[order.box.serial].depot = none
-    @line.boxes[order.box.serial].returned_on = date
-    @line.boxes[order.box.serial].expected = none
-  }
+  is_allowed = @line.accept(at, date, is_manager)
+  _ = @agrees(request, reply, is_allowed)
 }
 
 fn History.hire_again(edit self, serial: Int, returned_on: Date) {
   hired_on = days_after(returned_on, if @one_in(5) { -1 } else { 0 })
-  box = Container { ..@some_hire(serial), hired_on, earlier_hire_ended_on: returned_on }
+  lease = @some_hire(serial).lease
   path = "/containers/{box_number(serial)}"
   earlier = EarlierHire {
     id: manager().get(path).int_at("id"),
@@ -358,22 +326,18 @@ fn History.hire_again(edit self, serial: Int, returned_on: Date) {
     movements: manager().get("{path}/movements").body,
   }
 
-  if @agrees("hire", post_hire(serial, box.lease.code, "{hired_on}"), hired_on >= returned_on) {
+  is_allowed = @line.hire_again(serial, lease, hired_on)
+  if @agrees("hire", post_hire(serial, lease.code, "{hired_on}"), is_allowed) {
     @earlier_hires.push(earlier)
-    @line.boxes[serial] = box
     @arrive(serial)
   }
 }
 
 fn History.correct_hire(edit self, serial: Int) {
-  (box, new) = (@line.boxes[serial], @some_hire(serial))
+  new = @some_hire(serial)
   body = json.object().put("lease", new.lease.code).put("hired_on", "{new.hired_on}").finish()
-  is_free = box.returned_on is none and not @line.is_set_aside(box)
-  overlaps = box.earlier_hire_ended_on is some(ended_on) and new.hired_on < ended_on
-  reply = manager().patch("/containers/{box_number(serial)}", body)
-  if @agrees("correct", reply, is_free and not overlaps) {
-    @line.boxes[serial] = Container { ..box, lease: new.lease, hired_on: new.hired_on }
-  }
+  is_allowed = @line.correct_hire(serial, new.lease, new.hired_on)
+  _ = @agrees("correct", manager().patch("/containers/{box_number(serial)}", body), is_allowed)
 }
 
 fn History.pass_time(edit self) {
@@ -464,37 +428,17 @@ fn expect_boxes(line: Line) {
 }
 
 // `place` is a depot's code, or empty for the whole port.
-fn stock_lines(line: Line, place: Str, depots: [Depot]) -> List<Text> {
-  Kind.all.filter_map(kind => {
-    (sound, booked) = (line.sound(depots, kind), line.due_days(depots, kind).size)
-    (expected, needed) = (line.ready_days(depots, kind).size, line.needed(depots, kind))
-    damaged = line.empties(depots).count(box => box.lease.kind == kind) - sound
-    if sound + damaged + booked + expected == 0 { return none }
-    counts = [
-      sound,
-      damaged,
-      booked,
-      expected,
-      needed,
-      max(sound - needed, 0),
-      max(needed - sound, 0),
-    ]
-    short_on = line.short_on(depots, kind).map(date => "{date}") else ""
-    "{place} {kind} {counts} {short_on}"
-  })
+fn stock_lines(line: Line, place: Str, depots: [Depot]) -> List<(Text, StockLine)> {
+  Kind.all.filter_map(kind => ("{place} {kind}", try line.stock(depots, kind)))
 }
 
 fn expect_stock(line: Line, port: Port) {
   stock = get("/ports/{port.code}/stock")
-  var shown = List<Text>()
+  var shown = List<(Text, StockLine)>()
   for part in ["totals", "depots"] {
     for item in stock.at(part).items() {
-      counts = ["sound", "damaged", "booked", "expected", "needed", "spare", "short"].map(
-        name => item.at(name).int()
-      )
       place = item.at("depot").opt_text() else ""
-      short_on = item.at("short_on").opt_text() else ""
-      shown.push("{place} {item.at("box_type").text()} {counts} {short_on}")
+      shown.push(("{place} {item.at("box_type").text()}", item.decode<StockLine>()))
     }
   }
 
@@ -519,7 +463,7 @@ fn expect_plans(line: Line, plans: json.Doc) {
       expect cents_at(plan, "saving") == most
       expect_plan(line, port, plan)
     } else {
-      expect warnings_at(line, port).is_empty() and lapses_at(line, port, []).is_empty()
+      expect line.warnings(port).is_empty() and line.lapses(port, []).is_empty()
     }
   }
 
@@ -531,15 +475,7 @@ fn expect_plan(line: Line, port: Port, plan: json.Node) {
   expect line.may_order(going) and going.all(box => line.saving(port, box) > 0)
   expect plan.at("returns").items().map(proposal => cents_at(proposal, "saving"))
     == going.map(box => line.saving(port, box))
-
-  // No box goes if a like one that was hired earlier could go in its place.
-  for box in going {
-    for older in line.empties(depots_of(port)) {
-      if older.hired_on >= box.hired_on or going.has(older) { continue }
-      if older.lease != box.lease or older.repair_cost != box.repair_cost { continue }
-      expect not line.may_order(going.filter(other => other != box) + [older])
-    }
-  }
+  expect not line.passes_over_an_older(port, going)
 
   later = plan.at("free_later").items().map(item => {
     (item.at("number").text(), item.at("free_on").decode<Date>(), cents_at(item, "saving"))
@@ -548,41 +484,20 @@ fn expect_plan(line: Line, port: Port, plan: json.Node) {
   expect later == line.free_later(port, going)
     .map(((serial, date, cents)) => (box_number(serial), date, cents))
 
-  lapses = plan.at("lapsing").items().map(lapse => {
-    counts = ["accepted", "ordered", "proposed", "unused"].map(name => lapse.at(name).int())
-    "{lapse.at("lessor").text()} {counts}"
-  })
-
-  expect lapses == lapses_at(line, port, going)
+  expect plan.at("lapsing").decode<List<Lapse>>() == line.lapses(port, going)
 
   warnings = plan.at("warnings").items().map(warning => {
     saving = warning.at("saving").opt_float().map(_ => cents_at(warning, "saving"))
     (warning.at("return_id").int(), warning.at("concern").text(), saving)
   })
 
-  expect warnings == warnings_at(line, port)
+  expect warnings == line.warnings(port)
 
   late = plan.at("late").items().map(item => {
     (item.at("ready_on").decode<Date>(), item.at("number").text(), item.at("depot").text())
   })
 
   expect late == line.late(port).map(((date, serial, depot)) => (date, box_number(serial), depot))
-}
-
-fn lapses_at(line: Line, port: Port, going: [Container]) -> List<Text> {
-  lessors.filter_map(lessor => {
-    slot = line.slot_today(port, lessor)
-    used = [line.accepted(slot), line.open(slot), going.count(box => box.lease.lessor == lessor)]
-    unused = (try line.quotas.get(slot)).boxes - used.sum()
-    if unused > 0 { "{lessor} {[used[0], used[1], used[2], unused]}" } else { none }
-  })
-}
-
-fn warnings_at(line: Line, port: Port) -> List<(Int, Text, Cents?)> {
-  line.returns.filter(order => order.depot.port == port).filter_map(order => {
-    (concern, saving) = try line.warning(order)
-    (order.id, concern, saving)
-  })
 }
 
 fn expect_rents(line: Line) {

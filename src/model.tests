@@ -1,5 +1,9 @@
 // The shipping line as plain lists, with the rules as SPEC.md and NOTES.md give them. history.tests
 // compares the server with it, so it shares no code with the server.
+//
+// A function that edits a Line stands for a request. If it returns a Bool, that says whether the
+// request is allowed, and one that isn't changes nothing.
+import json { Json }
 import time { Date, YearMonth }
 
 pub type Cents = Int
@@ -70,6 +74,110 @@ pub data Line {
 
 pub fn depots_of(port: Port) -> List<Depot> { Depot.all.filter(depot => depot.port == port) }
 
+// ## Hires
+
+pub fn Line.hire_again(edit self, serial: Int, lease: Lease, hired_on: Date) -> Bool {
+  ended_on = @boxes[serial].returned_on else return false
+  if hired_on < ended_on { return false }
+  @boxes[serial] = Container { serial, lease, hired_on, earlier_hire_ended_on: ended_on }
+  true
+}
+
+pub fn Line.correct_hire(edit self, serial: Int, lease: Lease, hired_on: Date) -> Bool {
+  box = @boxes[serial]
+  if box.returned_on is not none or @is_set_aside(box) { return false }
+  if box.earlier_hire_ended_on is some(ended_on) and hired_on < ended_on { return false }
+  @boxes[serial] = Container { ..box, lease, hired_on }
+  true
+}
+
+pub fn Line.rent(self, box: Container) -> Cents {
+  box.lease.daily_rent * time.days_between(box.hired_on, box.returned_on else @today)
+}
+
+// ## Movements
+
+fn Container.is_away(self) -> Bool { @depot is none and @returned_on is none }
+
+// An empty is only expected for its repair, so what ends that doesn't end a laden box's day.
+fn Container.expected_if_laden(self) -> Expected? {
+  if @is_laden { @expected } else { none }
+}
+
+pub fn Line.arrive(edit self, serial: Int, depot: Depot, is_laden: Bool) -> Bool {
+  box = @boxes[serial]
+  if not box.is_away() { return false }
+  expected = if is_laden and box.expected?.at == some(depot) { box.expected } else { none }
+  @boxes[serial] = Container { ..box, depot, is_laden, expected }
+  true
+}
+
+pub fn Line.leave(edit self, serial: Int, depot: Depot) -> Bool {
+  box = @boxes[serial]
+  if box.depot != some(depot) or @is_set_aside(box) { return false }
+  @boxes[serial] = Container { ..box, depot: none, expected: box.expected_if_laden() }
+  true
+}
+
+pub fn Line.unload(edit self, serial: Int, depot: Depot) -> Bool {
+  box = @boxes[serial]
+  if box.depot != some(depot) or not box.is_laden { return false }
+  @boxes[serial] = Container { ..box, is_laden: false, expected: none }
+  true
+}
+
+pub fn Line.damage(edit self, serial: Int, depot: Depot, repair_cost: Cents) -> Bool {
+  if @boxes[serial].depot != some(depot) { return false }
+  @boxes[serial].repair_cost = repair_cost
+  true
+}
+
+pub fn Line.repair(edit self, serial: Int, depot: Depot) -> Bool {
+  box = @boxes[serial]
+  if box.depot != some(depot) or box.repair_cost is none { return false }
+  @boxes[serial] = Container { ..box, repair_cost: none, expected: box.expected_if_laden() }
+  true
+}
+
+// ## Expected boxes
+
+pub fn Line.expect_boxes(edit self, serials: [Int], depot: Depot, ready_on: Date) -> Bool {
+  for serial in serials {
+    box = @boxes[serial]
+    is_here = box.depot == some(depot) and (box.is_laden or box.repair_cost is not none)
+    if not (box.is_away() or is_here) or (box.expected?.at else depot) != depot { return false }
+  }
+
+  for serial in serials { @boxes[serial].expected = Expected { at: depot, ready_on } }
+  true
+}
+
+pub fn Line.stop_expecting(edit self, serial: Int, depot: Depot) -> Bool {
+  if @boxes[serial].expected?.at != some(depot) { return false }
+  @boxes[serial].expected = none
+  true
+}
+
+// ## Bookings
+// A new one is always taken. `at` is a position among them.
+
+pub fn Line.rebook(edit self, at: Int, boxes: Int, standing: Standing, due_on: Date) -> Bool {
+  if boxes < @bookings[at].collected { return false }
+  @bookings[at] = Booking { ..@bookings[at], boxes, standing, due_on }
+  true
+}
+
+pub fn Line.collect(edit self, serial: Int, at: Int) -> Bool {
+  (box, booking) = (@boxes[serial], @bookings[at])
+  fits = box.lease.kind == booking.kind and not box.is_laden and box.repair_cost is none
+  is_wanted = booking.standing is :confirmed and booking.collected < booking.boxes
+  if not fits or not is_wanted or not @leave(serial, booking.depot) { return false }
+  @bookings[at].collected += 1
+  true
+}
+
+// ## Stock
+
 pub fn Line.is_set_aside(self, box: Container) -> Bool {
   @returns.any(order => order.box.serial == box.serial and order.fate is :ordered)
 }
@@ -83,12 +191,12 @@ pub fn Line.empties(self, depots: [Depot]) -> List<Container> {
   )
 }
 
-pub fn Line.sound(self, depots: [Depot], kind: Kind) -> Int {
+fn Line.sound(self, depots: [Depot], kind: Kind) -> Int {
   @empties(depots).count(box => box.lease.kind == kind and box.repair_cost is none)
 }
 
 // Returns the due day of each box that confirmed bookings have yet to collect.
-pub fn Line.due_days(self, depots: [Depot], kind: Kind) -> List<Date> {
+fn Line.due_days(self, depots: [Depot], kind: Kind) -> List<Date> {
   @bookings
     .filter(
       booking => booking.standing is :confirmed
@@ -99,7 +207,7 @@ pub fn Line.due_days(self, depots: [Depot], kind: Kind) -> List<Date> {
 }
 
 // Returns the day that each counted box is ready.
-pub fn Line.ready_days(self, depots: [Depot], kind: Kind) -> List<Date> {
+fn Line.ready_days(self, depots: [Depot], kind: Kind) -> List<Date> {
   if not @counts_expected { return [] }
   @boxes.filter(box => box.lease.kind == kind).filter_map(box => {
     expected = try box.expected
@@ -115,13 +223,13 @@ fn Line.gaps(self, depots: [Depot], kind: Kind) -> List<(Date, Int)> {
     .map(day => (day, due.count(other => other <= day) - ready.count(other => other <= day)))
 }
 
-pub fn Line.needed(self, depots: [Depot], kind: Kind) -> Int {
+fn Line.needed(self, depots: [Depot], kind: Kind) -> Int {
   var most = 0
   for (_, gap) in @gaps(depots, kind) { most = max(most, gap) }
   most
 }
 
-pub fn Line.short_on(self, depots: [Depot], kind: Kind) -> Date? {
+fn Line.short_on(self, depots: [Depot], kind: Kind) -> Date? {
   for (day, gap) in @gaps(depots, kind) {
     if gap > @sound(depots, kind) { return day }
   }
@@ -129,7 +237,7 @@ pub fn Line.short_on(self, depots: [Depot], kind: Kind) -> Date? {
   none
 }
 
-pub fn Line.is_short(self, depot: Depot, kind: Kind) -> Bool {
+fn Line.is_short(self, depot: Depot, kind: Kind) -> Bool {
   in_port = depots_of(depot.port)
   @sound([depot], kind) < @needed([depot], kind) or @sound(in_port, kind) < @needed(in_port, kind)
 }
@@ -149,18 +257,36 @@ pub fn Line.filled_on_time(self, depots: [Depot], kind: Kind) -> Int {
   filled
 }
 
-// Returns each late box's day, serial and depot, in that order.
-pub fn Line.late(self, port: Port) -> List<(Date, Int, Text)> {
-  var listed = List<(Date, Int, Text)>()
-  for box in @boxes {
-    expected = box.expected else continue
-    if expected.at.port == port and expected.ready_on < @today {
-      listed.push((expected.ready_on, box.serial, expected.at.code))
-    }
-  }
-
-  listed.sorted()
+pub data StockLine is Json {
+  sound: Int,
+  damaged: Int,
+  booked: Int,
+  expected: Int,
+  needed: Int,
+  spare: Int,
+  short: Int,
+  short_on: Date?,
 }
+
+// Returns none if those depots have nothing of that kind to show.
+pub fn Line.stock(self, depots: [Depot], kind: Kind) -> StockLine? {
+  (sound, booked) = (@sound(depots, kind), @due_days(depots, kind).size)
+  (expected, needed) = (@ready_days(depots, kind).size, @needed(depots, kind))
+  damaged = @empties(depots).count(box => box.lease.kind == kind) - sound
+  if sound + damaged + booked + expected == 0 { return none }
+  StockLine {
+    sound,
+    damaged,
+    booked,
+    expected,
+    needed,
+    spare: max(sound - needed, 0),
+    short: max(needed - sound, 0),
+    short_on: @short_on(depots, kind),
+  }
+}
+
+// ## Quotas
 
 pub fn Line.slot_today(self, port: Port, lessor: Str) -> Slot {
   Slot { month: @today.year_month(), port, lessor }
@@ -176,20 +302,23 @@ pub fn Line.accepted(self, slot: Slot) -> Int {
 }
 
 // An open order holds a place in this month's quota, whenever it was made.
-pub fn Line.open(self, slot: Slot) -> Int {
-  @returns_to(slot).count(order => order.fate is :ordered)
-}
+fn Line.open(self, slot: Slot) -> Int { @returns_to(slot).count(order => order.fate is :ordered) }
 
 fn Line.open_since(self, slot: Slot) -> List<Return> {
   @returns_to(slot)
     .filter(order => order.fate is :ordered and order.ordered_on.year_month() == slot.month)
 }
 
-pub fn Line.may_set(self, slot: Slot, boxes: Int) -> Bool {
-  is_lowered = @quotas.get(slot) is some(quota) and boxes < quota.boxes
+pub fn Line.set_quota(edit self, slot: Slot, quota: Quota) -> Bool {
+  is_lowered = @quotas.get(slot) is some(earlier) and quota.boxes < earlier.boxes
   held = if slot.month == @today.year_month() { @open(slot) } else { @open_since(slot).size }
-  not is_lowered or boxes >= @accepted(slot) + held
+  if is_lowered and quota.boxes < @accepted(slot) + held { return false }
+  @quotas[slot] = quota
+  true
 }
+
+// ## Returns
+// `at` is a position among them.
 
 // It orders them in a copy, and looks at what's left.
 pub fn Line.may_order(self, going: [Container]) -> Bool {
@@ -213,6 +342,18 @@ pub fn Line.may_order(self, going: [Container]) -> Bool {
   })
 }
 
+// The box is one of a list that `may_order` has allowed, and `id` is what the server called it.
+pub fn Line.order(edit self, id: Int, box: Container) {
+  depot = box.depot else panic("an ordered box is in a depot")
+  @returns.push(Return { id, box, depot, ordered_on: @today })
+}
+
+pub fn Line.cancel(edit self, at: Int) -> Bool {
+  if @returns[at].fate is not :ordered { return false }
+  @returns[at].fate = :canceled
+  true
+}
+
 // Whether the lessor could have taken the box under a canceled order.
 fn Line.could_have_gone(self, order: Return) -> Bool {
   box = @boxes[order.box.serial]
@@ -222,7 +363,7 @@ fn Line.could_have_gone(self, order: Return) -> Bool {
     and time.days_between(box.hired_on, order.ordered_on) >= box.lease.minimum_days
 }
 
-pub fn Line.may_accept(self, order: Return, day: Date, is_manager: Bool) -> Bool {
+fn Line.may_accept(self, order: Return, day: Date, is_manager: Bool) -> Bool {
   lessor = @boxes[order.box.serial].lease.lessor
   slot = Slot { month: day.year_month(), port: order.depot.port, lessor }
   quota = @quotas.get(slot) else return false
@@ -234,14 +375,47 @@ pub fn Line.may_accept(self, order: Return, day: Date, is_manager: Bool) -> Bool
   }
 }
 
-pub fn Line.rent(self, box: Container) -> Cents {
-  box.lease.daily_rent * time.days_between(box.hired_on, box.returned_on else @today)
+pub fn Line.accept(edit self, at: Int, day: Date, is_manager: Bool) -> Bool {
+  order = @returns[at]
+  if not @may_accept(order, day, is_manager) { return false }
+  box = @boxes[order.box.serial]
+  @returns[at] = Return { ..order, box, fate: :accepted(day) }
+  @boxes[box.serial] = Container { ..box, depot: none, returned_on: day, expected: none }
+  true
 }
+
+// ## The plan
+// `going` is the boxes that it proposes at a port.
 
 // Over the plan's usual 90 days.
 pub fn Line.saving(self, port: Port, box: Container) -> Cents {
   fee = @quotas.get(@slot_today(port, box.lease.lessor))?.fee else 0
   box.lease.daily_rent * 90 - (box.repair_cost else 0) - fee
+}
+
+// Tries every allowed list that adds some of `others` to `going`. A list that isn't allowed doesn't
+// become so by growing.
+pub fn Line.most_saved(self, port: Port, going: List<Container>, others: [Container]) -> Cents {
+  var most = going.sum(box => @saving(port, box))
+  for at, box in others {
+    longer = going + [box]
+    if @may_order(longer) {
+      most = max(most, @most_saved(port, longer, others[at + 1..]))
+    }
+  }
+
+  most
+}
+
+// Whether a box goes though a like one that was hired earlier could go in its place.
+pub fn Line.passes_over_an_older(self, port: Port, going: [Container]) -> Bool {
+  going.any(box => @empties(depots_of(port)).any(older => {
+    is_alike = older.lease == box.lease and older.repair_cost == box.repair_cost
+    is_alike
+      and older.hired_on < box.hired_on
+      and not going.has(older)
+      and @may_order(going.filter(other => other != box) + [older])
+  }))
 }
 
 // Goes through the rest of the month a day at a time, and returns each box that comes free and
@@ -263,8 +437,20 @@ pub fn Line.free_later(self, port: Port, going: [Container]) -> List<(Int, Date,
   listed.sorted_by(((_, _, saving)) => -saving)
 }
 
+pub data Lapse is Json { lessor: Text, accepted: Int, ordered: Int, proposed: Int, unused: Int }
+
+pub fn Line.lapses(self, port: Port, going: [Container]) -> List<Lapse> {
+  lessors.filter_map(lessor => {
+    slot = @slot_today(port, lessor)
+    (accepted, ordered) = (@accepted(slot), @open(slot))
+    proposed = going.count(box => box.lease.lessor == lessor)
+    unused = (try @quotas.get(slot)).boxes - accepted - ordered - proposed
+    if unused > 0 { Lapse { lessor, accepted, ordered, proposed, unused } } else { none }
+  })
+}
+
 // Returns an open order's concern, followed by its saving if that's shown.
-pub fn Line.warning(self, order: Return) -> (Text, Cents?)? {
+fn Line.warning(self, order: Return) -> (Text, Cents?)? {
   (box, port) = (@boxes[order.box.serial], order.depot.port)
   if order.fate is not :ordered { return none }
   if @is_short(order.depot, box.lease.kind) { return ("needed_for_bookings", none) }
@@ -281,16 +467,23 @@ pub fn Line.warning(self, order: Return) -> (Text, Cents?)? {
   ("from_an_earlier_month", none)
 }
 
-// Tries every allowed list that adds some of `others` to `going`. A list that isn't allowed doesn't
-// become so by growing.
-pub fn Line.most_saved(self, port: Port, going: List<Container>, others: [Container]) -> Cents {
-  var most = going.sum(box => @saving(port, box))
-  for at, box in others {
-    longer = going + [box]
-    if @may_order(longer) {
-      most = max(most, @most_saved(port, longer, others[at + 1..]))
+// Returns the id, the concern and any saving of each order that's warned of.
+pub fn Line.warnings(self, port: Port) -> List<(Int, Text, Cents?)> {
+  @returns.filter(order => order.depot.port == port).filter_map(order => {
+    (concern, saving) = try @warning(order)
+    (order.id, concern, saving)
+  })
+}
+
+// Returns each late box's day, serial and depot, in that order.
+pub fn Line.late(self, port: Port) -> List<(Date, Int, Text)> {
+  var listed = List<(Date, Int, Text)>()
+  for box in @boxes {
+    expected = box.expected else continue
+    if expected.at.port == port and expected.ready_on < @today {
+      listed.push((expected.ready_on, box.serial, expected.at.code))
     }
   }
 
-  most
+  listed.sorted()
 }
