@@ -1,5 +1,5 @@
-// The shipping line as plain lists, with the rules as SPEC.md and NOTES.md give them. history.tests
-// compares the server with it, so it shares no code with the server.
+// The shipping line as plain lists, with the rules as SPEC.md, README.md and NOTES.md give them.
+// history.tests compares the server with it, so it shares no code with the server.
 //
 // A function that edits a Line stands for a request. If it returns a Bool, that says whether the
 // request is allowed, and one that isn't changes nothing.
