@@ -2,13 +2,12 @@
 // are free later this month, which quota will lapse, which open orders need another look, and which
 // expected boxes are late.
 import json { Json }
-import sql { Row }
 import time { Date }
 import ./ceiling { saved_by }
 import ./choice { Horizon }
-import ./stock { Empty, Pool, Stock, sound_in }
+import ./stock { Empty, Incoming, Pool, Stock, sound_in }
 import ./terms { BoxType, Usd }
-import ./yard { Quota, Yard, is_allowed, must_keep }
+import ./yard { OpenOrder, Quota, Yard, is_allowed, must_keep }
 
 pub data Proposal {
   number: Text,
@@ -313,10 +312,6 @@ fn why_kept(boxes: [Empty], quota: Quota, today: Date, horizon: Horizon) -> Kept
   kept
 }
 
-// The box is as it is now, and not as it was when it was ordered back.
-pub data OpenOrder { id: Int, ordered_on: Date, box: Empty }
-pub OpenOrder is Row
-
 pub type Concern = needed_for_bookings | loses_money | over_quota | from_an_earlier_month
 
 pub data Warning {
@@ -410,61 +405,83 @@ pub fn warnings(yard: Yard, orders: [OpenOrder], horizon: Horizon) -> List<Warni
     result.count(warning => warning.return_id == id) <= orders.count(order => order.id == id)
   }
 
-  counted = yard.stock()
-  orders.filter_map(order => order.warning(yard, counted, horizon))
+  stock = yard.stock()
+  orders.filter_map(order => warning_for(order, yard, stock, horizon))
 }
 
 // Returns the first warning that fits.
-fn OpenOrder.warning(self, yard: Yard, counted: Stock, horizon: Horizon) -> Warning? {
-  if counted.is_short_of(@box.pool()) { return @warn(:needed_for_bookings) }
+fn warning_for(order: OpenOrder, yard: Yard, stock: Stock, horizon: Horizon) -> Warning? {
+  if stock.is_short_of(order.box.pool()) { return warn(order, :needed_for_bookings) }
 
   // With no quota, there's no fee to weigh the order by, and no place for it.
-  quota = yard.quotas.get(@box.lessor) else return @warn(:over_quota)
-  saving = choice.saving(@box, quota, horizon)
-  if saving < 0 { return @warn(:loses_money, saving) }
-  if quota.room() < 0 { return @warn(:over_quota) }
+  quota = yard.quotas.get(order.box.lessor) else return warn(order, :over_quota)
+  saving = choice.saving(order.box, quota, horizon)
+  if saving < 0 { return warn(order, :loses_money, saving) }
+  if quota.room() < 0 { return warn(order, :over_quota) }
 
-  if @ordered_on.year_month() < yard.today.year_month() { return @warn(:from_an_earlier_month) }
-  none
+  is_old = order.ordered_on.year_month() < yard.today.year_month()
+  if is_old { warn(order, :from_an_earlier_month) } else { none }
 }
 
-fn OpenOrder.warn(self, concern: Concern, saving: Usd? = none) -> Warning {
-  Warning { return_id: @id, number: @box.number, depot: @box.depot, concern, saving }
+fn warn(order: OpenOrder, concern: Concern, saving: Usd? = none) -> Warning {
+  Warning { return_id: order.id, number: order.box.number, depot: order.box.depot, concern, saving }
 }
 
 pub data Late { number: Text, depot: Text, box_type: BoxType, ready_on: Date }
 pub Late is Json
 
-// Returns the late boxes, damaged or not, by their day and then their number.
-pub fn late_boxes(yard: Yard) -> List<Late> {
+pub spec fn has_passed(yard: Yard, day: Date?) -> Bool {
+  day is some(ready_on) and ready_on.day_number() < yard.today.day_number()
+}
+
+pub spec fn Late.shows_incoming(self, box: Incoming) -> Bool {
+  @number == box.number
+    and @depot == box.depot
+    and @box_type == box.box_type
+    and @ready_on == box.ready_on
+}
+
+pub spec fn Late.shows_repair(self, box: Empty) -> Bool {
+  @number == box.number
+    and @depot == box.depot
+    and @box_type == box.box_type
+    and some(@ready_on) == box.ready_on
+}
+
+// Returns them by their day and then their number. A box is listed even if it wouldn't have
+// counted, because it's damaged or ordered back.
+pub fn late_boxes(yard: Yard, orders: [OpenOrder]) -> List<Late> {
   claim every number: Text {
-    result.count(late => late.number == number) == yard.expected.count(
-      box => box.number == number and box.ready_on.day_number() < yard.today.day_number()
-    )
+    result.count(late => late.number == number)
+      == yard.incoming.count(box => box.number == number and has_passed(yard, box.ready_on))
+        + yard.empties.count(box => box.number == number and has_passed(yard, box.ready_on))
+        + orders.count(order => order.box.number == number and has_passed(yard, order.box.ready_on))
   }
 
   claim every late in result {
-    any box in yard.expected {
-      late == Late {
-        number: box.number,
-        depot: box.depot,
-        box_type: box.box_type,
-        ready_on: box.ready_on,
-      }
-    }
+    yard.incoming.any(box => late.shows_incoming(box))
+      or yard.empties.any(box => late.shows_repair(box))
+      or orders.any(order => late.shows_repair(order.box))
   }
 
   claim every at in 1..result.size {
     result[at - 1].ready_on.day_number() <= result[at].ready_on.day_number()
   }
 
-  var listed = yard.expected.filter(box => box.is_late(yard.today)).map(box => Late {
-    number: box.number,
-    depot: box.depot,
-    box_type: box.box_type,
-    ready_on: box.ready_on,
-  })
-
+  var listed = yard.incoming.filter_map(box => late_arrival(yard, box))
+    + yard.empties.filter_map(box => late_repair(yard, box))
+    + orders.filter_map(order => late_repair(yard, order.box))
   listed.sort_by(late => (late.ready_on.day_number(), late.number[..]))
   listed
+}
+
+fn late_arrival(yard: Yard, box: Incoming) -> Late? {
+  if not yard.is_late(box.ready_on) { return none }
+  Late { number: box.number, depot: box.depot, box_type: box.box_type, ready_on: box.ready_on }
+}
+
+fn late_repair(yard: Yard, box: Empty) -> Late? {
+  ready_on = try box.ready_on
+  if not yard.is_late(ready_on) { return none }
+  Late { number: box.number, depot: box.depot, box_type: box.box_type, ready_on }
 }

@@ -1,4 +1,4 @@
-import ./samples { a_demand, a_quota, a_yard, an_empty }
+import ./samples { a_demand, a_quota, a_repair, a_yard, an_empty, an_incoming, in_days }
 
 test "a lapsing quota says why each of its lessor's other empties stays" {
   empties: List<Empty> = [
@@ -67,4 +67,12 @@ test "a box that's only free once the horizon is over saves no rent" {
   yard = a_yard(empties, [], [a_quota("ACME", 1)])
   expect listed_later(yard, 11) == ["later 1000.00"]
   expect listed_later(yard, each(10, 9, 1)) == []
+}
+
+test "a box is late the day after it was to be ready, whether it's incoming, a repair or ordered back" {
+  empties: List<Empty> = [an_empty("sound"), a_repair("today", 0), a_repair("dented", -1)]
+  yard =
+    a_yard(empties, [], [], [an_incoming("EAST", 0), an_incoming("EAST", -1, is_damaged: true)])
+  order = OpenOrder { id: 1, ordered_on: in_days(-9), box: a_repair("ordered", -2) }
+  expect late_boxes(yard, [order]).map(late => late.number) == ["ordered", "coming", "dented"]
 }

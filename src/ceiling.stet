@@ -7,7 +7,7 @@
 // Any prices give a true ceiling, and well chosen ones give the lowest.
 import time { Date }
 import ./choice { Horizon }
-import ./stock { Empty, Expected, Pool, Stock, is_in, sound_in }
+import ./stock { Counted, Empty, Pool, Stock, is_in, sound_in }
 import ./yard {
   Yard, can_fill, counted_in, in_hand_on, has_served_minimum, is_allowed, is_held, is_short_with,
   must_keep, no_booking_loses_a_box, no_empty_counts_twice, no_lessor_gets_too_many,
@@ -41,13 +41,13 @@ pub fn most_saved(yard: Yard, horizon: Horizon, prices: Prices) -> Int {
     if is_allowed(yard, chosen) { saved_by(yard, chosen, horizon) <= result }
   }
 
-  counted = yard.stock()
-  expected = yard.counted(yard.empties)
+  stock = yard.stock()
+  counted = yard.counted(yard.empties)
   priced = prices.entry_list().filter(price => price.value > 0)
-  worth = priced.sum(price => price.value * units_left(yard, counted, expected, price.key))
+  worth = priced.sum(price => price.value * units_left(yard, stock, counted, price.key))
   daily = priced.filter(price => price.key is :in_hand(_, _))
-  left_over = yard.empties.sum(box => left_after_paying(yard, counted, box, horizon, prices, daily))
-  prove is_stock_of(counted, yard)
+  left_over = yard.empties.sum(box => left_after_paying(yard, stock, box, horizon, prices, daily))
+  prove is_stock_of(stock, yard)
   prove daily == daily_prices(prices)
   prove worth == worth_of_limits(yard, prices)
   prove every chosen: Set<Text> {
@@ -59,32 +59,32 @@ pub fn most_saved(yard: Yard, horizon: Horizon, prices: Prices) -> Int {
   worth + left_over
 }
 
-fn units_left(yard: Yard, counted: Stock, expected: [Expected], limit: Limit) -> Int {
-  claim if is_stock_of(counted, yard) and expected == counted_in(yard) {
+fn units_left(yard: Yard, stock: Stock, counted: [Counted], limit: Limit) -> Int {
+  claim if is_stock_of(stock, yard) and counted == counted_in(yard) {
     result == capacity(yard, limit)
   }
 
   match limit {
     :quota(lessor) => max((yard.quotas.get(lessor) else return 0).room(), 0)
-    :spare(pool) => counted.level(pool).spare()
-    :in_hand(pool, day) => max(counted.level(pool).sound - pool.gap(yard.demands, expected, day), 0)
+    :spare(pool) => stock.level(pool).spare()
+    :in_hand(pool, day) => max(stock.level(pool).sound - pool.gap(yard.demands, counted, day), 0)
   }
 }
 
 fn left_after_paying(
   yard: Yard,
-  counted: Stock,
+  stock: Stock,
   box: Empty,
   horizon: Horizon,
   prices: Prices,
   daily: [MapEntry<Limit, Size>],
 ) -> Int {
-  claim if is_stock_of(counted, yard) and daily == daily_prices(prices) {
+  claim if is_stock_of(stock, yard) and daily == daily_prices(prices) {
     result == surplus(yard, box, horizon, prices)
   }
 
   quota = yard.quotas.get(box.lessor) else return 0
-  if box.hire.minimum_days_left(yard.today) > 0 or yard.must_stay(box, counted) { return 0 }
+  if box.hire.minimum_days_left(yard.today) > 0 or yard.must_stay(box, stock) { return 0 }
   max(choice.saving(box, quota, horizon).units - paid_by(yard, box, prices, daily), 0)
 }
 
@@ -110,10 +110,10 @@ fn is_in_hand(yard: Yard, box: Empty, limit: Limit) -> Bool {
 
 // ## Why it's a ceiling
 
-spec fn is_stock_of(counted: Stock, yard: Yard) -> Bool {
+spec fn is_stock_of(stock: Stock, yard: Yard) -> Bool {
   every pool: Pool {
-    counted.level(pool).sound == sound_in(pool, yard.empties)
-      and counted.level(pool).needed == must_keep(yard, pool)
+    stock.level(pool).sound == sound_in(pool, yard.empties)
+      and stock.level(pool).needed == must_keep(yard, pool)
   }
 }
 

@@ -43,9 +43,9 @@ pub data Choice { numbers: Set<Text> = Set(), prices: Prices = Map() }
 
 // Of boxes that are alike, it takes the first.
 pub fn best_returns(yard: Yard, horizon: Horizon) -> Choice {
-  counted = yard.stock()
-  lows = lows_for_repairs(yard, counted)
-  candidates = candidates_by_kind(yard, counted, lows, horizon)
+  stock = yard.stock()
+  lows = lows_for_repairs(yard, stock)
+  candidates = candidates_by_kind(yard, stock, lows, horizon)
 
   // Costs can't be negative, so each is what's forgone by not saving as much as the best box does.
   most = candidates.map((kind, _) => kind.cents_saved).max() else return Choice {}
@@ -61,7 +61,7 @@ pub fn best_returns(yard: Yard, horizon: Horizon) -> Choice {
     network.link(:lessor(lessor), :sink, quota.room(), most)
   }
 
-  var routes = Routes.of(counted, lows)
+  var routes = Routes.of(stock, lows)
   for node, outlet in routes.outlets { network.link(node, outlet.to, outlet.room, 0) }
 
   // The candidates' edges were added first.
@@ -81,14 +81,13 @@ pub fn best_returns(yard: Yard, horizon: Horizon) -> Choice {
 }
 
 // Returns the lows of each depot and type that has a counted repair which bookings might spare.
-fn lows_for_repairs(yard: Yard, counted: Stock) -> Map<Pool, List<Low>> {
-  repairs = yard.empties.filter(
-    box => yard.repair_day(box) is not none and not yard.must_stay(box, counted)
-  )
+fn lows_for_repairs(yard: Yard, stock: Stock) -> Map<Pool, List<Low>> {
+  repairs =
+    yard.empties.filter(box => yard.repair_day(box) is not none and not yard.must_stay(box, stock))
   if repairs.is_empty() or not yard.counts_expected { return Map() }
 
   pools = Set.of(repairs.map(box => box.pool()))
-  var lows = counted.lows(yard.demands, yard.counted(yard.empties))
+  var lows = stock.lows(yard.demands, yard.counted(yard.empties))
   lows.retain((pool, _) => pools.has(pool))
   lows
 }
@@ -97,9 +96,9 @@ fn lows_for_repairs(yard: Yard, counted: Stock) -> Map<Pool, List<Low>> {
 data Outlet { to: Node, room: Int }
 type Routes { outlets: Map<Node, Outlet> = Map() }
 
-fn Routes.of(counted: Stock, lows: Map<Pool, List<Low>>) -> Routes {
+fn Routes.of(stock: Stock, lows: Map<Pool, List<Low>>) -> Routes {
   var routes = Routes {}
-  for pool, level in counted.levels {
+  for pool, level in stock.levels {
     var from = Node.pool(pool), room = level.spare()
     var to: Node = if pool.depot is none { :sink } else { :pool(pool.in_whole_port()) }
     if lows.get(pool) is some(ahead) {
@@ -187,7 +186,7 @@ fn prices_of(distances: Map<Node, Int>, routes: Routes, most: Int) -> Prices {
 // The positions of the boxes that could go back, and that are worth it.
 fn candidates_by_kind(
   yard: Yard,
-  counted: Stock,
+  stock: Stock,
   lows: Map<Pool, List<Low>>,
   horizon: Horizon,
 ) -> Map<Kind, List<Size>> {
@@ -196,7 +195,7 @@ fn candidates_by_kind(
     quota = yard.quotas.get(box.lessor) else continue
     saved = saving(box, quota, horizon)
     if saved <= 0 or box.hire.minimum_days_left(yard.today) > 0 { continue }
-    if yard.must_stay(box, counted) { continue }
+    if yard.must_stay(box, stock) { continue }
 
     kind = Kind { lessor: box.lessor, start: start_of(yard, box, lows), cents_saved: saved.units }
     candidates.get_or_insert(kind, []).push(at)

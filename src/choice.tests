@@ -1,6 +1,6 @@
 import random
 import ./ceiling
-import ./samples { a_demand, a_quota, a_repair, a_yard, an_empty, an_expected, in_days }
+import ./samples { a_demand, a_quota, a_repair, a_yard, an_empty, an_incoming, in_days }
 import ./stock { Demand }
 import ./terms { BoxType, Charge }
 
@@ -146,7 +146,7 @@ fn expect_boxes(edit yard: Yard, edit rng: random.Rng) {
     demand.due_on = in_days(rng.below(7) - 1)
     for _ in 0..rng.below(2 * demand.boxes + 1) {
       depot = if rng.below(4) == 0 { depots[rng.below(depots.size)] } else { demand.depot }
-      yard.expected.push(an_expected(depot, rng.below(6) - 1, demand.box_type, rng.below(8) == 0))
+      yard.incoming.push(an_incoming(depot, rng.below(6) - 1, demand.box_type, rng.below(8) == 0))
     }
   }
 }
@@ -171,7 +171,7 @@ fn fills_bookings(
 ) -> Bool {
   here = staying.filter(box => box.box_type == box_type and is_here(box.depot))
   var in_stock = here.count(box => box.repair_cost is none)
-  var coming = yard.expected
+  var coming = yard.incoming
       .filter(box => box.box_type == box_type and is_here(box.depot) and not box.is_damaged)
       .map(box => box.ready_on)
     + here.filter_map(box => box.ready_on)

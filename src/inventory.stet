@@ -1,4 +1,4 @@
-// Reads a port's empties, bookings, expected boxes, quotas and open orders from the database, and
+// Reads a port's empties, bookings, incoming boxes, quotas and open orders from the database, and
 // shows what it can spare.
 //
 // The open orders are read once, and matched with the rest here. They come by the thousand after
@@ -12,11 +12,10 @@ import server/db { Tx }
 import server/http
 import server/verbs { Verbs }
 import ./access { Manager }
-import ./advice { OpenOrder }
 import ./places
-import ./stock { Demand, Empty, Expected }
+import ./stock { Demand, Empty, Incoming }
 import ./terms { BoxCount, BoxType, Charge, Code }
-import ./yard { Quota, Yard }
+import ./yard { OpenOrder, Quota, Yard }
 
 pub fn add_routes(edit router: http.Router<Text>) {
   router.query("GET /ports/:port/stock", show_stock)
@@ -30,7 +29,7 @@ pub fn facts_at(edit tx: Tx, manager: Manager, port: Str, today: Date) -> PortFa
     today,
     empties: empties_in(edit tx, manager, port, orders),
     demands: demands_in(edit tx, port),
-    expected: expected_in(edit tx, port),
+    incoming: incoming_to(edit tx, port),
     quotas: quotas_in(edit tx, manager, port, today, orders),
   }
 
@@ -82,13 +81,14 @@ fn demands_in(edit tx: Tx, port: Str) -> List<Demand> {
     """)
 }
 
-fn expected_in(edit tx: Tx, port: Str) -> List<Expected> {
-  tx.all<Expected>("""
+// An empty that's expected isn't among these, since its own row has the day of its repair.
+fn incoming_to(edit tx: Tx, port: Str) -> List<Incoming> {
+  tx.all<Incoming>("""
     select number, depot.code as depot, box_type, ready_on, repair_cost is not null as is_damaged
     from {access.depots()}
       join {access.containers()} on container.expected_at = depot.code
       join {access.lease_labels()} label on label.code = container.lease
-    where depot.port = {port} and ready_on is not null
+    where depot.port = {port} and ready_on is not null and is_laden is not false
     """)
 }
 
@@ -143,9 +143,8 @@ data PortStock is Json { totals: List<Line>, depots: List<Line> }
 
 fn show_stock(manager: Manager, edit tx: Tx, port: Code) -> PortStock {
   if not places.has_port(edit tx, port) { fail error.not_found() }
-  yard = facts_at(edit tx, manager, port, terms.today()).yard
-  counted = yard.stock()
-  var lines = counted.levels.map((pool, level) => Line {
+  stock = facts_at(edit tx, manager, port, terms.today()).yard.stock()
+  var lines = stock.levels.map((pool, level) => Line {
     depot: pool.depot,
     box_type: pool.box_type,
     sound: level.sound,

@@ -89,7 +89,7 @@ fn plan_for(facts: PortFacts, horizon: Horizon) -> PortPlan {
     free_later: advice.free_later(facts.yard, returns, horizon),
     lapsing: advice.lapses(facts.yard, returns, horizon),
     warnings: advice.warnings(facts.yard, facts.orders, horizon),
-    late: advice.late_boxes(facts.yard),
+    late: advice.late_boxes(facts.yard, facts.orders),
     returns,
   }
 }

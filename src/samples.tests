@@ -1,7 +1,7 @@
 // Helpers that build a port on 2027-03-01, for the tests that need no server.
 import time { Date }
 import ./hire { Hire }
-import ./stock { Demand, Empty, Expected }
+import ./stock { Demand, Empty, Incoming }
 import ./terms { BoxCount, BoxType, Charge, DailyRent, MinimumDays }
 import ./yard { Quota, Yard }
 
@@ -45,13 +45,13 @@ pub fn a_demand(
   Demand { depot, box_type, boxes, due_on: in_days(due_in) }
 }
 
-pub fn an_expected(
+pub fn an_incoming(
   depot: Str,
   ready_in: Int,
   box_type: BoxType = :dry_20,
   is_damaged: Bool = false,
-) -> Expected {
-  Expected { number: "coming", depot, box_type, ready_on: in_days(ready_in), is_damaged }
+) -> Incoming {
+  Incoming { number: "coming", depot, box_type, ready_on: in_days(ready_in), is_damaged }
 }
 
 pub fn a_quota(lessor: Str, boxes: BoxCount, return_fee: Charge = 0) -> Quota {
@@ -62,8 +62,8 @@ pub fn a_yard(
   take empties: List<Empty>,
   take demands: List<Demand>,
   quotas: [Quota],
-  take expected: List<Expected> = [],
+  take incoming: List<Incoming> = [],
 ) -> Yard {
   by_lessor = Map.of(quotas, quota => (quota.lessor, quota))
-  Yard { today: in_days(0), empties, demands, expected, quotas: by_lessor }
+  Yard { today: in_days(0), empties, demands, incoming, quotas: by_lessor }
 }

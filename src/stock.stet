@@ -12,7 +12,7 @@ pub data Empty {
   lessor: Text,
   repair_cost: Charge?,
   hire: Hire,
-  ready_on: Date?,  // The day that its repair is expected to be done.
+  ready_on: Date?,  // The day that its repair is expected to be done. It's kept nowhere else.
 }
 
 pub Empty is Row
@@ -21,11 +21,13 @@ pub Empty is Row
 pub data Demand { depot: Text, box_type: BoxType, boxes: BoxCount, due_on: Date }
 pub Demand is Row
 
-// A box that one of the port's depots expects to have empty, or repaired, from `ready_on`.
-pub data Expected { number: Text, depot: Text, box_type: BoxType, ready_on: Date, is_damaged: Bool }
-pub Expected is Row
+// A box that's away or laden, and that one of the port's depots expects to have empty from
+// `ready_on`. So an expected box is either one of these, or an Empty that waits for its repair.
+pub data Incoming { number: Text, depot: Text, box_type: BoxType, ready_on: Date, is_damaged: Bool }
+pub Incoming is Row
 
-pub fn Expected.is_late(self, today: Date) -> Bool { time.days_between(@ready_on, today) > 0 }
+// An expected box of either kind, once it's known to count toward bookings (`Yard.counted`).
+pub data Counted { depot: Text, box_type: BoxType, ready_on: Date }
 
 // The boxes of one type in one depot, or in the whole port if `depot` is none.
 pub data Pool { depot: Text?, box_type: BoxType }
@@ -40,7 +42,7 @@ pub fn Pool.has(self, depot: Text, box_type: BoxType) -> Bool {
 }
 
 // Returns the boxes that are due by that day, less the counted boxes that are ready by then.
-pub fn Pool.gap(self, demands: [Demand], counted: [Expected], day: Date) -> Int {
+pub fn Pool.gap(self, demands: [Demand], counted: [Counted], day: Date) -> Int {
   claim result == gap_on(self, demands, counted, day)
 
   due = demands.sum(demand => {
@@ -81,7 +83,7 @@ pub spec fn booked_in(pool: Pool, demands: [Demand]) -> Int {
   demands.sum(demand => if is_in(pool, demand.depot, demand.box_type) { demand.boxes } else { 0 })
 }
 
-pub spec fn expected_in(pool: Pool, counted: [Expected]) -> Int {
+pub spec fn expected_in(pool: Pool, counted: [Counted]) -> Int {
   counted.count(box => is_in(pool, box.depot, box.box_type))
 }
 
@@ -92,18 +94,18 @@ pub spec fn due_by(pool: Pool, demands: [Demand], day: Date) -> Int {
   })
 }
 
-pub spec fn ready_by(pool: Pool, counted: [Expected], day: Date) -> Int {
+pub spec fn ready_by(pool: Pool, counted: [Counted], day: Date) -> Int {
   counted.count(
     box => is_in(pool, box.depot, box.box_type) and box.ready_on.day_number() <= day.day_number()
   )
 }
 
-pub spec fn gap_on(pool: Pool, demands: [Demand], counted: [Expected], day: Date) -> Int {
+pub spec fn gap_on(pool: Pool, demands: [Demand], counted: [Counted], day: Date) -> Int {
   due_by(pool, demands, day) - ready_by(pool, counted, day)
 }
 
 // The widest gap on any day, or 0 if that's more. It only widens on a day that a booking is due.
-pub spec fn needed_in(pool: Pool, demands: [Demand], counted: [Expected]) -> Int {
+pub spec fn needed_in(pool: Pool, demands: [Demand], counted: [Counted]) -> Int {
   opaque
 
   claim result >= 0
@@ -111,7 +113,7 @@ pub spec fn needed_in(pool: Pool, demands: [Demand], counted: [Expected]) -> Int
   widest_gap(pool, demands, counted, demands)
 }
 
-spec fn widest_gap(pool: Pool, demands: [Demand], counted: [Expected], among: [Demand]) -> Int {
+spec fn widest_gap(pool: Pool, demands: [Demand], counted: [Counted], among: [Demand]) -> Int {
   claim result >= 0
   claim every demand in among { gap_on(pool, demands, counted, demand.due_on) <= result }
   claim result == 0
@@ -139,7 +141,7 @@ pub fn Stock.is_short_anywhere(self, box_type: BoxType) -> Bool {
   @levels.any((pool, level) => pool.box_type == box_type and level.short() > 0)
 }
 
-pub fn Stock.of(empties: [Empty], demands: [Demand], counted: [Expected]) -> Stock {
+pub fn Stock.of(empties: [Empty], demands: [Demand], counted: [Counted]) -> Stock {
   claim every pool: Pool { result.level(pool).sound == sound_in(pool, empties) }
   claim every pool: Pool { result.level(pool).booked == booked_in(pool, demands) }
   claim every pool: Pool {
@@ -202,7 +204,7 @@ fn Stock.add(edit self, pool: Pool, box: Empty) {
 data Entry { depot: Text, box_type: BoxType, day: Date, booked: Int = 0, expected: Int = 0 }
 
 // A day's boxes come before its bookings, since they can cover those.
-fn timeline(demands: [Demand], counted: [Expected]) -> List<Entry> {
+fn timeline(demands: [Demand], counted: [Counted]) -> List<Entry> {
   claim is_in_order(result)
   claim every pool: Pool { booked_among(pool, result) == booked_in(pool, demands) }
   claim every pool: Pool { expected_among(pool, result) == expected_in(pool, counted) }
@@ -244,7 +246,7 @@ fn Stock.enter(edit self, pool: Pool, entry: Entry) {
 pub data Low { day: Date, in_hand: Int }
 
 // Returns each depot's lows, in order of day. `demands` and `counted` are those of this stock.
-pub fn Stock.lows(self, demands: [Demand], counted: [Expected]) -> Map<Pool, List<Low>> {
+pub fn Stock.lows(self, demands: [Demand], counted: [Counted]) -> Map<Pool, List<Low>> {
   var in_hand = Map<Pool, Int>(), by_pool = Map<Pool, List<Low>>()
   for entry in timeline(demands, counted) {
     pool = Pool { depot: entry.depot, box_type: entry.box_type }
@@ -263,7 +265,7 @@ pub fn Stock.lows(self, demands: [Demand], counted: [Expected]) -> Map<Pool, Lis
 // ## What `needed` means
 
 // It's enough for every day, and no smaller number is.
-pub proof fn needed_is_the_widest_gap(pool: Pool, demands: [Demand], counted: [Expected]) {
+pub proof fn needed_is_the_widest_gap(pool: Pool, demands: [Demand], counted: [Counted]) {
   spec needed = needed_in(pool, demands, counted)
   claim every day: Date { gap_on(pool, demands, counted, day) <= needed } by {
     no_gap_is_wider(pool, demands, counted, day)
@@ -272,7 +274,7 @@ pub proof fn needed_is_the_widest_gap(pool: Pool, demands: [Demand], counted: [E
   claim needed == 0 or any day: Date { gap_on(pool, demands, counted, day) == needed }
 }
 
-pub proof fn no_gap_is_wider(pool: Pool, demands: [Demand], counted: [Expected], day: Date) {
+pub proof fn no_gap_is_wider(pool: Pool, demands: [Demand], counted: [Counted], day: Date) {
   claim gap_on(pool, demands, counted, day) <= needed_in(pool, demands, counted)
 
   // Nothing more has fallen due since the last due day, and more boxes may be ready.
@@ -303,7 +305,7 @@ spec fn last_due(demands: [Demand], day: Date) -> Demand? {
 
 // An expected box frees one empty at most, and only in its own pool. So a pool that expects nothing
 // needs all that's booked.
-pub proof fn each_box_frees_one_at_most(pool: Pool, demands: [Demand], counted: [Expected]) {
+pub proof fn each_box_frees_one_at_most(pool: Pool, demands: [Demand], counted: [Counted]) {
   spec booked = booked_in(pool, demands)
   claim booked - expected_in(pool, counted) <= needed_in(pool, demands, counted) <= booked
 

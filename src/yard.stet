@@ -1,8 +1,9 @@
 // The one check of whether some boxes may go back together. Every plan and every order passes it.
+import sql { Row }
 import time { Date }
 import ./stock {
-  Demand, Empty, Expected, Pool, Stock, due_by, gap_on, is_in, needed_in, no_gap_is_wider, ready_by,
-  sound_in,
+  Counted, Demand, Empty, Incoming, Pool, Stock, due_by, gap_on, is_in, needed_in, no_gap_is_wider,
+  ready_by, sound_in,
 }
 import ./terms { BoxCount, Charge }
 
@@ -12,23 +13,30 @@ pub data Quota { lessor: Text, boxes: BoxCount, accepted: Size, ordered: Size, r
 // It's below zero if last month's open orders outnumber what this month's quota has left.
 pub fn Quota.room(self) -> Int { @boxes - @accepted - @ordered }
 
-// One port as it is today. `empties` leaves out the boxes that are ordered back already. A damaged
-// empty that's expected is in `expected` too, but only counts while it's one of the `empties`.
+// The box is as it is now, and not as it was when it was ordered back.
+pub data OpenOrder { id: Int, ordered_on: Date, box: Empty }
+pub OpenOrder is Row
+
+// One port as it is today. `empties` leaves out the boxes that are ordered back already, so neither
+// those nor their repairs count toward bookings.
 pub data Yard {
   today: Date,
   empties: List<Empty>,
   demands: List<Demand>,
-  expected: List<Expected>,
+  incoming: List<Incoming>,
   quotas: Map<Text, Quota>,  // by lessor
   counts_expected: Bool = true,
 }
+
+// A box that was to be ready on that day is late from the next.
+pub fn Yard.is_late(self, ready_on: Date) -> Bool { time.days_between(ready_on, @today) > 0 }
 
 // Returns the day from which a damaged empty is expected to be sound, unless that has passed.
 pub fn Yard.repair_day(self, box: Empty) -> Date? {
   claim result == if awaits_repair(self, box) { box.ready_on } else { none }
 
   day = try box.ready_on
-  if box.repair_cost is none or time.days_between(day, @today) > 0 { none } else { day }
+  if box.repair_cost is none or @is_late(day) { none } else { day }
 }
 
 // Whether an empty counts toward the bookings that are due on that day.
@@ -38,18 +46,20 @@ pub fn Yard.is_sound_by(self, box: Empty, day: Date) -> Bool {
 }
 
 // Returns the expected boxes that count if just these empties stay.
-pub fn Yard.counted(self, staying: [Empty]) -> List<Expected> {
+pub fn Yard.counted(self, staying: [Empty]) -> List<Counted> {
   claim result == counted_with(self, staying)
 
   if not @counts_expected { return [] }
-  coming = @expected.filter(box => not box.is_damaged and not box.is_late(@today))
-  coming + staying.filter_map(box => @repair_day(box).map(ready_on => Expected {
-    number: box.number,
+  coming = @incoming.filter_map(box => {
+    if box.is_damaged or @is_late(box.ready_on) { return none }
+    Counted { depot: box.depot, box_type: box.box_type, ready_on: box.ready_on }
+  })
+
+  coming + staying.filter_map(box => Counted {
     depot: box.depot,
     box_type: box.box_type,
-    ready_on,
-    is_damaged: true,
-  }))
+    ready_on: try @repair_day(box),
+  })
 }
 
 fn Yard.stock_with(self, staying: [Empty]) -> Stock {
@@ -79,25 +89,21 @@ pub spec fn awaits_repair(yard: Yard, box: Empty) -> Bool {
     and day.day_number() >= yard.today.day_number()
 }
 
-// An expected box counts unless it's late, or it's damaged and isn't an empty that stays.
-pub spec fn counted_with(yard: Yard, staying: [Empty]) -> [Expected] {
+// An incoming box counts unless it's damaged or late, and a repair does if its box stays.
+pub spec fn counted_with(yard: Yard, staying: [Empty]) -> [Counted] {
   if not yard.counts_expected { return [] }
-  sound = yard.expected.filter(
-    box => not box.is_damaged and box.ready_on.day_number() >= yard.today.day_number()
-  )
+  sound = yard.incoming.filter_map(box => {
+    if box.is_damaged or box.ready_on.day_number() < yard.today.day_number() { return none }
+    Counted { depot: box.depot, box_type: box.box_type, ready_on: box.ready_on }
+  })
+
   sound + staying.filter_map(box => {
     if not awaits_repair(yard, box) { return none }
-    Expected {
-      number: box.number,
-      depot: box.depot,
-      box_type: box.box_type,
-      ready_on: try box.ready_on,
-      is_damaged: true,
-    }
+    Counted { depot: box.depot, box_type: box.box_type, ready_on: try box.ready_on }
   })
 }
 
-pub spec fn counted_in(yard: Yard) -> [Expected] { counted_with(yard, yard.empties) }
+pub spec fn counted_in(yard: Yard) -> [Counted] { counted_with(yard, yard.empties) }
 
 pub spec fn must_keep(yard: Yard, pool: Pool) -> Int {
   needed_in(pool, yard.demands, counted_in(yard))
@@ -185,15 +191,15 @@ fn Yard.count_by_lessor(self, chosen: Set<Text>) -> Map<Text, Int> {
 // A damaged box stays too while bookings are short, since it could be repaired for them. One that's
 // expected stays if any depot is short. It would then be weighed day by day against both its own
 // depot's bookings and the port's, and no flow finds the best list under both.
-pub fn Yard.must_stay(self, box: Empty, counted: Stock) -> Bool {
+pub fn Yard.must_stay(self, box: Empty, stock: Stock) -> Bool {
   claim result
-    == (counted.is_short_of(box.pool())
+    == (stock.is_short_of(box.pool())
       or awaits_repair(self, box) and any pool: Pool {
-        pool.box_type == box.box_type and counted.level(pool).sound < counted.level(pool).needed
+        pool.box_type == box.box_type and stock.level(pool).sound < stock.level(pool).needed
       })
 
-  counted.is_short_of(box.pool())
-    or @repair_day(box) is not none and counted.is_short_anywhere(box.box_type)
+  stock.is_short_of(box.pool())
+    or @repair_day(box) is not none and stock.is_short_anywhere(box.box_type)
 }
 
 // `staying` is the stock without the box, and `going` counts it among its lessor's.

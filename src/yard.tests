@@ -1,4 +1,4 @@
-import ./samples { a_demand, a_quota, a_repair, a_yard, an_empty, an_expected }
+import ./samples { a_demand, a_quota, a_repair, a_yard, an_empty, an_incoming }
 
 fn breach_by(yard: Yard, numbers: List<Text>) -> Breach? { yard.objection(Set.of(numbers))?.breach }
 
@@ -44,19 +44,19 @@ test "accepted and ordered boxes use up a quota, which the port's depots share" 
   expect breach_by(yard, ["other"]) == :no_quota
 }
 
-fn breach_if_expecting(box: Expected) -> Breach? {
+fn breach_if_expecting(box: Incoming) -> Breach? {
   demand = a_demand("EAST", 1, due_in: 5)
   breach_by(a_yard([an_empty("a")], [demand], [a_quota("ACME", 9)], [box]), ["a"])
 }
 
 test "an expected box covers a booking of its type at its depot, if it's sound and ready in time" {
-  expect breach_if_expecting(an_expected("EAST", each(0, 5))) is none
+  expect breach_if_expecting(an_incoming("EAST", each(0, 5))) is none
   for box in [
-    an_expected("EAST", 6),
-    an_expected("EAST", -1),
-    an_expected("EAST", 5, is_damaged: true),
-    an_expected("EAST", 5, :reefer_20),
-    an_expected("WEST", 5),
+    an_incoming("EAST", 6),
+    an_incoming("EAST", -1),
+    an_incoming("EAST", 5, is_damaged: true),
+    an_incoming("EAST", 5, :reefer_20),
+    an_incoming("WEST", 5),
   ] {
     expect breach_if_expecting(box) == :needed_for_bookings
   }
@@ -64,7 +64,7 @@ test "an expected box covers a booking of its type at its depot, if it's sound a
 
 test "a damaged box may go once expected boxes cover its depot's bookings" {
   dented = an_empty("dented", repair_cost: 5.00)
-  yard = a_yard([dented], [a_demand("EAST", 1)], [a_quota("ACME", 9)], [an_expected("EAST", 1)])
+  yard = a_yard([dented], [a_demand("EAST", 1)], [a_quota("ACME", 9)], [an_incoming("EAST", 1)])
   expect breach_by(yard, ["dented"]) is none
 }
 
