@@ -3,8 +3,9 @@
 // expected boxes are late.
 import json { Json }
 import time { Date }
-import ./ceiling { saved_by }
-import ./choice { Horizon }
+import ./ceiling
+import ./choice
+import ./savings { Horizon, cents_saved, saved_by }
 import ./stock { Empty, Incoming, Pool, Stock, sound_in }
 import ./terms { BoxType, Usd }
 import ./yard { OpenOrder, Quota, Yard, is_allowed, must_keep }
@@ -95,10 +96,10 @@ fn propose(yard: Yard, box: Empty, horizon: Horizon) -> Proposal {
     depot: box.depot,
     lessor: box.lessor,
     box_type: box.box_type,
-    rent_saved: choice.rent_saved(box, horizon),
+    rent_saved: savings.rent_saved(box, horizon),
     repair_cost: box.repair_cost else 0,
     return_fee: quota.return_fee,
-    saving: choice.saving(box, quota, horizon),
+    saving: savings.saving(box, quota, horizon),
   }
 }
 
@@ -214,7 +215,7 @@ fn once_free(yard: Yard, box: Empty, horizon: Horizon) -> FreeLater? {
     lessor: box.lessor,
     box_type: box.box_type,
     free_on: Date.from_day_number(yard.today.day_number() + wait),
-    saving: choice.saving(box, quota, max(horizon - wait, 0)),
+    saving: savings.saving(box, quota, max(horizon - wait, 0)),
   }
 }
 
@@ -298,7 +299,7 @@ fn why_kept(boxes: [Empty], quota: Quota, today: Date, horizon: Horizon) -> Kept
   month_end = today.year_month().last_day()
   var kept = Kept {}
   for box in boxes {
-    if choice.saving(box, quota, horizon) <= 0 {
+    if savings.saving(box, quota, horizon) <= 0 {
       kept.not_worth_returning += 1
     } else if box.hire.minimum_days_left(month_end) > 0 {
       kept.minimum_ends_later += 1
@@ -330,12 +331,6 @@ pub spec fn is_needed(yard: Yard, order: OpenOrder) -> Bool {
   in_port = Pool { depot: none, box_type: order.box.box_type }
   sound_in(here, yard.empties) < must_keep(yard, here)
     or sound_in(in_port, yard.empties) < must_keep(yard, in_port)
-}
-
-// Returns the cents that the box's return would save over that many days, at this month's fee.
-pub spec fn cents_saved(yard: Yard, box: Empty, days: Int) -> Int? {
-  quota = try yard.quotas.get(box.lessor)
-  box.hire.daily_rent.units * days - (box.repair_cost else 0).units - quota.return_fee.units
 }
 
 pub spec fn is_a_loss(yard: Yard, order: OpenOrder, horizon: Horizon) -> Bool {
@@ -415,7 +410,7 @@ fn warning_for(order: OpenOrder, yard: Yard, stock: Stock, horizon: Horizon) -> 
 
   // With no quota, there's no fee to weigh the order by, and no place for it.
   quota = yard.quotas.get(order.box.lessor) else return warn(order, :over_quota)
-  saving = choice.saving(order.box, quota, horizon)
+  saving = savings.saving(order.box, quota, horizon)
   if saving < 0 { return warn(order, :loses_money, saving) }
   if quota.room() < 0 { return warn(order, :over_quota) }
 

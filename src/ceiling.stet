@@ -6,7 +6,7 @@
 // most the price of them all, plus what every box that's free to go would have left after paying.
 // Any prices give a true ceiling, and well chosen ones give the lowest.
 import time { Date }
-import ./choice { Horizon }
+import ./savings { Horizon, cents_saved, saved_by }
 import ./stock { Counted, Empty, Pool, Stock, is_in, sound_in }
 import ./yard {
   Yard, can_fill, counted_in, in_hand_on, has_served_minimum, is_allowed, is_held, is_short_with,
@@ -21,21 +21,7 @@ pub type Limit = quota(Text) | spare(Pool) | in_hand(Pool, Date)
 // In cents for each unit. A limit that isn't listed costs nothing.
 pub type Prices = Map<Limit, Size>
 
-// ## What a list saves, in cents and in the spec's words
-
-pub spec fn cents_saved(yard: Yard, box: Empty, horizon: Horizon) -> Int {
-  fee = if yard.quotas.get(box.lessor) is some(quota) { quota.return_fee.units } else { 0 }
-  repair = if box.repair_cost is some(cost) { cost.units } else { 0 }
-  box.hire.daily_rent.units * horizon - repair - fee
-}
-
-pub spec fn saved_by(yard: Yard, chosen: Set<Text>, horizon: Horizon) -> Int {
-  yard.empties.sum(box => if chosen.has(box.number) { cents_saved(yard, box, horizon) } else { 0 })
-}
-
-// ## The ceiling
-
-// Returns it in cents.
+// Returns the ceiling, in cents.
 pub fn most_saved(yard: Yard, horizon: Horizon, prices: Prices) -> Int {
   claim every chosen: Set<Text> {
     if is_allowed(yard, chosen) { saved_by(yard, chosen, horizon) <= result }
@@ -85,7 +71,7 @@ fn left_after_paying(
 
   quota = yard.quotas.get(box.lessor) else return 0
   if box.hire.minimum_days_left(yard.today) > 0 or yard.must_stay(box, stock) { return 0 }
-  max(choice.saving(box, quota, horizon).units - paid_by(yard, box, prices, daily), 0)
+  max(savings.saving(box, quota, horizon).units - paid_by(yard, box, prices, daily), 0)
 }
 
 // `daily` has the prices of boxes in hand, which can't be looked up by the box.
@@ -161,8 +147,8 @@ spec fn is_free(yard: Yard, box: Empty) -> Bool {
 }
 
 spec fn surplus(yard: Yard, box: Empty, horizon: Horizon, prices: Prices) -> Int {
-  if is_free(yard, box) {
-    max(cents_saved(yard, box, horizon) - toll(yard, box, prices), 0)
+  if is_free(yard, box) and cents_saved(yard, box, horizon) is some(cents) {
+    max(cents - toll(yard, box, prices), 0)
   } else {
     0
   }

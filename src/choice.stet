@@ -19,21 +19,9 @@
 import graph
 import time { Date }
 import ./ceiling { Limit, Prices }
+import ./savings { Horizon, saving }
 import ./stock { Empty, Low, Pool, Stock }
-import ./terms { Usd }
-import ./yard { Quota, Yard }
-
-// How many more days a box is expected to stay on hire if it's kept.
-pub type Horizon = Int where 1 <= it <= 3_650
-
-// The days of the horizon that a box is off hire for. That's all of them if it goes back today.
-pub type DaysSaved = Int where 0 <= it <= 3_650
-
-pub fn rent_saved(box: Empty, days: DaysSaved) -> Usd { box.hire.daily_rent * days }
-
-pub fn saving(box: Empty, quota: Quota, days: DaysSaved) -> Usd {
-  rent_saved(box, days) - (box.repair_cost else 0) - quota.return_fee
-}
+import ./yard { Yard }
 
 // Boxes that are all the same to the flow, and so share an edge from their lessor to `start`.
 data Kind { lessor: Text, start: Node, cents_saved: Int }

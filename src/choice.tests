@@ -2,7 +2,8 @@ import random
 import ./ceiling
 import ./samples { a_demand, a_quota, a_repair, a_yard, an_empty, an_incoming, in_days }
 import ./stock { Demand }
-import ./terms { BoxType, Charge }
+import ./terms { BoxType, Charge, Usd }
+import ./yard { Quota }
 
 fn best_of(yard: Yard, horizon: Horizon = 90) -> Text {
   best_returns(yard, horizon).numbers.keys().sorted().join(" ")

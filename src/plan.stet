@@ -7,9 +7,9 @@ import server/http
 import server/verbs { Verbs }
 import ./access { Manager }
 import ./advice { FreeLater, Lapse, Late, Proposal, Warning }
-import ./choice { Horizon }
 import ./inventory { PortFacts }
 import ./places
+import ./savings { Horizon }
 import ./terms { Code, Usd }
 
 pub fn add_routes(edit router: http.Router<Text>) {
