@@ -1,4 +1,5 @@
-// The equipment manager's list for today. Asking for it saves nothing and holds nothing.
+// The equipment manager's list for today. Asking for it saves nothing and holds nothing. Each of a
+// port's lists is worked out by its own module in advice/.
 import error
 import json { Json }
 import time { Date }
@@ -6,7 +7,11 @@ import server/db { Tx }
 import server/http
 import server/verbs { Verbs }
 import ./access { Manager }
-import ./advice { FreeLater, Lapse, Late, Proposal, Warning }
+import ./advice/free_later { FreeLater, free_later }
+import ./advice/lapses { Lapse, lapses }
+import ./advice/late { Late, late_boxes }
+import ./advice/proposals { Proposal, proposals_for }
+import ./advice/warnings { Warning, warnings }
 import ./inventory { PortFacts }
 import ./places
 import ./savings { Horizon }
@@ -82,14 +87,14 @@ fn ports_to_plan(edit tx: Tx, manager: Manager, wanted: Str?, today: Date) -> Li
 }
 
 fn plan_for(facts: PortFacts, horizon: Horizon) -> PortPlan {
-  returns = advice.proposals_for(facts.yard, horizon)
+  returns = proposals_for(facts.yard, horizon)
   PortPlan {
     port: facts.port,
     saving: returns.sum(proposal => proposal.saving),
-    free_later: advice.free_later(facts.yard, returns, horizon),
-    lapsing: advice.lapses(facts.yard, returns, horizon),
-    warnings: advice.warnings(facts.yard, facts.orders, horizon),
-    late: advice.late_boxes(facts.yard, facts.orders),
+    free_later: free_later(facts.yard, returns, horizon),
+    lapsing: lapses(facts.yard, returns, horizon),
+    warnings: warnings(facts.yard, facts.orders, horizon),
+    late: late_boxes(facts.yard, facts.orders),
     returns,
   }
 }

@@ -1,10 +1,10 @@
 import keys
 import server/scenarios { Reply }
 import ./scene {
-  cancel_order, concerns, created, damage, free_later, go_to, happen, laden, make_booking,
-  make_clerk, make_empties, make_empty, make_line, make_order, make_quota, manager, pass_days,
-  post_acceptance, post_event, post_hire, post_lease, post_order, proposed, put_quota, refusal,
-  set_scene, with_server,
+  cancel_order, concerns, created, damage, go_to, happen, hints, laden, make_booking, make_clerk,
+  make_empties, make_empty, make_line, make_order, make_quota, manager, pass_days, post_acceptance,
+  post_event, post_hire, post_lease, post_order, proposed, put_quota, refusal, set_scene,
+  with_server,
 }
 
 with scenarios
@@ -158,7 +158,9 @@ test "the longest hired goes first from any of a port's depots that can spare it
 
 // ## Orders that lose money
 
-fn warnings(query: Str = "") -> Text { manager().get("/plan{query}").json_at("ports.0.warnings") }
+fn warnings_json(query: Str = "") -> Text {
+  manager().get("/plan{query}").json_at("ports.0.warnings")
+}
 
 // The warnings when there's just one, about box 1. `saving` is as it's written in JSON.
 fn only(concern: Str, saving: Str? = none) -> Text {
@@ -170,17 +172,18 @@ test "the plan warns of an open order for as long as it costs more than it saves
   with_server(() => {
     set_scene("2027-01-08", empties: 1, quota: 1)
     _ = make_order(1)
-    expect warnings() == "[]"
+    expect warnings_json() == "[]"
 
     ann = make_clerk("ann", "EAST")
     expect post_event(ann, "EAST", 1, "damaged", `{"repair_cost":5000}`).status() == 200
-    expect warnings() == only("loses_money", "-4950.00")
+    expect warnings_json() == only("loses_money", "-4950.00")
     damage(1, 50.00)
-    expect warnings() == "[]"
+    expect warnings_json() == "[]"
     damage(1, 50.01)
-    expect warnings() == only("loses_money", "-0.01")
+    expect warnings_json() == only("loses_money", "-0.01")
     happen("EAST", 1, "repaired")
-    expect warnings() == "[]" and warnings("?horizon_days=30") == only("loses_money", "-10.00")
+    expect warnings_json() == "[]"
+      and warnings_json("?horizon_days=30") == only("loses_money", "-10.00")
   })
 }
 
@@ -190,12 +193,12 @@ test "a booking's need is the warning ahead of a loss, and neither stops an acce
     id = make_order(1)
     damage(1, 5_000)
     make_booking("B1", "EAST", 1)
-    expect warnings() == only("needed_for_bookings")
+    expect warnings_json() == only("needed_for_bookings")
     expect manager().patch("/bookings/B1", `{"status":"canceled"}`).status() == 200
-    expect warnings() == only("loses_money", "-4950.00")
+    expect warnings_json() == only("loses_money", "-4950.00")
 
     expect post_acceptance(make_clerk("ann", "EAST"), "EAST", id, "2027-01-08").status() == 200
-    expect warnings() == "[]"
+    expect warnings_json() == "[]"
   })
 }
 
@@ -207,17 +210,17 @@ test "last month's order is weighed by this month's fee at its port, if there is
     make_empty(1, "CHEAP", "EAST", "2026-06-01")
     _ = make_order(1)
     damage(1, 60.00)
-    expect warnings() == "[]"
+    expect warnings_json() == "[]"
 
     go_to("2027-01-08")
     make_quota("BOLT", 1, 500.00, month: "2027-01")
     make_quota("ACME", 1, 500.00, "DEHAM", "2027-01")
-    expect warnings("?port=NLRTM") == only("over_quota")
-    expect warnings("?port=NLRTM&horizon_days=1") == only("over_quota")
+    expect warnings_json("?port=NLRTM") == only("over_quota")
+    expect warnings_json("?port=NLRTM&horizon_days=1") == only("over_quota")
 
     // A quota of no boxes has a fee too.
     make_quota("ACME", each(1, 0), 40.00, month: "2027-01")
-    expect warnings("?port=NLRTM") == only("loses_money", "-10.00")
+    expect warnings_json("?port=NLRTM") == only("loses_money", "-10.00")
   })
 }
 
@@ -226,7 +229,7 @@ test "an order that never paid is taken, and then warned of" {
     set_scene("2027-01-08", empties: 1, quota: 1)
     damage(1, 5_000)
     _ = make_order(1)
-    expect warnings() == only("loses_money", "-4950.00")
+    expect warnings_json() == only("loses_money", "-4950.00")
   })
 }
 
@@ -281,7 +284,7 @@ test "this month's order is warned of too, but not another lessor's, and a booki
 test "the plan shows a dearer box that's free tomorrow, and still proposes today's" {
   with_server(() => {
     set_scene("2027-01-08", empties: 1, quota: 1)
-    expect free_later() == []
+    expect hints() == []
     _ = created(post_lease("FIVE", "ACME", 5.00, 31))
     make_empty(2, "FIVE", "EAST", "2026-12-09")
 
@@ -294,7 +297,7 @@ test "the plan shows a dearer box that's free tomorrow, and still proposes today
 
     expect refusal(post_order([2])) == "409 in_minimum_period"
     _ = make_order(1)
-    expect proposed() == [] and free_later() == []
+    expect proposed() == [] and hints() == []
   })
 }
 
@@ -312,13 +315,13 @@ test "an empty is listed if it's free by the month's end, and beats its own less
     make_empty(5, "FIVE", "EAST", "2026-12-09")
     damage(5, 110.00)
     listed: List<Text> = ["5 2027-01-09 295.00", "2 2027-01-31 295.00"]
-    expect free_later() == listed
+    expect hints() == listed
 
     _ = created(post_hire(6, "FIVE", "2026-12-09"))
     happen("EAST", 6, "arrived", laden)
     make_quota("BOLT", 1, 40.00, month: "2027-01")
     make_empty(7, "OTHER", "EAST", "2026-12-09")
     make_empty(8, "FIVE", "ELBE", "2026-12-09")
-    expect proposed() == [1] and free_later() == listed
+    expect proposed() == [1] and hints() == listed
   })
 }

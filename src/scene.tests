@@ -264,8 +264,8 @@ pub fn proposed(query: Str = "") -> List<Int> { listed("returns", query, serial_
 
 pub fn late(query: Str = "") -> List<Int> { listed("late", query, serial_in) }
 
-// Returns each box's serial, day and saving, as in "2 2027-01-31 295.00".
-pub fn free_later() -> List<Text> {
+// Returns the serial, day and saving of each box under `free_later`, as in "2 2027-01-31 295.00".
+pub fn hints() -> List<Text> {
   listed("free_later", "", later => {
     "{serial_in(later)} {later.at("free_on").text()} {later.at("saving").decode<Usd>()}"
   })
