@@ -20,7 +20,8 @@ import graph
 import time { Date }
 import ./ceiling { Limit, Prices }
 import ./savings { Horizon, saving }
-import ./stock { Empty, Low, Pool, Stock }
+import ./stock { Empty, Pool, Stock }
+import ./timeline { timeline }
 import ./yard { Yard }
 
 // Boxes that are all the same to the flow, and so share an edge from their lessor to `start`.
@@ -68,6 +69,26 @@ pub fn best_returns(yard: Yard, horizon: Horizon) -> Choice {
   Choice { numbers: settle(ties, yard.empties, routes), prices }
 }
 
+// A due day that leaves a depot with fewer boxes in hand than any later one does.
+data Low { day: Date, in_hand: Int }
+
+// Returns each depot's lows, in order of day.
+fn lows_in(yard: Yard, stock: Stock) -> Map<Pool, List<Low>> {
+  var in_hand = Map<Pool, Int>(), by_pool = Map<Pool, List<Low>>()
+  for entry in timeline(yard.demands, yard.counted(yard.empties)) {
+    pool = Pool { depot: entry.depot, box_type: entry.box_type }
+    edit boxes = in_hand.get_or_insert(pool, stock.level(pool).sound)
+    boxes += entry.expected - entry.booked
+    if entry.booked == 0 { continue }
+
+    edit lows = by_pool.get_or_insert(pool, [])
+    while lows.last() is some(last) and last.in_hand >= boxes { _ = lows.pop() }
+    lows.push(Low { day: entry.day, in_hand: boxes })
+  }
+
+  by_pool
+}
+
 // Returns the lows of each depot and type that has a counted repair which bookings might spare.
 fn lows_for_repairs(yard: Yard, stock: Stock) -> Map<Pool, List<Low>> {
   repairs =
@@ -75,7 +96,7 @@ fn lows_for_repairs(yard: Yard, stock: Stock) -> Map<Pool, List<Low>> {
   if repairs.is_empty() or not yard.counts_expected { return Map() }
 
   pools = Set.of(repairs.map(box => box.pool()))
-  var lows = stock.lows(yard.demands, yard.counted(yard.empties))
+  var lows = lows_in(yard, stock)
   lows.retain((pool, _) => pools.has(pool))
   lows
 }

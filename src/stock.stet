@@ -1,8 +1,11 @@
 // How many empties a port can spare, once its confirmed bookings are covered.
+part proofs/stock
+
 import sql { Row }
 import time { Date }
 import ./hire { Hire }
 import ./terms { BoxCount, BoxType, Charge }
+import ./timeline { Entry, booked_among, expected_among, gap_among, is_in_order, timeline }
 
 // An empty box that's in one of the port's depots.
 pub data Empty {
@@ -71,59 +74,6 @@ pub fn Level.spare(self) -> Int {
 
 pub fn Level.short(self) -> Int { max(@needed - @sound, 0) }
 
-pub spec fn is_in(pool: Pool, depot: Text, box_type: BoxType) -> Bool {
-  pool.box_type == box_type and (pool.depot is none or pool.depot == some(depot))
-}
-
-pub spec fn sound_in(pool: Pool, empties: [Empty]) -> Int {
-  empties.count(box => is_in(pool, box.depot, box.box_type) and box.repair_cost is none)
-}
-
-pub spec fn booked_in(pool: Pool, demands: [Demand]) -> Int {
-  demands.sum(demand => if is_in(pool, demand.depot, demand.box_type) { demand.boxes } else { 0 })
-}
-
-pub spec fn expected_in(pool: Pool, counted: [Counted]) -> Int {
-  counted.count(box => is_in(pool, box.depot, box.box_type))
-}
-
-pub spec fn due_by(pool: Pool, demands: [Demand], day: Date) -> Int {
-  demands.sum(demand => {
-    is_due = demand.due_on.day_number() <= day.day_number()
-    if is_in(pool, demand.depot, demand.box_type) and is_due { demand.boxes } else { 0 }
-  })
-}
-
-pub spec fn ready_by(pool: Pool, counted: [Counted], day: Date) -> Int {
-  counted.count(
-    box => is_in(pool, box.depot, box.box_type) and box.ready_on.day_number() <= day.day_number()
-  )
-}
-
-pub spec fn gap_on(pool: Pool, demands: [Demand], counted: [Counted], day: Date) -> Int {
-  due_by(pool, demands, day) - ready_by(pool, counted, day)
-}
-
-// The widest gap on any day, or 0 if that's more. It only widens on a day that a booking is due.
-pub spec fn needed_in(pool: Pool, demands: [Demand], counted: [Counted]) -> Int {
-  opaque
-
-  claim result >= 0
-
-  widest_gap(pool, demands, counted, demands)
-}
-
-spec fn widest_gap(pool: Pool, demands: [Demand], counted: [Counted], among: [Demand]) -> Int {
-  claim result >= 0
-  claim every demand in among { gap_on(pool, demands, counted, demand.due_on) <= result }
-  claim result == 0
-    or any demand in among { gap_on(pool, demands, counted, demand.due_on) == result }
-
-  last = among.last() else return 0
-  others = widest_gap(pool, demands, counted, among[..among.size - 1])
-  max(others, gap_on(pool, demands, counted, last.due_on))
-}
-
 pub data Stock { levels: Map<Pool, Level> }
 
 pub fn Stock.level(self, pool: Pool) -> Level { @levels.get(pool) else Level {} }
@@ -141,6 +91,9 @@ pub fn Stock.is_short_anywhere(self, box_type: BoxType) -> Bool {
   @levels.any((pool, level) => pool.box_type == box_type and level.short() > 0)
 }
 
+// It counts the empties, and then goes once through the timeline. At each point in that, a pool's
+// `needed` is the widest gap so far between its booked and its expected boxes, and `short_on` is
+// the day that this first passed `sound`. `Level.has_entered` says so exactly.
 pub fn Stock.of(empties: [Empty], demands: [Demand], counted: [Counted]) -> Stock {
   claim every pool: Pool { result.level(pool).sound == sound_in(pool, empties) }
   claim every pool: Pool { result.level(pool).booked == booked_in(pool, demands) }
@@ -200,39 +153,6 @@ fn Stock.add(edit self, pool: Pool, box: Empty) {
   if box.repair_cost is none { level.sound += 1 } else { level.damaged += 1 }
 }
 
-// A booking that falls due, or an expected box that becomes ready.
-data Entry { depot: Text, box_type: BoxType, day: Date, booked: Int = 0, expected: Int = 0 }
-
-// A day's boxes come before its bookings, since they can cover those.
-fn timeline(demands: [Demand], counted: [Counted]) -> List<Entry> {
-  claim is_in_order(result)
-  claim every pool: Pool { booked_among(pool, result) == booked_in(pool, demands) }
-  claim every pool: Pool { expected_among(pool, result) == expected_in(pool, counted) }
-  claim every pool: Pool {
-    every day: Date {
-      gap_among(pool, result, day) == gap_on(pool, demands, counted, day)
-    }
-  }
-
-  due = demands.map(demand => Entry {
-    depot: demand.depot,
-    box_type: demand.box_type,
-    day: demand.due_on,
-    booked: demand.boxes,
-  })
-
-  ready = counted.map(box => Entry {
-    depot: box.depot,
-    box_type: box.box_type,
-    day: box.ready_on,
-    expected: 1,
-  })
-
-  var entries = due + ready
-  entries.sort_by(entry => (entry.day.day_number(), entry.booked - entry.expected))
-  entries
-}
-
 // The pool's empties and its earlier entries have to be in the stock already.
 fn Stock.enter(edit self, pool: Pool, entry: Entry) {
   edit level = @levels.get_or_insert(pool, Level {})
@@ -242,106 +162,7 @@ fn Stock.enter(edit self, pool: Pool, entry: Entry) {
   if level.short_on is none and level.short() > 0 { level.short_on = entry.day }
 }
 
-// A due day that leaves a depot with fewer boxes in hand than any later one does.
-pub data Low { day: Date, in_hand: Int }
-
-// Returns each depot's lows, in order of day. `demands` and `counted` are those of this stock.
-pub fn Stock.lows(self, demands: [Demand], counted: [Counted]) -> Map<Pool, List<Low>> {
-  var in_hand = Map<Pool, Int>(), by_pool = Map<Pool, List<Low>>()
-  for entry in timeline(demands, counted) {
-    pool = Pool { depot: entry.depot, box_type: entry.box_type }
-    edit boxes = in_hand.get_or_insert(pool, @level(pool).sound)
-    boxes += entry.expected - entry.booked
-    if entry.booked == 0 { continue }
-
-    edit lows = by_pool.get_or_insert(pool, [])
-    while lows.last() is some(last) and last.in_hand >= boxes { _ = lows.pop() }
-    lows.push(Low { day: entry.day, in_hand: boxes })
-  }
-
-  by_pool
-}
-
-// ## What `needed` means
-
-// It's enough for every day, and no smaller number is.
-pub proof fn needed_is_the_widest_gap(pool: Pool, demands: [Demand], counted: [Counted]) {
-  spec needed = needed_in(pool, demands, counted)
-  claim every day: Date { gap_on(pool, demands, counted, day) <= needed } by {
-    no_gap_is_wider(pool, demands, counted, day)
-  }
-
-  claim needed == 0 or any day: Date { gap_on(pool, demands, counted, day) == needed }
-}
-
-pub proof fn no_gap_is_wider(pool: Pool, demands: [Demand], counted: [Counted], day: Date) {
-  claim gap_on(pool, demands, counted, day) <= needed_in(pool, demands, counted)
-
-  // Nothing more has fallen due since the last due day, and more boxes may be ready.
-  if last_due(demands, day) is some(last) {
-    prove due_by(pool, demands, day) == due_by(pool, demands, last.due_on)
-    prove ready_by(pool, counted, day) >= ready_by(pool, counted, last.due_on)
-  }
-}
-
-// It's `max_by` for a proof, whose lists have no limit on their size.
-spec fn last_due(demands: [Demand], day: Date) -> Demand? {
-  claim if result is some(found) {
-    demands.has(found) and found.due_on.day_number() <= day.day_number()
-  }
-
-  claim every demand in demands {
-    if demand.due_on.day_number() <= day.day_number() {
-      result is some(found) and demand.due_on.day_number() <= found.due_on.day_number()
-    }
-  }
-
-  last = try demands.last()
-  others = last_due(demands[..demands.size - 1], day)
-  is_later =
-    others is none or others is some(other) and other.due_on.day_number() < last.due_on.day_number()
-  if is_later and last.due_on.day_number() <= day.day_number() { last } else { others }
-}
-
-// An expected box frees one empty at most, and only in its own pool. So a pool that expects nothing
-// needs all that's booked.
-pub proof fn each_box_frees_one_at_most(pool: Pool, demands: [Demand], counted: [Counted]) {
-  spec booked = booked_in(pool, demands)
-  claim booked - expected_in(pool, counted) <= needed_in(pool, demands, counted) <= booked
-
-  if demands.max_by(demand => demand.due_on.day_number()) is some(last) {
-    prove gap_on(pool, demands, counted, last.due_on) >= booked - expected_in(pool, counted)
-  }
-}
-
-// ## Why one pass through the timeline finds it
-
-spec fn Entry.change(self) -> Int { @booked - @expected }
-
-spec fn is_in_order(entries: [Entry]) -> Bool {
-  every later in 0..entries.size {
-    every earlier in 0..later {
-      (first, second) = (entries[earlier], entries[later])
-      first.day.day_number() < second.day.day_number()
-        or first.day.day_number() == second.day.day_number() and first.change() <= second.change()
-    }
-  }
-}
-
-spec fn booked_among(pool: Pool, entries: [Entry]) -> Int {
-  entries.sum(entry => if is_in(pool, entry.depot, entry.box_type) { entry.booked } else { 0 })
-}
-
-spec fn expected_among(pool: Pool, entries: [Entry]) -> Int {
-  entries.sum(entry => if is_in(pool, entry.depot, entry.box_type) { entry.expected } else { 0 })
-}
-
-spec fn gap_among(pool: Pool, entries: [Entry], day: Date) -> Int {
-  entries.sum(entry => {
-    has_come = entry.day.day_number() <= day.day_number()
-    if is_in(pool, entry.depot, entry.box_type) and has_come { entry.change() } else { 0 }
-  })
-}
+// ## What `Stock.of` keeps true as it goes
 
 spec fn Level.has_no_entries(self) -> Bool {
   @booked == 0 and @expected == 0 and @needed == 0 and @short_on is none
@@ -363,22 +184,80 @@ spec fn Level.has_entered(self, pool: Pool, entries: [Entry], at: Int) -> Bool {
     }
 }
 
-proof fn gaps_around(pool: Pool, entries: [Entry], at: Int) {
-  require is_in_order(entries), 0 <= at < entries.size
+// ## The terms that the claims use
 
-  spec entry = entries[at]
-  spec done = entries[..at + 1]
-  spec running = booked_among(pool, done) - expected_among(pool, done)
+pub spec fn is_in(pool: Pool, depot: Text, box_type: BoxType) -> Bool {
+  pool.box_type == box_type and (pool.depot is none or pool.depot == some(depot))
+}
 
-  // The earlier days are complete, and the later ones haven't begun.
-  claim every day: Date {
-    if day.day_number() < entry.day.day_number() {
-      gap_among(pool, entries, day) == gap_among(pool, entries[..at], day)
-    } else {
-      gap_among(pool, done, day) == running
-    }
+pub spec fn sound_in(pool: Pool, empties: [Empty]) -> Int {
+  empties.count(box => is_in(pool, box.depot, box.box_type) and box.repair_cost is none)
+}
+
+pub spec fn booked_in(pool: Pool, demands: [Demand]) -> Int {
+  demands.sum(demand => if is_in(pool, demand.depot, demand.box_type) { demand.boxes } else { 0 })
+}
+
+pub spec fn expected_in(pool: Pool, counted: [Counted]) -> Int {
+  counted.count(box => is_in(pool, box.depot, box.box_type))
+}
+
+pub spec fn due_by(pool: Pool, demands: [Demand], day: Date) -> Int {
+  demands.sum(demand => {
+    is_due = demand.due_on.day_number() <= day.day_number()
+    if is_in(pool, demand.depot, demand.box_type) and is_due { demand.boxes } else { 0 }
+  })
+}
+
+pub spec fn ready_by(pool: Pool, counted: [Counted], day: Date) -> Int {
+  counted.count(
+    box => is_in(pool, box.depot, box.box_type) and box.ready_on.day_number() <= day.day_number()
+  )
+}
+
+pub spec fn gap_on(pool: Pool, demands: [Demand], counted: [Counted], day: Date) -> Int {
+  due_by(pool, demands, day) - ready_by(pool, counted, day)
+}
+
+// The widest gap on any day, or 0 if that's more. It only widens on a day that a booking is due.
+pub spec fn needed_in(pool: Pool, demands: [Demand], counted: [Counted]) -> Int {
+  opaque
+
+  claim result >= 0
+
+  widest_gap(pool, demands, counted, demands)
+}
+
+spec fn widest_gap(pool: Pool, demands: [Demand], counted: [Counted], among: [Demand]) -> Int {
+  claim result >= 0
+  claim every demand in among { gap_on(pool, demands, counted, demand.due_on) <= result }
+  claim result == 0
+    or any demand in among { gap_on(pool, demands, counted, demand.due_on) == result }
+
+  last = among.last() else return 0
+  others = widest_gap(pool, demands, counted, among[..among.size - 1])
+  max(others, gap_on(pool, demands, counted, last.due_on))
+}
+
+// ## What `needed` means
+
+// It's enough for every day, and no smaller number is.
+pub proof fn needed_is_the_widest_gap(pool: Pool, demands: [Demand], counted: [Counted]) {
+  spec needed = needed_in(pool, demands, counted)
+  claim every day: Date { gap_on(pool, demands, counted, day) <= needed } by {
+    no_gap_is_wider(pool, demands, counted, day)
   }
 
-  // After a booking, the rest of its day can only widen the gap.
-  claim if entry.change() > 0 { gap_among(pool, entries, entry.day) >= running }
+  claim needed == 0 or any day: Date { gap_on(pool, demands, counted, day) == needed }
+}
+
+// An expected box frees one empty at most, and only in its own pool. So a pool that expects nothing
+// needs all that's booked.
+pub proof fn each_box_frees_one_at_most(pool: Pool, demands: [Demand], counted: [Counted]) {
+  spec booked = booked_in(pool, demands)
+  claim booked - expected_in(pool, counted) <= needed_in(pool, demands, counted) <= booked
+
+  if demands.max_by(demand => demand.due_on.day_number()) is some(last) {
+    prove gap_on(pool, demands, counted, last.due_on) >= booked - expected_in(pool, counted)
+  }
 }
