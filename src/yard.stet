@@ -1,4 +1,6 @@
 // The one check of whether some boxes may go back together. Every plan and every order passes it.
+part proofs/yard
+
 import sql { Row }
 import time { Date }
 import ./stock {
@@ -68,6 +70,8 @@ fn Yard.stock_with(self, staying: [Empty]) -> Stock {
 
 pub fn Yard.stock(self) -> Stock { @stock_with(@empties) }
 
+// ## The check
+
 pub table Breach      | reason: Literal {
   in_minimum_period   | "is within its minimum rental period"
   needed_for_bookings | "is of a type that confirmed bookings would be short of"
@@ -76,6 +80,59 @@ pub table Breach      | reason: Literal {
 }
 
 pub data Objection { number: Text, breach: Breach }
+
+// Returns a reason why the empties with these numbers can't all go back, if there is one.
+pub fn Yard.objection(self, chosen: Set<Text>) -> Objection? {
+  claim (result is none) == is_allowed(self, chosen)
+
+  staying = @stock_with(@empties.filter(box => not chosen.has(box.number)))
+  going = @count_by_lessor(chosen)
+  for box in @empties {
+    if not chosen.has(box.number) { continue }
+    if @breach(box, staying, going.get(box.lessor) else 0) is some(breach) {
+      return Objection { number: box.number, breach }
+    }
+  }
+
+  none
+}
+
+fn Yard.count_by_lessor(self, chosen: Set<Text>) -> Map<Text, Int> {
+  claim every lessor: Text {
+    (result.get(lessor) else 0)
+      == @empties.count(box => chosen.has(box.number) and box.lessor == lessor)
+  }
+
+  var counts = Map<Text, Int>()
+  for box in @empties {
+    if chosen.has(box.number) { counts.increment(box.lessor) }
+  }
+
+  counts
+}
+
+// A damaged box stays too while bookings are short, since it could be repaired for them. One that's
+// expected stays if any depot is short. It would then be weighed day by day against both its own
+// depot's bookings and the port's, and no flow finds the best list under both.
+pub fn Yard.must_stay(self, box: Empty, stock: Stock) -> Bool {
+  claim result
+    == (stock.is_short_of(box.pool())
+      or awaits_repair(self, box) and any pool: Pool {
+        pool.box_type == box.box_type and stock.level(pool).sound < stock.level(pool).needed
+      })
+
+  stock.is_short_of(box.pool())
+    or @repair_day(box) is not none and stock.is_short_anywhere(box.box_type)
+}
+
+// `staying` is the stock without the box, and `going` counts it among its lessor's.
+fn Yard.breach(self, box: Empty, staying: Stock, going: Int) -> Breach? {
+  if box.hire.minimum_days_left(@today) > 0 { return :in_minimum_period }
+  if @must_stay(box, staying) { return :needed_for_bookings }
+
+  quota = @quotas.get(box.lessor) else return :no_quota
+  if going > quota.room() { :over_quota } else { none }
+}
 
 // ## The rules, in the spec's words
 
@@ -156,61 +213,6 @@ pub spec fn is_allowed(yard: Yard, chosen: Set<Text>) -> Bool {
   }
 }
 
-// ## The check
-
-// Returns a reason why the empties with these numbers can't all go back, if there is one.
-pub fn Yard.objection(self, chosen: Set<Text>) -> Objection? {
-  claim (result is none) == is_allowed(self, chosen)
-
-  staying = @stock_with(@empties.filter(box => not chosen.has(box.number)))
-  going = @count_by_lessor(chosen)
-  for box in @empties {
-    if not chosen.has(box.number) { continue }
-    if @breach(box, staying, going.get(box.lessor) else 0) is some(breach) {
-      return Objection { number: box.number, breach }
-    }
-  }
-
-  none
-}
-
-fn Yard.count_by_lessor(self, chosen: Set<Text>) -> Map<Text, Int> {
-  claim every lessor: Text {
-    (result.get(lessor) else 0)
-      == @empties.count(box => chosen.has(box.number) and box.lessor == lessor)
-  }
-
-  var counts = Map<Text, Int>()
-  for box in @empties {
-    if chosen.has(box.number) { counts.increment(box.lessor) }
-  }
-
-  counts
-}
-
-// A damaged box stays too while bookings are short, since it could be repaired for them. One that's
-// expected stays if any depot is short. It would then be weighed day by day against both its own
-// depot's bookings and the port's, and no flow finds the best list under both.
-pub fn Yard.must_stay(self, box: Empty, stock: Stock) -> Bool {
-  claim result
-    == (stock.is_short_of(box.pool())
-      or awaits_repair(self, box) and any pool: Pool {
-        pool.box_type == box.box_type and stock.level(pool).sound < stock.level(pool).needed
-      })
-
-  stock.is_short_of(box.pool())
-    or @repair_day(box) is not none and stock.is_short_anywhere(box.box_type)
-}
-
-// `staying` is the stock without the box, and `going` counts it among its lessor's.
-fn Yard.breach(self, box: Empty, staying: Stock, going: Int) -> Breach? {
-  if box.hire.minimum_days_left(@today) > 0 { return :in_minimum_period }
-  if @must_stay(box, staying) { return :needed_for_bookings }
-
-  quota = @quotas.get(box.lessor) else return :no_quota
-  if going > quota.room() { :over_quota } else { none }
-}
-
 // ## The harm that must never happen
 
 // An empty counts once at most: as sound, or else as repaired from its day on.
@@ -234,40 +236,6 @@ pub proof fn no_booking_loses_a_box(yard: Yard, chosen: Set<Text>, pool: Pool, d
   no_empty_counts_twice(yard, yard.empties, pool, day)
   no_empty_counts_twice(yard, staying, pool, day)
   no_gap_is_wider(pool, yard.demands, counted_with(yard, staying), day)
-}
-
-proof fn repairs_add_to_the_rest(yard: Yard, staying: [Empty], pool: Pool, day: Date) {
-  claim ready_by(pool, counted_with(yard, staying), day)
-    == ready_by(pool, counted_with(yard, []), day)
-      + staying.count(box => box.repair_cost is not none and can_fill(yard, box, pool, day))
-}
-
-// Taking boxes away never lowers what's needed, and never ends a shortage.
-pub proof fn returns_end_no_shortage(yard: Yard, chosen: Set<Text>, pool: Pool) {
-  spec staying = yard.empties.filter(box => not chosen.has(box.number))
-  claim needed_in(pool, yard.demands, counted_with(yard, staying)) >= must_keep(yard, pool)
-  claim if is_short_with(yard, yard.empties, pool) { is_short_with(yard, staying, pool) }
-
-  prove every day: Date {
-    ready_by(pool, counted_with(yard, staying), day) <= ready_by(pool, counted_in(yard), day)
-  } by {
-    repairs_add_to_the_rest(yard, staying, pool, day)
-    repairs_add_to_the_rest(yard, yard.empties, pool, day)
-  }
-
-  stock.needed_is_the_widest_gap(pool, yard.demands, counted_in(yard))
-  stock.needed_is_the_widest_gap(pool, yard.demands, counted_with(yard, staying))
-}
-
-// So the sound boxes that go are all beyond those that are needed.
-pub proof fn only_spare_boxes_go(yard: Yard, chosen: Set<Text>, pool: Pool) {
-  require is_allowed(yard, chosen)
-
-  spec staying = yard.empties.filter(box => not chosen.has(box.number))
-  spec needed = must_keep(yard, pool)
-  claim min(sound_in(pool, staying), needed) == min(sound_in(pool, yard.empties), needed)
-
-  returns_end_no_shortage(yard, chosen, pool)
 }
 
 // An allowed list sends no lessor more than it has room for, and none if it has no quota.
