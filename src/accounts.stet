@@ -8,7 +8,7 @@ import server/http { Created }
 import server/row
 import server/verbs { Verbs }
 import ./access { Manager, Role }
-import ./inputs { NoFields }
+import ./inputs { NoFields, Query, fields_of }
 import ./places
 import ./terms { Code, Name, Paging }
 
@@ -19,6 +19,9 @@ pub fn add_routes(edit router: http.Router<Text>) {
   // A token is never stored, so a retry can't be sent the same one. It gets a new one.
   router.change("POST /accounts/:id/token", replace_token, key: :ignored)
 }
+
+// Any other query name is refused. `inputs.Query` says why the path is repeated.
+pub const queries: List<Query> = [Query { path: "/accounts", names: fields_of<Paging> }]
 
 data NewAccount is Json { name: Name, role: Role, depot: Code? = none }
 data Added is Json, Row { id: Int }

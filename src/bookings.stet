@@ -10,6 +10,7 @@ import server/row_ids { Id }
 import server/verbs { Verbs }
 import ./access { AtDepot, Bookings, Manager }
 import ./containers { Container }
+import ./inputs { Query, fields_of }
 import ./places
 import ./terms { BoxCount, BoxType, Code, Paging }
 
@@ -18,6 +19,11 @@ pub fn add_routes(edit router: http.Router<Text>) {
   router.change("PATCH /bookings/:code", change_booking)
   router.read("GET /bookings", list_bookings)
 }
+
+// Any other query name is refused. `inputs.Query` says why the path is repeated.
+pub const queries: List<Query> = [
+  Query { path: "/bookings", names: fields_of<Filter> + fields_of<Paging> },
+]
 
 type Status = tentative | confirmed | canceled
 Status is Json

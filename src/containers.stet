@@ -11,6 +11,7 @@ import server/row_ids { Id }
 import server/verbs { Verbs }
 import ./access { Containers, Manager }
 import ./hire { Hire }
+import ./inputs { Query, fields_of }
 import ./terms { BoxNumber, BoxType, Charge, Code, Paging, Usd }
 import ./whereabouts { Expectation, State, Stay }
 
@@ -21,6 +22,12 @@ pub fn add_routes(edit router: http.Router<Text>) {
   router.query("GET /containers/:number", show_container)
   router.query("GET /containers/:number/rent", show_rent)
 }
+
+// Any other query name is refused. `inputs.Query` says why these paths are repeated.
+pub const queries: List<Query> = [
+  Query { path: "/containers", names: fields_of<Filter> + fields_of<Paging> },
+  Query { path: "/containers/:number/rent", names: fields_of<WhichHire> },
+]
 
 pub type PlaceKind = depot | away | returned
 pub PlaceKind is Json

@@ -8,6 +8,7 @@ import server/http { Created, SignedIn }
 import server/row_ids { Id }
 import server/verbs { Verbs }
 import ./access { Leases, Lessors, Manager }
+import ./inputs { Query, fields_of }
 import ./terms { BoxType, Code, DailyRent, MinimumDays, Name, Paging, Usd }
 
 pub fn add_routes(edit router: http.Router<Text>) {
@@ -16,6 +17,12 @@ pub fn add_routes(edit router: http.Router<Text>) {
   router.change("POST /leases", add_lease)
   router.read("GET /leases", list_leases)
 }
+
+// Any other query name is refused. `inputs.Query` says why these paths are repeated.
+pub const queries: List<Query> = [
+  Query { path: "/lessors", names: fields_of<Paging> },
+  Query { path: "/leases", names: fields_of<Paging> },
+]
 
 data NewLessor is Json { code: Code, name: Name }
 data Lessor is Json, Row { code: Id<Lessors>, name: Text }

@@ -39,6 +39,16 @@ fn add_routes(edit router: http.Router<Text>) {
   router.health("/healthz", () => true)
 }
 
+const queries: List<inputs.Query> = accounts.queries
+  + places.queries
+  + leases.queries
+  + containers.queries
+  + movements.queries
+  + bookings.queries
+  + quotas.queries
+  + returns.queries
+  + plan.queries
+
 // HOSTS lists the names that the server answers to, and DATABASE_URL names the database.
 pub fn main() {
   system.private_file_modes()  // so that this machine's other users can't read what it saves
@@ -70,7 +80,7 @@ pub fn main() {
         request => access.sign_in(request, admin_token),
         http.json_errors,
         add_routes,
-        order: inputs.Strict {},
+        order: inputs.Strict { queries },
       )
     }
   })

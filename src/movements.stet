@@ -9,7 +9,7 @@ import server/verbs { Verbs }
 import ./access { AtDepot }
 import ./bookings
 import ./containers { Container, WhichHire }
-import ./inputs { NoFields }
+import ./inputs { NoFields, Query, fields_of }
 import ./terms { BoxNumber, Charge, Code, Paging, Usd }
 import ./whereabouts { Event }
 
@@ -22,6 +22,11 @@ pub fn add_routes(edit router: http.Router<Text>) {
   router.change("POST /depots/:depot/containers/:number/repaired", repaired)
   router.query("GET /containers/:number/movements", list_movements)
 }
+
+// Any other query name is refused. `inputs.Query` says why the path is repeated.
+pub const queries: List<Query> = [
+  Query { path: "/containers/:number/movements", names: fields_of<WhichHire> + fields_of<Paging> },
+]
 
 data Arrival is Json { is_laden: Bool }
 data Collection is Json { booking: Code }

@@ -7,6 +7,7 @@ import server/http { Created, SignedIn }
 import server/row_ids { Id }
 import server/verbs { Verbs }
 import ./access { Depots, Manager, Ports }
+import ./inputs { Query, fields_of }
 import ./terms { Code, Name, Paging }
 
 pub fn add_routes(edit router: http.Router<Text>) {
@@ -15,6 +16,12 @@ pub fn add_routes(edit router: http.Router<Text>) {
   router.change("POST /depots", add_depot)
   router.read("GET /depots", list_depots)
 }
+
+// Any other query name is refused. `inputs.Query` says why these paths are repeated.
+pub const queries: List<Query> = [
+  Query { path: "/ports", names: fields_of<Paging> },
+  Query { path: "/depots", names: fields_of<Paging> },
+]
 
 data NewPort is Json { code: Code, name: Name }
 data Port is Json, Row { code: Id<Ports>, name: Text }

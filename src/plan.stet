@@ -12,6 +12,7 @@ import ./advice/lapses { Lapse, lapses }
 import ./advice/late { Late, late_boxes }
 import ./advice/proposals { Proposal, proposals_for }
 import ./advice/warnings { Warning, warnings }
+import ./inputs { Query, fields_of }
 import ./inventory { PortFacts }
 import ./places
 import ./savings { Horizon }
@@ -21,6 +22,9 @@ pub fn add_routes(edit router: http.Router<Text>) {
   // A plan reads every empty in the fleet.
   router.with(http.Options { cpu: 5s }, group => group.read("GET /plan", show_plan))
 }
+
+// Any other query name is refused. `inputs.Query` says why the path is repeated.
+pub const queries: List<Query> = [Query { path: "/plan", names: fields_of<Question> }]
 
 // A query's Bool would also take such words as "no" and "1".
 type TrueOrFalse = Text where it == "true" or it == "false", "must be true or false"

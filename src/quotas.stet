@@ -10,6 +10,7 @@ import server/row
 import server/row_ids { Id }
 import server/verbs { Verbs }
 import ./access { Manager, Quotas }
+import ./inputs { Query, fields_of }
 import ./inventory
 import ./leases
 import ./places
@@ -19,6 +20,9 @@ pub fn add_routes(edit router: http.Router<Text>) {
   router.change("PUT /quotas/:month/:port/:lessor", set_quota)
   router.read("GET /quotas/:month", list_quotas)
 }
+
+// Any other query name is refused. `inputs.Query` says why the path is repeated.
+pub const queries: List<Query> = [Query { path: "/quotas/:month", names: fields_of<Paging> }]
 
 data Offer is Json { boxes: BoxCount, return_fee: Charge }
 

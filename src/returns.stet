@@ -11,7 +11,7 @@ import server/verbs { Verbs }
 import ./access { AtDepot, Manager, QuotaLimit, Returns }
 import ./containers
 import ./hire { Hire }
-import ./inputs { NoFields }
+import ./inputs { NoFields, Query, fields_of }
 import ./inventory
 import ./movements
 import ./terms { BoxNumber, Code, Paging }
@@ -24,6 +24,11 @@ pub fn add_routes(edit router: http.Router<Text>) {
   router.change("POST /depots/:depot/returns/:id/accepted", accept_return)
   router.read("GET /returns", list_returns)
 }
+
+// Any other query name is refused. `inputs.Query` says why the path is repeated.
+pub const queries: List<Query> = [
+  Query { path: "/returns", names: fields_of<Filter> + fields_of<Paging> },
+]
 
 type Status = ordered | accepted | canceled
 Status is Json
