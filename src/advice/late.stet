@@ -46,9 +46,25 @@ pub fn late_boxes(yard: Yard, orders: [OpenOrder]) -> List<Late> {
     result[at - 1].ready_on.day_number() <= result[at].ready_on.day_number()
   }
 
-  var listed = yard.incoming.filter_map(box => late_arrival(yard, box))
-    + yard.empties.filter_map(box => late_repair(yard, box))
-    + orders.filter_map(order => late_repair(yard, order.box))
+  arrivals = yard.incoming.filter_map(box => late_arrival(yard, box))
+  repairs = yard.empties.filter_map(box => late_repair(yard, box))
+  ordered = orders.filter_map(order => late_repair(yard, order.box))
+  prove every number: Text {
+    arrivals.count(late => late.number == number)
+      == yard.incoming.count(box => box.number == number and has_passed(yard, box.ready_on))
+  }
+
+  prove every number: Text {
+    repairs.count(late => late.number == number)
+      == yard.empties.count(box => box.number == number and has_passed(yard, box.ready_on))
+  }
+
+  prove every number: Text {
+    ordered.count(late => late.number == number)
+      == orders.count(order => order.box.number == number and has_passed(yard, order.box.ready_on))
+  }
+
+  var listed = arrivals + repairs + ordered
   listed.sort_by(late => (late.ready_on.day_number(), late.number[..]))
   listed
 }
