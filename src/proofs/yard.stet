@@ -21,6 +21,7 @@ pub proof fn returns_end_no_shortage(yard: Yard, chosen: Set<Text>, pool: Pool) 
     repairs_add_to_the_rest(yard, yard.empties, pool, day)
   }
 
+  // So no day's gap has narrowed, and what's needed is the widest of them.
   stock.needed_is_the_widest_gap(pool, yard.demands, counted_in(yard))
   stock.needed_is_the_widest_gap(pool, yard.demands, counted_with(yard, staying))
 }
