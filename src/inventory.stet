@@ -81,14 +81,15 @@ fn demands_in(edit tx: Tx, port: Str) -> List<Demand> {
     """)
 }
 
-// An empty that's expected isn't among these, since its own row has the day of its repair.
+// An empty that's expected isn't among these, since its own row has the day of its repair. The
+// table gives every expected box a day, and asking for one too makes Postgres pick a slower join.
 fn incoming_to(edit tx: Tx, port: Str) -> List<Incoming> {
   tx.all<Incoming>("""
     select number, depot.code as depot, box_type, ready_on, repair_cost is not null as is_damaged
     from {access.depots()}
       join {access.containers()} on container.expected_at = depot.code
       join {access.lease_labels()} label on label.code = container.lease
-    where depot.port = {port} and ready_on is not null and is_laden is not false
+    where depot.port = {port} and is_laden is not false
     """)
 }
 
