@@ -1,17 +1,12 @@
 import keys
-import tasks
-import server/scenarios { Reply }
+import server/scenarios
 import ./scene {
   created, damage, empty, happen, laden, make_booking, make_empty, make_line, manager, post_booking,
-  post_event, post_hire, proposed, refusal, set_scene, stock, with_server,
+  post_collection, post_hire, proposed, refusal, set_scene, stock, with_server,
 }
 
 with scenarios
 with Keys, keys.KeyChecks = scene.keys_for_server()
-
-fn post_collection(serial: Int, booking: Str) -> Reply {
-  post_event(manager(), "EAST", serial, "collected", json.object().put("booking", booking).finish())
-}
 
 test "a booking is changed, but never to fewer boxes than were collected" {
   with_server(() => {
@@ -56,16 +51,6 @@ test "only a sound empty of the right type, in the depot, counts toward a confir
     expect refusal(post_collection(1, "COLD")) == "409 wrong_type"
     expect post_collection(1, "UNKNOWN").text_at("field") == "booking"
     expect manager().get("/bookings").int_at("items.0.collected") == 0
-  })
-}
-
-test "when two boxes are collected at once for a booking of one, the other stays" {
-  with_server(() => {
-    make_line()
-    make_booking("B1", "EAST", 1)
-    for serial in 0..2 { make_empty(serial, "CHEAP", "EAST") }
-    expect tasks.map_index(2, at => post_collection(at, "B1").status()).sorted() == [200, 409]
-    expect manager().get("/containers?depot=EAST").int_at("items.size") == 1
   })
 }
 

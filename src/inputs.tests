@@ -78,7 +78,13 @@ test "a known query name may be empty, but can't be sent twice" {
     set_scene("2027-01-09", empties: 1)
     expect proposed("?port=") == [1]
     expect manager().get("/plan?port=").body == manager().get("/plan").body
-    expect manager().get("/plan?horizon_days=30&horizon_days=90").status() == 400
+    for path in [
+      "/plan?horizon_days=30&horizon_days=90",
+      "/ports?limit=1&limit=1",
+      "/containers?depot=EAST&depot=WEST",
+    ] {
+      expect manager().get(path).status() == 400
+    }
   })
 }
 

@@ -6,7 +6,7 @@ import server/scenarios { Reply }
 import ./scene {
   cancel_order, damage, laden, make_away, make_booking, make_clerk, make_empty, make_expected,
   make_line, make_order, make_quota, manager, pass_days, post_acceptance, post_cancellation,
-  post_event, post_expected, post_order, put_quota, set_scene, with_server,
+  post_collection, post_event, post_expected, post_order, put_quota, set_scene, with_server,
 }
 
 with scenarios
@@ -128,6 +128,16 @@ test "a return that a manager accepts as it's canceled ends up accepted" {
 
     expect statuses is [200, 200 | 409] and returns_that_are("accepted") == 1
     expect manager().get("/containers/BOXU0000001").text_at("place") == "returned"
+  })
+}
+
+test "when two boxes are collected at once for a booking of one, the other stays" {
+  with_server(() => {
+    set_scene("2027-03-01", empties: 2)
+    make_booking("B1", "EAST", 1)
+    statuses = at_once(() => post_collection(1, "B1"), () => post_collection(2, "B1"))
+    expect statuses.sorted() == [200, 409]
+    expect manager().get("/containers?depot=EAST").int_at("items.size") == 1
   })
 }
 

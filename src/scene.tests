@@ -149,6 +149,10 @@ pub fn make_booking(code: Str, depot: Str, boxes: Int, due_on: Str = "2027-03-15
   _ = created(post_booking(code, depot, boxes, due_on: due_on))
 }
 
+pub fn post_collection(serial: Int, booking: Str) -> Reply {
+  post_event(manager(), "EAST", serial, "collected", json.object().put("booking", booking).finish())
+}
+
 pub fn put_quota(
   lessor: Str,
   boxes: Int,
