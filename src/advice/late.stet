@@ -8,24 +8,6 @@ import ../yard { OpenOrder, Yard }
 pub data Late { number: Text, depot: Text, box_type: BoxType, ready_on: Date }
 pub Late is Json
 
-pub spec fn has_passed(yard: Yard, day: Date?) -> Bool {
-  day is some(ready_on) and ready_on.day_number() < yard.today.day_number()
-}
-
-pub spec fn Late.shows_incoming(self, box: Incoming) -> Bool {
-  @number == box.number
-    and @depot == box.depot
-    and @box_type == box.box_type
-    and @ready_on == box.ready_on
-}
-
-pub spec fn Late.shows_repair(self, box: Empty) -> Bool {
-  @number == box.number
-    and @depot == box.depot
-    and @box_type == box.box_type
-    and some(@ready_on) == box.ready_on
-}
-
 // Returns them by their day and then their number. A box is listed even if it wouldn't have
 // counted, because it's damaged or ordered back.
 pub fn late_boxes(yard: Yard, orders: [OpenOrder]) -> List<Late> {
@@ -78,4 +60,24 @@ fn late_repair(yard: Yard, box: Empty) -> Late? {
   ready_on = try box.ready_on
   if not yard.is_late(ready_on) { return none }
   Late { number: box.number, depot: box.depot, box_type: box.box_type, ready_on }
+}
+
+// ## The terms that the claims use
+
+pub spec fn has_passed(yard: Yard, day: Date?) -> Bool {
+  day is some(ready_on) and ready_on.day_number() < yard.today.day_number()
+}
+
+pub spec fn Late.shows_incoming(self, box: Incoming) -> Bool {
+  @number == box.number
+    and @depot == box.depot
+    and @box_type == box.box_type
+    and @ready_on == box.ready_on
+}
+
+pub spec fn Late.shows_repair(self, box: Empty) -> Bool {
+  @number == box.number
+    and @depot == box.depot
+    and @box_type == box.box_type
+    and some(@ready_on) == box.ready_on
 }

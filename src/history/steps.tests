@@ -4,7 +4,7 @@ import random { Rng }
 import time { Date }
 import server/scenarios { Reply, TestClient, day, move_clock }
 import ../scene {
-  box_number, cancel_expected, created, empty, make_clerk, make_lessor, make_places, manager,
+  box_number, cancel_expected, created, make_clerk, make_lessor, make_places, manager,
   post_acceptance, post_booking, post_cancellation, post_event, post_expected, post_hire,
   post_lease, post_order, put_quota,
 }
